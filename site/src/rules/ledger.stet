@@ -1,0 +1,44 @@
+// Who owes a favor to whom.
+import ./heads { Head }
+import ./things { Thing }
+
+// The creditor gave way so that the debtor could have this thing. One record is both the debt and
+// the credit, so neither can be written without the other.
+pub data Favor { debtor: Head, creditor: Head, thing: Thing } where debtor != creditor
+
+// The oldest favor comes first.
+pub type Ledger { pub readonly favors: List<Favor> }
+
+pub fn Ledger.new() -> Ledger { Ledger { favors: [] } }
+
+pub fn Ledger.debt(self, debtor: Head, creditor: Head) -> Int {
+  @favors.count(favor => favor.debtor == debtor and favor.creditor == creditor)
+}
+
+pub fn Ledger.owed_by(self, head: Head) -> Int { @favors.count(favor => favor.debtor == head) }
+pub fn Ledger.due_to(self, head: Head) -> Int { @favors.count(favor => favor.creditor == head) }
+
+pub proof fn favors_balance(ledger: Ledger) {
+  claim ledger.owed_by(:lion) + ledger.owed_by(:goat) + ledger.owed_by(:snake) == ledger.favors.size
+  claim ledger.due_to(:lion) + ledger.due_to(:goat) + ledger.due_to(:snake) == ledger.favors.size
+}
+
+pub fn Ledger.grant(edit self, favor: Favor) {
+  claim @favors == old @favors + [favor]
+
+  @favors.push(favor)
+}
+
+// Strikes out the oldest favor between the two, and returns what it was for.
+pub fn Ledger.settle(edit self, debtor: Head, creditor: Head) -> Thing {
+  require @debt(debtor, creditor) > 0
+  claim every a: Head {
+    every b: Head {
+      @debt(a, b) == old @debt(a, b) - (if a == debtor and b == creditor { 1 } else { 0 })
+    }
+  }
+
+  oldest = @favors.find_where(favor => favor.debtor == debtor and favor.creditor == creditor)
+    else panic("there's no such favor")
+  @favors.remove(oldest).thing
+}
