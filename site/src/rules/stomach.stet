@@ -1,0 +1,37 @@
+// The one stomach, which doesn't care which mouth the food came in by.
+import ./things { Thing }
+
+pub const capacity = 6
+
+// There's an item for each portion, and the oldest comes first.
+pub type Stomach { pub readonly contents: List<Thing> }
+  claim @contents.size <= capacity
+
+// A hatchling still has some of its egg inside it.
+pub fn Stomach.new() -> Stomach { Stomach { contents: [:egg] } }
+
+pub type Upset = bellyache | hunger
+
+// What would go wrong if the body did this now.
+pub fn Stomach.upset_by(self, thing: Thing) -> Upset? {
+  if thing.kind == :food {
+    if @contents.size + thing.portions > capacity { return :bellyache }
+  } else if thing.portions > @contents.size {
+    return :hunger
+  }
+
+  none
+}
+
+// A meal adds as much as fits, and anything else burns as much as there is.
+pub fn Stomach.undergo(edit self, thing: Thing) {
+  spec before = old @contents.size
+  claim if thing.kind == :food { @contents.size == min(before + thing.portions, capacity) }
+  claim if thing.kind != :food { @contents.size == max(before - thing.portions, 0) }
+
+  if thing.kind == :food {
+    @contents.grow_by(min(thing.portions, capacity - @contents.size), thing)
+  } else {
+    @contents.remove_range(0, min(thing.portions, @contents.size))
+  }
+}
