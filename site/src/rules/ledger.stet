@@ -29,9 +29,9 @@ pub fn Ledger.grant(edit self, favor: Favor) {
   @favors.push(favor)
 }
 
-// Strikes out the oldest favor between the two, and returns what it was for.
-pub fn Ledger.settle(edit self, debtor: Head, creditor: Head) -> Thing {
-  require @debt(debtor, creditor) > 0
+// Strikes out the oldest favor between the two.
+pub fn Ledger.settle(edit self, debtor: Head, creditor: Head) {
+  proved require @debt(debtor, creditor) > 0
   claim every a: Head {
     every b: Head {
       @debt(a, b) == old @debt(a, b) - (if a == debtor and b == creditor { 1 } else { 0 })
@@ -40,5 +40,5 @@ pub fn Ledger.settle(edit self, debtor: Head, creditor: Head) -> Thing {
 
   oldest = @favors.find_where(favor => favor.debtor == debtor and favor.creditor == creditor)
     else panic("there's no such favor")
-  @favors.remove(oldest).thing
+  _ = @favors.remove(oldest)
 }

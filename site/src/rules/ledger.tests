@@ -6,7 +6,7 @@ test "a favor is owed by one head and due to the other until it's settled, oldes
   expect Head.all.map(head => ledger.owed_by(head)) == [2, 0, 1]
   expect Head.all.map(head => ledger.due_to(head)) == [0, 3, 0]
 
-  expect ledger.settle(:lion, :goat) == :fish
+  ledger.settle(:lion, :goat)
   expect ledger.favors.map(favor => favor.thing) == [:egg, :yarn]
   expect ledger.debt(:lion, :goat) == 1 and ledger.debt(:goat, :lion) == 0
 }

@@ -1,0 +1,99 @@
+// How a head that's about to lose a vote tries to win over another.
+import ./heads { Head, PerHead }
+import ./ledger { Ledger }
+import ./mind { Mind }
+import ./tally { Ballots, Waits }
+import ./things { Thing }
+import ./trust { Pair, Trust }
+
+// No head will give way to one that already owes it this many favors.
+pub const credit_limit = 2
+
+pub type Terms =
+  | repays     // The partner owed the asker a favor, which is called in.
+  | gives_way  // The partner earns a favor.
+  | braves     // The partner fears the thing, and earns two.
+
+pub type Excuse = afraid | sulking | owed_too_much | smitten
+
+// The asker wants the partner to vote for the thing, which may mean giving up one that it loves.
+pub data Request { asker: Head, partner: Head, thing: Thing, costs_a_love: Bool = false }
+  where asker != partner
+
+pub data Deal { request: Request, terms: Terms }
+pub data Refusal { request: Request, excuse: Excuse }
+
+// Any deal makes a majority, so there's never a second.
+pub data Talks { refusals: List<Refusal> = [], deal: Deal? = none }
+
+// Returns what each head that stands to lose would ask, from the one that has waited longest.
+pub fn requests(
+  minds: PerHead<Mind>,
+  wishes: Ballots,
+  waits: Waits,
+  ledger: Ledger,
+) -> List<Request> {
+  claim every request in result {
+    wishes.of(request.asker) == request.thing and minds.of(request.partner).is_awake
+  }
+
+  var found = List<Request>()
+  leader = tally.winner(wishes, waits) else return found
+  for asker in tally.queue(waits) {
+    mind = minds.of(asker)
+    thing = wishes.of(asker) else continue
+    if not mind.prefers(thing, leader) { continue }
+
+    // A head spends a favor on anything that it prefers, but only goes into debt when it must.
+    is_desperate = mind.feeling(thing) == :loves or mind.feeling(leader) == :fears
+    for partner in asker.others() {
+      if minds.of(partner).is_awake and (is_desperate or ledger.debt(partner, asker) > 0) {
+        costs_a_love = wishes.of(partner) is some(own) and minds.of(partner).feeling(own) == :loves
+        found.push(Request { asker, partner, thing, costs_a_love })
+      }
+    }
+  }
+
+  found
+}
+
+type Answer = yes(Terms) | no(Excuse)
+
+fn answer(request: Request, mind: Mind, ledger: Ledger, trust: Trust) -> Answer {
+  Request { asker, partner, thing, costs_a_love } = request
+  is_afraid = mind.feeling(thing) == :fears
+  are_friends = trust.are_friends(Pair.between(asker, partner))
+
+  // A debt binds even a sulking head, but it never buys a vote for something that's feared.
+  if ledger.debt(partner, asker) > 0 and not is_afraid { return :yes(:repays) }
+  if is_afraid and not are_friends { return :no(:afraid) }
+  if mind.is_sulking { return :no(:sulking) }
+  if ledger.debt(asker, partner) >= credit_limit { return :no(:owed_too_much) }
+  if costs_a_love and not are_friends { return :no(:smitten) }
+  :yes(if is_afraid { :braves } else { :gives_way })
+}
+
+// Old favors are called in before any new one is offered.
+pub fn negotiate(asked: [Request], minds: PerHead<Mind>, ledger: Ledger, trust: Trust) -> Talks {
+  claim if result.deal is some(Deal { request, terms }) {
+    asked.has(request)
+      and (terms == :braves) == minds.of(request.partner).fears.has(request.thing)
+      and (terms != :repays or ledger.debt(request.partner, request.asker) > 0)
+  }
+
+  for request in asked {
+    if answer(request, minds.of(request.partner), ledger, trust) is :yes(:repays) {
+      return Talks { deal: Deal { request, terms: :repays } }
+    }
+  }
+
+  var refusals = List<Refusal>()
+  for request in asked {
+    match answer(request, minds.of(request.partner), ledger, trust) {
+      :yes(terms) => return Talks { refusals, deal: Deal { request, terms } }
+      :no(excuse) => refusals.push(Refusal { request, excuse })
+    }
+  }
+
+  Talks { refusals }
+}
