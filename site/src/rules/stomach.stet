@@ -24,10 +24,19 @@ pub fn Stomach.upset_by(self, thing: Thing) -> Upset? {
 }
 
 // A meal adds as much as fits, and anything else burns as much as there is.
+pub spec fn Stomach.has_undergone(self, thing: Thing, before: Stomach) -> Bool {
+  had = before.contents.size
+  if thing.kind == :food {
+    @contents.size == min(had + thing.portions, capacity) and every i, portion in @contents {
+      portion == if i < had { before.contents[i] } else { thing }
+    }
+  } else {
+    @contents == before.contents[min(thing.portions, had)..]
+  }
+}
+
 pub fn Stomach.undergo(edit self, thing: Thing) {
-  spec before = old @contents.size
-  claim if thing.kind == :food { @contents.size == min(before + thing.portions, capacity) }
-  claim if thing.kind != :food { @contents.size == max(before - thing.portions, 0) }
+  claim @has_undergone(thing, old self)
 
   if thing.kind == :food {
     @contents.grow_by(min(thing.portions, capacity - @contents.size), thing)

@@ -1,0 +1,72 @@
+// A whole chimera: the heads that decide, and the body that obeys.
+import ./aftermath { Effect }
+import ./calendar { Occasion, Turn }
+import ./council { Council, Vote, obeys_the_awake, pays_for_fear }
+import ./heads { Head, per_head }
+import ./luck
+import ./mind { Mind }
+import ./stomach { Stomach }
+import ./things { Thing }
+
+// Other files can't write these fields, so `tempt` is the only way in which a pet changes.
+pub type Pet {
+  pub readonly seed: Int,
+  pub readonly turn: Turn,
+  pub readonly council: Council,
+  pub readonly stomach: Stomach,
+}
+
+pub fn Pet.new(seed: Int) -> Pet {
+  minds = per_head(head => luck.inborn_mind(seed, head))
+  Pet { seed, turn: 0, council: Council { minds }, stomach: Stomach() }
+}
+
+pub fn Pet.is_grown(self) -> Bool { @turn == calendar.turns }
+pub fn Pet.occasion(self) -> Occasion { calendar.occasion(@turn) }
+pub fn Pet.basket(self) -> List<Thing> { luck.basket(@seed, @turn) }
+pub fn Pet.mind(self, head: Head) -> read Mind { @council.minds.of(head) }
+
+pub const fewest_offers = 2
+pub const most_offers = 3
+
+pub fn Pet.can_be_offered(self, offers: [Thing]) -> Bool {
+  not @is_grown()
+    and fewest_offers <= offers.size <= most_offers
+    and @basket().count(thing => offers.has(thing)) == offers.size
+}
+
+pub data Outcome { vote: Vote, effects: List<Effect> }
+
+pub fn Pet.tempt(edit self, offers: [Thing]) -> Outcome {
+  require not @is_grown()
+  claim obeys_the_awake(old @council, offers, result.vote)
+  claim pays_for_fear(old @council, result.vote, @council.ledger)
+
+  // The body does what won, and nothing else.
+  claim match result.vote.winner {
+    some(thing) => @stomach.has_undergone(thing, old @stomach)
+    none => identical(@stomach, old @stomach)
+  }
+
+  vote = @council.decide(offers)
+  effects = aftermath.effects(@council.minds, @stomach, vote)
+  aftermath.apply(edit @council, effects)
+  if vote.winner is some(thing) { @stomach.undergo(thing) }
+
+  @turn += 1
+  @council.minds = per_head(head => @wake_or_doze(head))
+  Outcome { vote, effects }
+}
+
+// A head that goes to bed sulking sleeps through breakfast, and gets up in a better mood.
+fn Pet.wake_or_doze(self, head: Head) -> Mind {
+  mind = @mind(head)
+  is_awake = if @occasion() == :breakfast {
+    not mind.is_sulking
+  } else {
+    luck.napper(@seed, @turn) != head
+  }
+
+  has_slept_it_off = @occasion() == :playtime and not mind.is_awake
+  Mind { ..mind, is_awake, is_sulking: mind.is_sulking and not has_slept_it_off }
+}
