@@ -15,7 +15,7 @@ pub type Effect =
   | upset(Upset)
 
 pub table trust_earned(terms: Terms) -> Int {
-  :gives_way => 1
+  :gives_way => 2
   :repays    => 3
   :braves    => 4
 }

@@ -16,8 +16,8 @@ test "a favor builds a little trust when it's given, and more when it's repaid" 
     Mind { loves: [:cabbage, :thistle], likes: [:fish, :pepper] },
     Mind { loves: [:pepper], likes: [:cabbage] },
   )
-  expect trust_after(edit council, [:fish, :cabbage]) == [4, 5, 4]
-  expect trust_after(edit council, [:thistle, :pepper]) == [4, 8, 4]
+  expect trust_after(edit council, [:fish, :cabbage]) == [4, 6, 4]
+  expect trust_after(edit council, [:thistle, :pepper]) == [4, 9, 4]
 }
 
 test "a head that's outvoted into something it dislikes sulks until it gets something it likes" {

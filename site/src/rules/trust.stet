@@ -9,10 +9,10 @@ pub const friendship = 10
 
 pub type Level = Int where 0 <= it <= full_trust
 
-pub table Pair | first: Head | second: Head {
-  lion_goat    | :lion       | :goat
-  lion_snake   | :lion       | :snake
-  goat_snake   | :goat       | :snake
+pub table Pair | first: Head | second: Head | outsider: Head {
+  lion_goat    | :lion       | :goat        | :snake
+  lion_snake   | :lion       | :snake       | :goat
+  goat_snake   | :goat       | :snake       | :lion
 }
 
 pub fn Pair.between(a: Head, b: Head) -> Pair {
