@@ -1,35 +1,15 @@
-import ./art/chimera { Chimera }
-import ./art/face { Look }
-import ./rules/heads { PerHead }
+import ./art/meadow { Meadow }
+import ./art/props { Prop }
+import ./rules/things { Thing }
 
 view Page() {
   <main class="light">
     <h1>"Three Heads, One Stomach"</h1>
-    <svg viewBox="-300 -380 1300 420" role="img" aria-label="A chimera">
-      <Chimera
-        looks={PerHead {
-          lion: Look {},
-          goat: Look { expression: :eager, gaze: -1 },
-          snake: Look { expression: :scared },
-        }}
-        growth={0.0}
-        wingspan={0.2}
-      >
-        <g/>
-      </Chimera>
-      <g transform="translate(620 0)">
-        <Chimera
-          looks={PerHead {
-            lion: Look { expression: :sulky },
-            goat: Look { expression: :asleep },
-            snake: Look { expression: :happy },
-          }}
-          growth={1.0}
-          wingspan={1.0}
-        >
-          <g/>
-        </Chimera>
-      </g>
+    <svg viewBox="0 0 1000 560" role="img" aria-label="Every temptation">
+      <Meadow occasion={:breakfast}/>
+      for i, thing in Thing.all key i {
+        <g transform="translate({110 + i % 7 * 130} {180 + i / 7 * 140})"><Prop thing={thing}/></g>
+      }
     </svg>
   </main>
 }

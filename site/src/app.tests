@@ -1,5 +1,5 @@
 import test_tabs { css, open_tab }
 
-test "a hatchling and an adult are drawn, with three heads each" with test_tabs {
-  expect open_tab("/").count(css(".head")) == 6
+test "every temptation is drawn" with test_tabs {
+  expect open_tab("/").count(css("[data-thing]")) == 21
 }
