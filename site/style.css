@@ -10,7 +10,7 @@
   --font-sans: ui-rounded, "Segoe UI", "Liberation Sans", system-ui, sans-serif;
 }
 
-body { background: #f8edd9; color: var(--ink); }
+html, body, .page { background: #f8edd9; color: var(--ink); }
 
 /* Each head has a coat, a darker color for text and a lighter one to go behind it. The offset
    keeps the three from blinking and nodding in time. */
@@ -20,3 +20,30 @@ body { background: #f8edd9; color: var(--ink); }
 
 /* Every drawing has this outline. */
 .ink { stroke: var(--ink); stroke-width: 3.5; stroke-linecap: round; stroke-linejoin: round; }
+
+/* The page narrows in a short window, so that the scene and the basket fit on one screen. */
+.page { max-width: clamp(66rem, (100dvh - 310px) * 1.786 + 380px, 92rem); margin: 0 auto; padding: 0 16px 12px; }
+
+.masthead { display: flex; flex-wrap: wrap; align-items: center; justify-content: center; gap: 4px 20px; min-height: 58px; padding: 6px 0; }
+.masthead h1 { font-size: 1.3rem; }
+
+.sheet, .scene { border: 2px solid var(--ink); border-radius: 18px; }
+.sheet { padding: 12px 14px; background: var(--paper); }
+.scene { position: relative; overflow: hidden; aspect-ratio: 1000 / 560; container-type: inline-size; }
+.scene > svg { position: absolute; width: 100%; height: 100%; }
+
+.prop-icon { width: var(--icon, 1.5rem); height: var(--icon, 1.5rem); flex: none; }
+
+button.primary { min-height: 44px; padding-inline: 20px; border: 2px solid var(--ink); box-shadow: 0 3px 0 var(--ink); font-size: 1rem; font-weight: 700; }
+
+/* A phone shows only the middle of the meadow. */
+@media (max-width: 640px) {
+  .page { padding-inline: 8px; }
+  .scene { aspect-ratio: 660 / 560; }
+}
+
+@media (prefers-reduced-motion: no-preference) {
+  .pop { animation: pop 0.35s cubic-bezier(0.3, 1.5, 0.6, 1); }
+}
+
+@keyframes pop { from { scale: 0.3; opacity: 0; } }

@@ -1,15 +1,15 @@
-import ./art/meadow { Meadow }
-import ./art/props { Prop }
-import ./rules/things { Thing }
+import ./game
+import ./story/tableau
+import ./views/nest { Nest }
+import ./views/scene { Scene }
 
 view Page() {
-  <main class="light">
-    <h1>"Three Heads, One Stomach"</h1>
-    <svg viewBox="0 0 1000 560" role="img" aria-label="Every temptation">
-      <Meadow occasion={:breakfast}/>
-      for i, thing in Thing.all key i {
-        <g transform="translate({110 + i % 7 * 130} {180 + i / 7 * 140})"><Prop thing={thing}/></g>
-      }
-    </svg>
-  </main>
+  <div class="page light">
+    <header class="masthead"><h1>"Three Heads, One Stomach"</h1></header>
+    if game.has_hatched {
+      <main><Scene tableau={tableau.at_rest(game.life.pet)} name={game.name}/></main>
+    } else {
+      <Nest/>
+    }
+  </div>
 }

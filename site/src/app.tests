@@ -1,5 +1,25 @@
-import test_tabs { css, open_tab }
+import test_tabs { css, open_tab, role }
 
-test "every temptation is drawn" with test_tabs {
-  expect open_tab("/").count(css("[data-thing]")) == 21
+with test_tabs
+
+test "an egg hatches under the name that it's given, and is still there after a reload" {
+  tab = open_tab("/")
+  tab.type("Name your chimera", " Mabel ")
+  tab.click("Hatch the egg")
+  tab.reload()
+  expect tab.is_visible(role(:img, "Mabel in the meadow")) and tab.count(css(".head")) == 3
+}
+
+test "an egg with no name is called Gerald" {
+  tab = open_tab("/")
+  tab.type("Name your chimera", "  ")
+  tab.click("Hatch the egg")
+  expect tab.is_visible(role(:img, "Gerald in the meadow"))
+}
+
+test "a save that can't be read leads back to the nest" {
+  tab = open_tab("/")
+  tab.store(:local, "chimera", `{"name":"Kit","seed":1,"offers":[["pizza"]]}`)
+  tab.reload()
+  expect tab.is_visible("Hatch the egg")
 }

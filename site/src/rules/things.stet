@@ -1,4 +1,5 @@
 // Everything that a keeper can tempt a chimera with.
+import json { Json }
 import ./heads { Head }
 
 pub type Kind = food | game | bed
@@ -30,6 +31,8 @@ pub table Thing | title: Str    | kind: Kind | portions: Portions | loved_by: He
   hammock       | "Hammock"     | :bed       | 2                  | :snake         | none
   urn           | "Urn"         | :bed       | 2                  | :snake         | some(:goat)
 }
+
+pub Thing is Json
 
 claim every thing: Thing { thing.feared_by != some(thing.loved_by) }
 

@@ -32,6 +32,7 @@ pub fn Trust.new() -> Trust { Trust { levels: [trust_at_hatching; 3] } }
 
 pub fn Trust.level(self, pair: Pair) -> Level { @levels[Int(pair)] }
 pub fn Trust.are_friends(self, pair: Pair) -> Bool { @level(pair) >= friendship }
+pub fn Trust.weakest(self) -> Level { min(@levels[0], min(@levels[1], @levels[2])) }
 
 pub fn Trust.add(edit self, pair: Pair, change: Int) {
   @levels[Int(pair)] = (@level(pair) + change).clamp(0, full_trust)

@@ -1,0 +1,1 @@
+.shadow { fill: var(--ink); opacity: 0.14; }
