@@ -5,6 +5,8 @@
 :root {
   --ink: #38252f;
   --paper: #fffaf0;
+  --good: #24662f;
+  --bad: #ad2a1f;
   --radius: 12px;
   --font-heading: "Iowan Old Style", "Palatino Linotype", Palatino, Georgia, "DejaVu Serif", serif;
   --font-sans: ui-rounded, "Segoe UI", "Liberation Sans", system-ui, sans-serif;
@@ -31,6 +33,15 @@ html, body, .page { background: #f8edd9; color: var(--ink); }
 .sheet { padding: 12px 14px; background: var(--paper); }
 .scene { position: relative; overflow: hidden; aspect-ratio: 1000 / 560; container-type: inline-size; }
 .scene > svg { position: absolute; width: 100%; height: 100%; }
+
+.stage { display: grid; gap: 10px; align-content: start; min-width: 0; }
+
+/* The tray keeps its height whatever is in it, so that the page doesn't jump. */
+.tray { display: flex; flex-direction: column; gap: 8px; min-height: 202px; outline: none; }
+.controls { display: flex; align-items: center; justify-content: end; gap: 8px 16px; margin-top: auto; }
+.controls p { flex: 1; line-height: 1.35; }
+
+h2 { font-family: var(--font-heading); }
 
 .prop-icon { width: var(--icon, 1.5rem); height: var(--icon, 1.5rem); flex: none; }
 

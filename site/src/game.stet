@@ -1,16 +1,50 @@
 // The page's state, and the steps that a keeper can take.
 import storage
-import ./rules/life { History }
+import ./rules/life { Episode, History }
+import ./rules/pet { most_offers }
+import ./rules/things { Thing }
 
 pub const usual_name = "Gerald"
 
-live saved = storage.slot("chimera", History { name: usual_name, seed: 0 })
+live saved =
+  storage.slot("chimera", History { name: usual_name, seed: 0 }, on.outside_change: move_on())
 
 pub live has_hatched = @saved.found is not none
 pub live name = @saved.value.name
 pub live life = @saved.value.replay()
 
+// What's been set out for the next vote, in order.
+pub var offers: List<Thing> = []
+
+// The vote that has just been held. It's saved already, and stays on show until the keeper moves
+// on.
+pub var episode: Episode? = none
+
 pub fn hatch(chosen_name: Str) {
   given = if chosen_name.is_blank() { usual_name } else { chosen_name.trim() }
   @saved.set(History { name: given, seed: Random.below(1_000_000_000) })
+}
+
+pub fn toggle_offer(thing: Thing) {
+  if @offers.has(thing) {
+    @offers.retain(offer => offer != thing)
+  } else if @offers.size < most_offers {
+    @offers.push(thing)
+  }
+}
+
+pub fn call_vote() {
+  if @episode is not none or not @life.pet.can_be_offered(@offers) { return }
+  @episode = Episode(@life.pet, @offers)
+
+  // This goes by the episodes, which leave out any saved offers that couldn't be replayed.
+  @saved.set(History {
+    ..@saved.value,
+    offers: @life.episodes.map(past => past.offers) + [@offers],
+  })
+}
+
+pub fn move_on() {
+  @episode = none
+  @offers = []
 }

@@ -3,6 +3,9 @@ import math { tau }
 import ../rules/heads { Head }
 import ./face { Eyes, Look, Mouth }
 
+// Lists of the heads follow the order in which they sit on the body.
+pub const left_to_right = [Head.goat, Head.lion, Head.snake]
+
 pub view Portrait(head: Head, look: Look = Look {}, growth: F64 = 0.4) {
   <g class="ink {head.name}">
     match head {

@@ -2,10 +2,12 @@
 import ../art/face { Expression, Look }
 import ../rules/calendar { Occasion }
 import ../rules/heads { PerHead, per_head }
+import ../rules/life { Episode }
 import ../rules/mind { Mind }
 import ../rules/pet { Pet }
+import ../rules/tally { Ballots }
 import ../rules/things { Thing }
-import ../rules/trust { Pair, full_trust }
+import ../rules/trust { full_trust }
 
 pub data Tableau {
   occasion: Occasion,
@@ -13,18 +15,64 @@ pub data Tableau {
   wingspan: F64,
   belly: List<Thing>,
   looks: PerHead<Look>,
+  offers: List<Thing>,
+  ballots: Ballots,
+  winner: Thing? = none,
 }
 
-pub fn at_rest(pet: Pet) -> Tableau {
+// Things are set out on the left, then on the right, and then in front.
+pub fn side_of(thing: Thing?, offers: [Thing]) -> Int {
+  match offers.find_where(offer => thing == offer) {
+    some(0) => -1
+    some(1) => 1
+    else => 0
+  }
+}
+
+// Before the vote, each head is eyeing what it wishes for.
+pub fn tempted(pet: Pet, offers: [Thing]) -> Tableau {
+  wishes = per_head(head => pet.mind(head).wish(offers))
   Tableau {
     occasion: pet.occasion(),
     growth: F64(pet.turn) / F64(calendar.turns),
     wingspan: F64(pet.council.trust.weakest()) / F64(full_trust),
     belly: pet.stomach.contents,
-    looks: per_head(head => Look { expression: resting_face(pet.mind(head)) }),
+    looks: per_head(head => Look {
+      expression: tempted_face(pet.mind(head), offers),
+      gaze: side_of(wishes.of(head), offers),
+    }),
+    offers,
+    ballots: wishes,
   }
 }
 
-fn resting_face(mind: Mind) -> Expression {
-  if not mind.is_awake { :asleep } else if mind.is_sulking { :sulky } else { :calm }
+fn tempted_face(mind: Mind, offers: [Thing]) -> Expression {
+  if not mind.is_awake { return :asleep }
+  if offers.any(offer => mind.feeling(offer) == :fears) { return :scared }
+  if mind.is_sulking { return :sulky }
+  if offers.any(offer => mind.feeling(offer) == :loves) { :eager } else { :calm }
+}
+
+pub fn decided(episode: Episode) -> Tableau {
+  Tableau {
+    ..tempted(episode.after, episode.offers),
+    occasion: episode.before.occasion(),
+    looks: per_head(head => Look {
+      expression: final_face(
+        episode.before.mind(head),
+        episode.vote.winner,
+        episode.after.mind(head),
+      ),
+    }),
+    ballots: episode.vote.ballots,
+    winner: episode.vote.winner,
+  }
+}
+
+fn final_face(before: Mind, winner: Thing?, after: Mind) -> Expression {
+  if not before.is_awake { return :asleep }
+  if after.is_sulking { return :sulky }
+  thing = winner else return :calm
+  if thing.kind == :bed { return :asleep }
+  if after.feeling(thing).is_glad() { :happy } else { :calm }
 }

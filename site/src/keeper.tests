@@ -1,0 +1,36 @@
+// Helpers for page tests. Their answers are worked out by hand for the egg with seed 1, which has
+// the usual loves and fears, and likes these:
+//
+//   Lion   egg, boot, cabbage       drum, flute       haystack, hammock
+//   Goat   cream, egg, pepper       flute, pond       box, cave
+//   Snake  thistle, cabbage, steak  butterfly, yarn   haystack, roof
+import json
+import test_tabs { BrowserTab, css, open_tab }
+import ./rules/heads { Head }
+import ./rules/life { History }
+import ./rules/things { Thing }
+
+// Opens the page on that chimera, after these votes.
+pub fn open_kit(offers: List<List<Thing>> = []) -> BrowserTab {
+  tab = open_tab("/")
+  tab.store(:local, "chimera", json.encode(History { name: "Kit", seed: 1, offers }))
+  tab.reload()
+  tab
+}
+
+pub fn set_out(tab: BrowserTab, things: [Thing]) {
+  for thing in things { tab.click(thing.title) }
+}
+
+pub fn hold_vote(tab: BrowserTab, things: [Thing]) {
+  set_out(tab, things)
+  tab.click("Call the vote")
+}
+
+pub fn backers(tab: BrowserTab, thing: Thing) -> List<Head> {
+  Head.all.filter(head => tab.count(css("#offer-{thing.name} [data-head={head.name}]")) == 1)
+}
+
+pub fn face(tab: BrowserTab, head: Head) -> Text? {
+  tab.attribute(css(".head.{head.name}"), "data-expression")
+}

@@ -1,0 +1,58 @@
+// A vote's result, in plain words.
+import ../rules/aftermath { Effect }
+import ../rules/deals { Deal }
+import ../rules/heads { Head }
+import ../rules/life { Episode }
+import ../rules/tally
+import ../rules/trust { Pair }
+
+pub fn headline(episode: Episode) -> Text {
+  (ballots, waits) = (episode.vote.ballots, episode.before.council.waits)
+  thing = episode.vote.winner else return "Nobody voted, so the body stays put."
+  voters = Head.all.filter(head => ballots.of(head) is not none)
+  if tally.tie_breaker(ballots, waits) is some(head) {
+    is_alone = voters.count(voter => waits.of(voter) == waits.of(head)) == 1
+    reason = if is_alone {
+      "has waited longest"
+    } else {
+      "has waited as long as any and hatched first"
+    }
+
+    return "A tie! {head.title} {reason}, so it's {thing.noun()}."
+  }
+
+  ayes = tally.votes_for(ballots, thing)
+  "It's {thing.noun()}, by {ayes.with_noun("vote", "votes")} to {voters.size - ayes}."
+}
+
+// `trust` is the change to each of the pairs that are concerned.
+pub data Note { text: Text, trust: Int }
+
+pub fn note(effect: Effect) -> Note {
+  changes = Pair.all.map(pair => effect.trust_change(pair))
+  Note { text: describe(effect), trust: changes.first_where(change => change != 0) else 0 }
+}
+
+pub fn names(heads: [Head]) -> Text { heads.map(head => head.title).join(" and ") }
+
+fn describe(effect: Effect) -> Text {
+  match effect {
+    :dealt(deal) => describe_deal(deal)
+    :agreed => "All three wanted the same thing, which warms every pair."
+    :outvoted(head, winners, true) =>
+      "{head.title} is dragged into a fear, and sulks at {names(winners)}."
+    :outvoted(head, winners, false) => "{head.title} dislikes it, and sulks at {names(winners)}."
+    :cheered(head) => "{head.title} enjoys it, and stops sulking."
+    :upset(:bellyache) => "It doesn't all fit. The bellyache sours every pair."
+    :upset(:hunger) => "The stomach runs dry. Hunger sours every pair."
+  }
+}
+
+fn describe_deal(deal: Deal) -> Text {
+  (asker, partner) = (deal.request.asker.title, deal.request.partner.title)
+  match deal.terms {
+    :gives_way => "{partner} gives way to {asker}, and earns a favor."
+    :repays => "{asker} calls in a favor, and {partner} pays up."
+    :braves => "{partner} gets over a fear for {asker}, and earns two favors."
+  }
+}

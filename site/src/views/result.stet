@@ -1,0 +1,34 @@
+// What came of a vote.
+import ../game
+import ../rules/aftermath { Effect }
+import ../rules/life { Episode }
+import ../rules/pet { Pet }
+import ../story/report
+
+pub view Result(episode: Episode) {
+  <div class="result">
+    <h2>{report.headline(episode)}</h2>
+    <Notes effects={episode.effects}/>
+  </div>
+  <footer class="controls">
+    <button class="primary" autofocus on.click={game.move_on()}>{next_step(episode.after)}</button>
+  </footer>
+}
+
+fn next_step(pet: Pet) -> Text {
+  if pet.occasion() == :breakfast { "Sleep till morning" } else { "On to {pet.occasion().name}" }
+}
+
+pub view Notes(effects: [Effect]) {
+  <ul class="notes">
+    for i, effect in effects key i {
+      note = report.note(effect)
+      <li>
+        {note.text}
+        if note.trust > 0 { " " <b class="gain">"+{note.trust} trust"</b> }
+        if note.trust < 0 { " " <b class="loss">"−{-note.trust} trust"</b> }
+      </li>
+    }
+    if effects.is_empty() { <li>"No deals, and no hard feelings."</li> }
+  </ul>
+}

@@ -1,0 +1,89 @@
+import test_tabs { css, open_tab }
+import ./keeper { backers, face, hold_vote, open_kit, set_out }
+
+with test_tabs
+
+test "a card says how each head feels, and how much the thing fills" {
+  tab = open_kit()
+  expect tab.texts(css(".temptation b")) == ["Fish", "Cabbage", "Thistle", "Hot pepper"]
+  expect tab.texts(css("#feelings-pepper .feeling"))
+    == ["Goat likes", "Lion dislikes", "Snake loves"]
+  expect tab.texts(css(".temptation small")) == ["fills 2", "fills 2", "fills 1", "fills 1"]
+}
+
+test "a vote needs two or three things, and a thing can be taken back" {
+  tab = open_kit()
+  set_out(tab, [:fish])
+  expect tab.is_disabled("Call the vote")
+  set_out(tab, [:cabbage, :thistle])
+  expect tab.is_disabled("Hot pepper") and not tab.is_disabled("Call the vote")
+  tab.click("Fish")
+  expect not tab.is_disabled("Hot pepper") and tab.count(css(".offer")) == 2
+}
+
+test "the heads back their wishes, and a deal moves a vote and fills the stomach" {
+  tab = open_kit()
+  set_out(tab, [:fish, :cabbage])
+  expect backers(tab, :fish) == [:lion] and backers(tab, :cabbage) == [:goat, :snake]
+  tab.click("Call the vote")
+  expect backers(tab, :fish) == [:lion, :snake] and backers(tab, :cabbage) == [:goat]
+  expect tab.is_visible("It's the fish, by 2 votes to 1.")
+  expect tab.texts(css(".notes li")) == [
+    "Snake gives way to Lion, and earns a favor. +2 trust",
+    "Goat dislikes it, and sulks at Lion and Snake. −1 trust",
+  ]
+  expect face(tab, :lion) == "happy" and face(tab, :goat) == "sulky"
+  expect tab.attribute(css(".won"), "id") == "offer-fish"
+  expect tab.count(css(".belly [data-thing]")) == 3
+    and tab.count(css(".belly [data-thing=fish]")) == 2
+}
+
+test "a tie goes to the eldest at first, and then to the head that has waited longest" {
+  tab = open_kit()
+  hold_vote(tab, [:pepper, :cabbage, :fish])
+  expect tab.is_visible(
+    "A tie! Lion has waited as long as any and hatched first, so it's the fish."
+  )
+  tab.click("On to playtime")
+  hold_vote(tab, [:yarn, :drum, :pond])
+  expect tab.is_visible(
+    "A tie! Goat has waited as long as any and hatched first, so it's the drum."
+  )
+  expect tab.texts(css(".notes li")) == [
+    "Goat enjoys it, and stops sulking.",
+    "Snake is dragged into a fear, and sulks at Goat. −2 trust",
+  ]
+  tab.click("On to supper")
+  hold_vote(tab, [:fish, :thistle, :pepper])
+  expect tab.is_visible("A tie! Snake has waited longest, so it's the hot pepper.")
+}
+
+test "a card warns of a game that the stomach can't pay for" {
+  tab = open_kit([[:thistle, :pepper]])
+  expect tab.texts(css(".temptation small"))
+    == ["burns 3 · too hungry!", "burns 1", "burns 2", "burns 2"]
+}
+
+test "a vote can't be taken back by reloading" {
+  tab = open_kit()
+  hold_vote(tab, [:fish, :cabbage])
+  tab.reload()
+  expect tab.texts(css(".temptation b")) == ["Butterfly", "Yarn", "Drum", "Pond"]
+}
+
+test "a vote in one tab clears what another had set out, and each goes on from the other" {
+  first = open_kit()
+  second = open_tab("/")
+  set_out(second, [:thistle, :pepper])
+  hold_vote(first, [:fish, :cabbage])
+  expect second.count(css(".offer")) == 0
+  hold_vote(second, [:yarn, :drum])
+  expect first.texts(css(".temptation b")) == ["Fish", "Thistle", "Sugar mouse", "Hot pepper"]
+}
+
+test "a game goes on from the last good vote of a save that was tampered with" {
+  tab = open_kit([[:yarn, :drum]])
+  hold_vote(tab, [:fish, :cabbage])
+  tab.click("On to playtime")
+  expect tab.is_visible("Butterfly")
+}
