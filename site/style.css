@@ -47,10 +47,11 @@ h2 { font-family: var(--font-heading); }
 
 button.primary { min-height: 44px; padding-inline: 20px; border: 2px solid var(--ink); box-shadow: 0 3px 0 var(--ink); font-size: 1rem; font-weight: 700; }
 
-/* A phone shows only the middle of the meadow. */
+/* A phone shows only the middle of the meadow, with more sky for the speech bubbles. */
 @media (max-width: 640px) {
   .page { padding-inline: 8px; }
-  .scene { aspect-ratio: 660 / 560; }
+  .scene { aspect-ratio: 660 / 630; }
+  .scene > svg { bottom: 0; height: 89%; overflow: visible; }
 }
 
 @media (prefers-reduced-motion: no-preference) {

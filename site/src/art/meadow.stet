@@ -9,7 +9,7 @@ pub view Meadow(occasion: Occasion) {
         <stop class="horizon" offset="0.7"/>
       </linearGradient>
     </defs>
-    <rect width="1000" height="560" fill="url(#sky)"/>
+    <rect y="-100" width="1000" height="660" fill="url(#sky)"/>
     <g class="stars">
       for i in 1..=40 {
         <circle cx={i * 383 % 1000} cy={i * i * 37 % 290} r={1 + i % 2}/>

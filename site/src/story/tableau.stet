@@ -8,6 +8,7 @@ import ../rules/pet { Pet }
 import ../rules/tally { Ballots }
 import ../rules/things { Thing }
 import ../rules/trust { full_trust }
+import ./script
 
 pub data Tableau {
   occasion: Occasion,
@@ -15,6 +16,7 @@ pub data Tableau {
   wingspan: F64,
   belly: List<Thing>,
   looks: PerHead<Look>,
+  speech: PerHead<Text?>,
   offers: List<Thing>,
   ballots: Ballots,
   winner: Thing? = none,
@@ -41,6 +43,7 @@ pub fn tempted(pet: Pet, offers: [Thing]) -> Tableau {
       expression: tempted_face(pet.mind(head), offers),
       gaze: side_of(wishes.of(head), offers),
     }),
+    speech: per_head(head => some(script.remark(pet, head, offers))),
     offers,
     ballots: wishes,
   }
@@ -64,6 +67,7 @@ pub fn decided(episode: Episode) -> Tableau {
         episode.after.mind(head),
       ),
     }),
+    speech: per_head(head => some(script.last_word(episode, head))),
     ballots: episode.vote.ballots,
     winner: episode.vote.winner,
   }

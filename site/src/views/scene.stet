@@ -6,6 +6,7 @@ import ../art/props { Prop }
 import ../rules/stomach
 import ../rules/things { Kind, Thing }
 import ../story/tableau { Tableau, side_of }
+import ./bubbles { Bubbles }
 
 pub view Scene(tableau: Tableau, name: Str) {
   <div class="scene">
@@ -19,6 +20,7 @@ pub view Scene(tableau: Tableau, name: Str) {
       <g transform="translate(500 452)"><Animal tableau={tableau}/></g>
       for thing in tableau.offers { <Offer thing={thing} tableau={tableau}/> }
     </svg>
+    <Bubbles speech={tableau.speech}/>
   </div>
 }
 
