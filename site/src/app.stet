@@ -4,6 +4,7 @@ import ./views/basket { Basket }
 import ./views/nest { Nest }
 import ./views/result { Result }
 import ./views/scene { Scene }
+import ./views/talks { Talks }
 
 view Page() {
   <div class="page light">
@@ -14,6 +15,7 @@ view Page() {
 
 view Stage() {
   live shown = match game.episode {
+    some(episode) if not game.spoken.is_empty() => tableau.haggled(episode, game.spoken)
     some(episode) => tableau.decided(episode)
     none => tableau.tempted(game.life.pet, game.offers)
   }
@@ -21,7 +23,9 @@ view Stage() {
   <div class="stage">
     <Scene tableau={@shown} name={game.name}/>
     <div class="sheet tray" tabindex="-1">
-      if game.episode is some(episode) {
+      if not game.spoken.is_empty() {
+        <Talks lines={game.spoken}/>
+      } else if game.episode is some(episode) {
         <Result episode={episode}/>
       } else {
         <Basket pet={game.life.pet}/>

@@ -3,8 +3,10 @@ import storage
 import ./rules/life { Episode, History }
 import ./rules/pet { most_offers }
 import ./rules/things { Thing }
+import ./story/haggling { Line }
 
 pub const usual_name = "Gerald"
+const time_per_line = 2s
 
 live saved =
   storage.slot("chimera", History { name: usual_name, seed: 0 }, on.outside_change: move_on())
@@ -19,6 +21,9 @@ pub var offers: List<Thing> = []
 // The vote that has just been held. It's saved already, and stays on show until the keeper moves
 // on.
 pub var episode: Episode? = none
+
+// What has been said of that vote's talks. It's empty again once they're over.
+pub var spoken: List<Line> = []
 
 pub fn hatch(chosen_name: Str) {
   given = if chosen_name.is_blank() { usual_name } else { chosen_name.trim() }
@@ -35,7 +40,9 @@ pub fn toggle_offer(thing: Thing) {
 
 pub fn call_vote() {
   if @episode is not none or not @life.pet.can_be_offered(@offers) { return }
-  @episode = Episode(@life.pet, @offers)
+  held = Episode(@life.pet, @offers)
+  @episode = held
+  play_talks(haggling.lines(held))
 
   // This goes by the episodes, which leave out any saved offers that couldn't be replayed.
   @saved.set(History {
@@ -44,7 +51,24 @@ pub fn call_vote() {
   })
 }
 
+action play_talks(lines: List<Line>) {
+  restart if running
+
+  for line in lines {
+    @spoken.push(line)
+    await sleep(time_per_line)
+  }
+
+  @spoken = []
+}
+
+pub fn skip_talks() {
+  play_talks.stop()
+  @spoken = []
+}
+
 pub fn move_on() {
+  skip_talks()
   @episode = none
   @offers = []
 }

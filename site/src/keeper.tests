@@ -25,6 +25,7 @@ pub fn set_out(tab: BrowserTab, things: [Thing]) {
 pub fn hold_vote(tab: BrowserTab, things: [Thing]) {
   set_out(tab, things)
   tab.click("Call the vote")
+  if tab.is_visible("Skip") { tab.click("Skip") }
 }
 
 pub fn backers(tab: BrowserTab, thing: Thing) -> List<Head> {

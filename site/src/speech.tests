@@ -1,5 +1,5 @@
-import test_tabs { css }
-import ./keeper { face, hold_vote, open_kit, set_out }
+import test_tabs { css, open_tab, wait }
+import ./keeper { backers, face, hold_vote, open_kit, set_out }
 
 with test_tabs
 
@@ -26,4 +26,48 @@ test "the bubbles tell who won, who is sulking and who is owed" {
   tab.click("On to playtime")
   expect tab.texts(css(".bubble.goat")) == ["Goat: I'm fine. I SAID I'm fine."]
   expect tab.texts(css(".bubble.snake")) == ["Snake: About the fish, Lion. No rush. Yet."]
+}
+
+test "the talks play out a line at a time, and nothing is swallowed until they're over" {
+  tab = open_kit()
+  set_out(tab, [:fish, :cabbage])
+  tab.click("Call the vote")
+  expect tab.texts(css(".bubble")) == ["Lion: Goat! Back the fish, and a king owes you."]
+  wait(2s)
+  expect tab.texts(css(".bubble.goat")) == ["Goat: Give up my favorite? We're not that close."]
+  wait(2s)
+  expect tab.texts(css(".bubble")) == ["Lion: Snake! Back the fish, and a king owes you."]
+  expect backers(tab, :fish) == [:lion]
+  wait(2s)
+  expect tab.texts(css(".bubble.snake")) == ["Snake: Sssold. Sign here."]
+  expect backers(tab, :fish) == [:lion, :snake]
+  expect tab.count(css(".talks p")) == 4 and tab.count(css(".belly [data-thing]")) == 1
+  wait(2s)
+  expect tab.is_focused("On to playtime") and tab.count(css(".belly [data-thing]")) == 3
+}
+
+test "a head that calls in a favor says what it was for" {
+  tab = open_kit([[:fish, :cabbage], [:drum, :pond]])
+  set_out(tab, [:thistle, :pepper])
+  tab.click("Call the vote")
+  wait(2s)
+  expect tab.texts(css(".talks p"))
+    == ["Snake: Lion, your debt for the fish is due.", "Lion: A lion keeps his word. Sadly."]
+}
+
+test "talks that are skipped don't come back over the next vote" {
+  tab = open_kit()
+  hold_vote(tab, [:fish, :cabbage])
+  tab.click("On to playtime")
+  wait(3s)
+  expect tab.is_visible("Butterfly") and tab.count(css(".talks")) == 0
+}
+
+test "talks stop when another tab moves the game on" {
+  first = open_kit()
+  set_out(first, [:fish, :cabbage])
+  first.click("Call the vote")
+  hold_vote(open_tab("/"), [:yarn, :drum])
+  wait(3s)
+  expect first.is_visible("Sugar mouse")
 }

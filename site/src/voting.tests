@@ -26,6 +26,7 @@ test "the heads back their wishes, and a deal moves a vote and fills the stomach
   set_out(tab, [:fish, :cabbage])
   expect backers(tab, :fish) == [:lion] and backers(tab, :cabbage) == [:goat, :snake]
   tab.click("Call the vote")
+  tab.click("Skip")
   expect backers(tab, :fish) == [:lion, :snake] and backers(tab, :cabbage) == [:goat]
   expect tab.is_visible("It's the fish, by 2 votes to 1.")
   expect tab.texts(css(".notes li")) == [

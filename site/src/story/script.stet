@@ -9,7 +9,7 @@ import ../rules/things { Thing }
 import ./voices { Cue }
 
 // Counting the day too keeps a head from saying the same thing at every breakfast.
-fn words(pet: Pet, head: Head, cue: Cue) -> Text {
+pub fn words(pet: Pet, head: Head, cue: Cue) -> Text {
   voices.say(head, cue, pet.turn + 3 * (calendar.day(pet.turn) - 1))
 }
 

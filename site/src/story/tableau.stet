@@ -1,13 +1,14 @@
 // What the scene shows at one moment.
 import ../art/face { Expression, Look }
 import ../rules/calendar { Occasion }
-import ../rules/heads { PerHead, per_head }
+import ../rules/heads { Head, PerHead, per_head }
 import ../rules/life { Episode }
 import ../rules/mind { Mind }
 import ../rules/pet { Pet }
 import ../rules/tally { Ballots }
 import ../rules/things { Thing }
 import ../rules/trust { full_trust }
+import ./haggling { Line }
 import ./script
 
 pub data Tableau {
@@ -54,6 +55,30 @@ fn tempted_face(mind: Mind, offers: [Thing]) -> Expression {
   if offers.any(offer => mind.feeling(offer) == :fears) { return :scared }
   if mind.is_sulking { return :sulky }
   if offers.any(offer => mind.feeling(offer) == :loves) { :eager } else { :calm }
+}
+
+// Only the latest request, and its answer if there is one yet, have bubbles.
+pub fn haggled(episode: Episode, spoken: [Line]) -> Tableau {
+  var scene = tempted(episode.before, episode.offers)
+  scene.speech = PerHead { lion: none, goat: none, snake: none }
+  latest_request = (spoken.size - 1) / 2 * 2
+  for i, line in spoken {
+    if line.new_ballot is some(thing) { scene.ballots.of(line.speaker) = thing }
+    if i < latest_request { continue }
+    scene.speech.of(line.speaker) = line.words
+    scene.looks.of(line.listener).gaze = toward(line.listener, line.speaker)
+    scene.looks.of(line.speaker) = Look {
+      expression: line.expression,
+      gaze: toward(line.speaker, line.listener),
+      is_talking: i == spoken.size - 1,
+    }
+  }
+
+  scene
+}
+
+fn toward(head: Head, other: Head) -> Int {
+  if head == :goat or other == :snake { 1 } else { -1 }
 }
 
 pub fn decided(episode: Episode) -> Tableau {
