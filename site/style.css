@@ -14,6 +14,9 @@
 
 html, body, .page { background: #f8edd9; color: var(--ink); }
 
+h1, h2, h3, p { margin: 0; }
+h2, h3 { font-family: var(--font-heading); }
+
 /* Each head has a coat, a darker color for text and a lighter one to go behind it. The offset
    keeps the three from blinking and nodding in time. */
 .lion { --coat: #f6b84c; --accent: #9c4312; --tint: #ffefcc; --offset: -0.3s; }
@@ -21,7 +24,7 @@ html, body, .page { background: #f8edd9; color: var(--ink); }
 .snake { --coat: #6cc786; --accent: #1a6a4b; --tint: #dff5df; --offset: -3.1s; }
 
 /* Every drawing has this outline. */
-.ink { stroke: var(--ink); stroke-width: 3.5; stroke-linecap: round; stroke-linejoin: round; }
+.ink { stroke: var(--ink); stroke-width: var(--outline, 3.5); stroke-linecap: round; stroke-linejoin: round; }
 
 /* The page narrows in a short window, so that the scene and the basket fit on one screen. */
 .page { max-width: clamp(66rem, (100dvh - 310px) * 1.786 + 380px, 92rem); margin: 0 auto; padding: 0 16px 12px; }
@@ -34,14 +37,21 @@ html, body, .page { background: #f8edd9; color: var(--ink); }
 .scene { position: relative; overflow: hidden; aspect-ratio: 1000 / 560; container-type: inline-size; }
 .scene > svg { position: absolute; width: 100%; height: 100%; }
 
+.game { display: grid; grid-template-columns: minmax(0, 1fr) 330px; gap: 10px; }
+
+@media (max-width: 1000px) {
+  .game { grid-template-columns: minmax(0, 1fr); }
+}
+
+.panel > header { display: flex; align-items: baseline; justify-content: space-between; margin-bottom: 8px; border-bottom: 2px dotted #e2d2b8; padding-bottom: 4px; }
+.panel h2 { font-size: 1rem; }
+
 .stage { display: grid; gap: 10px; align-content: start; min-width: 0; }
 
 /* The tray keeps its height whatever is in it, so that the page doesn't jump. */
 .tray { display: flex; flex-direction: column; gap: 8px; min-height: 202px; outline: none; }
 .controls { display: flex; align-items: center; justify-content: end; gap: 8px 16px; margin-top: auto; }
 .controls p { flex: 1; line-height: 1.35; }
-
-h2 { font-family: var(--font-heading); }
 
 .prop-icon { width: var(--icon, 1.5rem); height: var(--icon, 1.5rem); flex: none; }
 

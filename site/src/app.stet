@@ -4,12 +4,23 @@ import ./views/basket { Basket }
 import ./views/nest { Nest }
 import ./views/result { Result }
 import ./views/scene { Scene }
+import ./views/standing { Standing }
 import ./views/talks { Talks }
+import ./views/today { Today }
 
 view Page() {
   <div class="page light">
-    <header class="masthead"><h1>"Three Heads, One Stomach"</h1></header>
-    if game.has_hatched { <main><Stage/></main> } else { <Nest/> }
+    <header class="masthead">
+      <h1>"Three Heads, One Stomach"</h1>
+      if game.has_hatched and not game.pet_at_vote.is_grown() {
+        <Today name={game.name} pet={game.pet_at_vote}/>
+      }
+    </header>
+    if game.has_hatched {
+      <main class="game"><Stage/><Standing pet={game.pet_as_told}/></main>
+    } else {
+      <Nest/>
+    }
   </div>
 }
 

@@ -25,6 +25,12 @@ pub var episode: Episode? = none
 // What has been said of that vote's talks. It's empty again once they're over.
 pub var spoken: List<Line> = []
 
+// The pet as it was when the vote on show began, or as it is if there's none.
+pub live pet_at_vote = @episode?.before else @life.pet
+
+// The figures mustn't give a result away while its talks are still playing.
+pub live pet_as_told = if @spoken.is_empty() { @life.pet } else { @pet_at_vote }
+
 pub fn hatch(chosen_name: Str) {
   given = if chosen_name.is_blank() { usual_name } else { chosen_name.trim() }
   @saved.set(History { name: given, seed: Random.below(1_000_000_000) })

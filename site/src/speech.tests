@@ -71,3 +71,19 @@ test "talks stop when another tab moves the game on" {
   wait(3s)
   expect first.is_visible("Sugar mouse")
 }
+
+test "the bubbles sit side by side inside the scene, on a laptop and on a phone" {
+  tab = open_kit([[:fish, :cabbage]])
+  set_out(tab, [:yarn, :drum])
+  for width in [1280, 360] {
+    tab.resize(width, 800)
+    wait(1s)
+    scene = tab.bounding_box(css(".scene"))
+    goat = tab.bounding_box(css(".bubble.goat"))
+    lion = tab.bounding_box(css(".bubble.lion"))
+    snake = tab.bounding_box(css(".bubble.snake"))
+    expect goat.x + goat.width <= lion.x and lion.x + lion.width <= snake.x
+    expect [goat, lion, snake].all(bubble => bubble.y >= scene.y)
+    expect not tab.overflows_horizontally(css("html"))
+  }
+}

@@ -1,6 +1,6 @@
 .bubbles {
   position: absolute; inset: 0 11% 76%;
-  display: grid; grid-template: "goat lion snake" 100% / repeat(3, minmax(0, 1fr)); gap: 1.2cqw; align-items: end;
+  display: grid; grid-template: "goat lion snake" 100% / 1fr 1fr 1fr; gap: 1.2cqw; align-items: end;
 }
 
 .bubble {

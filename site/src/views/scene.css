@@ -12,7 +12,7 @@
 [data-side="0"] > .prize { scale: 0.95; }
 
 .backer { translate: 0 66px; }
-[data-side="0"] > .backer { translate: 112px 28px; }
+[data-side="0"] > .backer { translate: 100px 28px; }
 .backer circle { fill: var(--tint); stroke-width: 2.5; }
 
 /* The winner is carried back to the middle, to be swallowed, played with or slept in. */
@@ -20,7 +20,7 @@
 .won > .backer { translate: 0 66px; }
 .won > .prize { transition: scale 0.6s 1.2s, translate 0.6s 1.2s; }
 .won.food > .prize { scale: 0; translate: 0 -84px; }
-.won.bed > .prize { scale: 3 2.1; translate: 0 -76px; }
+.won.bed > .prize { --outline: 1.5; scale: 2.9 1.9; translate: 0 -62px; }
 
 @media (prefers-reduced-motion: no-preference) {
   .fetching { animation: fetch 1.4s ease-in-out; }

@@ -1,0 +1,60 @@
+import test_tabs { css }
+import ./keeper { face, open_kit, set_out }
+
+with test_tabs
+
+test "the figures change when the talks end, and not before" {
+  tab = open_kit()
+  set_out(tab, [:fish, :cabbage])
+  tab.click("Call the vote")
+  expect tab.texts(css(".pair b")) == ["4", "4", "4"] and tab.is_visible("All square")
+  expect tab.is_visible("1 of 6 full")
+
+  tab.click("Skip")
+  expect tab.texts(css(".pair p")) == ["Lion and Goat 3", "Lion and Snake 6", "Goat and Snake 3"]
+  expect tab.attribute(css("#trust-lion_snake .fill"), "style") is some(style)
+    and style.contains("30%")
+  expect tab.texts(css(".queue li")) == ["Goat waited 1", "Snake waited 1", "Lion waited 0"]
+  expect tab.is_visible("3 of 6 full") and tab.count(css("#stomach [data-thing=fish]")) == 2
+}
+
+test "a favor is drawn from its debtor to its creditor, with what it was for" {
+  tab = open_kit([[:fish, :cabbage]])
+  expect tab.is_visible("1 owed · 1 due")
+  expect tab.texts(css(".account")) == ["owes 0 · due 0", "owes 1 · due 0", "owes 0 · due 1"]
+  expect tab.attribute(css("#favors svg"), "aria-label") == "Lion owes Snake for the fish."
+  expect tab.count(css(".debt")) == 1 and tab.count(css(".debt.lion [data-thing=fish]")) == 1
+
+  // Snake is below Lion and to its right.
+  expect tab.attribute(css(".debt"), "transform") is some(transform)
+    and transform.contains("rotate(53")
+}
+
+test "a favor that's been called in is struck out" {
+  tab = open_kit([[:fish, :cabbage], [:drum, :pond], [:thistle, :pepper]])
+  expect tab.is_visible("0 owed · 0 due") and tab.count(css(".debt")) == 0
+}
+
+test "the day moves on only when the keeper does" {
+  tab = open_kit()
+  keeper.hold_vote(tab, [:fish, :cabbage])
+  expect tab.texts(css("[aria-current=step]")) == ["Breakfast"]
+  tab.click("On to playtime")
+  expect tab.texts(css("[aria-current=step]")) == ["Playtime"]
+}
+
+test "the day's plan tells of a nap, and the napping head has no vote" {
+  tab = open_kit([
+    [:fish, :cabbage],
+    [:drum, :pond],
+    [:thistle, :pepper],
+    [:haystack, :roof],
+    [:cream, :thistle],
+    [:flute, :yarn],
+  ])
+  expect tab.texts(css(".today p")) == ["Day 2 of 7 Kit the hatchling"]
+  expect tab.texts(css(".today li")) == ["Breakfast", "Playtime", "Supper Snake naps", "Bedtime"]
+  set_out(tab, [:egg, :boot])
+  expect face(tab, :snake) == "asleep" and tab.count(css("[data-head=snake]")) == 0
+  expect tab.texts(css("#feelings-egg .feeling")) == ["Goat likes", "Lion likes", "Snake asleep"]
+}
