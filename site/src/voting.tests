@@ -88,3 +88,21 @@ test "a game goes on from the last good vote of a save that was tampered with" {
   tab.click("On to playtime")
   expect tab.is_visible("Butterfly")
 }
+
+test "the hunch says what's ahead and who will ask, which can turn on the order of setting out" {
+  tab = open_kit()
+  set_out(tab, [:fish, :cabbage])
+  expect tab.texts(css("#hunch")) == ["So far the cabbage is ahead. Lion will ask for a deal."]
+  set_out(tab, [:pepper])
+  expect tab.texts(css("#hunch"))
+    == ["So far the fish would win the tie. Goat and Snake will ask for a deal."]
+  set_out(tab, [:pepper, :fish, :thistle])
+  expect tab.texts(css("#hunch")) == ["So far the cabbage is ahead. Nobody will ask for a deal."]
+  set_out(tab, [:cabbage, :cabbage])
+  expect tab.texts(css("#hunch")) == ["So far the thistle is ahead. Nobody will ask for a deal."]
+}
+
+test "the hunch points out a favor that could be called in" {
+  tab = open_kit([[:fish, :cabbage]])
+  expect tab.has_text(css("#hunch"), "If Snake is losing, it can call in a favor from Lion")
+}

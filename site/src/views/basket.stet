@@ -6,13 +6,14 @@ import ../game
 import ../rules/mind { Feeling }
 import ../rules/pet { Pet, most_offers }
 import ../rules/things { Thing }
+import ../story/hunch
 
 pub view Basket(pet: Pet) {
   <div class="cards" role="group" aria-label="The basket">
     for thing in pet.basket() { <Card pet={pet} thing={thing}/> }
   </div>
   <footer class="controls">
-    <p>"Pick two or three things to set out."</p>
+    <p id="hunch" role="status">{hunch.about(pet, game.offers)}</p>
     <button
       class="primary"
       disabled={not pet.can_be_offered(game.offers)}

@@ -1,0 +1,44 @@
+// A word of advice while the keeper chooses. It tells who will ask for a deal, but not the answer.
+import ../rules/deals
+import ../rules/heads { Head, per_head }
+import ../rules/pet { Pet, fewest_offers }
+import ../rules/tally
+import ../rules/things { Thing }
+import ./report
+
+pub fn about(pet: Pet, offers: [Thing]) -> Text {
+  if offers.is_empty() { return "Pick two or three things to set out. {tip(pet)}" }
+  if offers.size < fewest_offers { return "Pick at least one more. {tip(pet)}" }
+
+  council = pet.council
+  wishes = per_head(head => pet.mind(head).wish(offers))
+  leader = tally.winner(wishes, council.waits) else return "Nobody will vote for any of this."
+  asked = deals.requests(council.minds, wishes, council.waits, council.ledger)
+  askers = Head.all.filter(head => asked.any(request => request.asker == head))
+  lead = if tally.tie_breaker(wishes, council.waits) is none {
+    "is ahead"
+  } else {
+    "would win the tie"
+  }
+
+  prospect = if askers.is_empty() { "Nobody will ask" } else { "{report.names(askers)} will ask" }
+  "So far {leader.noun()} {lead}. {prospect} for a deal."
+}
+
+fn tip(pet: Pet) -> Text {
+  awake = Head.all.filter(head => pet.mind(head).is_awake)
+  if awake is [only] {
+    return "Only {only.title} is awake, so there's nobody to argue."
+  }
+
+  debts = pet.council.ledger.favors
+  if debts.first_where(debt => awake.has(debt.debtor) and awake.has(debt.creditor)) is some(favor) {
+    return "If {favor.creditor.title} is losing, it can call in a favor from {favor.debtor.title}, which builds trust."
+  }
+
+  if awake.first_where(head => pet.mind(head).is_sulking) is some(head) {
+    return "{head.title} won't give way until it gets something it likes."
+  }
+
+  "Deals build trust, and a head asks for one when something it loves is losing."
+}
