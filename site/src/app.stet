@@ -1,5 +1,6 @@
 import ./game
 import ./story/tableau
+import ./views/adult { Adult }
 import ./views/basket { Basket }
 import ./views/nest { Nest }
 import ./views/result { Result }
@@ -12,35 +13,38 @@ view Page() {
   <div class="page light">
     <header class="masthead">
       <h1>"Three Heads, One Stomach"</h1>
-      if game.has_hatched and not game.pet_at_vote.is_grown() {
+      if not game.is_at_nest and not game.pet_at_vote.is_grown() {
         <Today name={game.name} pet={game.pet_at_vote}/>
       }
     </header>
-    if game.has_hatched {
-      <main class="game"><Stage/><Standing pet={game.pet_as_told}/></main>
-    } else {
-      <Nest/>
-    }
+    if game.is_at_nest { <Nest/> } else { <Game/> }
   </div>
 }
 
-view Stage() {
+view Game() {
   live shown = match game.episode {
     some(episode) if not game.spoken.is_empty() => tableau.haggled(episode, game.spoken)
     some(episode) => tableau.decided(episode)
+    none if game.life.pet.is_grown() => tableau.grown(game.life.pet)
     none => tableau.tempted(game.life.pet, game.offers)
   }
 
-  <div class="stage">
-    <Scene tableau={@shown} name={game.name}/>
-    <div class="sheet tray" tabindex="-1">
-      if not game.spoken.is_empty() {
-        <Talks lines={game.spoken}/>
-      } else if game.episode is some(episode) {
-        <Result episode={episode}/>
-      } else {
-        <Basket pet={game.life.pet}/>
-      }
+  <main class="game">
+    <div class="stage">
+      <Scene tableau={@shown} name={game.name}/>
+      <Tray/>
     </div>
+    <Standing pet={game.pet_as_told}/>
+  </main>
+}
+
+view Tray() {
+  <div class="sheet tray" tabindex="-1">
+    match game.episode {
+      some(_) if not game.spoken.is_empty() => <Talks lines={game.spoken}/>
+      some(episode) => <Result episode={episode}/>
+      none if game.life.pet.is_grown() => <Adult name={game.name} life={game.life}/>
+      none => <Basket pet={game.life.pet}/>
+    }
   </div>
 }

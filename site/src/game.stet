@@ -31,7 +31,19 @@ pub live pet_at_vote = @episode?.before else @life.pet
 // The figures mustn't give a result away while its talks are still playing.
 pub live pet_as_told = if @spoken.is_empty() { @life.pet } else { @pet_at_vote }
 
+// A pet isn't lost by a visit to the nest, until another egg is hatched there.
+var is_visiting_nest = false
+pub live is_at_nest = @is_visiting_nest or not @has_hatched
+
+pub fn visit_nest() {
+  move_on()
+  @is_visiting_nest = true
+}
+
+pub fn leave_nest() { @is_visiting_nest = false }
+
 pub fn hatch(chosen_name: Str) {
+  leave_nest()
   given = if chosen_name.is_blank() { usual_name } else { chosen_name.trim() }
   @saved.set(History { name: given, seed: Random.below(1_000_000_000) })
 }

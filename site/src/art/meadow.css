@@ -31,3 +31,4 @@
 .grass { fill: var(--grass); }
 .clearing { fill: var(--clearing); }
 .tuft { stroke: var(--trees); stroke-width: 2.5; stroke-linecap: round; }
+.far-below { translate: 0 165px; }

@@ -1,7 +1,7 @@
 // The hillside where the chimera lives. meadow.css colors it for the time of day.
 import ../rules/calendar { Occasion }
 
-pub view Meadow(occasion: Occasion) {
+pub view Meadow(occasion: Occasion, is_far_below: Bool = false) {
   <g class="meadow {occasion.name}">
     <defs>
       <linearGradient id="sky" x2="0" y2="1">
@@ -20,6 +20,26 @@ pub view Meadow(occasion: Occasion) {
       <path d="M40 130a26 26 0 0 1 30-38a38 38 0 0 1 72-4a24 24 0 0 1 30 42z"/>
       <path d="M770 200a22 22 0 0 1 26-32a32 32 0 0 1 60-4a20 20 0 0 1 26 36z"/>
     </g>
+    if is_far_below { <Rainbow/> }
+    <Land is_far_below={is_far_below}/>
+  </g>
+}
+
+view Rainbow() {
+  for i, hue in [355, 30, 52, 130, 205, 265] key hue {
+    <circle
+      cx="500"
+      cy="600"
+      r={470 - i * 20}
+      fill="none"
+      stroke="hsl({hue} 85% 72% / 0.6)"
+      stroke-width="20"
+    />
+  }
+}
+
+view Land(is_far_below: Bool) {
+  <g class.far-below={is_far_below}>
     <path
       class="mountains"
       d="M0 350L110 268l70 48l70-56L390 366l110-50l120 52L770 276l70 50l70-36l90 60V560H0z"

@@ -1,6 +1,7 @@
 // What the scene shows at one moment.
 import ../art/face { Expression, Look }
 import ../rules/calendar { Occasion }
+import ../rules/fate
 import ../rules/heads { Head, PerHead, per_head }
 import ../rules/life { Episode }
 import ../rules/mind { Mind }
@@ -8,6 +9,7 @@ import ../rules/pet { Pet }
 import ../rules/tally { Ballots }
 import ../rules/things { Thing }
 import ../rules/trust { full_trust }
+import ./epilogue
 import ./haggling { Line }
 import ./script
 
@@ -21,6 +23,7 @@ pub data Tableau {
   offers: List<Thing>,
   ballots: Ballots,
   winner: Thing? = none,
+  is_flying: Bool = false,
 }
 
 // Things are set out on the left, then on the right, and then in front.
@@ -104,4 +107,14 @@ fn final_face(before: Mind, winner: Thing?, after: Mind) -> Expression {
   thing = winner else return :calm
   if thing.kind == :bed { return :asleep }
   if after.feeling(thing).is_glad() { :happy } else { :calm }
+}
+
+pub fn grown(pet: Pet) -> Tableau {
+  outcome = fate.of(pet.council.trust)
+  Tableau {
+    ..tempted(pet, []),
+    looks: per_head(head => Look { expression: epilogue.farewell(outcome, head).0 }),
+    speech: per_head(head => some(epilogue.farewell(outcome, head).1)),
+    is_flying: outcome == :harmony,
+  }
 }

@@ -4,6 +4,7 @@ form { display: flex; flex-flow: row wrap; align-items: end; gap: 12px 16px; max
 form > div { flex: 10 1 26rem; }
 h2 { margin-bottom: 6px; font-size: 1.3rem; }
 label { flex: 1 1 10rem; }
+.second-thoughts { flex-basis: 100%; font-weight: 700; }
 button { align-self: end; }
 
 @media (prefers-reduced-motion: no-preference) {

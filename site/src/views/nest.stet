@@ -31,6 +31,14 @@ pub view Nest() {
         "Name your chimera" <input maxlength="20" placeholder={game.usual_name} value={edit @name}/>
       </label>
       <button class="primary">"Hatch the egg"</button>
+      if game.has_hatched {
+        <p class="second-thoughts">
+          "A new egg takes the place of {game.name}. "
+          <button type="button" class="link" on.click={game.leave_nest()}>
+            "Keep {game.name}"
+          </button>
+        </p>
+      }
     </form>
   </main>
 }

@@ -16,6 +16,7 @@ pub view Result(episode: Episode) {
 }
 
 fn next_step(pet: Pet) -> Text {
+  if pet.is_grown() { return "Meet the adult" }
   if pet.occasion() == :breakfast { "Sleep till morning" } else { "On to {pet.occasion().name}" }
 }
 

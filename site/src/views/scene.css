@@ -22,7 +22,11 @@
 .won.food > .prize { scale: 0; translate: 0 -84px; }
 .won.bed > .prize { --outline: 1.5; scale: 2.9 1.9; translate: 0 -62px; }
 
+.flying { --wingbeat: 0.3s; }
+.flying .shadow { display: none; }
+
 @media (prefers-reduced-motion: no-preference) {
+  .flying .body { animation: hop 0.9s ease-in-out infinite alternate; }
   .fetching { animation: fetch 1.4s ease-in-out; }
   .fetching .body { animation: hop 0.175s 8 alternate; }
   .body.playing, .won.game > .prize { animation: hop 0.3s ease-out infinite alternate; }

@@ -9,14 +9,14 @@ import ../story/tableau { Tableau, side_of }
 import ./bubbles { Bubbles }
 
 pub view Scene(tableau: Tableau, name: Str) {
-  <div class="scene">
+  <div class="scene" class.flying={tableau.is_flying}>
     <svg
       viewBox="0 0 1000 560"
       preserveAspectRatio="xMidYMax slice"
       role="img"
       aria-label="{name} in the meadow"
     >
-      <Meadow occasion={tableau.occasion}/>
+      <Meadow occasion={tableau.occasion} is_far_below={tableau.is_flying}/>
       <g transform="translate(500 452)"><Animal tableau={tableau}/></g>
       for thing in tableau.offers { <Offer thing={thing} tableau={tableau}/> }
     </svg>

@@ -1,0 +1,42 @@
+// A simulated keeper, for tests that need a whole week.
+import random
+import ./life { History }
+import ./pet { Pet }
+import ./things { Thing }
+import ./trust { Pair }
+
+// These are how many of the 36 arrangements of a basket the keeper considers.
+pub const careless = 1
+pub const careful = 36
+
+fn arrangements(basket: [Thing]) -> List<List<Thing>> {
+  var found = List<List<Thing>>()
+  for first in basket {
+    for second in basket.filter(thing => thing != first) {
+      found.push([first, second])
+      for third in basket.filter(thing => thing != first and thing != second) {
+        found.push([first, second, third])
+      }
+    }
+  }
+
+  found
+}
+
+// The keeper looks one vote ahead, and minds the weakest pair most.
+fn worth(take pet: Pet, offers: [Thing]) -> Int {
+  _ = pet.tempt(offers)
+  -Pair.all.sum(pair => (30 - pet.council.trust.level(pair)).pow(2))
+}
+
+pub fn raise(seed: Int, considered: Size) -> History {
+  var history = History { name: "Kit", seed }, pet = Pet(seed), rng = random.new(seed)
+  while not pet.is_grown() {
+    ideas = rng.sample(arrangements(pet.basket()), considered)
+    best = ideas.max_by(offers => worth(pet, offers)) else panic("no ideas")
+    _ = pet.tempt(best)
+    history.offers.push(best)
+  }
+
+  history
+}

@@ -1,0 +1,51 @@
+import test_tabs { css, role }
+import ./keeper { hold_vote, open_kit }
+import ./rules/robot
+
+with test_tabs
+
+test "a week that just reaches 15 trust ends in flight, with figures that match its reports" {
+  set_time_limit(120s)
+  tab = open_kit()
+  var notes = List<Text>()
+  for turn, offers in robot.raise(1, 6).offers {
+    hold_vote(tab, offers)
+    notes.append(tab.texts(css(".notes li")))
+    next_steps = ["On to playtime", "On to supper", "On to bedtime", "Sleep till morning"]
+    tab.click(if turn == 27 { "Meet the adult" } else { next_steps[turn % 4] })
+  }
+
+  expect tab.texts(css(".pair b")) == ["20", "18", "15"]
+  expect tab.is_visible("Kit the Three-Part Harmony") and tab.count(css(".flying")) == 1
+  expect not tab.is_visible("Call the vote")
+
+  fears = notes.count(note => note.contains("earns two favors"))
+  figures = [
+    notes.count(note => note.contains("earns a favor")) + 2 * fears,
+    notes.count(note => note.contains("calls in a favor")),
+    fears,
+    notes.count(note => note.contains("sulks at")),
+    notes.count(note => note.contains("sours every pair")),
+  ]
+  expect tab.texts(css("dd")) == figures.map(figure => "{figure}")
+}
+
+test "a week that neglects one pair ends on the ground, and the story names them" {
+  tab = open_kit(robot.raise(1, 3).offers)
+  expect tab.texts(css(".pair p"))
+    == ["Lion and Goat friends 20", "Lion and Snake friends 13", "Goat and Snake 0"]
+  expect tab.is_visible("Kit the Awkward Sandwich") and tab.count(css(".flying")) == 0
+  expect tab.has_text(css(".epilogue"), "Goat and Snake only speak through Lion")
+}
+
+test "the old pet is kept until another egg is hatched" {
+  tab = open_kit(robot.raise(1, robot.careless).offers)
+  tab.click("Raise another")
+  tab.click("Keep Kit")
+  expect tab.is_visible("Kit the Walking Argument")
+
+  tab.click("Raise another")
+  tab.click("Hatch the egg")
+  expect tab.texts(css(".today p")) == ["Day 1 of 7 Gerald the hatchling"]
+  expect tab.texts(css(".pair b")) == ["4", "4", "4"]
+}
