@@ -32,7 +32,14 @@ h2, h3 { font-family: var(--font-heading); }
 .masthead { display: flex; flex-wrap: wrap; align-items: center; justify-content: center; gap: 4px 20px; min-height: 58px; padding: 6px 0; }
 .masthead h1 { font-size: 1.3rem; }
 
-.sheet, .scene { border: 2px solid var(--ink); border-radius: 18px; }
+.tools { display: flex; }
+.tools button { color: var(--ink); }
+.tools svg { width: 22px; height: 22px; }
+
+dialog.booklet { width: min(42rem, 100vw - 16px); max-width: none; background: var(--paper); font-size: 0.95rem; }
+.booklet > header { display: flex; align-items: center; justify-content: space-between; }
+
+.sheet, .scene, .booklet { border: 2px solid var(--ink); border-radius: 18px; }
 .sheet { padding: 12px 14px; background: var(--paper); }
 .scene { position: relative; overflow: hidden; aspect-ratio: 1000 / 560; container-type: inline-size; }
 .scene > svg { position: absolute; width: 100%; height: 100%; }
@@ -60,6 +67,8 @@ button.primary { min-height: 44px; padding-inline: 20px; border: 2px solid var(-
 /* A phone shows only the middle of the meadow, with more sky for the speech bubbles. */
 @media (max-width: 640px) {
   .page { padding-inline: 8px; }
+  .masthead { column-gap: 4px; justify-content: space-between; }
+  .masthead h1 { font-size: 0.95rem; }
   .scene { aspect-ratio: 660 / 630; }
   .scene > svg { bottom: 0; height: 89%; overflow: visible; }
 }

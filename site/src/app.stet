@@ -8,6 +8,7 @@ import ./views/scene { Scene }
 import ./views/standing { Standing }
 import ./views/talks { Talks }
 import ./views/today { Today }
+import ./views/toolbar { Toolbar }
 
 view Page() {
   <div class="page light">
@@ -16,6 +17,7 @@ view Page() {
       if not game.is_at_nest and not game.pet_at_vote.is_grown() {
         <Today name={game.name} pet={game.pet_at_vote}/>
       }
+      if not game.is_at_nest { <Toolbar/> }
     </header>
     if game.is_at_nest { <Nest/> } else { <Game/> }
   </div>

@@ -25,6 +25,16 @@ pub fn headline(episode: Episode) -> Text {
   "It's {thing.noun()}, by {ayes.with_noun("vote", "votes")} to {voters.size - ayes}."
 }
 
+pub fn roll_call(episode: Episode) -> Text {
+  Head.all
+    .map(head => match episode.vote.ballots.of(head) {
+      some(thing) => "{head.title} voted for {thing.noun()}."
+      none if episode.before.mind(head).is_awake => "{head.title} was too scared to vote."
+      none => "{head.title} was asleep."
+    })
+    .join(" ")
+}
+
 // `trust` is the change to each of the pairs that are concerned.
 pub data Note { text: Text, trust: Int }
 

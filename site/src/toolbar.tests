@@ -1,0 +1,53 @@
+import test_tabs { css }
+import ./keeper { open_kit, set_out }
+
+with test_tabs
+
+test "the diary lists every vote, with the latest first" {
+  tab = open_kit([
+    [:fish, :cabbage],
+    [:drum, :pond],
+    [:thistle, :pepper],
+    [:cave, :urn],
+    [:cream, :mouse],
+  ])
+  tab.click("Diary")
+  expect tab.texts(css(".entry small")) == [
+    "Day 2, breakfast", "Day 1, bedtime", "Day 1, supper", "Day 1, playtime", "Day 1, breakfast",
+  ]
+  expect tab.texts(css(".entry h3"))[..2]
+    == ["It's the cream, by 2 votes to 0.", "It's the cave, by 2 votes to 1."]
+  expect tab.texts(css(".entry p"))[0]
+    == "Lion voted for the cream. Goat voted for the cream. Snake was asleep."
+  expect tab.texts(css(".entry p"))[4]
+    == "Lion voted for the fish. Goat voted for the cabbage. Snake voted for the fish."
+}
+
+test "the diary doesn't give away a vote whose talks are still playing" {
+  tab = open_kit()
+  set_out(tab, [:fish, :cabbage])
+  tab.click("Call the vote")
+  tab.click("Diary")
+  expect tab.has_text(css("dialog"), "Nothing has happened yet.")
+  test_tabs.wait(8s)
+  expect tab.count(css(".entry")) == 1
+}
+
+test "reading the rules leaves what was set out" {
+  tab = open_kit()
+  set_out(tab, [:fish, :cabbage])
+  tab.click("How to play")
+  expect tab.is_visible("at least 15 trust in every pair")
+  tab.press("escape")
+  expect tab.count(css("dialog")) == 0 and tab.count(css(".offer")) == 2
+}
+
+test "a new egg that's hatched during the talks starts clean" {
+  tab = open_kit()
+  set_out(tab, [:fish, :cabbage])
+  tab.click("Call the vote")
+  tab.click("New egg")
+  tab.click("Hatch the egg")
+  test_tabs.wait(3s)
+  expect tab.is_disabled("Call the vote") and tab.count(css(".offer")) == 0
+}

@@ -1,0 +1,3 @@
+.entry { --icon: 48px; display: grid; grid-template-columns: var(--icon) 1fr; gap: 14px; padding-top: 12px; border-top: 2px dotted #e2d2b8; }
+.entry > div { display: grid; grid-column: 2; gap: 3px; }
+h3 { font-size: 1rem; }

@@ -1,0 +1,43 @@
+// The rules, for a player.
+import ../rules/aftermath { trust_earned }
+import ../rules/calendar
+import ../rules/deals { credit_limit }
+import ../rules/fate { flying_trust }
+import ../rules/stomach
+import ../rules/trust { friendship }
+
+pub view Help() {
+  <p>
+    "Finish day {calendar.days} with "
+    <b>"at least {flying_trust} trust in every pair"</b>
+    " of heads, and your chimera will fly."
+  </p>
+  <Topic title="Votes">
+    "Each head that's awake backs the thing it feels best about, or the first that you set out if it can't choose. "
+    "The most votes win. A tie goes to the head that has waited longest for its own wish."
+  </Topic>
+  <Topic title="Favors build trust">
+    "A head asks for a deal when something it loves is losing, or something it fears is winning. "
+    "The head that gives way earns a favor (+{trust_earned(:gives_way)} trust). "
+    "It calls that in when it's next losing to something it likes less (+{trust_earned(:repays)}). "
+    "Nobody gives way to a head that already owes it {credit_limit}. "
+    "If all three gladly agree, every pair gains 1."
+  </Topic>
+  <Topic title="Friends and fears">
+    "At {friendship} trust, two heads are friends. Only a friend will sell its favorite for a new favor, or vote for something it fears. "
+    "That earns two favors, and cures the fear for good (+{trust_earned(:braves)})."
+  </Topic>
+  <Topic title="Sulks">
+    "A head that's outvoted into something it dislikes loses 1 trust with each winner, or 2 for a fear. "
+    "It still pays its debts, but won't give way until it gets something it likes. "
+    "If it goes to bed cross, it sleeps that off and misses breakfast. A sleeping head minds nothing."
+  </Topic>
+  <Topic title="One stomach">
+    "It holds {stomach.capacity} portions. Meals fill it, and games and nights burn it down. "
+    "Eating more than fits, or burning more than there is, costs every pair 1 trust."
+  </Topic>
+}
+
+view Topic(title: Str, children: view()) {
+  <section><h3>{title}</h3><p>children()</p></section>
+}
