@@ -42,7 +42,7 @@ dialog.booklet { width: min(42rem, 100vw - 16px); max-width: none; background: v
 .sheet, .scene, .booklet { border: 2px solid var(--ink); border-radius: 18px; }
 .sheet { padding: 12px 14px; background: var(--paper); }
 .scene { position: relative; overflow: hidden; aspect-ratio: 1000 / 560; container-type: inline-size; }
-.scene > svg { position: absolute; width: 100%; height: 100%; }
+.scene > svg { position: absolute; width: calc(100% + 1px); max-width: none; height: 100%; }
 
 .game { display: grid; grid-template-columns: minmax(0, 1fr) 330px; gap: 10px; }
 

@@ -1,4 +1,5 @@
 import test_tabs { css, open_tab, role }
+import ./keeper
 
 with test_tabs
 
@@ -22,4 +23,9 @@ test "a save that can't be read leads back to the nest" {
   tab.store(:local, "chimera", `{"name":"Kit","seed":1,"offers":[["pizza"]]}`)
   tab.reload()
   expect tab.is_visible("Hatch the egg")
+}
+
+test "no run of clicks and reloads breaks the page" {
+  set_time_limit(120s)
+  keeper.open_kit().run_random_steps(120)
 }

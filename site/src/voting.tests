@@ -106,3 +106,28 @@ test "the hunch points out a favor that could be called in" {
   tab = open_kit([[:fish, :cabbage]])
   expect tab.has_text(css("#hunch"), "If Snake is losing, it can call in a favor from Lion")
 }
+
+test "a double click holds one vote, and leaves its result to be read" {
+  tab = open_kit()
+  set_out(tab, [:cabbage, :thistle])
+  tab.double_click("Call the vote")
+  expect tab.is_visible("It's the cabbage, by 3 votes to 0.")
+  expect tab.texts(css(".pair b")) == ["5", "5", "5"]
+}
+
+test "a card warns of a meal that won't fit, which then costs every pair" {
+  tab = open_kit([
+    [:fish, :thistle],
+    [:butterfly, :yarn],
+    [:fish, :mouse],
+    [:urn, :haystack],
+    [:cream, :steak],
+    [:flute, :yarn],
+  ])
+  expect tab.texts(css("#portions-boot")) == ["fills 3 · too full!"]
+  expect tab.texts(css("#portions-thistle")) == ["fills 1"]
+  hold_vote(tab, [:boot, :thistle])
+  expect tab.texts(css(".notes li"))
+    == ["It doesn't all fit. The bellyache sours every pair. −1 trust"]
+  expect tab.texts(css(".pair b")) == ["1", "6", "5"] and tab.is_visible("6 of 6 full")
+}

@@ -1,5 +1,6 @@
+/* The bubbles rise as the chimera grows. */
 .bubbles {
-  position: absolute; inset: 0 11% 76%;
+  position: absolute; inset: 0 11% calc(73% + var(--growth) * 7%);
   display: grid; grid-template: "goat lion snake" 100% / 1fr 1fr 1fr; gap: 1.2cqw; align-items: end;
 }
 
@@ -21,6 +22,6 @@
 .snake { --tail: 22%; --lean: -24deg; grid-area: snake; justify-self: start; }
 
 @media (max-width: 640px) {
-  .bubbles { inset: 0 4px 69%; }
+  .bubbles { inset: 0 4px calc(65% + var(--growth) * 6%); }
   .bubble { padding: 0.45em; }
 }

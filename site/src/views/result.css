@@ -1,4 +1,4 @@
-.result { padding: 6px 8px 0; font-size: 1rem; }
+.result { --icon: clamp(44px, 7vw, 92px); display: flex; gap: 16px; padding: 6px 8px 0; font-size: 1rem; }
 h2 { margin-bottom: 8px; font-size: 1.25rem; }
 
 .notes { display: grid; gap: 4px; margin: 0; padding: 0; list-style: none; }

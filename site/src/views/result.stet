@@ -1,4 +1,5 @@
 // What came of a vote.
+import ../art/props { PropIcon }
 import ../game
 import ../rules/aftermath { Effect }
 import ../rules/life { Episode }
@@ -7,11 +8,16 @@ import ../story/report
 
 pub view Result(episode: Episode) {
   <div class="result">
-    <h2>{report.headline(episode)}</h2>
-    <Notes effects={episode.effects}/>
+    if episode.vote.winner is some(thing) { <PropIcon thing={thing}/> }
+    <div id="result">
+      <h2>{report.headline(episode)}</h2>
+      <Notes effects={episode.effects}/>
+    </div>
   </div>
   <footer class="controls">
-    <button class="primary" autofocus on.click={game.move_on()}>{next_step(episode.after)}</button>
+    <button class="primary" autofocus aria-describedby="result" on.click={game.move_on()}>
+      {next_step(episode.after)}
+    </button>
   </footer>
 }
 

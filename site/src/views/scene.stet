@@ -9,7 +9,7 @@ import ../story/tableau { Tableau, side_of }
 import ./bubbles { Bubbles }
 
 pub view Scene(tableau: Tableau, name: Str) {
-  <div class="scene" class.flying={tableau.is_flying}>
+  <div class="scene" class.flying={tableau.is_flying} style.--growth={tableau.growth}>
     <svg
       viewBox="0 0 1000 560"
       preserveAspectRatio="xMidYMax slice"
@@ -44,12 +44,16 @@ view Animal(tableau: Tableau) {
 view Offer(thing: Thing, tableau: Tableau) {
   live backers = left_to_right.filter(head => tableau.ballots.of(head) == thing)
 
+  // The winner is brought to the front, so whatever was there moves to the place that it left.
+  live own_side = side_of(thing, tableau.offers)
+  live side = if @own_side == 0 { side_of(tableau.winner, tableau.offers) } else { @own_side }
+
   <g
     id="offer-{thing.name}"
     class="offer {thing.kind.name}"
     class.won={tableau.winner == thing}
     class.lost={tableau.winner is some(other) and other != thing}
-    data-side={side_of(thing, tableau.offers)}
+    data-side={@side}
   >
     <g class="prize"><g class="pop"><Prop thing={thing}/></g></g>
     for i, head in @backers key head {
