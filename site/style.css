@@ -37,6 +37,7 @@ h2, h3 { font-family: var(--font-heading); }
 .tools svg { width: 22px; height: 22px; }
 
 dialog.booklet { width: min(42rem, 100vw - 16px); max-width: none; background: var(--paper); font-size: 0.95rem; }
+.booklet > p { margin-bottom: 1rem; }
 .booklet > header { display: flex; align-items: center; justify-content: space-between; }
 
 .sheet, .scene, .booklet { border: 2px solid var(--ink); border-radius: 18px; }

@@ -29,3 +29,11 @@ test "no run of clicks and reloads breaks the page" {
   set_time_limit(120s)
   keeper.open_kit().run_random_steps(120)
 }
+
+test "the game goes on when the browser won't save it" {
+  tab = keeper.open_kit()
+  tab.set_storage_full(true)
+  keeper.hold_vote(tab, [:fish, :cabbage])
+  tab.click("On to playtime")
+  expect tab.is_visible("Butterfly")
+}

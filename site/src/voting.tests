@@ -131,3 +131,8 @@ test "a card warns of a meal that won't fit, which then costs every pair" {
     == ["It doesn't all fit. The bellyache sours every pair. −1 trust"]
   expect tab.texts(css(".pair b")) == ["1", "6", "5"] and tab.is_visible("6 of 6 full")
 }
+
+test "the hunch warns of a hungry night while there's still a supper to prevent it" {
+  tab = open_kit([[:thistle, :pepper], [:drum, :pond]])
+  expect tab.has_text(css("#hunch"), "The stomach is empty, and the night will burn 2 portions.")
+}

@@ -26,6 +26,11 @@ pub fn about(pet: Pet, offers: [Thing]) -> Text {
 }
 
 fn tip(pet: Pet) -> Text {
+  // By bedtime, it would be too late for the cards to warn of this.
+  if pet.occasion() == :supper and pet.stomach.contents.is_empty() {
+    return "The stomach is empty, and the night will burn {Thing.haystack.portions} portions."
+  }
+
   awake = Head.all.filter(head => pet.mind(head).is_awake)
   if awake is [only] {
     return "Only {only.title} is awake, so there's nobody to argue."

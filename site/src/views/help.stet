@@ -20,12 +20,12 @@ pub view Help() {
     "A head asks for a deal when something it loves is losing, or something it fears is winning. "
     "The head that gives way earns a favor (+{trust_earned(:gives_way)} trust). "
     "It calls that in when it's next losing to something it likes less (+{trust_earned(:repays)}). "
-    "Nobody gives way to a head that already owes it {credit_limit}. "
+    "Nobody gives way to a head that already owes it {credit_limit} favors. "
     "If all three gladly agree, every pair gains 1."
   </Topic>
   <Topic title="Friends and fears">
     "At {friendship} trust, two heads are friends. Only a friend will sell its favorite for a new favor, or vote for something it fears. "
-    "That earns two favors, and cures the fear for good (+{trust_earned(:braves)})."
+    "Facing a fear earns two favors, and cures it for good (+{trust_earned(:braves)})."
   </Topic>
   <Topic title="Sulks">
     "A head that's outvoted into something it dislikes loses 1 trust with each winner, or 2 for a fear. "
