@@ -1,5 +1,5 @@
-// One whole vote, from the wishes through the deals to the count. The brief's rules are claimed
-// here.
+// One whole vote, from the wishes through the deals to the count.
+import ./charter
 import ./deals { Deal, Talks, Terms }
 import ./heads { Head, PerHead, per_head }
 import ./ledger { Favor, Ledger }
@@ -17,55 +17,12 @@ pub data Council {
 
 pub data Vote { wishes: Ballots, talks: Talks, ballots: Ballots, winner: Thing? }
 
-// Only heads that are awake vote, and only for what's on offer. Each one does vote, unless it fears
-// all of that. The winner is the fair one, and there's none only if nobody voted.
-pub spec fn obeys_the_awake(before: Council, offers: [Thing], vote: Vote) -> Bool {
-  (every head: Head {
-    match vote.ballots.of(head) {
-      some(thing) => before.minds.of(head).is_awake and offers.has(thing)
-      none => not before.minds.of(head).is_awake
-        or offers.all(offer => before.minds.of(head).fears.has(offer))
-    }
-  })
-    and match vote.winner {
-      some(thing) => tally.is_fair_winner(vote.ballots, before.waits, thing)
-      none => every head: Head { vote.ballots.of(head) is none }
-    }
-}
-
-// A head that votes for something that it fears comes away with more favors than it had.
-pub spec fn pays_for_fear(before: Council, vote: Vote, after: Ledger) -> Bool {
-  every head: Head {
-    if vote.ballots.of(head) is some(thing) and before.minds.of(head).fears.has(thing) {
-      after.due_to(head) > before.ledger.due_to(head)
-    }
-  }
-}
-
 pub fn Council.decide(edit self, offers: [Thing]) -> Vote {
-  claim obeys_the_awake(old self, offers, result)
-  claim pays_for_fear(old self, result, @ledger)
-
-  // Nobody gives way for nothing. It earns a favor, or pays one back.
-  claim every head: Head {
-    result.ballots.of(head) == (old @minds).of(head).wish(offers)
-      or @ledger.due_to(head) > old @ledger.due_to(head)
-      or @ledger.owed_by(head) < old @ledger.owed_by(head)
-  }
-
-  // Nobody spends a favor, or goes into debt, without getting its wish.
-  claim every head: Head {
-    if @ledger.due_to(head) < old @ledger.due_to(head)
-        or @ledger.owed_by(head) > old @ledger.owed_by(head) {
-      result.winner is not none and result.winner == (old @minds).of(head).wish(offers)
-    }
-  }
-
-  // A head's wait ends when it gets its own wish, and otherwise grows by one.
-  claim every head: Head {
-    is_granted = result.winner is not none and result.winner == (old @minds).of(head).wish(offers)
-    @waits.of(head) == if is_granted { 0 } else { (old @waits).of(head) + 1 }
-  }
+  claim charter.obeys_the_awake(old self, offers, result)
+  claim charter.pays_for_fear(old self, result, @ledger)
+  claim charter.pays_for_giving_way(old self, offers, result, @ledger)
+  claim charter.cheats_nobody(old self, offers, result, @ledger)
+  claim charter.counts_waits(old self, offers, result, @waits)
 
   wishes = per_head(head => @minds.of(head).wish(offers))
   talks = deals.negotiate(deals.requests(@minds, wishes, @waits, @ledger), @minds, @ledger, @trust)

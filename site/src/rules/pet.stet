@@ -1,7 +1,8 @@
 // A whole chimera: the heads that decide, and the body that obeys.
 import ./aftermath { Effect }
 import ./calendar { Occasion, Turn }
-import ./council { Council, Vote, obeys_the_awake, pays_for_fear }
+import ./charter
+import ./council { Council, Vote }
 import ./heads { Head, per_head }
 import ./luck
 import ./mind { Mind }
@@ -39,8 +40,11 @@ pub data Outcome { vote: Vote, effects: List<Effect> }
 
 pub fn Pet.tempt(edit self, offers: [Thing]) -> Outcome {
   require not @is_grown()
-  claim obeys_the_awake(old @council, offers, result.vote)
-  claim pays_for_fear(old @council, result.vote, @council.ledger)
+  claim charter.obeys_the_awake(old @council, offers, result.vote)
+  claim charter.pays_for_fear(old @council, result.vote, @council.ledger)
+  claim charter.pays_for_giving_way(old @council, offers, result.vote, @council.ledger)
+  claim charter.cheats_nobody(old @council, offers, result.vote, @council.ledger)
+  claim charter.counts_waits(old @council, offers, result.vote, @council.waits)
 
   // The body does what won, and nothing else.
   claim match result.vote.winner {
