@@ -1,5 +1,6 @@
 import test_tabs { css }
 import ./keeper { face, open_kit, set_out }
+import ./rules/robot
 
 with test_tabs
 
@@ -39,8 +40,10 @@ test "the day moves on only when the keeper does" {
   tab = open_kit()
   keeper.hold_vote(tab, [:fish, :cabbage])
   expect tab.texts(css("[aria-current=step]")) == ["Breakfast"]
+  expect tab.count(css(".meadow.breakfast")) == 1
   tab.click("On to playtime")
   expect tab.texts(css("[aria-current=step]")) == ["Playtime"]
+  expect tab.count(css(".meadow.playtime")) == 1
 }
 
 test "the day's plan tells of a nap, and the napping head has no vote" {
@@ -57,4 +60,17 @@ test "the day's plan tells of a nap, and the napping head has no vote" {
   set_out(tab, [:egg, :boot])
   expect face(tab, :snake) == "asleep" and tab.count(css("[data-head=snake]")) == 0
   expect tab.texts(css("#feelings-egg .feeling")) == ["Goat likes", "Lion likes", "Snake asleep"]
+}
+
+test "a head that owes both of the others has two arrows, which share out its coins" {
+  tab = open_kit(robot.raise(1, 6).offers[..26])
+  expect tab.texts(css(".account")) == ["owes 1 · due 1", "owes 0 · due 4", "owes 4 · due 0"]
+  expect tab.count(css(".debt.snake")) == 2 and tab.count(css(".debt.snake [data-thing]")) == 4
+}
+
+test "the wings grow with the weakest pair's trust" {
+  tab = open_kit([[:fish, :cabbage]])
+
+  // That's 3 out of 20, on a scale from 0.4 to 1.25.
+  expect tab.count(css(`.wing[transform$="scale(0.53)"]`)) == 2
 }

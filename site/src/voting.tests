@@ -136,3 +136,12 @@ test "the hunch warns of a hungry night while there's still a supper to prevent 
   tab = open_kit([[:thistle, :pepper], [:drum, :pond]])
   expect tab.has_text(css("#hunch"), "The stomach is empty, and the night will burn 2 portions.")
 }
+
+test "things are set out on the left, on the right and in front" {
+  tab = open_kit()
+  set_out(tab, [:pepper, :fish, :thistle])
+  sides = ["pepper", "fish", "thistle"].filter_map(
+    name => tab.attribute(css("#offer-{name}"), "data-side")
+  )
+  expect sides == ["-1", "1", "0"] and tab.texts(css(".place")) == ["2", "3", "1"]
+}

@@ -36,6 +36,7 @@ test "a week that neglects one pair ends on the ground, and the story names them
     == ["Lion and Goat friends 20", "Lion and Snake friends 13", "Goat and Snake 0"]
   expect tab.is_visible("Kit the Awkward Sandwich") and tab.count(css(".flying")) == 0
   expect tab.has_text(css(".epilogue"), "Goat and Snake only speak through Lion")
+  expect tab.texts(css(".bubble.goat")) == ["Goat: Lion, tell that one to move over."]
 }
 
 test "the old pet is kept until another egg is hatched" {
