@@ -1,0 +1,82 @@
+// The hunch before a vote, read together with the talks that follow it.
+import test_tabs { BrowserTab, css, wait }
+import ./keeper { open_kit, set_out }
+
+with test_tabs
+
+// Calls the vote, sits through the talks, and returns all that was said.
+fn hear_talks(tab: BrowserTab) -> List<Text> {
+  tab.click("Call the vote")
+  var heard = List<Text>()
+  while tab.is_visible("Skip") {
+    heard = tab.texts(css(".talks p"))
+    wait(2s)
+  }
+
+  heard
+}
+
+test "the second head is heard asking, even for an excuse that the first was given" {
+  tab = open_kit()
+  set_out(tab, [:fish, :cabbage, :pepper])
+  expect tab.texts(css("#hunch")) == [
+    "So far the fish would win the tie. Goat will ask for a deal, and then Snake if Goat gets none.",
+  ]
+  expect hear_talks(tab) == [
+    "Goat: Oi, Lion. Pick the cabbage and I'll owe you.",
+    "Lion: And give up my favorite? For YOU?",
+    "Snake: Pssst, Lion. A favor for the hot pepper?",
+    "Lion: And give up my favorite? For YOU?",
+  ]
+  expect tab.attribute(css(".won"), "id") == "offer-fish"
+  expect tab.texts(css(".pair b")) == ["3", "3", "4"]
+}
+
+test "the second head isn't promised a turn, and has none if the first gets its deal" {
+  tab = open_kit([[:pepper, :thistle], [:yarn, :pond]])
+  set_out(tab, [:mouse, :pepper, :thistle])
+  expect tab.texts(css("#hunch")) == [
+    "So far the sugar mouse would win the tie. Goat will ask for a deal, and then Lion if Goat gets none.",
+  ]
+  expect hear_talks(tab) == [
+    "Goat: Oi, Lion. Pick the thistle and I'll owe you.",
+    "Lion: Very well. Note how gracious I am.",
+  ]
+  expect tab.attribute(css(".won"), "id") == "offer-thistle"
+  expect tab.texts(css(".pair b")) == ["11", "4", "4"]
+}
+
+test "a head with a favor to call in is named before one that's ahead of it for ties" {
+  tab = open_kit([[:fish, :cabbage], [:butterfly, :drum]])
+  set_out(tab, [:fish, :thistle, :pepper])
+  expect tab.texts(css("#hunch")) == [
+    "So far the thistle would win the tie. Snake will ask for a deal, and then Lion if Snake gets none.",
+  ]
+  expect hear_talks(tab)
+    == ["Snake: Lion, your debt for the fish is due.", "Lion: A lion keeps his word. Sadly."]
+  expect tab.attribute(css(".won"), "id") == "offer-pepper"
+  expect tab.texts(css(".pair b")) == ["1", "9", "1"]
+}
+
+test "a lone asker is named alone, and tries each of the others" {
+  tab = open_kit()
+  set_out(tab, [:fish, :cabbage])
+  expect tab.texts(css("#hunch")) == ["So far the cabbage is ahead. Lion will ask for a deal."]
+  expect hear_talks(tab) == [
+    "Lion: Goat! Back the fish, and a king owes you.",
+    "Goat: Give up my favorite? We're not that close.",
+    "Lion: Snake! Back the fish, and a king owes you.",
+    "Snake: Sssold. Sign here.",
+  ]
+  expect tab.attribute(css(".won"), "id") == "offer-fish"
+  expect tab.texts(css(".pair b")) == ["3", "6", "3"]
+}
+
+test "there are no talks when the hunch says that nobody will ask" {
+  tab = open_kit()
+  set_out(tab, [:cabbage, :thistle])
+  expect tab.texts(css("#hunch")) == ["So far the cabbage is ahead. Nobody will ask for a deal."]
+  expect hear_talks(tab).is_empty()
+  expect tab.attribute(css(".won"), "id") == "offer-cabbage"
+  expect tab.texts(css(".pair b")) == ["5", "5", "5"]
+}
