@@ -9,7 +9,7 @@ import ./trust { Pair }
 pub const careless = 1
 pub const careful = 36
 
-fn arrangements(basket: [Thing]) -> List<List<Thing>> {
+pub fn arrangements(basket: [Thing]) -> List<List<Thing>> {
   var found = List<List<Thing>>()
   for first in basket {
     for second in basket.filter(thing => thing != first) {

@@ -7,6 +7,7 @@ import ../rules/robot
 import ../rules/tally { Ballots }
 import ../rules/things { Thing }
 import ./haggling
+import ./hunch
 import ./report
 import ./tableau
 import ./voices
@@ -14,6 +15,44 @@ import ./voices
 test "in any week, the talks that are shown end with the ballots that were counted" (seed: Int) {
   for episode in robot.raise(seed, 2).replay().episodes {
     expect tableau.haggled(episode, haggling.lines(episode)).ballots == episode.vote.ballots
+  }
+}
+
+// Reads a hunch as a player would. Each head that it names will ask, in that order, except that
+// "if Goat gets none" lets off the others when Goat gets a deal.
+fn foretold(hunch_text: Str, dealmaker: Head?) -> List<Head> {
+  named = Head.all
+    .filter(head => hunch_text.contains(head.title))
+    .sorted_by(head => hunch_text.cut_text(head.title).0.size)
+  if named is [first, _]
+      and first == dealmaker
+      and hunch_text.contains("if {first.title} gets none") {
+    return [first]
+  }
+
+  named
+}
+
+// Returns the heads that are heard asking, one for each turn that a head takes.
+fn heard_asking(episode: Episode) -> List<Head> {
+  var askers = List<Head>()
+  for exchange in haggling.lines(episode).chunks(2) {
+    (question, answer) = (exchange[0], exchange[1])
+    expect answer.speaker == question.listener and answer.listener == question.speaker
+    if askers.last() != question.speaker { askers.push(question.speaker) }
+  }
+
+  askers
+}
+
+test "whatever is set out, the heads ask just as the hunch foretold, and are answered" (seed: Int) {
+  for past in robot.raise(seed, 2).replay().episodes {
+    pet = past.before
+    for offers in robot.arrangements(pet.basket()) {
+      episode = Episode(pet, offers)
+      dealmaker = episode.vote.talks.deal?.request.asker
+      expect heard_asking(episode) == foretold(hunch.about(pet, offers), dealmaker)
+    }
   }
 }
 
