@@ -34,6 +34,8 @@ These are **proved** of every vote. Most of them are stated in site/src/rules/ch
 These are **only tested**:
 
 - That deals are made at all, who asks whom, and when a head refuses.
+- That the hint comes true: the heads are heard asking as it said they would, in its order, and no
+  other head asks. A test tries all that could be set out at each vote of a week, on random eggs.
 - Changes of trust, sulks, naps, cured fears and what's in the basket.
 - Saving and replaying a game, also in two tabs.
 - All that the page says and draws. Tests read back the cards, bubbles, results, figures, diary and
@@ -47,6 +49,13 @@ These are **only tested**:
 - To give way is to change your vote. A head that's simply outvoted earns nothing, and the other
   heads can drag it into something that it fears, at a cost in trust.
 - A head that gives way, or is asleep, goes on waiting, and so moves up the queue for ties.
+- A head that can call in a favor speaks first, and otherwise heads ask in the order for ties. A
+  favor can't be called in from a head that's asleep, or that fears the thing. The first deal ends
+  the talks.
+- So where two heads want a deal, the hint (`hunch` in the code) promises only the first, whatever
+  the answers will be: "Goat will ask for a deal, and then Snake if Goat gets none."
+- Every head that asks is heard, and so is an answer. The talks leave out a refusal only if the same
+  asker has had that excuse already.
 - Trust runs from 0 to 20, and a change that would go past either end stops there.
 - A save holds only the name, the egg's seed and what was set out, and is replayed when the page
   opens. So a change to the rules also changes the games that people have saved.

@@ -94,8 +94,9 @@ test "the hunch says what's ahead and who will ask, which can turn on the order 
   set_out(tab, [:fish, :cabbage])
   expect tab.texts(css("#hunch")) == ["So far the cabbage is ahead. Lion will ask for a deal."]
   set_out(tab, [:pepper])
-  expect tab.texts(css("#hunch"))
-    == ["So far the fish would win the tie. Goat and Snake will ask for a deal."]
+  expect tab.texts(css("#hunch")) == [
+    "So far the fish would win the tie. Goat will ask for a deal, and then Snake if Goat gets none.",
+  ]
   set_out(tab, [:pepper, :fish, :thistle])
   expect tab.texts(css("#hunch")) == ["So far the cabbage is ahead. Nobody will ask for a deal."]
   set_out(tab, [:cabbage, :cabbage])

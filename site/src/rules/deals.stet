@@ -26,7 +26,8 @@ pub data Refusal { request: Request, excuse: Excuse }
 // Any deal makes a majority, so there's never a second.
 pub data Talks { refusals: List<Refusal> = [], deal: Deal? = none }
 
-// Returns what each head that stands to lose would ask, from the one that has waited longest.
+// Returns what each head that stands to lose would ask, in the order of speaking. Old favors are
+// called in before any new one is offered, and otherwise the head that has waited longest is first.
 pub fn requests(
   minds: PerHead<Mind>,
   wishes: Ballots,
@@ -37,8 +38,8 @@ pub fn requests(
     wishes.of(request.asker) == request.thing and minds.of(request.partner).is_awake
   }
 
-  var found = List<Request>()
-  leader = tally.winner(wishes, waits) else return found
+  leader = tally.winner(wishes, waits) else return []
+  var demands = List<Request>(), pleas = List<Request>()
   for asker in tally.queue(waits) {
     mind = minds.of(asker)
     thing = wishes.of(asker) else continue
@@ -49,12 +50,22 @@ pub fn requests(
     for partner in asker.others() {
       if minds.of(partner).is_awake and (is_desperate or ledger.debt(partner, asker) > 0) {
         costs_a_love = wishes.of(partner) is some(own) and minds.of(partner).feeling(own) == :loves
-        found.push(Request { asker, partner, thing, costs_a_love })
+        request = Request { asker, partner, thing, costs_a_love }
+        if is_binding(request, minds.of(partner), ledger) {
+          demands.push(request)
+        } else {
+          pleas.push(request)
+        }
       }
     }
   }
 
-  found
+  demands + pleas
+}
+
+// A debt binds even a sulking head, but it never buys a vote for something that's feared.
+fn is_binding(request: Request, mind: Mind, ledger: Ledger) -> Bool {
+  ledger.debt(request.partner, request.asker) > 0 and mind.feeling(request.thing) != :fears
 }
 
 type Answer = yes(Terms) | no(Excuse)
@@ -64,8 +75,7 @@ fn answer(request: Request, mind: Mind, ledger: Ledger, trust: Trust) -> Answer 
   is_afraid = mind.feeling(thing) == :fears
   are_friends = trust.are_friends(Pair.between(asker, partner))
 
-  // A debt binds even a sulking head, but it never buys a vote for something that's feared.
-  if ledger.debt(partner, asker) > 0 and not is_afraid { return :yes(:repays) }
+  if is_binding(request, mind, ledger) { return :yes(:repays) }
   if is_afraid and not are_friends { return :no(:afraid) }
   if mind.is_sulking { return :no(:sulking) }
   if ledger.debt(asker, partner) >= credit_limit { return :no(:owed_too_much) }
@@ -73,18 +83,12 @@ fn answer(request: Request, mind: Mind, ledger: Ledger, trust: Trust) -> Answer 
   :yes(if is_afraid { :braves } else { :gives_way })
 }
 
-// Old favors are called in before any new one is offered.
+// Puts the requests in the order given, until one is granted.
 pub fn negotiate(asked: [Request], minds: PerHead<Mind>, ledger: Ledger, trust: Trust) -> Talks {
   claim if result.deal is some(Deal { request, terms }) {
     asked.has(request)
       and (terms == :braves) == minds.of(request.partner).fears.has(request.thing)
       and (terms != :repays or ledger.debt(request.partner, request.asker) > 0)
-  }
-
-  for request in asked {
-    if answer(request, minds.of(request.partner), ledger, trust) is :yes(:repays) {
-      return Talks { deal: Deal { request, terms: :repays } }
-    }
   }
 
   var refusals = List<Refusal>()

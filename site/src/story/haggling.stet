@@ -19,11 +19,12 @@ pub data Line {
 pub fn lines(episode: Episode) -> List<Line> {
   (pet, talks) = (episode.before, episode.vote.talks)
   var spoken = List<Line>()
-  var heard = Set<Excuse>()
+  var heard = Set<(Head, Excuse)>()
   for refusal in talks.refusals {
-    // It's dull to hear the same excuse twice in one vote.
-    if heard.has(refusal.excuse) { continue }
-    heard.add(refusal.excuse)
+    // It's dull to hear one asker get the same excuse twice.
+    rebuff = (refusal.request.asker, refusal.excuse)
+    if heard.has(rebuff) { continue }
+    heard.add(rebuff)
     expression: Expression = if refusal.excuse == :afraid { :scared } else { :sulky }
     spoken.push(ask(pet, refusal.request))
     spoken.push(reply(pet, refusal.request, :refuses(refusal.excuse), expression))

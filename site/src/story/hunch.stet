@@ -1,10 +1,9 @@
 // A word of advice while the keeper chooses. It tells who will ask for a deal, but not the answer.
-import ../rules/deals
+import ../rules/deals { Request }
 import ../rules/heads { Head, per_head }
 import ../rules/pet { Pet, fewest_offers }
 import ../rules/tally
 import ../rules/things { Thing }
-import ./report
 
 pub fn about(pet: Pet, offers: [Thing]) -> Text {
   if offers.is_empty() { return "Pick two or three things to set out. {tip(pet)}" }
@@ -14,15 +13,23 @@ pub fn about(pet: Pet, offers: [Thing]) -> Text {
   wishes = per_head(head => pet.mind(head).wish(offers))
   leader = tally.winner(wishes, council.waits) else return "Nobody will vote for any of this."
   asked = deals.requests(council.minds, wishes, council.waits, council.ledger)
-  askers = Head.all.filter(head => asked.any(request => request.asker == head))
   lead = if tally.tie_breaker(wishes, council.waits) is none {
     "is ahead"
   } else {
     "would win the tie"
   }
 
-  prospect = if askers.is_empty() { "Nobody will ask" } else { "{report.names(askers)} will ask" }
-  "So far {leader.noun()} {lead}. {prospect} for a deal."
+  "So far {leader.noun()} {lead}. {prospect(asked)}"
+}
+
+// Some head is winning, so at most two want a deal. The second may never ask, since a deal ends the
+// talks.
+fn prospect(asked: [Request]) -> Text {
+  askers = asked.map(request => request.asker)
+  first = askers.first() else return "Nobody will ask for a deal."
+  promise = "{first.title} will ask for a deal"
+  second = askers.first_where(head => head != first) else return "{promise}."
+  "{promise}, and then {second.title} if {first.title} gets none."
 }
 
 fn tip(pet: Pet) -> Text {
