@@ -1,4 +1,5 @@
 // All that's left to chance. It follows from the egg's seed, so a life can be replayed exactly.
+// Draw only by `below`, `sample` and `shuffle`, which stay the same from one Stet to the next.
 import random
 import ./calendar { Turn }
 import ./heads { Head }
@@ -44,5 +45,6 @@ pub fn napper(seed: Int, turn: Turn) -> Head? {
   day = calendar.day(turn)
   var rng = dice(seed, :nap, day)
   naptime: calendar.Occasion = if rng.below(2) == 0 { :playtime } else { :supper }
-  if day > 1 and calendar.occasion(turn) == naptime { rng.choice(Head.all) } else { none }
+  if day == 1 or calendar.occasion(turn) != naptime { return none }
+  Head.all[rng.below(Head.all.size)]
 }
