@@ -7,6 +7,8 @@ pub table Head | title: Str {
   snake        | "Snake"
 }
 
+claim Int(Head.lion) < Int(Head.goat) < Int(Head.snake)
+
 pub fn Head.others(self) -> [Head; 2] {
   claim every head: Head { result.has(head) == (head != self) }
 

@@ -9,6 +9,8 @@ pub type Ballots = PerHead<Thing?>
 pub type Waits = PerHead<Int>
 
 pub fn votes_for(ballots: Ballots, thing: Thing) -> Int {
+  claim result == [ballots.lion, ballots.goat, ballots.snake].count(ballot => ballot == thing)
+
   Head.all.count(head => ballots.of(head) == thing)
 }
 
@@ -28,18 +30,24 @@ spec fn goes_before(waits: Waits, a: Head, b: Head) -> Bool {
   waits.of(a) > waits.of(b) or (waits.of(a) == waits.of(b) and Int(a) < Int(b))
 }
 
-// The brief's rule. The winner has a vote, nothing has more, and one of its voters has waited at
-// least as long as any head that voted for something with as many.
+// The brief's rule. The winner has a vote, and nothing has more. Of all the heads that voted for
+// something with as many, one of its voters has waited longest, or as long and hatched earlier.
 pub spec fn is_fair_winner(ballots: Ballots, waits: Waits, thing: Thing) -> Bool {
   (every rival: Thing { votes_for(ballots, rival) <= votes_for(ballots, thing) })
     and any backer: Head {
       ballots.of(backer) == thing and every other: Head {
         if ballots.of(other) is some(rival)
             and votes_for(ballots, rival) == votes_for(ballots, thing) {
-          waits.of(backer) >= waits.of(other)
+          other == backer or goes_before(waits, backer, other)
         }
       }
     }
+}
+
+// The rule leaves the count no choice.
+pub proof fn one_winner_is_fair(ballots: Ballots, waits: Waits, a: Thing, b: Thing) {
+  require is_fair_winner(ballots, waits, a) and is_fair_winner(ballots, waits, b)
+  claim a == b
 }
 
 pub fn winner(ballots: Ballots, waits: Waits) -> Thing? {
@@ -50,8 +58,24 @@ pub fn winner(ballots: Ballots, waits: Waits) -> Thing? {
   ballots.of(try first_voter(ballots, waits))
 }
 
+spec fn is_tied(ballots: Ballots) -> Bool {
+  any a: Head {
+    any b: Head {
+      ballots.of(a) is some(one)
+        and ballots.of(b) is some(other)
+        and one != other
+        and votes_for(ballots, one) == votes_for(ballots, other)
+    }
+  }
+}
+
 // The head whose wait settled the vote, if it was tied.
 pub fn tie_breaker(ballots: Ballots, waits: Waits) -> Head? {
+  claim (result is not none) == is_tied(ballots)
+  claim if result is some(head) {
+    ballots.of(head) is some(thing) and is_fair_winner(ballots, waits, thing)
+  }
+
   voters = Head.all.count(head => ballots.of(head) is not none)
   if voters < 2 or majority(ballots) is not none { return none }
   first_voter(ballots, waits)
