@@ -19,6 +19,9 @@ pub data Vote { wishes: Ballots, talks: Talks, ballots: Ballots, winner: Thing? 
 
 pub fn Council.decide(edit self, offers: [Thing]) -> Vote {
   claim charter.obeys_the_awake(old self, offers, result)
+  claim charter.keeps_the_deal(old self, offers, result)
+  claim charter.keeps_the_books(old @ledger, result.talks.deal, @ledger)
+  claim charter.earns_every_favor(old self, offers, result, @ledger)
   claim charter.pays_for_fear(old self, result, @ledger)
   claim charter.pays_for_giving_way(old self, offers, result, @ledger)
   claim charter.cheats_nobody(old self, offers, result, @ledger)

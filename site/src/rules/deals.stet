@@ -35,7 +35,9 @@ pub fn requests(
   ledger: Ledger,
 ) -> List<Request> {
   claim every request in result {
-    wishes.of(request.asker) == request.thing and minds.of(request.partner).is_awake
+    wishes.of(request.asker) == request.thing
+      and minds.of(request.partner).is_awake
+      and wishes.of(request.partner) != request.thing
   }
 
   leader = tally.winner(wishes, waits) else return []

@@ -21,6 +21,14 @@ pub fn Ledger.due_to(self, head: Head) -> Int { @favors.count(favor => favor.cre
 pub proof fn favors_balance(ledger: Ledger) {
   claim ledger.owed_by(:lion) + ledger.owed_by(:goat) + ledger.owed_by(:snake) == ledger.favors.size
   claim ledger.due_to(:lion) + ledger.due_to(:goat) + ledger.due_to(:snake) == ledger.favors.size
+
+  // Each head's totals are the sums of the debts between it and the heads.
+  claim every head: Head {
+    ledger.owed_by(head)
+        == ledger.debt(head, :lion) + ledger.debt(head, :goat) + ledger.debt(head, :snake)
+      and ledger.due_to(head)
+        == ledger.debt(:lion, head) + ledger.debt(:goat, head) + ledger.debt(:snake, head)
+  }
 }
 
 pub fn Ledger.grant(edit self, favor: Favor) {
@@ -29,9 +37,22 @@ pub fn Ledger.grant(edit self, favor: Favor) {
   @favors.push(favor)
 }
 
+// Whether this is `before` without the oldest favor that the debtor owed to the creditor.
+pub spec fn Ledger.lacks_oldest(self, before: Ledger, debtor: Head, creditor: Head) -> Bool {
+  any i, favor in before.favors {
+    favor.debtor == debtor
+      and favor.creditor == creditor
+      and (every older in before.favors[..i] {
+        older.debtor != debtor or older.creditor != creditor
+      })
+      and @favors == before.favors[..i] + before.favors[i + 1..]
+  }
+}
+
 // Strikes out the oldest favor between the two.
 pub fn Ledger.settle(edit self, debtor: Head, creditor: Head) {
   proved require @debt(debtor, creditor) > 0
+  claim @lacks_oldest(old self, debtor, creditor)
   claim every a: Head {
     every b: Head {
       @debt(a, b) == old @debt(a, b) - (if a == debtor and b == creditor { 1 } else { 0 })

@@ -41,6 +41,9 @@ pub data Outcome { vote: Vote, effects: List<Effect> }
 pub fn Pet.tempt(edit self, offers: [Thing]) -> Outcome {
   require not @is_grown()
   claim charter.obeys_the_awake(old @council, offers, result.vote)
+  claim charter.keeps_the_deal(old @council, offers, result.vote)
+  claim charter.keeps_the_books(old @council.ledger, result.vote.talks.deal, @council.ledger)
+  claim charter.earns_every_favor(old @council, offers, result.vote, @council.ledger)
   claim charter.pays_for_fear(old @council, result.vote, @council.ledger)
   claim charter.pays_for_giving_way(old @council, offers, result.vote, @council.ledger)
   claim charter.cheats_nobody(old @council, offers, result.vote, @council.ledger)
