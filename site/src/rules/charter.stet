@@ -4,8 +4,9 @@ import ./council { Council, Vote }
 import ./deals { Deal }
 import ./heads { Head }
 import ./ledger { Favor, Ledger }
-import ./tally { Waits }
+import ./tally { Ballots, Waits }
 import ./things { Thing }
+import ./trust { Pair }
 
 // Only heads that are awake vote, and only for what's on offer. Each one does vote, unless it fears
 // all of that. The winner is the fair one, and there's none only if nobody voted.
@@ -94,6 +95,59 @@ pub spec fn cheats_nobody(before: Council, offers: [Thing], vote: Vote, after: L
       grants_wish(before, offers, vote, head)
     }
   }
+}
+
+// A favor can be called in. If any head is in a position to call one in, the deal repays a favor.
+pub spec fn honors_favors(before: Council, vote: Vote) -> Bool {
+  every asker: Head {
+    every partner: Head {
+      if can_call_in(before, vote.wishes, asker, partner) {
+        vote.talks.deal is some(Deal { terms: :repays, .. })
+      }
+    }
+  }
+}
+
+// Every deal is one that its two heads were in a position to make, and the talks end without one
+// only if no two heads could bargain.
+pub spec fn deals_when_willing(before: Council, vote: Vote) -> Bool {
+  match vote.talks.deal {
+    some(Deal { request, terms: :repays }) =>
+      can_call_in(before, vote.wishes, request.asker, request.partner)
+    some(Deal { request, .. }) => can_bargain(before, vote.wishes, request.asker, request.partner)
+    none => every asker: Head {
+      every partner: Head { not can_bargain(before, vote.wishes, asker, partner) }
+    }
+  }
+}
+
+// The asker is losing to something that it likes less, and its debtor is awake and isn't afraid.
+spec fn can_call_in(before: Council, wishes: Ballots, asker: Head, partner: Head) -> Bool {
+  wishes.of(asker) is some(thing)
+    and tally.winner(wishes, before.waits) is some(leader)
+    and before.minds.of(asker).prefers(thing, leader)
+    and before.ledger.debt(partner, asker) > 0
+    and before.minds.of(partner).is_awake
+    and not before.minds.of(partner).fears.has(thing)
+}
+
+// The asker is losing what it loves, or losing to what it fears, or would call in a favor but for
+// the partner's fear. The partner is awake, isn't sulking, and isn't owed two favors by it yet.
+// Only a friend faces a fear or gives up a love.
+spec fn can_bargain(before: Council, wishes: Ballots, asker: Head, partner: Head) -> Bool {
+  (mind, other) = (before.minds.of(asker), before.minds.of(partner))
+  asker != partner
+    and wishes.of(asker) is some(thing)
+    and tally.winner(wishes, before.waits) is some(leader)
+    and mind.prefers(thing, leader)
+    and (mind.loves.has(thing)
+      or mind.fears.has(leader)
+      or (before.ledger.debt(partner, asker) > 0 and other.fears.has(thing)))
+    and other.is_awake
+    and not other.is_sulking
+    and before.ledger.debt(asker, partner) < 2
+    and (before.trust.level(Pair.between(asker, partner)) >= 10
+      or not (other.fears.has(thing) or (wishes.of(partner) is some(own) and other.loves.has(own))))
 }
 
 // A head's wait ends when it gets its own wish, and otherwise grows by one.

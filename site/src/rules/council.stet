@@ -1,6 +1,6 @@
 // One whole vote, from the wishes through the deals to the count.
 import ./charter
-import ./deals { Deal, Talks, Terms }
+import ./deals { Deal, Talks }
 import ./heads { Head, PerHead, per_head }
 import ./ledger { Favor, Ledger }
 import ./mind { Mind }
@@ -25,15 +25,17 @@ pub fn Council.decide(edit self, offers: [Thing]) -> Vote {
   claim charter.pays_for_fear(old self, result, @ledger)
   claim charter.pays_for_giving_way(old self, offers, result, @ledger)
   claim charter.cheats_nobody(old self, offers, result, @ledger)
+  claim charter.honors_favors(old self, result)
+  claim charter.deals_when_willing(old self, result)
   claim charter.counts_waits(old self, offers, result, @waits)
 
   wishes = per_head(head => @minds.of(head).wish(offers))
   talks = deals.negotiate(deals.requests(@minds, wishes, @waits, @ledger), @minds, @ledger, @trust)
 
   var ballots = wishes
-  if talks.deal is some(Deal { request, terms }) {
-    ballots.of(request.partner) = request.thing
-    record(edit @ledger, request.asker, request.partner, request.thing, terms)
+  if talks.deal is some(deal) {
+    ballots.of(deal.request.partner) = deal.request.thing
+    record(edit @ledger, deal)
   }
 
   winner = tally.winner(ballots, @waits)
@@ -44,15 +46,18 @@ pub fn Council.decide(edit self, offers: [Thing]) -> Vote {
   Vote { wishes, talks, ballots, winner }
 }
 
-fn record(edit ledger: Ledger, asker: Head, partner: Head, thing: Thing, terms: Terms) {
-  proved require terms != :repays or ledger.debt(partner, asker) > 0
-  spec granted = match terms {
+fn record(edit ledger: Ledger, deal: Deal) {
+  spec asker = deal.request.asker
+  spec partner = deal.request.partner
+  proved require deal.terms != :repays or ledger.debt(partner, asker) > 0
+  claim charter.keeps_the_books(old ledger, deal, ledger)
+  spec granted = match deal.terms {
     :repays => 0
     :gives_way => 1
     :braves => 2
   }
 
-  spec repaid = if terms == :repays { 1 } else { 0 }
+  spec repaid = if deal.terms == :repays { 1 } else { 0 }
   claim every head: Head {
     ledger.due_to(head) - old ledger.due_to(head)
       == if head == partner { granted } else if head == asker { -repaid } else { 0 }
@@ -63,9 +68,23 @@ fn record(edit ledger: Ledger, asker: Head, partner: Head, thing: Thing, terms: 
       == if head == asker { granted } else if head == partner { -repaid } else { 0 }
   }
 
-  favor = Favor { debtor: asker, creditor: partner, thing }
+  claim every a: Head {
+    every b: Head {
+      ledger.debt(a, b) - old ledger.debt(a, b)
+        == if (a, b) == (asker, partner) {
+          granted
+        } else if (b, a) == (asker, partner) {
+          -repaid
+        } else {
+          0
+        }
+    }
+  }
+
+  Deal { request, terms } = deal
+  favor = Favor { debtor: request.asker, creditor: request.partner, thing: request.thing }
   match terms {
-    :repays => ledger.settle(partner, asker)
+    :repays => ledger.settle(request.partner, request.asker)
     :gives_way => ledger.grant(favor)
     :braves => {
       ledger.grant(favor)

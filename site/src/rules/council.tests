@@ -81,6 +81,17 @@ test "a head bargains for what it merely likes only to escape a fear" {
   expect council.decide([:fish, :cabbage]).winner == Thing.fish
 }
 
+test "a head that tries to call in a favor for what it merely likes pays a frightened friend" {
+  var council = at_odds()
+  council.minds.lion = Mind { likes: [:fish] }
+  council.minds.snake.fears = [:fish]
+  council.trust.add(:lion_snake, 6)
+  expect council.decide([:fish, :cabbage]).talks == Talks {}
+  council.ledger.grant(owes(:snake, :lion))
+  expect council.decide([:fish, :cabbage]).winner == Thing.fish
+  expect council.ledger.debt(:lion, :snake) == 2 and council.ledger.debt(:snake, :lion) == 1
+}
+
 test "a sleeping head isn't woken to pay a debt" {
   var council = at_odds()
   council.minds.snake.is_awake = false

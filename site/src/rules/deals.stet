@@ -35,34 +35,64 @@ pub fn requests(
   ledger: Ledger,
 ) -> List<Request> {
   claim every request in result {
-    wishes.of(request.asker) == request.thing
-      and minds.of(request.partner).is_awake
-      and wishes.of(request.partner) != request.thing
+    tally.winner(wishes, waits) is some(leader)
+      and request_from(request.asker, request.partner, minds, wishes, leader, ledger) == request
   }
 
-  leader = tally.winner(wishes, waits) else return []
-  var demands = List<Request>(), pleas = List<Request>()
-  for asker in tally.queue(waits) {
-    mind = minds.of(asker)
-    thing = wishes.of(asker) else continue
-    if not mind.prefers(thing, leader) { continue }
-
-    // A head spends a favor on anything that it prefers, but only goes into debt when it must.
-    is_desperate = mind.feeling(thing) == :loves or mind.feeling(leader) == :fears
-    for partner in asker.others() {
-      if minds.of(partner).is_awake and (is_desperate or ledger.debt(partner, asker) > 0) {
-        costs_a_love = wishes.of(partner) is some(own) and minds.of(partner).feeling(own) == :loves
-        request = Request { asker, partner, thing, costs_a_love }
-        if is_binding(request, minds.of(partner), ledger) {
-          demands.push(request)
-        } else {
-          pleas.push(request)
-        }
+  claim every asker: Head {
+    every partner: Head {
+      if asker != partner
+          and tally.winner(wishes, waits) is some(leader)
+          and request_from(asker, partner, minds, wishes, leader, ledger) is some(request) {
+        result.has(request)
       }
     }
   }
 
+  claim every request in result {
+    if is_binding(request, minds.of(request.partner), ledger) {
+      is_binding(result[0], minds.of(result[0].partner), ledger)
+    }
+  }
+
+  leader = tally.winner(wishes, waits) else return []
+  asked = approaches(waits)
+    .filter_map(((asker, partner)) => request_from(asker, partner, minds, wishes, leader, ledger))
+  demands = asked.filter(request => is_binding(request, minds.of(request.partner), ledger))
+  pleas = asked.filter(request => not is_binding(request, minds.of(request.partner), ledger))
   demands + pleas
+}
+
+// Each head, in the order for ties, with each of the others.
+fn approaches(waits: Waits) -> List<(Head, Head)> {
+  claim every asker: Head {
+    every partner: Head { result.has((asker, partner)) == (asker != partner) }
+  }
+
+  tally.queue(waits).flat_map(asker => asker.others().map(partner => (asker, partner)))
+}
+
+fn request_from(
+  asker: Head,
+  partner: Head,
+  minds: PerHead<Mind>,
+  wishes: Ballots,
+  leader: Thing,
+  ledger: Ledger,
+) -> Request? {
+  require asker != partner
+  claim if result is some(request) { request.asker == asker and request.partner == partner }
+
+  mind = minds.of(asker)
+  thing = try wishes.of(asker)
+  if not mind.prefers(thing, leader) or not minds.of(partner).is_awake { return none }
+
+  // A head spends a favor on anything that it prefers, but only offers one when it must. A debtor
+  // that fears the thing may still answer by naming its price.
+  is_desperate = mind.feeling(thing) == :loves or mind.feeling(leader) == :fears
+  if not is_desperate and ledger.debt(partner, asker) == 0 { return none }
+  costs_a_love = wishes.of(partner) is some(own) and minds.of(partner).feeling(own) == :loves
+  Request { asker, partner, thing, costs_a_love }
 }
 
 // A debt binds even a sulking head, but it never buys a vote for something that's feared.
@@ -91,6 +121,19 @@ pub fn negotiate(asked: [Request], minds: PerHead<Mind>, ledger: Ledger, trust: 
     asked.has(request)
       and (terms == :braves) == minds.of(request.partner).fears.has(request.thing)
       and (terms != :repays or ledger.debt(request.partner, request.asker) > 0)
+  }
+
+  claim match result.deal {
+    some(Deal { request, terms }) =>
+      answer(request, minds.of(request.partner), ledger, trust) == :yes(terms)
+    none => every request in asked {
+      answer(request, minds.of(request.partner), ledger, trust) is :no(_)
+    }
+  }
+
+  claim if asked.first() is some(request)
+      and is_binding(request, minds.of(request.partner), ledger) {
+    result.deal == Deal { request, terms: :repays }
   }
 
   var refusals = List<Refusal>()

@@ -47,6 +47,8 @@ pub fn Pet.tempt(edit self, offers: [Thing]) -> Outcome {
   claim charter.pays_for_fear(old @council, result.vote, @council.ledger)
   claim charter.pays_for_giving_way(old @council, offers, result.vote, @council.ledger)
   claim charter.cheats_nobody(old @council, offers, result.vote, @council.ledger)
+  claim charter.honors_favors(old @council, result.vote)
+  claim charter.deals_when_willing(old @council, result.vote)
   claim charter.counts_waits(old @council, offers, result.vote, @council.waits)
 
   // The body does what won, and nothing else.
