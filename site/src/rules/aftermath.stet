@@ -33,6 +33,10 @@ pub fn Effect.trust_change(self, pair: Pair) -> Int {
 }
 
 pub fn effects(minds: PerHead<Mind>, stomach: Stomach, vote: Vote) -> List<Effect> {
+  claim every deal: Deal {
+    result.has(:dealt(deal)) == (vote.winner is not none and vote.talks.deal == deal)
+  }
+
   var found = List<Effect>()
   thing = vote.winner else return found
   if vote.talks.deal is some(deal) { found.push(:dealt(deal)) }
@@ -56,8 +60,21 @@ fn reaction(head: Head, mind: Mind, vote: Vote, thing: Thing) -> Effect? {
   :outvoted(head, Head.all.filter(other => vote.ballots.of(other) == thing), feeling == :fears)
 }
 
+spec fn Effect.cures(self, head: Head, thing: Thing) -> Bool {
+  self is :dealt(Deal { request, terms: :braves })
+    and request.partner == head
+    and request.thing == thing
+}
+
 pub fn apply(edit council: Council, happened: [Effect]) {
   claim identical(council.ledger, old council.ledger) and council.waits == old council.waits
+  claim every head: Head {
+    council.minds.of(head).loves == old council.minds.of(head).loves and every thing: Thing {
+      council.minds.of(head).fears.has(thing)
+        == (old council.minds.of(head).fears.has(thing)
+          and not happened.any(effect => effect.cures(head, thing)))
+    }
+  }
 
   for pair in Pair.all {
     council.trust.add(pair, happened.sum(effect => effect.trust_change(pair)))

@@ -73,6 +73,16 @@ pub spec fn pays_for_fear(before: Council, vote: Vote, after: Ledger) -> Bool {
   }
 }
 
+// A head loses a fear just when it votes for that thing, and never gains one. Its loves stay.
+pub spec fn keeps_fears(before: Council, vote: Vote, after: Council) -> Bool {
+  every head: Head {
+    after.minds.of(head).loves == before.minds.of(head).loves and every thing: Thing {
+      after.minds.of(head).fears.has(thing)
+        == (before.minds.of(head).fears.has(thing) and vote.ballots.of(head) != thing)
+    }
+  }
+}
+
 // Nobody gives way for nothing. A head that votes against its wish earns a favor, or pays one back.
 pub spec fn pays_for_giving_way(
   before: Council,

@@ -28,6 +28,7 @@ pub fn Council.decide(edit self, offers: [Thing]) -> Vote {
   claim charter.honors_favors(old self, result)
   claim charter.deals_when_willing(old self, result)
   claim charter.counts_waits(old self, offers, result, @waits)
+  claim identical(@minds, old @minds)
 
   wishes = per_head(head => @minds.of(head).wish(offers))
   talks = deals.negotiate(deals.requests(@minds, wishes, @waits, @ledger), @minds, @ledger, @trust)

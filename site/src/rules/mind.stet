@@ -4,6 +4,8 @@ import ./things { Thing }
 // These run from worst to best.
 pub type Feeling = fears | dislikes | likes | loves
 
+claim Int(Feeling.fears) < Int(Feeling.dislikes) < Int(Feeling.likes) < Int(Feeling.loves)
+
 pub fn Feeling.is_glad(self) -> Bool { self is :likes | :loves }
 
 // A head dislikes whatever is in none of its lists.
@@ -17,6 +19,8 @@ pub data Mind {
 
 pub fn Mind.feeling(self, thing: Thing) -> Feeling {
   claim (result == :fears) == @fears.has(thing)
+  claim (result == :loves) == (@loves.has(thing) and not @fears.has(thing))
+  claim (result == :dislikes) == not (@loves + @likes + @fears).has(thing)
 
   if @fears.has(thing) { return :fears }
   if @loves.has(thing) { return :loves }
@@ -35,6 +39,10 @@ pub fn Mind.wish(self, offers: [Thing]) -> Thing? {
     every offer in offers { not @prefers(offer, wish) }
   }
 
+  claim if result is some(wish) {
+    offers.first_where(offer => @feeling(offer) == @feeling(wish)) == wish
+  }
+
   if not @is_awake { return none }
   if @first_that(:loves, offers) is some(thing) { return thing }
   if @first_that(:likes, offers) is some(thing) { return thing }
@@ -46,6 +54,10 @@ fn Mind.first_that(self, feeling: Feeling, offers: [Thing]) -> Thing? {
 }
 
 pub fn Mind.get_over(edit self, thing: Thing) {
+  claim every other: Thing {
+    @fears.has(other) == (old @fears.has(other) and other != thing)
+  }
+
   @fears.retain(fear => fear != thing)
   @likes.push(thing)
 }

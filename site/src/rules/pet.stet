@@ -17,7 +17,19 @@ pub type Pet {
   pub readonly stomach: Stomach,
 }
 
+// Nobody owes or has waited yet, and each head is awake, with just the fears that Thing lists for
+// it.
+pub spec fn Pet.is_newborn(self) -> Bool {
+  @turn == 0 and @council.ledger.favors.is_empty() and every head: Head {
+    @council.waits.of(head) == 0
+      and @mind(head).is_awake
+      and every thing: Thing { @mind(head).fears.has(thing) == (thing.feared_by == head) }
+  }
+}
+
 pub fn Pet.new(seed: Int) -> Pet {
+  claim result.is_newborn() and result.seed == seed
+
   minds = per_head(head => luck.inborn_mind(seed, head))
   Pet { seed, turn: 0, council: Council { minds }, stomach: Stomach() }
 }
@@ -45,6 +57,7 @@ pub fn Pet.tempt(edit self, offers: [Thing]) -> Outcome {
   claim charter.keeps_the_books(old @council.ledger, result.vote.talks.deal, @council.ledger)
   claim charter.earns_every_favor(old @council, offers, result.vote, @council.ledger)
   claim charter.pays_for_fear(old @council, result.vote, @council.ledger)
+  claim charter.keeps_fears(old @council, result.vote, @council)
   claim charter.pays_for_giving_way(old @council, offers, result.vote, @council.ledger)
   claim charter.cheats_nobody(old @council, offers, result.vote, @council.ledger)
   claim charter.honors_favors(old @council, result.vote)
