@@ -1,5 +1,5 @@
-// What has to be true of every vote. These functions never run. `Council.decide` and `Pet.tempt`
-// claim them.
+// What has to be true of every vote. These functions never run. `Pet.tempt` claims them all, and so
+// does every `Episode`.
 import ./council { Council, Vote }
 import ./deals { Deal }
 import ./heads { Head }
@@ -7,6 +7,20 @@ import ./ledger { Favor, Ledger }
 import ./tally { Ballots, Waits }
 import ./things { Thing }
 import ./trust { Pair }
+
+pub spec fn is_kept(before: Council, offers: [Thing], vote: Vote, after: Council) -> Bool {
+  obeys_the_awake(before, offers, vote)
+    and keeps_the_deal(before, offers, vote)
+    and keeps_the_books(before.ledger, vote.talks.deal, after.ledger)
+    and earns_every_favor(before, offers, vote, after.ledger)
+    and pays_for_fear(before, vote, after.ledger)
+    and keeps_fears(before, vote, after)
+    and pays_for_giving_way(before, offers, vote, after.ledger)
+    and cheats_nobody(before, offers, vote, after.ledger)
+    and honors_favors(before, vote)
+    and deals_when_willing(before, vote)
+    and counts_waits(before, offers, vote, after.waits)
+}
 
 // Only heads that are awake vote, and only for what's on offer. Each one does vote, unless it fears
 // all of that. The winner is the fair one, and there's none only if nobody voted.

@@ -3,32 +3,75 @@
 import json { Json }
 import ./aftermath { Effect }
 import ./council { Vote }
+import ./heads { Head }
 import ./pet { Outcome, Pet }
 import ./things { Thing }
 
 // `offers` has what was set out for each vote.
 pub data History is Json { name: Text, seed: Int, offers: List<List<Thing>> = [] }
 
-pub data Episode { before: Pet, offers: List<Thing>, vote: Vote, effects: List<Effect>, after: Pet }
+// One vote. The page can't show one that broke the charter, since none can be made.
+pub type Episode {
+  pub readonly before: Pet,
+  pub readonly offers: List<Thing>,
+  pub readonly vote: Vote,
+  pub readonly effects: List<Effect>,
+  pub readonly after: Pet,
+}
+  claim @after.follows(@before, @offers, @vote)
 
 pub fn Episode.new(before: Pet, offers: [Thing]) -> Episode {
   require not before.is_grown()
+  claim result.before == before and result.offers == offers
 
   var after = before
   Outcome { vote, effects } = after.tempt(offers)
   Episode { before, offers, vote, effects, after }
 }
 
-pub data Life { pet: Pet, episodes: List<Episode> = [] }
+pub type Life { pub readonly pet: Pet, pub readonly episodes: List<Episode> }
+  // The votes lead from a newborn to the pet as it is, and nothing changes between them.
+  claim pet_before(0, @episodes, @pet).is_newborn()
+  claim every i, episode in @episodes { episode.after == pet_before(i + 1, @episodes, @pet) }
+  claim every episode in @episodes { episode.before.can_be_offered(episode.offers) }
+  claim @pet.turn == @episodes.size
+  // A fear that a head was born with is gone only if it once voted for the thing, and was paid.
+  claim every thing: Thing {
+    if thing.feared_by is some(head) and not @pet.mind(head).fears.has(thing) {
+      any episode in @episodes { episode.paid_for(head, thing) }
+    }
+  }
+
+spec fn pet_before(turn: Int, episodes: [Episode], latest: Pet) -> Pet {
+  if 0 <= turn < episodes.size { episodes[turn].before } else { latest }
+}
+
+spec fn Episode.paid_for(self, head: Head, thing: Thing) -> Bool {
+  @vote.ballots.of(head) == thing
+    and @after.council.ledger.due_to(head) > @before.council.ledger.due_to(head)
+}
+
+fn Life.add(edit self, offers: [Thing]) {
+  proved require @pet.can_be_offered(offers)
+  claim @episodes == old @episodes + [Episode(old @pet, offers)] and @pet.seed == old @pet.seed
+
+  episode = Episode(@pet, offers)
+  @pet = episode.after
+  @episodes.push(episode)
+}
 
 // This stops at the first offer that couldn't have been made.
 pub fn History.replay(self) -> Life {
-  var life = Life { pet: Pet(@seed) }
+  spec held = result.episodes.size
+  claim result.pet.seed == @seed
+  claim held <= @offers.size
+    and every i, episode in result.episodes { episode.offers == @offers[i] }
+  claim held == @offers.size or not result.pet.can_be_offered(@offers[held])
+
+  var life = Life { pet: Pet(@seed), episodes: [] }
   for offers in @offers {
     if not life.pet.can_be_offered(offers) { break }
-    episode = Episode(life.pet, offers)
-    life.pet = episode.after
-    life.episodes.push(episode)
+    life.add(offers)
   }
 
   life

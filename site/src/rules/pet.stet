@@ -50,25 +50,20 @@ pub fn Pet.can_be_offered(self, offers: [Thing]) -> Bool {
 
 pub data Outcome { vote: Vote, effects: List<Effect> }
 
+// Whether this is what `before` may become by the vote. The body does what won, and nothing else.
+pub spec fn Pet.follows(self, before: Pet, offers: [Thing], vote: Vote) -> Bool {
+  charter.is_kept(before.council, offers, vote, @council)
+    and @seed == before.seed
+    and @turn == before.turn + 1
+    and match vote.winner {
+      some(thing) => @stomach.has_undergone(thing, before.stomach)
+      none => identical(@stomach, before.stomach)
+    }
+}
+
 pub fn Pet.tempt(edit self, offers: [Thing]) -> Outcome {
   require not @is_grown()
-  claim charter.obeys_the_awake(old @council, offers, result.vote)
-  claim charter.keeps_the_deal(old @council, offers, result.vote)
-  claim charter.keeps_the_books(old @council.ledger, result.vote.talks.deal, @council.ledger)
-  claim charter.earns_every_favor(old @council, offers, result.vote, @council.ledger)
-  claim charter.pays_for_fear(old @council, result.vote, @council.ledger)
-  claim charter.keeps_fears(old @council, result.vote, @council)
-  claim charter.pays_for_giving_way(old @council, offers, result.vote, @council.ledger)
-  claim charter.cheats_nobody(old @council, offers, result.vote, @council.ledger)
-  claim charter.honors_favors(old @council, result.vote)
-  claim charter.deals_when_willing(old @council, result.vote)
-  claim charter.counts_waits(old @council, offers, result.vote, @council.waits)
-
-  // The body does what won, and nothing else.
-  claim match result.vote.winner {
-    some(thing) => @stomach.has_undergone(thing, old @stomach)
-    none => identical(@stomach, old @stomach)
-  }
+  claim @follows(old self, offers, result.vote)
 
   vote = @council.decide(offers)
   effects = aftermath.effects(@council.minds, @stomach, vote)

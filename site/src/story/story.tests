@@ -1,10 +1,7 @@
-import ../rules/council { Vote }
-import ../rules/deals { Talks }
-import ../rules/heads { Head, PerHead }
+import ../rules/heads { Head }
 import ../rules/life { Episode }
 import ../rules/pet { Pet }
 import ../rules/robot
-import ../rules/tally { Ballots }
 import ../rules/things { Thing }
 import ./haggling
 import ./hunch
@@ -57,9 +54,7 @@ test "whatever is set out, the heads ask just as the hunch foretold, and are ans
 }
 
 test "a vote with no voters is told as such" {
-  nobody: Ballots = PerHead { lion: none, goat: none, snake: none }
-  vote = Vote { wishes: nobody, talks: Talks {}, ballots: nobody, winner: none }
-  episode = Episode { before: Pet(1), offers: [:fish, :egg], vote, effects: [], after: Pet(1) }
+  episode = Episode(Pet(1), [])
   expect report.headline(episode) == "Nobody voted, so the body stays put."
   expect tableau.decided(episode).winner is none
 }
