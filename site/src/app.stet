@@ -10,6 +10,9 @@ import ./views/talks { Talks }
 import ./views/today { Today }
 import ./views/toolbar { Toolbar }
 
+// Nothing but hatching an egg or calling a vote writes to the save.
+claim never uses Storage.set except [game.hatch, game.call_vote]
+
 view Page() {
   <div class="page light">
     <header class="masthead">

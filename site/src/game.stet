@@ -22,6 +22,11 @@ pub var offers: List<Thing> = []
 // on.
 pub var episode: Episode? = none
 
+// The vote on show is the last one in the save.
+tested claim if @episode is some(shown) {
+  @life.episodes.last() == shown and @life.pet == shown.after
+}
+
 // What has been said of that vote's talks. It's empty again once they're over.
 pub var spoken: List<Line> = []
 
@@ -61,12 +66,7 @@ pub fn call_vote() {
   held = Episode(@life.pet, @offers)
   @episode = held
   play_talks(haggling.lines(held))
-
-  // This goes by the episodes, which leave out any saved offers that couldn't be replayed.
-  @saved.set(History {
-    ..@saved.value,
-    offers: @life.episodes.map(past => past.offers) + [@offers],
-  })
+  @saved.set(@saved.value.with_vote(@offers))
 }
 
 action play_talks(lines: List<Line>) {

@@ -35,6 +35,9 @@ pub type Life { pub readonly pet: Pet, pub readonly episodes: List<Episode> }
   claim every i, episode in @episodes { episode.after == pet_before(i + 1, @episodes, @pet) }
   claim every episode in @episodes { episode.before.can_be_offered(episode.offers) }
   claim @pet.turn == @episodes.size
+  // It all follows from the seed and the offers.
+  claim pet_before(0, @episodes, @pet) == Pet(@pet.seed)
+  claim every episode in @episodes { episode == Episode(episode.before, episode.offers) }
   // A fear that a head was born with is gone only if it once voted for the thing, and was paid.
   claim every thing: Thing {
     if thing.feared_by is some(head) and not @pet.mind(head).fears.has(thing) {
@@ -51,11 +54,27 @@ spec fn Episode.paid_for(self, head: Head, thing: Thing) -> Bool {
     and @after.council.ledger.due_to(head) > @before.council.ledger.due_to(head)
 }
 
+fn Life.new(seed: Int) -> Life {
+  claim result.pet.seed == seed and result.episodes.is_empty()
+
+  pet = Pet(seed)
+  prove pet == Pet(pet.seed)
+  Life { pet, episodes: [] }
+}
+
 fn Life.add(edit self, offers: [Thing]) {
   proved require @pet.can_be_offered(offers)
   claim @episodes == old @episodes + [Episode(old @pet, offers)] and @pet.seed == old @pet.seed
 
   episode = Episode(@pet, offers)
+  prove every head: Head {
+    every thing: Thing {
+      if @pet.mind(head).fears.has(thing) and not episode.after.mind(head).fears.has(thing) {
+        episode.paid_for(head, thing)
+      }
+    }
+  }
+
   @pet = episode.after
   @episodes.push(episode)
 }
@@ -66,15 +85,55 @@ pub fn History.replay(self) -> Life {
   claim result.pet.seed == @seed
   claim held <= @offers.size
     and every i, episode in result.episodes { episode.offers == @offers[i] }
-  claim held == @offers.size or not result.pet.can_be_offered(@offers[held])
+  claim held == @offers.size
+    or (result.pet.can_be_offered(@offers[held]) returns _
+      and not result.pet.can_be_offered(@offers[held]))
 
-  var life = Life { pet: Pet(@seed), episodes: [] }
-  for offers in @offers {
+  var life = Life(@seed)
+  for turn, offers in @offers {
+    invariant life.episodes.size == turn and life.pet.seed == @seed
+    invariant every i, episode in life.episodes { episode.offers == @offers[i] }
+
     if not life.pet.can_be_offered(offers) { break }
     life.add(offers)
   }
 
   life
+}
+
+// Returns the save with one more vote. It leaves out any offers that couldn't be replayed.
+pub fn History.with_vote(self, offers: [Thing]) -> History {
+  claim result.name == @name and result.seed == @seed
+  claim if @replay() returns was
+      and result.replay() returns now
+      and was.pet.can_be_offered(offers) {
+    now.episodes == was.episodes + [Episode(was.pet, offers)]
+  }
+
+  life = @replay()
+  saved = History { ..self, offers: @offers[..life.episodes.size].list() + [offers] }
+  prove if saved.replay() returns next { begin_alike(life, next, life.episodes.size) } by {
+    if saved.replay() returns next { same_offers_same_votes(life, next, life.episodes.size) }
+  }
+
+  saved
+}
+
+spec fn begin_alike(a: Life, b: Life, votes: Int) -> Bool {
+  0 <= votes <= min(a.episodes.size, b.episodes.size)
+    and a.episodes[..votes] == b.episodes[..votes]
+    and pet_before(votes, a.episodes, a.pet) == pet_before(votes, b.episodes, b.pet)
+}
+
+proof fn same_offers_same_votes(a: Life, b: Life, votes: Int) {
+  require a.pet.seed == b.pet.seed and 0 <= votes <= a.episodes.size
+  require every i in 0..min(votes, b.episodes.size) { a.episodes[i].offers == b.episodes[i].offers }
+  require b.episodes.size >= votes
+    or (b.pet.can_be_offered(a.episodes[b.episodes.size].offers) returns _
+      and not b.pet.can_be_offered(a.episodes[b.episodes.size].offers))
+  claim begin_alike(a, b, votes)
+
+  if votes > 0 { same_offers_same_votes(a, b, votes - 1) }
 }
 
 test "a replay stops at an offer that couldn't have been made" {
