@@ -3,10 +3,15 @@
 //
 // A save is replayed, so if a test here fails, the games in people's browsers have changed too.
 // Don't record a week again unless that's meant.
+import codec
 import json
+import random
+import sha256
+import ../rules/calendar { Turn }
 import ../rules/fate { Fate }
 import ../rules/heads { Head }
 import ../rules/life { Episode, History }
+import ../rules/luck
 import ../rules/things { Thing }
 import ../rules/trust { Pair }
 
@@ -59,4 +64,51 @@ test "a saved week is replayed to its end, with every vote as it was" {
   for turn, episode in life.episodes { expect recorded(episode) == record[turn] }
   expect life.episodes.size == 28 and life.pet.is_grown()
   expect fate.of(life.pet.council.trust) == week.fate
+}
+
+// Five weeks miss a rule that seldom applies, so this pins many more. The offers go by the dice
+// alone, and never by how the game is going.
+test "300 more weeks are replayed as they were" {
+  var rng = random.new(0), lines = List<Text>()
+  for _ in 0..300 {
+    seed = rng.below(1_000_000_000)
+    var history = History { name: "Kit", seed }
+    for turn in 0..28 {
+      count = 2 + rng.below(2)
+      history.offers.push(rng.sample(luck.basket(seed, turn), count))
+    }
+
+    lines.append(history.replay().episodes.map(recorded))
+  }
+
+  expect lines.size == 300 * 28
+  expect codec.hex(sha256.sha256(lines.join("\n")))
+    == "56270dc7026b0ae01c211d2dbf01e41312e93000b692204418dd330e5c5132eb"
+}
+
+test "a save with a vote past the end of the week stops at the adult" {
+  var history = json.decode<History>(Week.harmony.save())
+  adult = history.replay().pet
+  history.offers.push(adult.basket()[..2].list())
+  expect history.replay().pet == adult
+}
+
+test "a save that was edited is played up to its first bad offer, and goes on from there" (
+  week: Week,
+  turn: Turn,
+  forged: List<Thing>,
+) {
+  var history = json.decode<History>(week.save())
+  if turn == 28 { return }
+  past = history.replay().episodes
+  basket = past[turn].before.basket()
+  is_fair = forged.size is 2 | 3
+    and Set.of(forged).size == forged.size
+    and forged.all(thing => basket.has(thing))
+
+  history.offers[turn] = forged
+  expect history.replay().pet.turn == if is_fair { 28 } else { turn }
+  if not is_fair {
+    expect history.with_vote(past[turn].offers).replay().episodes == past[..turn + 1]
+  }
 }
