@@ -29,6 +29,12 @@ test "a head that's outvoted into something it dislikes sulks until it gets some
   expect not council.minds.snake.is_sulking
 }
 
+test "three votes for one thing build trust only if all three are glad of it" {
+  fan = Mind { likes: [:fish] }
+  var council = seated(fan, fan, Mind {})
+  expect trust_after(edit council, [:fish, :boot]) == [4, 4, 4]
+}
+
 test "being dragged into a fear costs double, unless the head sleeps through it" {
   fan = Mind { loves: [:steak] }
   var council = seated(fan, Mind { fears: [:steak], is_awake: false }, fan)

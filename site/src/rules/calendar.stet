@@ -28,3 +28,6 @@ pub fn age(turn: Turn) -> Age {
     else => :adult
   }
 }
+
+expect [7, 8, 15, 16, 27, 28].map(turn => age(turn))
+  == [:hatchling, :cub, :cub, :adolescent, :adolescent, :adult]

@@ -55,6 +55,16 @@ test "credit runs out after two favors" {
   expect excuses(council.decide([:fish, :cabbage])) == [:smitten, :owed_too_much]
 }
 
+test "a head with several excuses gives fear first, and then its sulk" {
+  var council = at_odds()
+  council.ledger.grant(owes(:lion, :snake))
+  council.ledger.grant(owes(:lion, :snake))
+  council.minds.snake.is_sulking = true
+  expect excuses(council.decide([:fish, :cabbage])) == [:smitten, :sulking]
+  council.minds.snake.fears = [:fish]
+  expect excuses(council.decide([:fish, :cabbage])) == [:smitten, :afraid]
+}
+
 test "a debt can't buy a vote for something that's feared" {
   var council = at_odds()
   council.minds.snake.fears = [:fish]

@@ -35,6 +35,19 @@ test "a saved week opens on the adult that it ended with, and the save is left a
   }
 }
 
+// The record lists each favor as "debtor>creditor".
+fn expect_accounts(tab: BrowserTab, line: Str) {
+  favors = line.bytes.count(byte => byte == '>')
+  expect tab.texts(css("#favors small")) == ["{favors} owed · {favors} due"]
+  accounts = ["goat", "lion", "snake"].map(name => {
+    owes = line.words().list().count(word => word.starts_with("{name}>"))
+    due = line.words().list().count(word => word.contains(">{name}"))
+    "owes {owes} · due {due}"
+  })
+
+  expect tab.texts(css(".account")) == accounts
+}
+
 test "a week that's played again shows each vote as it was, and is saved in the same words" {
   set_time_limit(120s)
   week = Week.go_between
@@ -49,10 +62,19 @@ test "a week that's played again shows each vote as it was, and is saved in the 
     trust = tab.texts(css(".pair b"))
     expect record[turn].contains("; votes {votes.join(" ")}; won {won}; trust {trust.join(" ")};")
     expect record[turn].contains("; full {tab.count(css(".belly [data-thing]"))};")
+    expect_accounts(tab, record[turn])
 
     // Going on and reloading have to lead to the same place.
     if turn % 3 == 0 { tab.reload() } else { tab.click(css(".tray .primary")) }
   }
 
   expect tab.stored(:local, "chimera") == week.save()
+}
+
+test "the story of a pair and a lodger names each" {
+  tab = open_save(Week.left_out.save())
+  expect tab.has_text(
+    css(".epilogue"),
+    "Lion and Snake are inseparable. So, unfortunately, is Goat,",
+  )
 }

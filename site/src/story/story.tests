@@ -1,8 +1,10 @@
+import json
 import ../rules/heads { Head }
-import ../rules/life { Episode }
+import ../rules/life { Episode, History }
 import ../rules/pet { Pet }
 import ../rules/robot
 import ../rules/things { Thing }
+import ../saves/weeks { Week }
 import ./haggling
 import ./hunch
 import ./report
@@ -63,5 +65,39 @@ test "every fear has a line of its own" {
   for thing in Thing.all {
     head: Head = thing.feared_by else continue
     expect voices.say(head, :dreads(thing), 0).lower_ascii().contains(thing.name)
+  }
+}
+
+// The answers below are read off saves/weeks/go_between.txt.
+fn vote_in_saved_week(turn: Int) -> Episode {
+  json.decode<History>(Week.go_between.save()).replay().episodes[turn]
+}
+
+test "a report says which head called in a favor, and which faced a fear" {
+  expect report.note(vote_in_saved_week(4).effects[0]).text
+    == "Snake calls in a favor, and Goat pays up."
+  expect report.note(vote_in_saved_week(5).effects[0]).text
+    == "Goat gets over a fear for Snake, and earns two favors."
+}
+
+test "a tip leaves out a sleeping debtor, and tells of a head that's up alone" {
+  expect hunch.about(vote_in_saved_week(8).before, [])
+    .ends_with("a head asks for one when something it loves is losing.")
+  expect hunch.about(vote_in_saved_week(20).before, [])
+    .ends_with("Only Goat is awake, so there's nobody to argue.")
+}
+
+test "in any week, a tie is told by the waits of the heads that voted" (seed: Int) {
+  for episode in robot.raise(seed, 1).replay().episodes {
+    (ballots, waits) = (episode.vote.ballots, episode.before.council.waits)
+    voters = Head.all.filter(head => ballots.of(head) is not none)
+    headline = report.headline(episode)
+    backers = voters.filter(head => ballots.of(head) == episode.vote.winner)
+    expect headline.starts_with("A tie!") == (backers.size == 1 and voters.size > 1)
+    if backers is [head] and voters.size > 1 {
+      is_longest = voters.all(other => other == head or waits.of(other) < waits.of(head))
+      reason = if is_longest { "longest" } else { "as long as any" }
+      expect headline.starts_with("A tie! {head.title} has waited {reason}")
+    }
   }
 }
