@@ -17,8 +17,8 @@ pub spec fn is_kept(before: Council, offers: [Thing], vote: Vote, after: Council
     and keeps_fears(before, vote, after)
     and pays_for_giving_way(before, offers, vote, after.ledger)
     and cheats_nobody(before, offers, vote, after.ledger)
-    and honors_favors(before, vote)
-    and deals_when_willing(before, vote)
+    and honors_favors(before, vote.wishes, vote.talks.deal)
+    and deals_when_willing(before, vote.wishes, vote.talks.deal)
     and counts_waits(before, offers, vote, after.waits)
 }
 
@@ -122,25 +122,23 @@ pub spec fn cheats_nobody(before: Council, offers: [Thing], vote: Vote, after: L
 }
 
 // A favor can be called in. If any head is in a position to call one in, the deal repays a favor.
-pub spec fn honors_favors(before: Council, vote: Vote) -> Bool {
+pub spec fn honors_favors(before: Council, wishes: Ballots, deal: Deal?) -> Bool {
   every asker: Head {
     every partner: Head {
-      if can_call_in(before, vote.wishes, asker, partner) {
-        vote.talks.deal is some(Deal { terms: :repays, .. })
-      }
+      if can_call_in(before, wishes, asker, partner) { deal is some(Deal { terms: :repays, .. }) }
     }
   }
 }
 
 // Every deal is one that its two heads were in a position to make, and the talks end without one
 // only if no two heads could bargain.
-pub spec fn deals_when_willing(before: Council, vote: Vote) -> Bool {
-  match vote.talks.deal {
+pub spec fn deals_when_willing(before: Council, wishes: Ballots, deal: Deal?) -> Bool {
+  match deal {
     some(Deal { request, terms: :repays }) =>
-      can_call_in(before, vote.wishes, request.asker, request.partner)
-    some(Deal { request, .. }) => can_bargain(before, vote.wishes, request.asker, request.partner)
+      can_call_in(before, wishes, request.asker, request.partner)
+    some(Deal { request, .. }) => can_bargain(before, wishes, request.asker, request.partner)
     none => every asker: Head {
-      every partner: Head { not can_bargain(before, vote.wishes, asker, partner) }
+      every partner: Head { not can_bargain(before, wishes, asker, partner) }
     }
   }
 }

@@ -25,13 +25,13 @@ pub fn Council.decide(edit self, offers: [Thing]) -> Vote {
   claim charter.pays_for_fear(old self, result, @ledger)
   claim charter.pays_for_giving_way(old self, offers, result, @ledger)
   claim charter.cheats_nobody(old self, offers, result, @ledger)
-  claim charter.honors_favors(old self, result)
-  claim charter.deals_when_willing(old self, result)
+  claim charter.honors_favors(old self, result.wishes, result.talks.deal)
+  claim charter.deals_when_willing(old self, result.wishes, result.talks.deal)
   claim charter.counts_waits(old self, offers, result, @waits)
   claim identical(@minds, old @minds)
 
   wishes = per_head(head => @minds.of(head).wish(offers))
-  talks = deals.negotiate(deals.requests(@minds, wishes, @waits, @ledger), @minds, @ledger, @trust)
+  talks = @talk(wishes)
 
   var ballots = wishes
   if talks.deal is some(deal) {
@@ -45,6 +45,24 @@ pub fn Council.decide(edit self, offers: [Thing]) -> Vote {
   })
 
   Vote { wishes, talks, ballots, winner }
+}
+
+fn Council.talk(self, wishes: Ballots) -> Talks {
+  proved require every head: Head {
+    if wishes.of(head) is some(thing) { not @minds.of(head).fears.has(thing) }
+  }
+
+  claim charter.honors_favors(self, wishes, result.deal)
+  claim charter.deals_when_willing(self, wishes, result.deal)
+  claim if result.deal is some(Deal { request, terms }) {
+    wishes.of(request.asker) == request.thing
+      and wishes.of(request.partner) != request.thing
+      and @minds.of(request.partner).is_awake
+      and (terms == :braves) == @minds.of(request.partner).fears.has(request.thing)
+      and (terms != :repays or @ledger.debt(request.partner, request.asker) > 0)
+  }
+
+  deals.negotiate(deals.requests(@minds, wishes, @waits, @ledger), @minds, @ledger, @trust)
 }
 
 fn record(edit ledger: Ledger, deal: Deal) {

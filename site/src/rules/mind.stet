@@ -4,8 +4,6 @@ import ./things { Thing }
 // These run from worst to best.
 pub type Feeling = fears | dislikes | likes | loves
 
-claim Int(Feeling.fears) < Int(Feeling.dislikes) < Int(Feeling.likes) < Int(Feeling.loves)
-
 pub fn Feeling.is_glad(self) -> Bool { self is :likes | :loves }
 
 // A head dislikes whatever is in none of its lists.
@@ -28,6 +26,13 @@ pub fn Mind.feeling(self, thing: Thing) -> Feeling {
 }
 
 pub fn Mind.prefers(self, thing: Thing, other: Thing) -> Bool {
+  claim result == match @feeling(other) {
+    :fears => @feeling(thing) != :fears
+    :dislikes => @feeling(thing) is :likes | :loves
+    :likes => @feeling(thing) == :loves
+    :loves => false
+  }
+
   Int(@feeling(thing)) > Int(@feeling(other))
 }
 
