@@ -16,30 +16,59 @@ your browser.
 
 It's written in Stet, whose pages are experimental. This one has been tried only in Chromium.
 
+## An open question
+
+Should a head go into debt for a thing that it merely likes? It can in one case: it tries to call in
+a favor from a friend who fears the thing, and ends up owing that friend two. That breaks no rule of
+the brief, but it may not have been meant. It's kept because it came up in 11 of 50 well-played
+weeks, and ending it would change such games in people's saves.
+
 ## The rules that it keeps
 
-These are **proved** of every vote. Most of them are stated in site/src/rules/charter.stet.
+These are **proved** of every vote, whether it has just been called or is replayed from a save, even
+one that was edited by hand. Most of them are stated in site/src/rules/charter.stet.
 
 - **The body does only what the awake heads voted for.** A sleeping head has no vote, and the thing
   with the most votes wins. The stomach changes by that thing alone, and not at all if nobody voted.
-- **A tie goes to the voter that has waited longest.** A head's wait ends when it gets its own wish,
-  and otherwise grows with each vote.
+  It never holds more than fits.
+- **A tie goes to the voter that has waited longest,** or between equal waits, to the one that
+  hatched first. A head's wait ends when it gets its own wish, and otherwise grows with each vote.
 - **Favors owed and favors due balance exactly.**
-- **A head never votes for something that it fears without receiving a favor.** Being let off a debt
-  doesn't count as receiving one.
-- A head that votes against its own wish earns a favor or pays one back.
-- A head never spends a favor, or goes into debt, without getting its wish.
-- The stomach never holds more than its six portions.
+- **A head never votes for something that it fears without receiving a favor.** It receives two, and
+  being let off a debt doesn't count. It loses that fear then, and no fear comes or goes otherwise.
+- A head votes for what it feels best about, unless it gives way in a deal. Then the head that asked
+  gets its wish.
+- A head that gives way earns one favor from the head that asked, or two for a fear, or else pays
+  back the oldest that it owes that head. The favors change in no other way.
+- A favor can be called in. If a head is losing to something that it likes less, and its debtor is
+  awake and doesn't fear its wish, then a favor is repaid at that vote. It may be another head's.
+- If a head is losing what it loves, or losing to what it fears, and another is willing, then there
+  is a deal. A head is willing to earn a favor just when it's awake, isn't sulking, and is owed
+  fewer than two by the asker. To face a fear or give up a love, it also has to be a friend.
 
-These are **only tested**:
+These are **proved** of a save, in site/src/rules/life.stet.
 
-- That deals are made at all, who asks whom, and when a head refuses.
+- A replay starts from a newborn with its usual fears and no debts. It holds the saved votes in
+  order, with nothing changing between them, and stops early only at an offer that isn't allowed.
+- Adding an allowed vote to a save keeps the earlier votes, and replays as the vote that was held.
+
+The compiler checks that only hatching an egg or calling a vote writes to the browser's storage.
+
+The proofs are about calls that return, so they don't rule out a panic. They take it as given who is
+awake, who is sulking, what each head loves or likes, and who is a friend. They stop at the values
+that the page is handed. So these are **only tested**:
+
+- Who naps or oversleeps, each egg's likes, what's in the basket, and which offers are allowed.
+- Changes of trust, sulks, upset stomachs, and the sizes of the stomach and of each portion.
+- Which deal is made when several could be, and the excuses that are given.
+- That a saved game still plays out as it did. Five whole saves, one for each adult, are compared
+  vote by vote with a record of them in site/src/saves, and 300 more weeks with a fingerprint. The
+  page opens the five, and plays one again to the same save.
+- Writing and reading the save, also in two tabs, and that the vote on show is the last one saved.
 - That the hint comes true: the heads are heard asking as it said they would, in its order, and no
   other head asks. A test tries all that could be set out at each vote of a week, on random eggs.
-- Changes of trust, sulks, naps, cured fears and what's in the basket.
-- Saving and replaying a game, also in two tabs.
 - All that the page says and draws. Tests read back the cards, bubbles, results, figures, diary and
-  ending. The artwork and the animation have only been looked at, in still pictures.
+  endings. The artwork and the animation have only been looked at, in still pictures.
 - The difficulty. Of ten eggs, a simulated keeper that looks one vote ahead gets at least eight to
   fly, and one that plays at random gets none. Not every egg is known to be able to fly.
 
@@ -58,7 +87,8 @@ These are **only tested**:
   asker has had that excuse already.
 - Trust runs from 0 to 20, and a change that would go past either end stops there.
 - A save holds only the name, the egg's seed and what was set out, and is replayed when the page
-  opens. So a change to the rules also changes the games that people have saved.
+  opens. So a change to the rules also changes the games that people have saved, and the tests in
+  site/src/saves are there to say when it does.
 
 ## The code
 
@@ -66,6 +96,7 @@ These are **only tested**:
 |-|-|
 | rules/ | The game and its claims, with no vars or views |
 | story/ | Plain functions that turn a vote into speech, faces and reports |
+| saves/ | Whole weeks as they were saved, and the tests that replay them |
 | art/ | The SVG drawings |
 | views/, app.stet | The screens |
 | game.stet | The page's state |
