@@ -30,7 +30,7 @@ one that was edited by hand. Most of them are stated in site/src/rules/charter.s
 
 - **The body does only what the awake heads voted for.** A sleeping head has no vote, and the thing
   with the most votes wins. The stomach changes by that thing alone, and not at all if nobody voted.
-  It never holds more than fits.
+  It never holds more than its six portions.
 - **A tie goes to the voter that has waited longest,** or between equal waits, to the one that
   hatched first. A head's wait ends when it gets its own wish, and otherwise grows with each vote.
 - **Favors owed and favors due balance exactly.**
@@ -59,7 +59,7 @@ awake, who is sulking, what each head loves or likes, and who is a friend. They 
 that the page is handed. So these are **only tested**:
 
 - Who naps or oversleeps, each egg's likes, what's in the basket, and which offers are allowed.
-- Changes of trust, sulks, upset stomachs, and the sizes of the stomach and of each portion.
+- Changes of trust, sulks, upset stomachs, and how much each thing fills or burns.
 - Which deal is made when several could be, and the excuses that are given.
 - That a saved game still plays out as it did. Five whole saves, one for each adult, are compared
   vote by vote with a record of them in site/src/saves, and 300 more weeks with a fingerprint. The

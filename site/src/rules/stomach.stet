@@ -6,6 +6,7 @@ pub const capacity = 6
 // There's an item for each portion, and the oldest comes first.
 pub type Stomach { pub readonly contents: List<Thing> }
   claim @contents.size <= capacity
+  claim @contents.size <= 6  // The rule as it's promised, apart from the code's constant.
 
 // A hatchling still has some of its egg inside it.
 pub fn Stomach.new() -> Stomach { Stomach { contents: [:egg] } }

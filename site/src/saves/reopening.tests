@@ -2,7 +2,6 @@
 import json
 import test_tabs { BrowserTab, css, open_tab }
 import ../keeper
-import ../rules/heads { Head }
 import ../rules/life { History }
 import ./weeks { Week }
 
@@ -55,9 +54,14 @@ test "a week that's played again shows each vote as it was, and is saved in the 
   tab = open_save(`{"name":"Gerald","seed":897518527,"offers":[]}`)
   for turn, offers in json.decode<History>(week.save()).offers {
     keeper.hold_vote(tab, offers)
-    votes = Head.all.map(
-      head => offers.first_where(thing => keeper.backers(tab, thing).has(head))?.name else "-"
-    )
+    var votes: List<Text> = ["-", "-", "-"]
+    for thing in offers {
+      for head in keeper.backers(tab, thing) {
+        expect votes[Int(head)] == "-"
+        votes[Int(head)] = thing.name
+      }
+    }
+
     won = offers.first_where(thing => tab.count(css("#offer-{thing.name}.won")) == 1)?.name else "-"
     trust = tab.texts(css(".pair b"))
     expect record[turn].contains("; votes {votes.join(" ")}; won {won}; trust {trust.join(" ")};")
