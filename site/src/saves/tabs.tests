@@ -1,6 +1,9 @@
 // A tab that's frozen, or in the back/forward cache, doesn't hear what other tabs save.
-import test_tabs { css, open_tab }
+import json
+import test_tabs { BrowserTab, css, open_tab }
 import ../keeper { hold_vote, open_kit }
+import ../rules/calendar { Turn }
+import ../rules/life { History }
 import ./weeks { Week }
 
 with test_tabs
@@ -19,4 +22,43 @@ test "an egg doesn't take the place of a chimera that its nest never warned of" 
   tab.click("Hatch the egg")
   expect tab.stored(:local, "chimera") == Week.harmony.save()
   expect tab.texts(css(".epilogue h2")) == ["Mabel the Three-Part Harmony"]
+}
+
+// A game that could be in the browser: one of the saved weeks, after some of its votes.
+data Game { week: Week, votes: Turn }
+
+fn Game.history(self) -> History {
+  whole = json.decode<History>(@week.save())
+  History { ..whole, offers: whole.offers[..@votes].list() }
+}
+
+fn save_of(game: Game?) -> Text? { json.encode((try game).history()) }
+
+// Calls a vote if there's one to call and that's wanted, and otherwise hatches an egg.
+fn save_something(tab: BrowserTab, wants_vote: Bool) {
+  if wants_vote and tab.count(css(".temptation")) > 0 {
+    for title in tab.texts(css(".temptation b"))[..2] { tab.click(title) }
+    tab.click("Call the vote")
+    return
+  }
+
+  if tab.is_visible("New egg") { tab.click("New egg") }
+  tab.click("Hatch the egg")
+}
+
+test "a tab writes only over the game that it shows, and otherwise catches up" (
+  shown: Game?,
+  other: Game?,
+  is_behind: Bool,
+  wants_vote: Bool,
+) {
+  set_time_limit(120s)
+  newest = if is_behind { other } else { shown }
+  tab = open_tab("/")
+  tab.store(:local, "chimera", save_of(shown))
+  tab.store(:local, "chimera", save_of(newest), is_heard: false)
+  save_something(tab, wants_vote)
+
+  expect (tab.stored(:local, "chimera") == save_of(newest)) == (newest != shown)
+  if newest != shown { expect tab.screen() == open_tab("/").screen() }
 }
