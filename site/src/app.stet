@@ -10,8 +10,10 @@ import ./views/talks { Talks }
 import ./views/today { Today }
 import ./views/toolbar { Toolbar }
 
-// Nothing but hatching an egg or calling a vote writes to the save.
+// Nothing but hatching an egg or calling a vote writes to the save, and neither goes round the test
+// that keeps one tab from writing over another's game.
 claim never uses Storage.set except [game.hatch, game.call_vote]
+claim never uses Storage.set except [game.try_save]
 
 view Page() {
   <div class="page light">

@@ -23,6 +23,10 @@ test "a save that can't be read leads back to the nest" {
   tab.store(:local, "chimera", `{"name":"Kit","seed":1,"offers":[["pizza"]]}`)
   tab.reload()
   expect tab.is_visible("Hatch the egg")
+
+  tab.click("Hatch the egg")
+  expect tab.is_visible(role(:img, "Gerald in the meadow"))
+  expect tab.stored(:local, "chimera.unread") == `{"name":"Kit","seed":1,"offers":[["pizza"]]}`
 }
 
 test "no run of clicks and reloads breaks the page" {
@@ -36,4 +40,28 @@ test "the game goes on when the browser won't save it" {
   keeper.hold_vote(tab, [:fish, :cabbage])
   tab.click("On to playtime")
   expect tab.is_visible("Butterfly")
+}
+
+test "votes that the browser wouldn't save are all saved with the next one that it will" {
+  tab = keeper.open_kit()
+  tab.set_storage_full(true)
+  keeper.hold_vote(tab, [:fish, :cabbage])
+  tab.click("On to playtime")
+  keeper.hold_vote(tab, [:drum, :pond])
+  tab.click("On to supper")
+  tab.set_storage_full(false)
+  keeper.hold_vote(tab, [:thistle, :pepper])
+  expect tab.stored(:local, "chimera")
+    == `{"name":"Kit","seed":1,"offers":[["fish","cabbage"],["drum","pond"],["thistle","pepper"]]}`
+}
+
+test "an egg hatches and plays in a browser that won't save anything" {
+  tab = open_tab("/")
+  tab.set_storage_full(true)
+  tab.click("Hatch the egg")
+  for title in tab.texts(css(".temptation b"))[..2] { tab.click(title) }
+  tab.click("Call the vote")
+  tab.click("Diary")
+  test_tabs.wait(20s)
+  expect tab.count(css(".entry")) == 1 and tab.stored(:local, "chimera") is none
 }

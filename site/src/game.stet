@@ -15,6 +15,22 @@ pub live has_hatched = @saved.found is not none
 pub live name = @saved.value.name
 pub live life = @saved.value.replay()
 
+type FellBehind {}
+
+// A tab that was frozen has missed what the others saved. So if the save isn't the one that this
+// tab shows, it's left alone, the tab catches up, and this returns false.
+fn try_save(next: History) -> Bool {
+  shown = @saved.value
+  @saved.change(newest => {
+    if newest != shown { fail FellBehind {} }
+    newest = next
+  }) catch FellBehind(_) {
+    return false
+  }
+
+  true
+}
+
 // What's been set out for the next vote, in order.
 pub var offers: List<Thing> = []
 
@@ -50,7 +66,7 @@ pub fn leave_nest() { @is_visiting_nest = false }
 pub fn hatch(chosen_name: Str) {
   leave_nest()
   given = if chosen_name.is_blank() { usual_name } else { chosen_name.trim() }
-  @saved.set(History { name: given, seed: Random.below(1_000_000_000) })
+  _ = try_save(History { name: given, seed: Random.below(1_000_000_000) })
 }
 
 pub fn toggle_offer(thing: Thing) {
@@ -64,9 +80,9 @@ pub fn toggle_offer(thing: Thing) {
 pub fn call_vote() {
   if @episode is not none or not @life.pet.can_be_offered(@offers) { return }
   held = Episode(@life.pet, @offers)
+  if not try_save(@saved.value.with_vote(@offers)) { return }
   @episode = held
   play_talks(haggling.lines(held))
-  @saved.set(@saved.value.with_vote(@offers))
 }
 
 action play_talks(lines: List<Line>) {

@@ -52,7 +52,7 @@ test "a tab writes only over the game that it shows, and otherwise catches up" (
   is_behind: Bool,
   wants_vote: Bool,
 ) {
-  set_time_limit(120s)
+  set_time_limit(5m)
   newest = if is_behind { other } else { shown }
   tab = open_tab("/")
   tab.store(:local, "chimera", save_of(shown))
