@@ -74,3 +74,20 @@ test "the wings grow with the weakest pair's trust" {
   // That's 3 out of 20, on a scale from 0.4 to 1.25.
   expect tab.count(css(`.wing[transform$="scale(0.53)"]`)) == 2
 }
+
+test "a sleeping head isn't shown as the one that wins a tie, however long it has waited" {
+  tab = open_kit([
+    [:thistle, :pepper, :fish],
+    [:drum, :butterfly],
+    [:mouse, :fish, :pepper],
+    [:haystack, :roof, :urn],
+    [:thistle, :mouse, :steak],
+    [:yarn, :pond, :flute],
+    [:steak, :boot, :egg],
+    [:cave, :roof, :box],
+  ])
+  set_out(tab, [:pepper, :boot, :steak])
+  expect face(tab, :lion) == "asleep" and keeper.backers(tab, :boot) == [:goat]
+  expect tab.has_text(css("#hunch"), "So far the old boot would win the tie.")
+  expect tab.texts(css(".queue li")) == ["Goat waited 0", "Snake waited 0", "Lion waited 1 sleeps"]
+}
