@@ -1,6 +1,10 @@
+import json
 import test_tabs { css }
 import ./keeper { face, open_kit, set_out }
+import ./rules/heads { Head }
+import ./rules/life { Episode, History }
 import ./rules/robot
+import ./saves/weeks { Week }
 
 with test_tabs
 
@@ -90,4 +94,26 @@ test "a sleeping head isn't shown as the one that wins a tie, however long it ha
   expect face(tab, :lion) == "asleep" and keeper.backers(tab, :boot) == [:goat]
   expect tab.has_text(css("#hunch"), "So far the old boot would win the tie.")
   expect tab.texts(css(".queue li")) == ["Goat waited 0", "Snake waited 0", "Lion waited 1 sleeps"]
+}
+
+test "whatever is set out, a tie goes to the head that's shown first, in each saved week" {
+  set_time_limit(120s)
+  history = json.decode<History>(each(Week.all).save())
+  tab = open_kit()
+  var ties = 0
+  for turn, past in history.replay().episodes {
+    so_far = History { ..history, offers: history.offers[..turn].list() }
+    tab.store(:local, "chimera", json.encode(so_far))
+    shown_first = tab.texts(css(".queue b"))[0]
+    for offers in robot.arrangements(past.before.basket()) {
+      vote = Episode(past.before, offers).vote
+      backers = Head.all.filter(head => vote.ballots.of(head) == vote.winner)
+      if backers is [winner] and Head.all.count(head => vote.ballots.of(head) is not none) > 1 {
+        expect shown_first == winner.title
+        ties += 1
+      }
+    }
+  }
+
+  expect ties > 0
 }
