@@ -117,3 +117,10 @@ test "whatever is set out, a tie goes to the head that's shown first, in each sa
 
   expect ties > 0
 }
+
+test "an adult that went to bed cross isn't shown as sleeping through a vote" {
+  history = robot.raise(1, robot.careless)
+  expect Head.all.any(head => not history.replay().pet.mind(head).is_awake)
+  tab = open_kit(history.offers)
+  expect tab.count(css(".queue li")) == 3 and tab.count(css(".queue .asleep")) == 0
+}

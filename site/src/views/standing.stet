@@ -1,10 +1,12 @@
 // How things stand between the heads.
+import ../art/face { Look }
 import ../art/portraits { Cameo }
 import ../art/props { PropIcon }
 import ../rules/fate { flying_trust }
+import ../rules/heads { Head }
 import ../rules/pet { Pet }
 import ../rules/stomach { Stomach }
-import ../rules/tally { Waits }
+import ../rules/tally
 import ../rules/trust { Pair, Trust, friendship, full_trust }
 import ./favors { Favors }
 
@@ -12,7 +14,7 @@ pub view Standing(pet: Pet) {
   <aside class="sheet">
     <TrustBars trust={pet.council.trust}/>
     <Favors ledger={pet.council.ledger}/>
-    <Queue waits={pet.council.waits}/>
+    <Queue pet={pet}/>
     <Fullness belly={pet.stomach}/>
   </aside>
 }
@@ -47,13 +49,22 @@ view TrustBars(trust: Trust) {
   </section>
 }
 
-view Queue(waits: Waits) {
+// A head that sleeps through the next vote can't win its tie, so it's shown behind the others.
+view Queue(pet: Pet) {
+  live sleepers = Head.all.filter(head => not pet.is_grown() and not pet.mind(head).is_awake)
+  live order = tally.queue(pet.council.waits).sorted_by(head => @sleepers.has(head))
+
   <section class="panel">
     <header><h2>"Who wins a tie"</h2><small>"longest wait first"</small></header>
     <ol class="queue">
-      for head in tally.queue(waits) {
-        <li class="{head.name}">
-          <Cameo head={head}/><span><b>"{head.title} "</b>"waited {waits.of(head)}"</span>
+      for head in @order {
+        is_asleep = @sleepers.has(head)
+        <li class="{head.name}" class.asleep={is_asleep}>
+          <Cameo head={head} look={Look { expression: if is_asleep { :asleep } else { :calm } }}/>
+          <span>
+            <b>"{head.title} "</b>"waited {pet.council.waits.of(head)}"
+            if is_asleep { <i>" sleeps"</i> }
+          </span>
         </li>
       }
     </ol>
