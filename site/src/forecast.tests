@@ -80,3 +80,13 @@ test "there are no talks when the hunch says that nobody will ask" {
   expect tab.attribute(css(".won"), "id") == "offer-cabbage"
   expect tab.texts(css(".pair b")) == ["5", "5", "5"]
 }
+
+// Snake can only lose here by wishing for the pond, and Lion fears that.
+test "the tip doesn't offer a favor that nothing in the basket would call in" {
+  tab = open_kit([[:fish, :cabbage]])
+  expect tab.is_visible("1 owed · 1 due")
+  expect not tab.has_text(css("#hunch"), "a favor from Lion")
+  set_out(tab, [:yarn, :drum, :pond])
+  expect hear_talks(tab)[..2]
+    == ["Snake: Lion, your debt for the fish is due.", "Lion: Never! Not that I'm scared."]
+}
