@@ -1,4 +1,5 @@
 import json
+import ../rules/deals { Deal }
 import ../rules/heads { Head }
 import ../rules/life { Episode, History }
 import ../rules/pet { Pet }
@@ -17,12 +18,17 @@ test "in any week, the talks that are shown end with the ballots that were count
   }
 }
 
+// Returns the heads in the order in which they're first named.
+fn named_in(text: Str) -> List<Head> {
+  Head.all
+    .filter(head => text.contains(head.title))
+    .sorted_by(head => text.cut_text(head.title).0.size)
+}
+
 // Reads a hunch as a player would. Each head that it names will ask, in that order, except that
 // "if Goat gets none" lets off the others when Goat gets a deal.
 fn foretold(hunch_text: Str, dealmaker: Head?) -> List<Head> {
-  named = Head.all
-    .filter(head => hunch_text.contains(head.title))
-    .sorted_by(head => hunch_text.cut_text(head.title).0.size)
+  named = named_in(hunch_text)
   if named is [first, _]
       and first == dealmaker
       and hunch_text.contains("if {first.title} gets none") {
@@ -51,6 +57,26 @@ test "whatever is set out, the heads ask just as the hunch foretold, and are ans
       episode = Episode(pet, offers)
       dealmaker = episode.vote.talks.deal?.request.asker
       expect heard_asking(episode) == foretold(hunch.about(pet, offers), dealmaker)
+    }
+  }
+}
+
+test "a tip tells of a favor just when something in the basket would call it in" (seed: Int) {
+  for past in robot.raise(seed, 2).replay().episodes {
+    pet = past.before
+    var callable = List<List<Head>>()
+    for offers in robot.arrangements(pet.basket()) {
+      if Episode(pet, offers).vote.talks.deal is some(Deal { request, terms: :repays }) {
+        callable.push([request.asker, request.partner])
+      }
+    }
+
+    tip = hunch.about(pet, [])
+    if tip.contains("a favor from") {
+      expect callable.has(named_in(tip))
+    } else {
+      // A hungry night is the one thing that's more urgent.
+      expect callable.is_empty() or tip.contains("The stomach is empty")
     }
   }
 }
