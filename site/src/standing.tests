@@ -105,7 +105,7 @@ test "whatever is set out, a tie goes to the head that's shown first, in each sa
     so_far = History { ..history, offers: history.offers[..turn].list() }
     tab.store(:local, "chimera", json.encode(so_far))
     shown_first = tab.texts(css(".queue b"))[0]
-    for offers in robot.arrangements(past.before.basket()) {
+    for offers in past.before.arrangements() {
       vote = Episode(past.before, offers).vote
       backers = Head.all.filter(head => vote.ballots.of(head) == vote.winner)
       if backers is [winner] and Head.all.count(head => vote.ballots.of(head) is not none) > 1 {

@@ -104,8 +104,10 @@ test "the hunch says what's ahead and who will ask, which can turn on the order 
 }
 
 test "the hunch points out a favor that could be called in" {
-  tab = open_kit([[:fish, :cabbage]])
-  expect tab.has_text(css("#hunch"), "If Snake is losing, it can call in a favor from Lion")
+  tab = open_kit([[:fish, :cabbage], [:drum, :pond]])
+  expect tab.has_text(css("#hunch"), "leave Snake losing, so that it calls in a favor from Lion")
+  hold_vote(tab, [:thistle, :pepper])
+  expect tab.texts(css(".notes li"))[0] == "Snake calls in a favor, and Lion pays up. +3 trust"
 }
 
 test "a double click holds one vote, and leaves its result to be read" {

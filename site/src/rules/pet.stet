@@ -48,6 +48,22 @@ pub fn Pet.can_be_offered(self, offers: [Thing]) -> Bool {
     and @basket().count(thing => offers.has(thing)) == offers.size
 }
 
+// Every way to set out two or three things from the basket. Their order can change a wish.
+pub fn Pet.arrangements(self) -> List<List<Thing>> {
+  basket = @basket()
+  var found = List<List<Thing>>()
+  for first in basket {
+    for second in basket.filter(thing => thing != first) {
+      found.push([first, second])
+      for third in basket.filter(thing => thing != first and thing != second) {
+        found.push([first, second, third])
+      }
+    }
+  }
+
+  found
+}
+
 pub data Outcome { vote: Vote, effects: List<Effect> }
 
 // Whether this is what `before` may become by the vote. The body does what won, and nothing else.

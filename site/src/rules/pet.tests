@@ -17,6 +17,12 @@ test "only two or three different things from the basket can be offered" {
   expect not pet.can_be_offered([basket[0], :yarn])
 }
 
+test "there are 36 different arrangements of a basket, and each can be offered" (seed: Int) {
+  pet = Pet(seed)
+  expect pet.arrangements().size == 36 and Set.of(pet.arrangements()).size == 36
+  expect pet.arrangements().all(offers => pet.can_be_offered(offers))
+}
+
 test "there's one nap a day after the first" (seed: Int) {
   nap_days = List
     .filled_by(calendar.turns, turn => turn)

@@ -9,20 +9,6 @@ import ./trust { Pair }
 pub const careless = 1
 pub const careful = 36
 
-pub fn arrangements(basket: [Thing]) -> List<List<Thing>> {
-  var found = List<List<Thing>>()
-  for first in basket {
-    for second in basket.filter(thing => thing != first) {
-      found.push([first, second])
-      for third in basket.filter(thing => thing != first and thing != second) {
-        found.push([first, second, third])
-      }
-    }
-  }
-
-  found
-}
-
 // The keeper looks one vote ahead, and minds the weakest pair most.
 fn worth(take pet: Pet, offers: [Thing]) -> Int {
   _ = pet.tempt(offers)
@@ -32,7 +18,7 @@ fn worth(take pet: Pet, offers: [Thing]) -> Int {
 pub fn raise(seed: Int, considered: Size) -> History {
   var history = History { name: "Kit", seed }, pet = Pet(seed), rng = random.new(seed)
   while not pet.is_grown() {
-    ideas = rng.sample(arrangements(pet.basket()), considered)
+    ideas = rng.sample(pet.arrangements(), considered)
     best = ideas.max_by(offers => worth(pet, offers)) else panic("no ideas")
     _ = pet.tempt(best)
     history.offers.push(best)

@@ -1,6 +1,7 @@
 // A word of advice while the keeper chooses. It tells who will ask for a deal, but not the answer.
-import ../rules/deals { Request }
+import ../rules/deals { Deal, Request }
 import ../rules/heads { Head, per_head }
+import ../rules/life { Episode }
 import ../rules/pet { Pet, fewest_offers }
 import ../rules/tally
 import ../rules/things { Thing }
@@ -43,9 +44,8 @@ fn tip(pet: Pet) -> Text {
     return "Only {only.title} is awake, so there's nobody to argue."
   }
 
-  debts = pet.council.ledger.favors
-  if debts.first_where(debt => awake.has(debt.debtor) and awake.has(debt.creditor)) is some(favor) {
-    return "If {favor.creditor.title} is losing, it can call in a favor from {favor.debtor.title}, which builds trust."
+  if favor_to_call_in(pet) is some(request) {
+    return "There's a way to leave {request.asker.title} losing, so that it calls in a favor from {request.partner.title} and builds trust."
   }
 
   if awake.first_where(head => pet.mind(head).is_sulking) is some(head) {
@@ -53,4 +53,15 @@ fn tip(pet: Pet) -> Text {
   }
 
   "Deals build trust, and a head asks for one when something it loves is losing."
+}
+
+// A debt isn't enough, since the creditor may never be losing, or the debtor may fear its wish.
+fn favor_to_call_in(pet: Pet) -> Request? {
+  for offers in pet.arrangements() {
+    if Episode(pet, offers).vote.talks.deal is some(Deal { request, terms: :repays }) {
+      return request
+    }
+  }
+
+  none
 }

@@ -53,7 +53,7 @@ fn heard_asking(episode: Episode) -> List<Head> {
 test "whatever is set out, the heads ask just as the hunch foretold, and are answered" (seed: Int) {
   for past in robot.raise(seed, 2).replay().episodes {
     pet = past.before
-    for offers in robot.arrangements(pet.basket()) {
+    for offers in pet.arrangements() {
       episode = Episode(pet, offers)
       dealmaker = episode.vote.talks.deal?.request.asker
       expect heard_asking(episode) == foretold(hunch.about(pet, offers), dealmaker)
@@ -65,7 +65,7 @@ test "a tip tells of a favor just when something in the basket would call it in"
   for past in robot.raise(seed, 2).replay().episodes {
     pet = past.before
     var callable = List<List<Head>>()
-    for offers in robot.arrangements(pet.basket()) {
+    for offers in pet.arrangements() {
       if Episode(pet, offers).vote.talks.deal is some(Deal { request, terms: :repays }) {
         callable.push([request.asker, request.partner])
       }

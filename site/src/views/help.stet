@@ -19,7 +19,8 @@ pub view Help() {
   <Topic title="Favors build trust">
     "A head asks for a deal when something it loves is losing, or something it fears is winning. "
     "The head that gives way earns a favor (+{trust_earned(:gives_way)} trust). "
-    "It calls that in when it's next losing to something it likes less (+{trust_earned(:repays)}). "
+    "It calls that in when it's next losing to something it likes less (+{trust_earned(:repays)}), "
+    "unless the debtor is asleep or fears the thing. "
     "Nobody gives way to a head that already owes it {credit_limit} favors. "
     "If all three gladly agree, every pair gains 1."
   </Topic>
