@@ -87,3 +87,20 @@ test "the bubbles sit side by side inside the scene, on a laptop and on a phone"
     expect not tab.overflows_horizontally(css("html"))
   }
 }
+
+test "a head that repays one favor of two doesn't say that it's even" {
+  tab = open_kit([
+    [:cabbage, :thistle],
+    [:pond, :yarn],
+    [:pepper, :thistle],
+    [:roof, :urn, :haystack],
+    [:mouse, :thistle, :steak],
+    [:flute, :pond],
+  ])
+  set_out(tab, [:egg, :steak, :boot])
+  tab.click("Call the vote")
+  wait(2s)
+  expect tab.texts(css(".bubble.lion")) == ["Lion: So be it. That is one repaid."]
+  wait(2s)
+  expect tab.count(css(".debt.lion [data-thing]")) == 1
+}
