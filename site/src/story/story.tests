@@ -81,6 +81,16 @@ test "a tip tells of a favor just when something in the basket would call it in"
   }
 }
 
+test "in any week, no head says that two are even while one owes the other" (seed: Int) {
+  for episode in robot.raise(seed, 2).replay().episodes {
+    ledger = episode.after.council.ledger
+    for line in haggling.lines(episode) {
+      owed = ledger.debt(line.speaker, line.listener) + ledger.debt(line.listener, line.speaker)
+      expect owed == 0 or not ["even", "square", "quits"].any(word => line.words.contains(word))
+    }
+  }
+}
+
 test "a vote with no voters is told as such" {
   episode = Episode(Pet(1), [])
   expect report.headline(episode) == "Nobody voted, so the body stays put."
