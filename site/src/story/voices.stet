@@ -60,7 +60,7 @@ fn lion(cue: Cue) -> List<Text> {
     ]
     :calls_in(partner, thing) => ["{partner.title}, remember {thing.noun()}? Pay up!"]
     :accepts(:gives_way) => ["Very well. Note how gracious I am.", "Granted. But you owe me."]
-    :accepts(:repays) => ["A lion keeps his word. Sadly.", "So be it. We are even."]
+    :accepts(:repays) => ["A lion keeps his word. Sadly.", "So be it. That is one repaid."]
     :accepts(:braves) => ["T-two favors. And hold my paw."]
     :refuses(:afraid) => ["Never! Not that I'm scared."]
     :refuses(:sulking) => ["I don't deal with traitors."]
