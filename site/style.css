@@ -38,7 +38,8 @@ h2, h3 { font-family: var(--font-heading); }
 
 dialog.booklet { width: min(42rem, 100vw - 16px); max-width: none; background: var(--paper); font-size: 0.95rem; }
 .booklet > p { margin-bottom: 1rem; }
-.booklet > header { display: flex; align-items: center; justify-content: space-between; }
+.booklet > header { display: flex; flex-wrap: nowrap; align-items: center; justify-content: space-between; }
+.booklet > header h2 { overflow-wrap: anywhere; }
 
 .sheet, .scene, .booklet { border: 2px solid var(--ink); border-radius: 18px; }
 .sheet { padding: 12px 14px; background: var(--paper); }

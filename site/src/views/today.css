@@ -14,3 +14,9 @@ li[aria-current="step"] { background: var(--ink); color: #fff; }
 @media (max-width: 640px) {
   li { padding: 0 6px; font-size: 0.8rem; }
 }
+
+/* On the smallest phones, the day's plan needs a line to itself. */
+@media (max-width: 359px) {
+  .today { flex-direction: column; }
+  p { max-width: none; text-align: center; }
+}
