@@ -16,12 +16,21 @@ your browser.
 
 It's written in Stet, whose pages are experimental. This one has been tried only in Chromium.
 
-## An open question
+## Open questions
 
-Should a head go into debt for a thing that it merely likes? It can in one case: it tries to call in
-a favor from a friend who fears the thing, and ends up owing that friend two. That breaks no rule of
-the brief, but it may not have been meant. It's kept because it came up in 11 of 50 well-played
-weeks, and ending it would change such games in people's saves.
+The brief is silent on these. The first should be settled before a release, since a later change
+would alter games in people's saves.
+
+1. **Should a head that asks to be repaid end up in debt?** If its debtor is a friend who fears the
+   thing, the head says "Pay up", the friend names a price of two favors, and the deal is made,
+   though the head never offered any. In 200 well-played weeks that happened 191 times. In 54 of
+   them, in 50 weeks, the head merely liked the thing, and wouldn't have bargained for it. The
+   friend could refuse in those 54 instead, or the head could be heard agreeing to the price.
+2. **Should a result show the trust that was earned, or the change?** It says "+3 trust" even if the
+   pair is at 20 already, and "−1 trust" at 0. Three well-played votes in ten run into an end.
+3. **Should the page say when it can't read a save?** It shows the nest, as if there were none, and
+   the next hatching moves the old text to "chimera.unread". A save with an offer that isn't allowed
+   opens at that vote, and the next vote drops the rest. Neither is a save that this page writes.
 
 ## The rules that it keeps
 
@@ -42,9 +51,10 @@ one that was edited by hand. Most of them are stated in site/src/rules/charter.s
   back the oldest that it owes that head. The favors change in no other way.
 - A favor can be called in. If a head is losing to something that it likes less, and its debtor is
   awake and doesn't fear its wish, then a favor is repaid at that vote. It may be another head's.
-- If a head is losing what it loves, or losing to what it fears, and another is willing, then there
-  is a deal. A head is willing to earn a favor just when it's awake, isn't sulking, and is owed
-  fewer than two by the asker. To face a fear or give up a love, it also has to be a friend.
+- If what a head loves is losing to something that it doesn't love, or its wish is losing to what it
+  fears, and another head is willing, then there is a deal. A head is willing to earn a favor just
+  when it's awake, isn't sulking, and is owed fewer than two by the asker. To face a fear or give up
+  a love, it also has to be a friend.
 
 These are **proved** of a save, in site/src/rules/life.stet.
 
@@ -52,7 +62,8 @@ These are **proved** of a save, in site/src/rules/life.stet.
   order, with nothing changing between them, and stops early only at an offer that isn't allowed.
 - Adding an allowed vote to a save keeps the earlier votes, and replays as the vote that was held.
 
-The compiler checks that only hatching an egg or calling a vote writes to the browser's storage.
+The compiler checks that only hatching an egg or calling a vote writes to the browser's storage, and
+only by way of `game.try_save`.
 
 The proofs are about calls that return, so they don't rule out a panic. They take it as given who is
 awake, who is sulking, what each head loves or likes, and who is a friend. They stop at the values
@@ -65,12 +76,19 @@ that the page is handed. So these are **only tested**:
   vote by vote with a record of them in site/src/saves, and 300 more weeks with a fingerprint. The
   page opens the five, and plays one again to the same save.
 - Writing and reading the save, also in two tabs, and that the vote on show is the last one saved.
+- That a tab which has missed another's saves never writes over them. Browsers have no lock, so two
+  saves within a few milliseconds could still cross.
 - That the hint comes true: the heads are heard asking as it said they would, in its order, and no
-  other head asks. A test tries all that could be set out at each vote of a week, on random eggs.
+  other head asks. A test tries all that could be set out at each vote of a week, on random eggs. In
+  the same way, the tip tells of a favor just when one can be called in, unless it has to warn of a
+  hungry night.
+- That a tie goes to the head that "Who wins a tie" shows first, at each vote of the five saves.
 - All that the page says and draws. Tests read back the cards, bubbles, results, figures, diary and
-  endings. The artwork and the animation have only been looked at, in still pictures.
+  endings, and see that each screen fits a window from 320 pixels wide. The artwork and the
+  animation have only been looked at, in still pictures.
 - The difficulty. Of ten eggs, a simulated keeper that looks one vote ahead gets at least eight to
-  fly, and one that plays at random gets none. Not every egg is known to be able to fly.
+  fly, and one that plays at random gets none. A search, which isn't among the tests, found a way to
+  fly for each of 5,000 eggs, but not every egg is known to have one.
 
 ## Where the brief was silent
 
@@ -86,6 +104,8 @@ that the page is handed. So these are **only tested**:
 - Every head that asks is heard, and so is an answer. The talks leave out a refusal only if the same
   asker has had that excuse already.
 - Trust runs from 0 to 20, and a change that would go past either end stops there.
+- A tab that has fallen behind the save drops the vote or the hatching that it's asked for, and
+  shows the newer game instead.
 - A save holds only the name, the egg's seed and what was set out, and is replayed when the page
   opens. So a change to the rules also changes the games that people have saved, and the tests in
   site/src/saves are there to say when it does.
