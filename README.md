@@ -16,22 +16,6 @@ your browser.
 
 It's written in Stet, whose pages are experimental. This one has been tried only in Chromium.
 
-## Open questions
-
-The brief is silent on these. The first should be settled before a release, since a later change
-would alter games in people's saves.
-
-1. **Should a head that asks to be repaid end up in debt?** If its debtor is a friend who fears the
-   thing, the head says "Pay up", the friend names a price of two favors, and the deal is made,
-   though the head never offered any. In 200 well-played weeks that happened 191 times. In 54 of
-   them, in 50 weeks, the head merely liked the thing, and wouldn't have bargained for it. The
-   friend could refuse in those 54 instead, or the head could be heard agreeing to the price.
-2. **Should a result show the trust that was earned, or the change?** It says "+3 trust" even if the
-   pair is at 20 already, and "−1 trust" at 0. Three well-played votes in ten run into an end.
-3. **Should the page say when it can't read a save?** It shows the nest, as if there were none, and
-   the next hatching moves the old text to "chimera.unread". A save with an offer that isn't allowed
-   opens at that vote, and the next vote drops the rest. Neither is a save that this page writes.
-
 ## The rules that it keeps
 
 These are **proved** of every vote, whether it has just been called or is replayed from a save, even
@@ -89,6 +73,26 @@ that the page is handed. So these are **only tested**:
 - The difficulty. Of ten eggs, a simulated keeper that looks one vote ahead gets at least eight to
   fly, and one that plays at random gets none. A search, which isn't among the tests, found a way to
   fly for each of 5,000 eggs, but not every egg is known to have one.
+
+## What the player is told
+
+- **A head agrees aloud to the price of a fear.** Every deal that faces a fear ends with a third
+  line, in which the asker agrees to pay two favors, even for a thing that it merely likes. The
+  fearful head's vote moves on that line. No head comes to owe a favor that it wasn't heard offering
+  or agreeing to.
+- **An old favor doesn't pay for a fear.** If the asker began by calling one in, the answer says so,
+  and the result and the diary name the oldest that's still owed: "Lion still owes Goat for the
+  fish."
+- **A result accounts for the figures.** Its badges say what each deed is worth. Under them, each
+  pair that moved by less than its badges add up to gets a line, in the order of the Trust panel,
+  with the end that it met and the real change: "Lion and Goat stop at 20 (+1)." A pair that lands
+  exactly on an end gets none. The diary has the same lines.
+- **The page says when a save is damaged.** If it can't be read, the nest says so, and that hatching
+  a new egg will set it aside, which moves its text to "chimera.unread". If it replays only in part,
+  the page says how many of its votes could be replayed, out of how many, and, unless the chimera is
+  grown, that calling a vote will drop the rest.
+- Each notice stays until that hatching or vote is saved, or a sound save takes its place. So it
+  stays, on every screen, while the browser refuses to save. Merely opening the page writes nothing.
 
 ## Where the brief was silent
 
