@@ -1,20 +1,8 @@
 // The hunch before a vote, read together with the talks that follow it.
-import test_tabs { BrowserTab, css, wait }
-import ./keeper { open_kit, set_out }
+import test_tabs { css }
+import ./keeper { hear_talks, open_kit, set_out }
 
 with test_tabs
-
-// Calls the vote, sits through the talks, and returns all that was said.
-fn hear_talks(tab: BrowserTab) -> List<Text> {
-  tab.click("Call the vote")
-  var heard = List<Text>()
-  while tab.is_visible("Skip") {
-    heard = tab.texts(css(".talks p"))
-    wait(2s)
-  }
-
-  heard
-}
 
 test "the second head is heard asking, even for an excuse that the first was given" {
   tab = open_kit()

@@ -5,7 +5,7 @@
 //   Goat   cream, egg, pepper       flute, pond       box, cave
 //   Snake  thistle, cabbage, steak  butterfly, yarn   haystack, roof
 import json
-import test_tabs { BrowserTab, css, open_tab }
+import test_tabs { BrowserTab, css, open_tab, wait }
 import ./rules/heads { Head }
 import ./rules/life { History }
 import ./rules/things { Thing }
@@ -26,6 +26,18 @@ pub fn hold_vote(tab: BrowserTab, things: [Thing]) {
   set_out(tab, things)
   tab.click("Call the vote")
   if tab.is_visible("Skip") { tab.click("Skip") }
+}
+
+// Calls the vote, sits through the talks, and returns all that was said.
+pub fn hear_talks(tab: BrowserTab) -> List<Text> {
+  tab.click("Call the vote")
+  var heard = List<Text>()
+  while tab.is_visible("Skip") {
+    heard = tab.texts(css(".talks p"))
+    wait(2s)
+  }
+
+  heard
 }
 
 pub fn backers(tab: BrowserTab, thing: Thing) -> List<Head> {

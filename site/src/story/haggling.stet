@@ -4,17 +4,19 @@ import ../rules/deals { Deal, Excuse, Request }
 import ../rules/heads { Head }
 import ../rules/life { Episode }
 import ../rules/pet { Pet }
-import ../rules/things { Thing }
 import ./script
 import ./voices { Cue }
 
 pub data Line {
   speaker: Head,
   listener: Head,
+  cue: Cue,
   words: Text,
   expression: Expression,
-  new_ballot: Thing? = none,
+  seals: Request? = none,  // The partner's vote moves on the line that seals a deal.
 }
+
+pub fn Line.is_request(self) -> Bool { @cue is :bargains(_, _) | :calls_in(_, _) }
 
 pub fn lines(episode: Episode) -> List<Line> {
   (pet, talks) = (episode.before, episode.vote.talks)
@@ -27,36 +29,42 @@ pub fn lines(episode: Episode) -> List<Line> {
     heard.add(rebuff)
     expression: Expression = if refusal.excuse == :afraid { :scared } else { :sulky }
     spoken.push(ask(pet, refusal.request))
-    spoken.push(reply(pet, refusal.request, :refuses(refusal.excuse), expression))
+    spoken.push(by_partner(pet, refusal.request, :refuses(refusal.excuse), expression))
   }
 
   if talks.deal is some(Deal { request, terms }) {
-    expression: Expression = if terms == :braves { :scared } else { :calm }
     spoken.push(ask(pet, request))
-    spoken.push(Line {
-      ..reply(pet, request, :accepts(terms), expression),
-      new_ballot: request.thing,
-    })
+    if terms == :braves {
+      // The asker offered one favor at most, so there's no deal until it has agreed to two.
+      spoken.push(by_partner(pet, request, :accepts(terms), :scared))
+      spoken.push(Line { ..by_asker(pet, request, :agrees_to_price, :calm), seals: request })
+    } else {
+      spoken.push(Line { ..by_partner(pet, request, :accepts(terms), :calm), seals: request })
+    }
   }
 
   spoken
 }
 
 fn ask(pet: Pet, request: Request) -> Line {
-  (speaker, listener) = (request.asker, request.partner)
   debt = pet.council.ledger.favors.first_where(
-    favor => favor.debtor == listener and favor.creditor == speaker
+    favor => favor.debtor == request.partner and favor.creditor == request.asker
   )
   cue: Cue = if debt is some(favor) {
-    :calls_in(listener, favor.thing)
+    :calls_in(request.partner, favor.thing)
   } else {
-    :bargains(listener, request.thing)
+    :bargains(request.partner, request.thing)
   }
 
-  Line { speaker, listener, words: script.words(pet, speaker, cue), expression: :eager }
+  by_asker(pet, request, cue, :eager)
 }
 
-fn reply(pet: Pet, request: Request, cue: Cue, expression: Expression) -> Line {
-  speaker = request.partner
-  Line { speaker, listener: request.asker, words: script.words(pet, speaker, cue), expression }
+fn by_asker(pet: Pet, request: Request, cue: Cue, expression: Expression) -> Line {
+  (speaker, listener) = (request.asker, request.partner)
+  Line { speaker, listener, cue, words: script.words(pet, speaker, cue), expression }
+}
+
+fn by_partner(pet: Pet, request: Request, cue: Cue, expression: Expression) -> Line {
+  (speaker, listener) = (request.partner, request.asker)
+  Line { speaker, listener, cue, words: script.words(pet, speaker, cue), expression }
 }

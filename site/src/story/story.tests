@@ -18,6 +18,40 @@ test "in any week, the talks that are shown end with the ballots that were count
   }
 }
 
+test "in any week, no vote moves before the last line of the talks" (seed: Int) {
+  for episode in robot.raise(seed, 6).replay().episodes {
+    lines = haggling.lines(episode)
+    for heard in 1..lines.size {
+      expect tableau.haggled(episode, lines[..heard]).ballots == episode.vote.wishes
+    }
+  }
+}
+
+// This goes by the words alone, as a player would.
+fn favors_promised(words: Str) -> Int {
+  if words.lower_ascii().contains("two favors") { return 2 }
+  offers = ["A favor for", "a king owes you", "I'll owe you", "I'm in your debt"]
+  if offers.any(offer => words.contains(offer)) { 1 } else { 0 }
+}
+
+test "whatever is set out, a head comes to owe just what it was last heard to promise" (seed: Int) {
+  for past in robot.raise(seed, 6).replay().episodes {
+    for offers in past.before.arrangements() {
+      episode = Episode(past.before, offers)
+      (before, after) = (episode.before.council.ledger, episode.after.council.ledger)
+      for debtor in Head.all {
+        for creditor in debtor.others() {
+          added = after.debt(debtor, creditor) - before.debt(debtor, creditor)
+          if added <= 0 { continue }
+          expect haggling.lines(episode).last_where(line => line.speaker == debtor) is some(line)
+            and line.listener == creditor
+            and favors_promised(line.words) == added
+        }
+      }
+    }
+  }
+}
+
 // Returns the heads in the order in which they're first named.
 fn named_in(text: Str) -> List<Head> {
   Head.all
@@ -40,8 +74,16 @@ fn foretold(hunch_text: Str, dealmaker: Head?) -> List<Head> {
 
 // Returns the heads that are heard asking, one for each turn that a head takes.
 fn heard_asking(episode: Episode) -> List<Head> {
-  var askers = List<Head>()
-  for exchange in haggling.lines(episode).chunks(2) {
+  var askers = List<Head>(), lines = haggling.lines(episode)
+
+  // A deal that faces a fear has a third line, which asks for nothing.
+  if episode.vote.talks.deal is some(Deal { request, terms: :braves }) {
+    expect lines.pop() is some(last)
+      and last.speaker == request.asker
+      and last.listener == request.partner
+  }
+
+  for exchange in lines.chunks(2) {
     (question, answer) = (exchange[0], exchange[1])
     expect answer.speaker == question.listener and answer.listener == question.speaker
     if askers.last() != question.speaker { askers.push(question.speaker) }

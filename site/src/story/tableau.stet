@@ -60,13 +60,13 @@ fn tempted_face(mind: Mind, offers: [Thing]) -> Expression {
   if offers.any(offer => mind.feeling(offer) == :loves) { :eager } else { :calm }
 }
 
-// Only the latest request, and its answer if there is one yet, have bubbles.
+// Only the two heads in the latest request have bubbles, each with the last that it said.
 pub fn haggled(episode: Episode, spoken: [Line]) -> Tableau {
   var scene = tempted(episode.before, episode.offers)
   scene.speech = PerHead { lion: none, goat: none, snake: none }
-  latest_request = (spoken.size - 1) / 2 * 2
+  latest_request = spoken.find_last_where(line => line.is_request()) else 0
   for i, line in spoken {
-    if line.new_ballot is some(thing) { scene.ballots.of(line.speaker) = thing }
+    if line.seals is some(request) { scene.ballots.of(request.partner) = request.thing }
     if i < latest_request { continue }
     scene.speech.of(line.speaker) = line.words
     scene.looks.of(line.listener).gaze = toward(line.listener, line.speaker)
