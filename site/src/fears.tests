@@ -23,3 +23,55 @@ test "a head that offered one favor agrees to two, and only then does the vote m
   expect tab.count(css(".debt.goat [data-thing]")) == 3
   expect tab.texts(css(".pair b")) == ["15", "3", "3"]
 }
+
+test "an old favor doesn't cover a fear, and the result and the diary say that it's still owed" {
+  tab = open_kit([[:fish, :pepper], [:butterfly, :yarn], [:fish, :pepper]])
+  set_out(tab, [:roof, :urn])
+  tab.click("Call the vote")
+  wait(2s)
+  expect backers(tab, :roof) == [:goat]
+  wait(2s)
+  expect tab.texts(css(".talks p")) == [
+    "Goat: You got the fish, Lion. My turn.",
+    "Lion: Old favors don't cover a f-fear. Two favors.",
+    "Goat: Steep. But fine, two favors.",
+  ]
+  expect backers(tab, :roof) == [:lion, :goat]
+
+  wait(2s)
+  notes: List<Text> = [
+    "Lion gets over a fear for Goat, and earns two favors. +4 trust",
+    "Lion still owes Goat for the fish.",
+    "Snake enjoys it, and stops sulking.",
+  ]
+  expect tab.texts(css(".notes li")) == notes
+  expect tab.count(css(".debt.goat [data-thing]")) == 2
+  expect tab.texts(css(".pair b")) == ["15", "2", "2"]
+
+  tab.reload()
+  tab.click("Diary")
+  expect tab.texts(css(".entry:first-of-type li")) == notes
+}
+
+test "a head that merely likes the thing is heard agreeing too" {
+  tab = open_kit([
+    [:cabbage, :thistle],
+    [:butterfly, :yarn],
+    [:fish, :mouse],
+    [:cave, :haystack, :urn],
+  ])
+  set_out(tab, [:cream, :steak])
+  expect hear_talks(tab) == [
+    "Snake: Goat, your debt for the haystack is due.",
+    "Goat: That one doesn't cover a fear. TWO favors.",
+    "Snake: Agreed. Two favors. I'll sssign.",
+  ]
+  expect tab.texts(css(".notes li")).has("Goat still owes Snake for the haystack.")
+  expect tab.texts(css(".pair b")) == ["3", "3", "16"]
+}
+
+test "the rules say that an old favor doesn't pay for a fear" {
+  tab = open_kit()
+  tab.click("How to play")
+  expect tab.has_text(css("dialog"), "An old favor doesn't pay for a fear")
+}

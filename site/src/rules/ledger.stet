@@ -15,6 +15,10 @@ pub fn Ledger.debt(self, debtor: Head, creditor: Head) -> Int {
   @favors.count(favor => favor.debtor == debtor and favor.creditor == creditor)
 }
 
+pub fn Ledger.oldest(self, debtor: Head, creditor: Head) -> Favor? {
+  @favors.first_where(favor => favor.debtor == debtor and favor.creditor == creditor)
+}
+
 pub fn Ledger.owed_by(self, head: Head) -> Int { @favors.count(favor => favor.debtor == head) }
 pub fn Ledger.due_to(self, head: Head) -> Int { @favors.count(favor => favor.creditor == head) }
 

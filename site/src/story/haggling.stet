@@ -33,10 +33,12 @@ pub fn lines(episode: Episode) -> List<Line> {
   }
 
   if talks.deal is some(Deal { request, terms }) {
-    spoken.push(ask(pet, request))
+    question = ask(pet, request)
+    spoken.push(question)
     if terms == :braves {
       // The asker offered one favor at most, so there's no deal until it has agreed to two.
-      spoken.push(by_partner(pet, request, :accepts(terms), :scared))
+      price: Cue = if question.cue is :calls_in(_, _) { :charges_despite_debt } else { :accepts(terms) }
+      spoken.push(by_partner(pet, request, price, :scared))
       spoken.push(Line { ..by_asker(pet, request, :agrees_to_price, :calm), seals: request })
     } else {
       spoken.push(Line { ..by_partner(pet, request, :accepts(terms), :calm), seals: request })
@@ -47,10 +49,7 @@ pub fn lines(episode: Episode) -> List<Line> {
 }
 
 fn ask(pet: Pet, request: Request) -> Line {
-  debt = pet.council.ledger.favors.first_where(
-    favor => favor.debtor == request.partner and favor.creditor == request.asker
-  )
-  cue: Cue = if debt is some(favor) {
+  cue: Cue = if pet.council.ledger.oldest(request.partner, request.asker) is some(favor) {
     :calls_in(request.partner, favor.thing)
   } else {
     :bargains(request.partner, request.thing)

@@ -36,7 +36,22 @@ pub fn roll_call(episode: Episode) -> Text {
 }
 
 // `trust` is the change to each of the pairs that are concerned.
-pub data Note { text: Text, trust: Int }
+pub data Note { text: Text, trust: Int = 0 }
+
+// All that a result, or an entry in the diary, lists under its headline.
+pub fn notes(episode: Episode) -> List<Note> {
+  var listed = List<Note>()
+  for effect in episode.effects {
+    listed.push(note(effect))
+    if effect is :dealt(Deal { request, terms: :braves })
+        and episode.before.council.ledger.oldest(request.partner, request.asker) is some(favor) {
+      (debtor, creditor) = (favor.debtor.title, favor.creditor.title)
+      listed.push(Note { text: "{debtor} still owes {creditor} for {favor.thing.noun()}." })
+    }
+  }
+
+  listed
+}
 
 pub fn note(effect: Effect) -> Note {
   changes = Pair.all.map(pair => effect.trust_change(pair))

@@ -52,6 +52,48 @@ test "whatever is set out, a head comes to owe just what it was last heard to pr
   }
 }
 
+test "an old favor is said not to cover a fear just when one was called in for it" (seed: Int) {
+  for past in robot.raise(seed, 6).replay().episodes {
+    for offers in past.before.arrangements() {
+      episode = Episode(past.before, offers)
+      var reminders = List<Text>(), objectors = List<Head>()
+      if episode.vote.talks.deal is some(Deal { request, terms: :braves }) {
+        for favor in episode.after.council.ledger.favors {
+          if (favor.debtor, favor.creditor) != (request.partner, request.asker) { continue }
+          reminders.push(
+            "{favor.debtor.title} still owes {favor.creditor.title} for {favor.thing.noun()}."
+          )
+          objectors.push(favor.debtor)
+          break
+        }
+      }
+
+      texts = report.notes(episode).map(note => note.text)
+      expect texts.filter(text => text.contains("still owes")) == reminders
+      objections = haggling.lines(episode).filter(line => line.words.contains("n't cover a"))
+      expect objections.map(line => line.speaker) == objectors
+    }
+  }
+}
+
+test "of two old favors, the older is called in, and is named as still owed" {
+  offers: List<List<Thing>> = [
+    [:thistle, :mouse, :fish],
+    [:flute, :crag, :pond],
+    [:cabbage, :fish],
+    [:hammock, :urn, :box],
+    [:mouse, :fish],
+    [:flute, :butterfly, :pond],
+  ]
+  episode = History { name: "Kit", seed: 31, offers }.replay().episodes[5]
+  owed = episode.before.council.ledger.favors.filter(
+    favor => favor.debtor == :lion and favor.creditor == :goat
+  )
+  expect owed.map(favor => favor.thing) == [:box, :fish]
+  expect haggling.lines(episode).any(line => line.words == "You got the box, Lion. My turn.")
+  expect report.notes(episode)[1].text == "Lion still owes Goat for the box."
+}
+
 // Returns the heads in the order in which they're first named.
 fn named_in(text: Str) -> List<Head> {
   Head.all

@@ -17,6 +17,7 @@ pub type Cue =
   | bargains(partner: Head, wish: Thing)
   | calls_in(partner: Head, owed_for: Thing)
   | accepts(Terms)
+  | charges_despite_debt  // It will face a fear, but for two new favors and not for the old one.
   | agrees_to_price
   | refuses(Excuse)
   | enjoys(Kind)
@@ -63,6 +64,7 @@ fn lion(cue: Cue) -> List<Text> {
     :accepts(:gives_way) => ["Very well. Note how gracious I am.", "Granted. But you owe me."]
     :accepts(:repays) => ["A lion keeps his word. Sadly.", "So be it. That is one repaid."]
     :accepts(:braves) => ["T-two favors. And hold my paw."]
+    :charges_despite_debt => ["Old favors don't cover a f-fear. Two favors."]
     :agrees_to_price => ["Two favors it is. A king pays."]
     :refuses(:afraid) => ["Never! Not that I'm scared."]
     :refuses(:sulking) => ["I don't deal with traitors."]
@@ -109,6 +111,7 @@ fn goat(cue: Cue) -> List<Text> {
     ]
     :accepts(:repays) => ["Ugh. Fair's fair.", "I knew I should've eaten the receipt."]
     :accepts(:braves) => ["For you. For TWO favors. Eyes shut."]
+    :charges_despite_debt => ["That one doesn't cover a fear. TWO favors."]
     :agrees_to_price => ["Steep. But fine, two favors."]
     :refuses(:afraid) => ["Not THAT. Ask me anything else."]
     :refuses(:sulking) => ["Oh, NOW you want my opinion."]
@@ -156,6 +159,7 @@ fn snake(cue: Cue) -> List<Text> {
     :accepts(:gives_way) => ["Sssold. Sign here.", "A favor? How ussseful. Agreed."]
     :accepts(:repays) => ["Curses. No loophole.", "A contract is a contract."]
     :accepts(:braves) => ["Danger pay. Two favorsss."]
+    :charges_despite_debt => ["Old debts don't cover a fear. Two favorsss."]
     :agrees_to_price => ["Agreed. Two favors. I'll sssign."]
     :refuses(:afraid) => ["Not at any price!"]
     :refuses(:sulking) => ["The office is clossssed."]

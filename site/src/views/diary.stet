@@ -16,7 +16,7 @@ pub view Diary(episodes: [Episode]) {
         <small>"Day {calendar.day(episode.before.turn)}, {episode.before.occasion().name}"</small>
         <h3>{report.headline(episode)}</h3>
         <p class="muted">{report.roll_call(episode)}</p>
-        <Notes effects={episode.effects}/>
+        <Notes episode={episode}/>
       </div>
     </article>
   }

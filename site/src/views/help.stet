@@ -26,7 +26,8 @@ pub view Help() {
   </Topic>
   <Topic title="Friends and fears">
     "At {friendship} trust, two heads are friends. Only a friend will sell its favorite for a new favor, or vote for something it fears. "
-    "Facing a fear earns two favors, and cures it for good (+{trust_earned(:braves)})."
+    "Facing a fear earns two favors, and cures it for good (+{trust_earned(:braves)}). "
+    "An old favor doesn't pay for a fear, and is still owed afterward."
   </Topic>
   <Topic title="Sulks">
     "A head that's outvoted into something it dislikes loses 1 trust with each winner, or 2 for a fear. "

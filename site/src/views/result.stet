@@ -1,7 +1,6 @@
 // What came of a vote.
 import ../art/props { PropIcon }
 import ../game
-import ../rules/aftermath { Effect }
 import ../rules/life { Episode }
 import ../rules/pet { Pet }
 import ../story/report
@@ -11,7 +10,7 @@ pub view Result(episode: Episode) {
     if episode.vote.winner is some(thing) { <PropIcon thing={thing}/> }
     <div id="result">
       <h2>{report.headline(episode)}</h2>
-      <Notes effects={episode.effects}/>
+      <Notes episode={episode}/>
     </div>
   </div>
   <footer class="controls">
@@ -26,16 +25,15 @@ fn next_step(pet: Pet) -> Text {
   if pet.occasion() == :breakfast { "Sleep till morning" } else { "On to {pet.occasion().name}" }
 }
 
-pub view Notes(effects: [Effect]) {
+pub view Notes(episode: Episode) {
   <ul class="notes">
-    for i, effect in effects key i {
-      note = report.note(effect)
+    for i, note in report.notes(episode) key i {
       <li>
         {note.text}
         if note.trust > 0 { " " <b class="gain">"+{note.trust} trust"</b> }
         if note.trust < 0 { " " <b class="loss">"−{-note.trust} trust"</b> }
       </li>
     }
-    if effects.is_empty() { <li>"No deals, and no hard feelings."</li> }
+    if episode.effects.is_empty() { <li>"No deals, and no hard feelings."</li> }
   </ul>
 }
