@@ -4,7 +4,7 @@ import ../rules/deals { Deal }
 import ../rules/heads { Head }
 import ../rules/life { Episode }
 import ../rules/tally
-import ../rules/trust { Pair }
+import ../rules/trust { Level, Pair }
 
 pub fn headline(episode: Episode) -> Text {
   (ballots, waits) = (episode.vote.ballots, episode.before.council.waits)
@@ -50,7 +50,33 @@ pub fn notes(episode: Episode) -> List<Note> {
     }
   }
 
-  listed
+  listed + stops(episode).map(stop => Note { text: describe_stop(stop) })
+}
+
+// A pair that met an end of the scale, and so moved by less than its badges add up to.
+data Stop { pair: Pair, level: Level, change: Int }
+
+fn stops(episode: Episode) -> List<Stop> {
+  Pair.all.filter_map(pair => stop_of(episode, pair))
+}
+
+fn stop_of(episode: Episode, pair: Pair) -> Stop? {
+  level = episode.after.council.trust.level(pair)
+  change = level - episode.before.council.trust.level(pair)
+  if change == episode.effects.sum(effect => effect.trust_change(pair)) { return none }
+  Stop { pair, level, change }
+}
+
+fn describe_stop(stop: Stop) -> Text {
+  change = if stop.change > 0 {
+    "+{stop.change}"
+  } else if stop.change < 0 {
+    "−{-stop.change}"
+  } else {
+    "no change"
+  }
+
+  "{stop.pair.title()} stop at {stop.level} ({change})."
 }
 
 pub fn note(effect: Effect) -> Note {

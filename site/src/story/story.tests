@@ -5,6 +5,7 @@ import ../rules/life { Episode, History }
 import ../rules/pet { Pet }
 import ../rules/robot
 import ../rules/things { Thing }
+import ../rules/trust { Pair }
 import ../saves/weeks { Week }
 import ./haggling
 import ./hunch
@@ -172,6 +173,45 @@ test "in any week, no head says that two are even while one owes the other" (see
       owed = ledger.debt(line.speaker, line.listener) + ledger.debt(line.listener, line.speaker)
       expect owed == 0 or not ["even", "square", "quits"].any(word => line.words.contains(word))
     }
+  }
+}
+
+// Reads the badges as a player would. One counts for a pair if its line says "every pair", or if it
+// begins with one of the two and goes on to name the other.
+fn badge_total(notes: [report.Note], pair: Pair) -> Int {
+  notes
+    .filter(note => {
+      named = named_in(note.text)
+      note.text.contains("every pair")
+        or (named.has(pair.first) and named.has(pair.second) and pair.has(named[0]))
+    })
+    .sum(note => note.trust)
+}
+
+test "in any week, each pair's badges add up to its change, or a last line gives the real one" (
+  seed: Int,
+  is_careful: Bool,
+) {
+  for episode in robot.raise(seed, if is_careful { 6 } else { 1 }).replay().episodes {
+    notes = report.notes(episode)
+    var expected = List<Text>()
+    for pair in [Pair.lion_goat, Pair.lion_snake, Pair.goat_snake] {
+      was: Int = episode.before.council.trust.level(pair)
+      reach = was + badge_total(notes, pair)
+      if reach > 20 {
+        expected.push(
+          "{pair.title()} stop at 20 ({if was == 20 { "no change" } else { "+{20 - was}" }})."
+        )
+      } else if reach < 0 {
+        expected.push("{pair.title()} stop at 0 ({if was == 0 { "no change" } else { "−{was}" }}).")
+      }
+
+      expect episode.after.council.trust.level(pair) == reach.clamp(0, 20)
+    }
+
+    texts = notes.map(note => note.text)
+    expect texts.count(text => text.contains(" stop at ")) == expected.size
+    expect texts[texts.size - expected.size..] == expected
   }
 }
 

@@ -4,13 +4,13 @@ import ../rules/calendar
 import ../rules/deals { credit_limit }
 import ../rules/fate { flying_trust }
 import ../rules/stomach
-import ../rules/trust { friendship }
+import ../rules/trust { friendship, full_trust }
 
 pub view Help() {
   <p>
     "Finish day {calendar.days} with "
     <b>"at least {flying_trust} trust in every pair"</b>
-    " of heads, and your chimera will fly."
+    " of heads, and your chimera will fly. Trust runs from 0 to {full_trust}, and stops at either end."
   </p>
   <Topic title="Votes">
     "Each head that's awake backs the thing it feels best about, or the first that you set out if it can't choose. "
