@@ -3,6 +3,7 @@ import ./story/tableau
 import ./views/adult { Adult }
 import ./views/basket { Basket }
 import ./views/nest { Nest }
+import ./views/notice { Notice }
 import ./views/result { Result }
 import ./views/scene { Scene }
 import ./views/standing { Standing }
@@ -24,6 +25,7 @@ view Page() {
       }
       if not game.is_at_nest { <Toolbar/> }
     </header>
+    if game.damage is some(damage) { <Notice damage={damage}/> }
     if game.is_at_nest { <Nest/> } else { <Game/> }
   </div>
 }

@@ -1,6 +1,6 @@
 // The page's state, and the steps that a keeper can take.
 import storage
-import ./rules/life { Episode, History }
+import ./rules/life { Damage, Episode, History }
 import ./rules/pet { most_offers }
 import ./rules/things { Thing }
 import ./story/haggling { Line }
@@ -8,12 +8,20 @@ import ./story/haggling { Line }
 pub const usual_name = "Gerald"
 const time_per_line = 2s
 
-live saved =
-  storage.slot("chimera", History { name: usual_name, seed: 0 }, on.outside_change: move_on())
+const save_key = "chimera"
+const no_game = History { name: usual_name, seed: 0 }
+
+live saved = storage.slot(save_key, no_game, on.outside_change: move_on())
 
 pub live has_hatched = @saved.found is not none
 pub live name = @saved.value.name
 pub live life = @saved.value.replay()
+
+// `saved` goes on with the game even if the browser refuses to store it. This slot is never written
+// to, so it has what the browser really holds.
+live stored = storage.slot(save_key, no_game)
+
+pub live damage: Damage? = if @stored.is_unreadable { :unreadable } else { @stored.value.damage() }
 
 type FellBehind {}
 
@@ -21,6 +29,7 @@ type FellBehind {}
 // tab shows, it's left alone, the tab catches up, and this returns false.
 fn try_save(next: History) -> Bool {
   shown = @saved.value
+  @stored.read_again()
   @saved.change(newest => {
     if newest != shown { fail FellBehind {} }
     newest = next

@@ -101,6 +101,13 @@ pub fn History.replay(self) -> Life {
   life
 }
 
+pub type Damage = unreadable | cut_short(replayed: Int, total: Int)
+
+pub fn History.damage(self) -> Damage? {
+  replayed = @replay().episodes.size
+  if replayed == @offers.size { none } else { :cut_short(replayed, @offers.size) }
+}
+
 // Returns the save with one more vote. It leaves out any offers that couldn't be replayed.
 pub fn History.with_vote(self, offers: [Thing]) -> History {
   claim result.name == @name and result.seed == @seed

@@ -1,0 +1,167 @@
+// What the page says of a save that it can't read, or can replay only in part.
+import json
+import test_tabs { BrowserTab, css, open_blank_tab, open_tab }
+import ../keeper { hold_vote }
+import ../rules/life { History }
+import ./weeks { Week }
+
+with test_tabs
+
+const unreadable = `{"name":"Kit","seed":1,"offers":[["pizza"]]}`
+
+const cut_short =
+  `{"name":"Kit","seed":1,"offers":[["fish","cabbage"],["steak","boot"],["thistle","pepper"]]}`
+
+const mended = `{"name":"Kit","seed":1,"offers":[["fish","cabbage"],["drum","pond"]]}`
+
+const cant_be_read = "Your saved game can't be read. Hatching a new egg will set it aside."
+
+const one_of_three =
+  "Your saved game is damaged: 1 of 3 votes could be replayed. Calling a vote will drop the rest."
+
+fn open_on(save: Str?) -> BrowserTab {
+  tab = open_blank_tab()
+  tab.store(:local, "chimera", save)
+  tab.visit("/")
+  tab
+}
+
+fn notice(tab: BrowserTab) -> Text { tab.texts(css(".notice")).join("\n") }
+
+test "the nest says that a save can't be read, until a hatching sets it aside" {
+  tab = open_on(unreadable)
+  expect notice(tab) == cant_be_read and tab.is_visible("Hatch the egg")
+  tab.reload()
+  expect notice(tab) == cant_be_read
+  expect tab.stored(:local, "chimera") == unreadable and tab.stored_keys(:local) == ["chimera"]
+
+  tab.click("Hatch the egg")
+  expect notice(tab) == "" and tab.stored(:local, "chimera.unread") == unreadable
+  tab.reload()
+  expect notice(tab) == ""
+}
+
+test "text that isn't a save at all can't be read either" {
+  for text in ["", "null", "[]", `{"name":"Kit"}`, `{"name":"Kit","seed":1,"offers":[["fi`] {
+    tab = open_on(text)
+    expect notice(tab) == cant_be_read and tab.stored(:local, "chimera") == text
+    tab.close()
+  }
+}
+
+test "the page says how much of a save was replayed, until a vote drops the rest" {
+  tab = open_on(cut_short)
+  expect notice(tab) == one_of_three and tab.texts(css("[aria-current=step]")) == ["Playtime"]
+  tab.click("New egg")
+  expect notice(tab) == one_of_three
+  tab.click("Keep Kit")
+  tab.reload()
+  expect notice(tab) == one_of_three
+  expect tab.stored(:local, "chimera") == cut_short and tab.stored_keys(:local) == ["chimera"]
+
+  hold_vote(tab, [:drum, :pond])
+  expect notice(tab) == "" and tab.stored(:local, "chimera") == mended
+}
+
+test "a save whose only vote is bad has a notice too" {
+  expect notice(open_on(`{"name":"Kit","seed":1,"offers":[[]]}`))
+    == "Your saved game is damaged: 0 of 1 vote could be replayed. Calling a vote will drop the rest."
+}
+
+test "the notice over a grown chimera doesn't speak of calling a vote" {
+  var history = json.decode<History>(Week.harmony.save())
+  history.offers.push([:fish, :cabbage])
+  tab = open_on(json.encode(history))
+  expect notice(tab) == "Your saved game is damaged: 28 of 29 votes could be replayed."
+  tab.click("Raise another")
+  tab.click("Hatch the egg")
+  expect notice(tab) == ""
+}
+
+test "a sound save, or none, has no notice" {
+  tab = open_on(none)
+  expect notice(tab) == "" and tab.stored_keys(:local).is_empty()
+  for save in [`{"name":"Kit","seed":1}`, mended, Week.harmony.save()] {
+    tab.store(:local, "chimera", save)
+    tab.reload()
+    expect notice(tab) == ""
+  }
+}
+
+test "a notice stays while the browser won't save the hatching" {
+  tab = open_on(unreadable)
+  tab.set_storage_full(true)
+  tab.click("Hatch the egg")
+  expect notice(tab) == "{cant_be_read} So will calling a vote."
+  expect tab.stored(:local, "chimera") == unreadable
+
+  tab.set_storage_full(false)
+  for title in tab.texts(css(".temptation b"))[..2] { tab.click(title) }
+  tab.click("Call the vote")
+  expect notice(tab) == "" and tab.stored(:local, "chimera.unread") == unreadable
+}
+
+test "a notice stays, with its figures, while the browser won't save the votes" {
+  tab = open_on(cut_short)
+  tab.set_storage_full(true)
+  hold_vote(tab, [:drum, :pond])
+  expect notice(tab) == one_of_three
+  tab.click("On to supper")
+  hold_vote(tab, [:thistle, :pepper])
+  expect notice(tab) == one_of_three and tab.stored(:local, "chimera") == cut_short
+
+  tab.click("On to bedtime")
+  tab.set_storage_full(false)
+  hold_vote(tab, [:cave, :urn])
+  expect notice(tab) == ""
+}
+
+test "a notice follows what other tabs save" {
+  first = open_on(cut_short)
+  hold_vote(open_tab("/"), [:drum, :pond])
+  expect notice(first) == ""
+  first.store(:local, "chimera", cut_short)
+  expect notice(first) == one_of_three
+  first.store(:local, "chimera", none)
+  expect notice(first) == ""
+}
+
+test "a save that goes bad under an open game is set aside by the next vote" {
+  tab = open_on(`{"name":"Kit","seed":1,"offers":[["fish","cabbage"]]}`)
+  tab.store(:local, "chimera", unreadable)
+  expect notice(tab) == "{cant_be_read} So will calling a vote."
+  hold_vote(tab, [:drum, :pond])
+  expect notice(tab) == "" and tab.stored(:local, "chimera") == mended
+  expect tab.stored(:local, "chimera.unread") == unreadable
+}
+
+test "the nest's notice goes when a sound save takes the place of the unreadable one" {
+  for is_heard in [true, false] {
+    tab = open_on(unreadable)
+    tab.store(:local, "chimera", mended, is_heard: is_heard)
+    if not is_heard { tab.click("Hatch the egg") }
+    expect notice(tab) == "" and tab.stored(:local, "chimera") == mended
+    tab.close()
+  }
+}
+
+test "a notice goes when another tab saves the very vote that this one couldn't" {
+  tab = open_on(cut_short)
+  tab.set_storage_full(true)
+  hold_vote(tab, [:drum, :pond])
+  expect notice(tab) == one_of_three
+  tab.set_storage_full(false)
+  tab.store(:local, "chimera", mended)
+  expect notice(tab) == ""
+}
+
+test "a tab that has fallen behind shows the notice of the save that it catches up with" {
+  tab = open_on(mended)
+  tab.store(:local, "chimera", cut_short, is_heard: false)
+  hold_vote(tab, [:thistle, :pepper])
+  expect notice(tab) == one_of_three and tab.stored(:local, "chimera") == cut_short
+
+  tab.store(:local, "chimera", mended, is_heard: false)
+  hold_vote(tab, [:yarn, :drum])
+  expect notice(tab) == "" and tab.stored(:local, "chimera") == mended
+}

@@ -1,0 +1,21 @@
+// What's wrong with the save, and what the next save will do about it.
+import ../game
+import ../rules/life { Damage }
+
+pub view Notice(damage: Damage) {
+  live can_vote = game.has_hatched and not game.life.pet.is_grown()
+
+  <p class="sheet notice" role="alert">
+    match damage {
+      :unreadable => {
+        "Your saved game can't be read. Hatching a new egg will set it aside."
+        // A tab keeps its game if the save goes bad while it's open.
+        if @can_vote { " So will calling a vote." }
+      }
+      :cut_short(replayed, total) => {
+        "Your saved game is damaged: {replayed} of {total.with_noun("vote", "votes")} could be replayed."
+        if @can_vote { " Calling a vote will drop the rest." }
+      }
+    }
+  </p>
+}
