@@ -33,7 +33,7 @@ test "an old favor doesn't cover a fear, and the result and the diary say that i
   wait(2s)
   expect tab.texts(css(".talks p")) == [
     "Goat: You got the fish, Lion. My turn.",
-    "Lion: Old favors don't cover a f-fear. Two favors.",
+    "Lion: Old favors don't cover a fear. Two favors.",
     "Goat: Steep. But fine, two favors.",
   ]
   expect backers(tab, :roof) == [:lion, :goat]

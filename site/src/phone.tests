@@ -1,8 +1,11 @@
 import json
 import test_tabs { BrowserTab, css, wait }
 import ./keeper { open_kit, set_out }
+import ./rules/heads { Head }
 import ./rules/life { History }
+import ./rules/robot
 import ./saves/weeks { Week }
+import ./story/haggling
 
 with test_tabs
 
@@ -53,4 +56,56 @@ test "every screen fits in each layout, under the widest name and on a day with 
   expect_to_fit(tab, "html")
   tab.click("Raise another")
   expect_to_fit(tab, "html")
+}
+
+test "each notice of a damaged save fits in each layout" {
+  set_time_limit(120s)
+  tab = open_kit([[:fish, :cabbage], [:steak, :boot], [:thistle, :pepper]])
+  expect tab.has_text(css(".notice"), "1 of 3")
+  expect_to_fit(tab, "html")
+  tab.store(:local, "chimera", "pizza")
+  tab.reload()
+  expect tab.has_text(css(".notice"), "can't be read")
+  expect_to_fit(tab, "html")
+}
+
+// An egg, and a vote on its last day at which the head faces a fear for a head that it owes.
+table late_fear(head: Head) -> (Int, Int) {
+  :lion  => (2, 24)
+  :goat  => (5, 27)
+  :snake => (11, 24)
+}
+
+// The bubbles have least room on the last day, when the chimera is tallest.
+test "the price of a fear and the agreement to it fit a small phone, and so does the result" {
+  set_time_limit(120s)
+  tab = open_kit()
+  tab.resize(320, 640)
+  for head in Head.all {
+    (seed, turn) = late_fear(head)
+    week = robot.raise(seed, 3)
+    episode = week.replay().episodes[turn]
+    tab.store(:local, "chimera", json.encode(History {
+      ..week,
+      offers: week.offers[..turn].list(),
+    }))
+
+    set_out(tab, episode.offers)
+    tab.click("Call the vote")
+    while tab.count(css(".talks p")) < haggling.lines(episode).size { wait(1s) }
+    wait(500ms)
+    expect tab.has_text(css(".bubble.{head.name}"), "cover a fear")
+    expect tab.count(css(".bubble")) == 2
+
+    scene = tab.bounding_box(css(".scene"))
+    for speaker in Head.all.filter(other => tab.count(css(".bubble.{other.name}")) == 1) {
+      bubble = tab.bounding_box(css(".bubble.{speaker.name}"))
+      expect bubble.y >= scene.y and bubble.x >= scene.x
+      expect bubble.x + bubble.width <= scene.x + scene.width
+    }
+
+    wait(2s)
+    expect tab.has_text(css(".notes"), "{head.title} still owes")
+    expect not tab.overflows_horizontally(css("html"))
+  }
 }

@@ -64,7 +64,7 @@ fn lion(cue: Cue) -> List<Text> {
     :accepts(:gives_way) => ["Very well. Note how gracious I am.", "Granted. But you owe me."]
     :accepts(:repays) => ["A lion keeps his word. Sadly.", "So be it. That is one repaid."]
     :accepts(:braves) => ["T-two favors. And hold my paw."]
-    :charges_despite_debt => ["Old favors don't cover a f-fear. Two favors."]
+    :charges_despite_debt => ["Old favors don't cover a fear. Two favors."]
     :agrees_to_price => ["Two favors it is. A king pays."]
     :refuses(:afraid) => ["Never! Not that I'm scared."]
     :refuses(:sulking) => ["I don't deal with traitors."]
