@@ -39,12 +39,24 @@ one that was edited by hand. Most of them are stated in site/src/rules/charter.s
   fears, and another head is willing, then there is a deal. A head is willing to earn a favor just
   when it's awake, isn't sulking, and is owed fewer than two by the asker. To face a fear or give up
   a love, it also has to be a friend.
+- Each pair's trust moves by the sum of what the vote's deeds are worth to it, and stops at 0 or 20.
+
+These are **proved** of what's told of every vote, in site/src/story. They're about what a line
+means, and its words are only tested.
+
+- If a head's debt grows, it has a line to its creditor that offers or agrees to just that many
+  favors. Only the last line of a deal is marked as moving a vote, and for a fear that's the asker's
+  agreement.
+- A badge is what its deed is worth to each pair whose trust it changes. A pair is listed as stopped
+  just when those don't add up to its change. It's then at 0 or 20, and listed with the real change.
 
 These are **proved** of a save, in site/src/rules/life.stet.
 
 - A replay starts from a newborn with its usual fears and no debts. It holds the saved votes in
   order, with nothing changing between them, and stops early only at an offer that isn't allowed.
 - Adding an allowed vote to a save keeps the earlier votes, and replays as the vote that was held.
+- A save that can be read counts as damaged just when some of its votes aren't replayed, and the two
+  counts are right.
 
 The compiler checks that only hatching an egg or calling a vote writes to the browser's storage, and
 only by way of `game.try_save`.
@@ -54,12 +66,14 @@ awake, who is sulking, what each head loves or likes, and who is a friend. They 
 that the page is handed. So these are **only tested**:
 
 - Who naps or oversleeps, each egg's likes, what's in the basket, and which offers are allowed.
-- Changes of trust, sulks, upset stomachs, and how much each thing fills or burns.
+- What each deed is worth in trust, sulks, upset stomachs, and how much each thing fills or burns.
 - Which deal is made when several could be, and the excuses that are given.
 - That a saved game still plays out as it did. Five whole saves, one for each adult, are compared
   vote by vote with a record of them in site/src/saves, and 300 more weeks with a fingerprint. The
   page opens the five, and plays one again to the same save.
 - Writing and reading the save, also in two tabs, and that the vote on show is the last one saved.
+- When a notice of a damaged save comes and goes, also in two tabs and in a browser that's full, and
+  that opening the page writes nothing.
 - That a tab which has missed another's saves never writes over them. Browsers have no lock, so two
   saves within a few milliseconds could still cross.
 - That the hint comes true: the heads are heard asking as it said they would, in its order, and no
@@ -67,6 +81,7 @@ that the page is handed. So these are **only tested**:
   the same way, the tip tells of a favor just when one can be called in, unless it has to warn of a
   hungry night.
 - That a tie goes to the head that "Who wins a tie" shows first, at each vote of the five saves.
+- That the right old favor is named as still owed, and the order of a result's lines.
 - All that the page says and draws. Tests read back the cards, bubbles, results, figures, diary and
   endings, and see that each screen fits a window from 320 pixels wide. The artwork and the
   animation have only been looked at, in still pictures.
@@ -110,6 +125,8 @@ that the page is handed. So these are **only tested**:
 - Trust runs from 0 to 20, and a change that would go past either end stops there.
 - A tab that has fallen behind the save drops the vote or the hatching that it's asked for, and
   shows the newer game instead.
+- If the save becomes unreadable while a game is open, that tab keeps its game. Its next vote sets
+  the text aside, as a hatching would, and the notice says so.
 - A save holds only the name, the egg's seed and what was set out, and is replayed when the page
   opens. So a change to the rules also changes the games that people have saved, and the tests in
   site/src/saves are there to say when it does.
@@ -127,5 +144,5 @@ that the page is handed. So these are **only tested**:
 
 The page uses Stet's look, icons, dialog and tooltips. It leaves out extra/data_table, since the
 diary is prose with nothing to sort, and extra/sortable, since picking two cards of four takes two
-taps and no drag. It leaves out toasts, since a result has to stay until it's been read, and
-shortcuts, since Tab reaches the few controls.
+taps and no drag. It leaves out toasts, since a result has to stay until it's been read, and a
+notice until the save is mended. It leaves out shortcuts, since Tab reaches the few controls.

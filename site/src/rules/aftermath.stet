@@ -5,7 +5,7 @@ import ./heads { Head, PerHead }
 import ./mind { Mind }
 import ./stomach { Stomach, Upset }
 import ./things { Thing }
-import ./trust { Pair }
+import ./trust { Pair, Trust }
 
 pub type Effect =
   | dealt(Deal)
@@ -66,7 +66,16 @@ spec fn Effect.cures(self, head: Head, thing: Thing) -> Bool {
     and request.thing == thing
 }
 
+// Each pair's trust moves by the sum of what happened, and stops at 0 and at 20.
+pub spec fn moves_trust(before: Trust, happened: [Effect], after: Trust) -> Bool {
+  every pair: Pair {
+    after.level(pair)
+      == max(0, min(20, before.level(pair) + happened.sum(effect => effect.trust_change(pair))))
+  }
+}
+
 pub fn apply(edit council: Council, happened: [Effect]) {
+  claim moves_trust(old council.trust, happened, council.trust)
   claim identical(council.ledger, old council.ledger) and council.waits == old council.waits
   claim every head: Head {
     council.minds.of(head).loves == old council.minds.of(head).loves and every thing: Thing {

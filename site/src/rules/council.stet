@@ -28,7 +28,7 @@ pub fn Council.decide(edit self, offers: [Thing]) -> Vote {
   claim charter.honors_favors(old self, result.wishes, result.talks.deal)
   claim charter.deals_when_willing(old self, result.wishes, result.talks.deal)
   claim charter.counts_waits(old self, offers, result, @waits)
-  claim identical(@minds, old @minds)
+  claim identical(@minds, old @minds) and identical(@trust, old @trust)
 
   wishes = per_head(head => @minds.of(head).wish(offers))
   talks = @talk(wishes)

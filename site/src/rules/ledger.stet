@@ -16,6 +16,8 @@ pub fn Ledger.debt(self, debtor: Head, creditor: Head) -> Int {
 }
 
 pub fn Ledger.oldest(self, debtor: Head, creditor: Head) -> Favor? {
+  claim (result is none) == (@debt(debtor, creditor) == 0)
+
   @favors.first_where(favor => favor.debtor == debtor and favor.creditor == creditor)
 }
 

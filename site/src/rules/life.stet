@@ -19,6 +19,7 @@ pub type Episode {
   pub readonly after: Pet,
 }
   claim @after.follows(@before, @offers, @vote)
+  claim aftermath.moves_trust(@before.council.trust, @effects, @after.council.trust)
 
 pub fn Episode.new(before: Pet, offers: [Thing]) -> Episode {
   require not before.is_grown()
@@ -104,6 +105,15 @@ pub fn History.replay(self) -> Life {
 pub type Damage = unreadable | cut_short(replayed: Int, total: Int)
 
 pub fn History.damage(self) -> Damage? {
+  claim if @replay() returns life {
+    match result {
+      some(:cut_short(kept, total)) =>
+        kept == life.episodes.size and kept < total and total == @offers.size
+      some(:unreadable) => false
+      none => life.episodes.size == @offers.size
+    }
+  }
+
   replayed = @replay().episodes.size
   if replayed == @offers.size { none } else { :cut_short(replayed, @offers.size) }
 }

@@ -80,6 +80,7 @@ pub spec fn Pet.follows(self, before: Pet, offers: [Thing], vote: Vote) -> Bool 
 pub fn Pet.tempt(edit self, offers: [Thing]) -> Outcome {
   require not @is_grown()
   claim @follows(old self, offers, result.vote)
+  claim aftermath.moves_trust(old @council.trust, result.effects, @council.trust)
 
   vote = @council.decide(offers)
   effects = aftermath.effects(@council.minds, @stomach, vote)

@@ -18,7 +18,36 @@ pub data Line {
 
 pub fn Line.is_request(self) -> Bool { @cue is :bargains(_, _) | :calls_in(_, _) }
 
+// How many favors the speaker takes on by this line.
+spec fn Line.promises(self) -> Int {
+  match @cue {
+    :bargains(_, _) => 1
+    :agrees_to_price => 2
+    else => 0
+  }
+}
+
 pub fn lines(episode: Episode) -> List<Line> {
+  // No head comes to owe a favor that it wasn't heard offering or agreeing to.
+  claim every debtor: Head {
+    every creditor: Head {
+      added = episode.after.council.ledger.debt(debtor, creditor)
+        - episode.before.council.ledger.debt(debtor, creditor)
+      added <= 0 or any line in result {
+        line.speaker == debtor and line.listener == creditor and line.promises() == added
+      }
+    }
+  }
+
+  // Only the last line of a deal moves a vote. For a fear, that's the asker's agreement.
+  claim every i, line in result {
+    line.seals == if i == result.size - 1 { episode.vote.talks.deal?.request } else { none }
+  }
+
+  claim if episode.vote.talks.deal is some(Deal { request, terms: :braves }) {
+    result.last() is some(line) and line.speaker == request.asker and line.cue == :agrees_to_price
+  }
+
   (pet, talks) = (episode.before, episode.vote.talks)
   var spoken = List<Line>()
   var heard = Set<(Head, Excuse)>()
@@ -33,11 +62,18 @@ pub fn lines(episode: Episode) -> List<Line> {
   }
 
   if talks.deal is some(Deal { request, terms }) {
+    // A head that could have called in a favor would have, so this one is heard offering.
+    prove terms != :gives_way or pet.council.ledger.debt(request.partner, request.asker) == 0
     question = ask(pet, request)
     spoken.push(question)
     if terms == :braves {
       // The asker offered one favor at most, so there's no deal until it has agreed to two.
-      price: Cue = if question.cue is :calls_in(_, _) { :charges_despite_debt } else { :accepts(terms) }
+      price: Cue = if question.cue is :calls_in(_, _) {
+        :charges_despite_debt
+      } else {
+        :accepts(terms)
+      }
+
       spoken.push(by_partner(pet, request, price, :scared))
       spoken.push(Line { ..by_asker(pet, request, :agrees_to_price, :calm), seals: request })
     } else {

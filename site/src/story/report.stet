@@ -56,7 +56,28 @@ pub fn notes(episode: Episode) -> List<Note> {
 // A pair that met an end of the scale, and so moved by less than its badges add up to.
 data Stop { pair: Pair, level: Level, change: Int }
 
+spec fn badges(episode: Episode, pair: Pair) -> Int {
+  episode.effects.sum(effect => effect.trust_change(pair))
+}
+
+spec fn moved(episode: Episode, pair: Pair) -> Int {
+  episode.after.council.trust.level(pair) - episode.before.council.trust.level(pair)
+}
+
 fn stops(episode: Episode) -> List<Stop> {
+  // For each pair, the badges add up to the change in its figure, or else it's listed here.
+  claim every pair: Pair {
+    result.any(stop => stop.pair == pair) == (moved(episode, pair) != badges(episode, pair))
+  }
+
+  // A pair that's listed is at an end, and moved by just what's said, which is less than it earned.
+  claim every stop in result {
+    stop.level == episode.after.council.trust.level(stop.pair)
+      and stop.change == moved(episode, stop.pair)
+      and ((stop.level == 20 and 0 <= stop.change < badges(episode, stop.pair))
+        or (stop.level == 0 and badges(episode, stop.pair) < stop.change <= 0))
+  }
+
   Pair.all.filter_map(pair => stop_of(episode, pair))
 }
 
@@ -80,6 +101,12 @@ fn describe_stop(stop: Stop) -> Text {
 }
 
 pub fn note(effect: Effect) -> Note {
+  claim every pair: Pair {
+    effect.trust_change(pair) == 0 or effect.trust_change(pair) == result.trust
+  }
+
+  claim any pair: Pair { effect.trust_change(pair) == result.trust }
+
   changes = Pair.all.map(pair => effect.trust_change(pair))
   Note { text: describe(effect), trust: changes.first_where(change => change != 0) else 0 }
 }
