@@ -5,7 +5,7 @@ import ../rules/life { Damage }
 pub view Notice(damage: Damage) {
   live can_vote = game.has_hatched and not game.life.pet.is_grown()
 
-  <p class="sheet notice" role="alert">
+  <p class="alert danger notice" role="alert">
     match damage {
       :unreadable => {
         "Your saved game can't be read. Hatching a new egg will set it aside."
