@@ -109,6 +109,30 @@ that the page is handed. So these are **only tested**:
 - Each notice stays until that hatching or vote is saved, or a sound save takes its place. So it
   stays, on every screen, while the browser refuses to save. Merely opening the page writes nothing.
 
+## Families
+
+Once any chimera has grown up, the nest offers a wild egg and the heir of the latest adult, and
+shows what the heir would start with. Either egg replaces only a chimera that isn't grown, and only
+then does the nest warn. An heir has a fresh seed, and is born as that wild egg would be, but for:
+
+- **Fears.** Each head keeps the fears that it had after the parent's last vote, and likes any of
+  its usual three that it's born without. It also gains the disliked thing that it was most often
+  outvoted into, if that happened at least twice, or between equals the one that happened last. What
+  it slept through, voted for or already feared doesn't count. A new fear overrides the egg's likes.
+- **Favors.** Every unpaid favor passes down, between the same heads and in the same order, for as
+  long as it takes. It works like any other, but isn't among the heir's "Favors earned". The Favors
+  panel marks it, and the page names its ancestor with it: "the drum in Gerald's week".
+- **Trust.** Each pair starts at half of what the parent's pair lacked of 20, rounded down.
+
+An heir's diary begins with what it inherited, and from whom. The album lists every adult, newest
+first, opens its diary, and counts the kinds that have been met. An adult joins it when its last
+talks are over.
+
+A save has only the keeper's choices for each chimera, and inheritance is replayed with the rest. A
+save from before there were families is one wild chimera. Replay stops at the first vote that can't
+be replayed, or at an earlier chimera that isn't grown, and the game opens there. The notice counts
+all of the save's votes, and the later chimeras that the next vote or hatching will drop.
+
 ## Where the brief was silent
 
 - Heads that have waited equally long go in the order of hatching: Lion, Goat, Snake.
