@@ -3,8 +3,9 @@ import ./heads { Head }
 import ./things { Thing }
 
 // The creditor gave way so that the debtor could have this thing. One record is both the debt and
-// the credit, so neither can be written without the other.
-pub data Favor { debtor: Head, creditor: Head, thing: Thing } where debtor != creditor
+// the credit, so neither can be written without the other. An inherited favor has the name of the
+// ancestor in whose week it was earned.
+pub data Favor { debtor: Head, creditor: Head, thing: Thing, ancestor: Text? = none } where debtor != creditor
 
 // The oldest favor comes first.
 pub type Ledger { pub readonly favors: List<Favor> }
@@ -41,6 +42,10 @@ pub fn Ledger.grant(edit self, favor: Favor) {
   claim @favors == old @favors + [favor]
 
   @favors.push(favor)
+}
+
+pub fn Ledger.passed_down(self, parent: Str) -> Ledger {
+  Ledger { favors: @favors.map(favor => Favor { ..favor, ancestor: favor.ancestor else parent }) }
 }
 
 // Whether this is `before` without the oldest favor that the debtor owed to the creditor.

@@ -4,7 +4,8 @@ import json { Json }
 import ./aftermath { Effect }
 import ./council { Vote }
 import ./heads { Head }
-import ./pet { Outcome, Pet }
+import ./legacy { Legacy }
+import ./pet { Outcome, Pet, is_inborn_fear }
 import ./things { Thing }
 
 // `offers` has what was set out for each vote.
@@ -30,19 +31,27 @@ pub fn Episode.new(before: Pet, offers: [Thing]) -> Episode {
   Episode { before, offers, vote, effects, after }
 }
 
-pub type Life { pub readonly pet: Pet, pub readonly episodes: List<Episode> }
+// `legacy` is what an heir was born with.
+pub type Life {
+  pub readonly name: Text,
+  pub readonly legacy: Legacy?,
+  pub readonly pet: Pet,
+  pub readonly episodes: List<Episode>,
+}
   // The votes lead from a newborn to the pet as it is, and nothing changes between them.
-  claim pet_before(0, @episodes, @pet).is_newborn()
+  claim pet_before(0, @episodes, @pet).is_newborn(@legacy)
   claim every i, episode in @episodes { episode.after == pet_before(i + 1, @episodes, @pet) }
   claim every episode in @episodes { episode.before.can_be_offered(episode.offers) }
   claim @pet.turn == @episodes.size
-  // It all follows from the seed and the offers.
-  claim pet_before(0, @episodes, @pet) == Pet(@pet.seed)
+  // It all follows from the seed, the legacy and the offers.
+  claim pet_before(0, @episodes, @pet) == Pet(@pet.seed, legacy: @legacy)
   claim every episode in @episodes { episode == Episode(episode.before, episode.offers) }
   // A fear that a head was born with is gone only if it once voted for the thing, and was paid.
-  claim every thing: Thing {
-    if thing.feared_by is some(head) and not @pet.mind(head).fears.has(thing) {
-      any episode in @episodes { episode.paid_for(head, thing) }
+  claim every head: Head {
+    every thing: Thing {
+      if is_inborn_fear(@legacy, head, thing) and not @pet.mind(head).fears.has(thing) {
+        any episode in @episodes { episode.paid_for(head, thing) }
+      }
     }
   }
 
@@ -55,17 +64,19 @@ spec fn Episode.paid_for(self, head: Head, thing: Thing) -> Bool {
     and @after.council.ledger.due_to(head) > @before.council.ledger.due_to(head)
 }
 
-fn Life.new(seed: Int) -> Life {
+fn Life.new(name: Str, seed: Int, legacy: Legacy?) -> Life {
   claim result.pet.seed == seed and result.episodes.is_empty()
+  claim result.name == name and result.legacy == legacy
 
-  pet = Pet(seed)
-  prove pet == Pet(pet.seed)
-  Life { pet, episodes: [] }
+  pet = Pet(seed, legacy: legacy)
+  prove pet == Pet(pet.seed, legacy: legacy)
+  Life { name, legacy, pet, episodes: [] }
 }
 
 fn Life.add(edit self, offers: [Thing]) {
   proved require @pet.can_be_offered(offers)
   claim @episodes == old @episodes + [Episode(old @pet, offers)] and @pet.seed == old @pet.seed
+  claim @name == old @name and @legacy == old @legacy
 
   episode = Episode(@pet, offers)
   prove every head: Head {
@@ -81,18 +92,19 @@ fn Life.add(edit self, offers: [Thing]) {
 }
 
 // This stops at the first offer that couldn't have been made.
-pub fn History.replay(self) -> Life {
+pub fn History.replay(self, legacy: Legacy? = none) -> Life {
   spec held = result.episodes.size
-  claim result.pet.seed == @seed
+  claim result.name == @name and result.pet.seed == @seed and result.legacy == legacy
   claim held <= @offers.size
     and every i, episode in result.episodes { episode.offers == @offers[i] }
   claim held == @offers.size
     or (result.pet.can_be_offered(@offers[held]) returns _
       and not result.pet.can_be_offered(@offers[held]))
 
-  var life = Life(@seed)
+  var life = Life(@name, @seed, legacy)
   for turn, offers in @offers {
     invariant life.episodes.size == turn and life.pet.seed == @seed
+    invariant life.name == @name and life.legacy == legacy
     invariant every i, episode in life.episodes { episode.offers == @offers[i] }
 
     if not life.pet.can_be_offered(offers) { break }
@@ -143,7 +155,7 @@ spec fn begin_alike(a: Life, b: Life, votes: Int) -> Bool {
 }
 
 proof fn same_offers_same_votes(a: Life, b: Life, votes: Int) {
-  require a.pet.seed == b.pet.seed and 0 <= votes <= a.episodes.size
+  require a.pet.seed == b.pet.seed and a.legacy == b.legacy and 0 <= votes <= a.episodes.size
   require every i in 0..min(votes, b.episodes.size) { a.episodes[i].offers == b.episodes[i].offers }
   require b.episodes.size >= votes
     or (b.pet.can_be_offered(a.episodes[b.episodes.size].offers) returns _

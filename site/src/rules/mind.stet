@@ -66,3 +66,8 @@ pub fn Mind.get_over(edit self, thing: Thing) {
   @fears.retain(fear => fear != thing)
   @likes.push(thing)
 }
+
+// The same mind, born with these fears in place of its own. It likes what it's spared.
+pub fn Mind.with_fears(self, fears: [Thing]) -> Mind {
+  Mind { ..self, fears, likes: (@likes + @fears).filter(thing => not fears.has(thing)) }
+}

@@ -4,6 +4,7 @@ import ./calendar { Occasion, Turn }
 import ./charter
 import ./council { Council, Vote }
 import ./heads { Head, per_head }
+import ./legacy { Legacy }
 import ./luck
 import ./mind { Mind }
 import ./stomach { Stomach }
@@ -17,21 +18,40 @@ pub type Pet {
   pub readonly stomach: Stomach,
 }
 
-// Nobody owes or has waited yet, and each head is awake, with just the fears that Thing lists for
-// it.
-pub spec fn Pet.is_newborn(self) -> Bool {
-  @turn == 0 and @council.ledger.favors.is_empty() and every head: Head {
-    @council.waits.of(head) == 0
-      and @mind(head).is_awake
-      and every thing: Thing { @mind(head).fears.has(thing) == (thing.feared_by == head) }
-  }
+// Nobody has waited yet, and each head is awake. A wild chimera has no debts, and just the fears that
+// Thing lists. An heir has just the favors, the trust and the fears that it was left.
+pub spec fn Pet.is_newborn(self, legacy: Legacy?) -> Bool {
+  @turn == 0
+    and match legacy {
+      some(left) => @council.ledger == left.ledger and @council.trust == left.trust
+      none => @council.ledger.favors.is_empty()
+    }
+    and every head: Head {
+      @council.waits.of(head) == 0
+        and @mind(head).is_awake
+        and every thing: Thing { @mind(head).fears.has(thing) == is_inborn_fear(legacy, head, thing) }
+    }
 }
 
-pub fn Pet.new(seed: Int) -> Pet {
-  claim result.is_newborn() and result.seed == seed
+pub spec fn is_inborn_fear(legacy: Legacy?, head: Head, thing: Thing) -> Bool {
+  if legacy is some(left) { left.fears.of(head).has(thing) } else { thing.feared_by == head }
+}
+
+// An egg with no legacy is a wild one.
+pub fn Pet.new(seed: Int, legacy: Legacy? = none) -> Pet {
+  claim result.is_newborn(legacy) and result.seed == seed
 
   minds = per_head(head => luck.inborn_mind(seed, head))
-  Pet { seed, turn: 0, council: Council { minds }, stomach: Stomach() }
+  council = match legacy {
+    some(left) => Council {
+      minds: per_head(head => minds.of(head).with_fears(left.fears.of(head))),
+      ledger: left.ledger,
+      trust: left.trust,
+    }
+    none => Council { minds }
+  }
+
+  Pet { seed, turn: 0, council, stomach: Stomach() }
 }
 
 pub fn Pet.is_grown(self) -> Bool { @turn == calendar.turns }

@@ -1,6 +1,8 @@
 // A simulated keeper, for tests that need a whole week.
 import random
+import ./calendar
 import ./life { History }
+import ./luck
 import ./pet { Pet }
 import ./things { Thing }
 import ./trust { Pair }
@@ -25,4 +27,9 @@ pub fn raise(seed: Int, considered: Size) -> History {
   }
 
   history
+}
+
+pub fn set_out_first_two(name: Str, seed: Int) -> History {
+  offers = List.filled_by(calendar.turns, turn => luck.basket(seed, turn)[..2].list())
+  History { name, seed, offers }
 }

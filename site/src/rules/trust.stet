@@ -34,6 +34,13 @@ pub fn Trust.level(self, pair: Pair) -> Level { @levels[Int(pair)] }
 pub fn Trust.are_friends(self, pair: Pair) -> Bool { @level(pair) >= friendship }
 pub fn Trust.weakest(self) -> Level { min(@levels[0], min(@levels[1], @levels[2])) }
 
+// Children rebel, so an heir's pairs start at half of what these lack.
+pub fn Trust.rebelled(self) -> Trust {
+  var heirs = self
+  for edit level in heirs.levels { level = (full_trust - level) / 2 }
+  heirs
+}
+
 pub fn Trust.add(edit self, pair: Pair, change: Int) {
   @levels[Int(pair)] = (@level(pair) + change).clamp(0, full_trust)
 }
