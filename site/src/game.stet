@@ -1,6 +1,8 @@
 // The page's state, and the steps that a keeper can take.
+import format { Flat }
 import storage
-import ./rules/life { Damage, Episode, History }
+import ./rules/family { Damage, Family, Save }
+import ./rules/life { Episode, History }
 import ./rules/pet { most_offers }
 import ./rules/things { Thing }
 import ./story/haggling { Line }
@@ -9,26 +11,36 @@ pub const usual_name = "Gerald"
 const time_per_line = 2s
 
 const save_key = "chimera"
-const no_game = History { name: usual_name, seed: 0 }
+const no_game = Save { latest: Flat(History { name: usual_name, seed: 0 }) }
 
 live saved = storage.slot(save_key, no_game, on.outside_change: move_on())
 
+// This only spares the adults from being replayed again, and does no harm if it's out of date.
+var replayed = Family(@saved.value)
+
+live family = @replayed.updated(@saved.value)
+
 pub live has_hatched = @saved.found is not none
-pub live name = @saved.value.name
-pub live life = @saved.value.replay()
+pub live life = @family.latest()
+pub live name = @life.name
 
 // `saved` goes on with the game even if the browser refuses to store it. This slot is never written
 // to, so it has what the browser really holds.
 live stored = storage.slot(save_key, no_game)
 
-pub live damage: Damage? = if @stored.is_unreadable { :unreadable } else { @stored.value.damage() }
+pub live damage: Damage? = if @stored.is_unreadable {
+  :unreadable
+} else {
+  @family.updated(@stored.value).damage()
+}
 
 type FellBehind {}
 
 // A tab that was frozen has missed what the others saved. So if the save isn't the one that this
 // tab shows, it's left alone, the tab catches up, and this returns false.
-fn try_save(next: History) -> Bool {
+fn try_save(next: Save) -> Bool {
   shown = @saved.value
+  @replayed = @family
   @stored.read_again()
   @saved.change(newest => {
     if newest != shown { fail FellBehind {} }
@@ -75,7 +87,7 @@ pub fn leave_nest() { @is_visiting_nest = false }
 pub fn hatch(chosen_name: Str) {
   leave_nest()
   given = if chosen_name.is_blank() { usual_name } else { chosen_name.trim() }
-  _ = try_save(History { name: given, seed: Random.below(1_000_000_000) })
+  _ = try_save(@family.with_egg(given, Random.below(1_000_000_000), false))
 }
 
 pub fn toggle_offer(thing: Thing) {
@@ -89,7 +101,7 @@ pub fn toggle_offer(thing: Thing) {
 pub fn call_vote() {
   if @episode is not none or not @life.pet.can_be_offered(@offers) { return }
   held = Episode(@life.pet, @offers)
-  if not try_save(@saved.value.with_vote(@offers)) { return }
+  if not try_save(@family.with_vote(@offers)) { return }
   @episode = held
   play_talks(haggling.lines(held))
 }

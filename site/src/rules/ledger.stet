@@ -5,7 +5,8 @@ import ./things { Thing }
 // The creditor gave way so that the debtor could have this thing. One record is both the debt and
 // the credit, so neither can be written without the other. An inherited favor has the name of the
 // ancestor in whose week it was earned.
-pub data Favor { debtor: Head, creditor: Head, thing: Thing, ancestor: Text? = none } where debtor != creditor
+pub data Favor { debtor: Head, creditor: Head, thing: Thing, ancestor: Text? = none }
+  where debtor != creditor
 
 // The oldest favor comes first.
 pub type Ledger { pub readonly favors: List<Favor> }

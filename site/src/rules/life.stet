@@ -9,7 +9,8 @@ import ./pet { Outcome, Pet, is_inborn_fear }
 import ./things { Thing }
 
 // `offers` has what was set out for each vote.
-pub data History is Json { name: Text, seed: Int, offers: List<List<Thing>> = [] }
+pub data History { name: Text, seed: Int, offers: List<List<Thing>> = [], is_heir: Bool = false }
+pub History is Json { omits_defaults = true }
 
 // One vote. The page can't show one that broke the charter, since none can be made.
 pub type Episode {
@@ -114,47 +115,13 @@ pub fn History.replay(self, legacy: Legacy? = none) -> Life {
   life
 }
 
-pub type Damage = unreadable | cut_short(replayed: Int, total: Int)
-
-pub fn History.damage(self) -> Damage? {
-  claim if @replay() returns life {
-    match result {
-      some(:cut_short(kept, total)) =>
-        kept == life.episodes.size and kept < total and total == @offers.size
-      some(:unreadable) => false
-      none => life.episodes.size == @offers.size
-    }
-  }
-
-  replayed = @replay().episodes.size
-  if replayed == @offers.size { none } else { :cut_short(replayed, @offers.size) }
-}
-
-// Returns the save with one more vote. It leaves out any offers that couldn't be replayed.
-pub fn History.with_vote(self, offers: [Thing]) -> History {
-  claim result.name == @name and result.seed == @seed
-  claim if @replay() returns was
-      and result.replay() returns now
-      and was.pet.can_be_offered(offers) {
-    now.episodes == was.episodes + [Episode(was.pet, offers)]
-  }
-
-  life = @replay()
-  saved = History { ..self, offers: @offers[..life.episodes.size].list() + [offers] }
-  prove if saved.replay() returns next { begin_alike(life, next, life.episodes.size) } by {
-    if saved.replay() returns next { same_offers_same_votes(life, next, life.episodes.size) }
-  }
-
-  saved
-}
-
-spec fn begin_alike(a: Life, b: Life, votes: Int) -> Bool {
+pub spec fn begin_alike(a: Life, b: Life, votes: Int) -> Bool {
   0 <= votes <= min(a.episodes.size, b.episodes.size)
     and a.episodes[..votes] == b.episodes[..votes]
     and pet_before(votes, a.episodes, a.pet) == pet_before(votes, b.episodes, b.pet)
 }
 
-proof fn same_offers_same_votes(a: Life, b: Life, votes: Int) {
+pub proof fn same_offers_same_votes(a: Life, b: Life, votes: Int) {
   require a.pet.seed == b.pet.seed and a.legacy == b.legacy and 0 <= votes <= a.episodes.size
   require every i in 0..min(votes, b.episodes.size) { a.episodes[i].offers == b.episodes[i].offers }
   require b.episodes.size >= votes

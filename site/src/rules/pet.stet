@@ -18,8 +18,8 @@ pub type Pet {
   pub readonly stomach: Stomach,
 }
 
-// Nobody has waited yet, and each head is awake. A wild chimera has no debts, and just the fears that
-// Thing lists. An heir has just the favors, the trust and the fears that it was left.
+// Nobody has waited yet, and each head is awake. A wild chimera has no debts, and just the fears
+// that Thing lists. An heir has just the favors, the trust and the fears that it was left.
 pub spec fn Pet.is_newborn(self, legacy: Legacy?) -> Bool {
   @turn == 0
     and match legacy {
@@ -27,9 +27,9 @@ pub spec fn Pet.is_newborn(self, legacy: Legacy?) -> Bool {
       none => @council.ledger.favors.is_empty()
     }
     and every head: Head {
-      @council.waits.of(head) == 0
-        and @mind(head).is_awake
-        and every thing: Thing { @mind(head).fears.has(thing) == is_inborn_fear(legacy, head, thing) }
+      @council.waits.of(head) == 0 and @mind(head).is_awake and every thing: Thing {
+        @mind(head).fears.has(thing) == is_inborn_fear(legacy, head, thing)
+      }
     }
 }
 

@@ -2,7 +2,9 @@
 import json
 import test_tabs { BrowserTab, css, open_blank_tab, open_tab }
 import ../keeper { hold_vote }
+import ../rules/family { Save }
 import ../rules/life { History }
+import ./families { heir, history_of, save_of, three_generations }
 import ./weeks { Week }
 
 with test_tabs
@@ -164,4 +166,46 @@ test "a tab that has fallen behind shows the notice of the save that it catches 
   tab.store(:local, "chimera", mended, is_heard: false)
   hold_vote(tab, [:yarn, :drum])
   expect notice(tab) == "" and tab.stored(:local, "chimera") == mended
+}
+
+fn with_kits_third_vote_forged() -> Text {
+  var histories = three_generations()
+  histories[1].offers[2] = [:yarn, :drum]
+  json.encode(save_of(histories))
+}
+
+test "a bad vote in an earlier week opens the game there, until a vote drops the later ones" {
+  tab = open_on(with_kits_third_vote_forged())
+  expect notice(tab)
+    == "Your saved game is damaged: 30 of 61 votes could be replayed. The next vote or hatching will drop the rest, and 1 later chimera."
+  expect tab.texts(css(".today p")) == ["Day 1 of 7 Kit the hatchling"]
+  expect tab.texts(css("[aria-current=step]")) == ["Supper"]
+  tab.reload()
+  expect tab.stored(:local, "chimera") == with_kits_third_vote_forged()
+  expect tab.stored_keys(:local) == ["chimera"]
+
+  votes = three_generations()[1].offers[..3].list()
+  hold_vote(tab, votes[2])
+  expect notice(tab) == ""
+  expect tab.stored(:local, "chimera")
+    == json.encode(save_of([history_of(:go_between), heir("Kit", offers: votes)]))
+}
+
+test "a hatching keeps an adult that has a vote too many, and drops the later ones" {
+  var histories = three_generations()
+  histories[0].offers.push([:fish, :cabbage])
+  tab = open_on(json.encode(save_of(histories)))
+  expect notice(tab)
+    == "Your saved game is damaged: 28 of 62 votes could be replayed. The next hatching will drop the rest, and 2 later chimeras."
+  tab.click("Raise another")
+  tab.click("Hatch the egg")
+  expect notice(tab) == ""
+  expect json.decode<Save>(tab.stored(:local, "chimera") else "").earlier
+    == [history_of(:go_between)]
+}
+
+test "an earlier chimera that isn't grown has a notice, though every vote was replayed" {
+  tab = open_on(json.encode(save_of([heir("Kit", offers: [[:fish, :cabbage]]), heir("Pip")])))
+  expect notice(tab)
+    == "Your saved game is damaged: 1 of 1 vote could be replayed. The next vote or hatching will drop 1 later chimera."
 }

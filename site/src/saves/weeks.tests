@@ -4,10 +4,12 @@
 // A save is replayed, so if a test here fails, the games in people's browsers have changed too.
 // Don't record a week again unless that's meant.
 import codec
+import format
 import json
 import random
 import sha256
 import ../rules/calendar { Turn }
+import ../rules/family { Family, Save }
 import ../rules/fate { Fate }
 import ../rules/heads { Head }
 import ../rules/life { Episode, History }
@@ -109,6 +111,7 @@ test "a save that was edited is played up to its first bad offer, and goes on fr
   history.offers[turn] = forged
   expect history.replay().pet.turn == if is_fair { 28 } else { turn }
   if not is_fair {
-    expect history.with_vote(past[turn].offers).replay().episodes == past[..turn + 1]
+    mended = Family(Save { latest: format.Flat(history) }).with_vote(past[turn].offers)
+    expect Family(mended).latest().episodes == past[..turn + 1]
   }
 }

@@ -1,0 +1,87 @@
+import ../saves/families { heir, history_of, save_of, three_generations }
+import ../saves/weeks { Week }
+import ./calendar
+import ./robot
+
+fn names(lives: [Life]) -> List<Text> { lives.map(life => life.name) }
+
+test "a save from before there were families is one wild chimera, and is written as it was" {
+  week = each(Week.all)
+  save = json.decode<Save>(week.save())
+  expect Family(save).adults() == [history_of(week).replay()] and Family(save).damage() is none
+  expect json.encode(save) == week.save()
+}
+
+test "an heir inherits from the adult before it, and a wild egg from nobody" {
+  histories = [history_of(:harmony), history_of(:quarrel), heir("Kit")]
+  family = Family(json.decode<Save>(json.encode(save_of(histories))))
+  expect family.lives.map(life => life.legacy?.parent else "-") == ["-", "-", "Rumpus"]
+  expect names(family.adults()) == ["Mabel", "Rumpus"]
+}
+
+test "an heir whose parent was edited away is wild" {
+  expect Family(save_of([heir("Kit")])).latest() == History { name: "Kit", seed: 1 }.replay()
+}
+
+test "a replay stops at a bad vote, even one that comes after a whole week" {
+  var histories = three_generations()
+  histories[0].offers.push([:fish, :cabbage])
+  family = Family(save_of(histories))
+  expect names(family.adults()) == ["Gerald"] and family.damage() == :cut_short(28, 62, 2)
+  expect family.with_egg("Kit", 1, true) == save_of([history_of(:go_between), heir("Kit")])
+}
+
+test "a replay stops at an earlier chimera that isn't grown, though no vote is lost" {
+  family = Family(save_of([heir("Kit", offers: [[:fish, :cabbage]]), heir("Pip")]))
+  expect names(family.lives) == ["Kit"] and family.damage() == :cut_short(1, 1, 1)
+}
+
+// One chimera in a save that may have been edited by hand.
+data Sketch { seed: u8, is_heir: Bool, flaw: Flaw? }
+type Flaw = young(calendar.Turn) | bad_vote(calendar.Turn)
+
+fn Sketch.history(self) -> History {
+  var history = History { ..robot.set_out_first_two("No. {@seed}", @seed), is_heir: @is_heir }
+  match @flaw {
+    some(:young(turn)) => history.offers.truncate(turn)
+    some(:bad_vote(turn)) => history.offers.insert(turn, [:fish, :yarn])
+    none => {}
+  }
+
+  history
+}
+
+fn sketched(sketches: [Sketch]) -> Save { save_of(sketches.map(sketch => sketch.history())) }
+
+test "in any save, a vote or a hatching keeps the adults, and leaves the save sound" (
+  sketches: [Sketch; 3],
+  is_heir: Bool,
+) {
+  family = Family(sketched(sketches))
+  hatched = Family(family.with_egg("Egg", 1, is_heir))
+  expect hatched.adults() == family.adults() and hatched.damage() is none
+  expect hatched.latest().legacy
+    == if is_heir { family.adults().last().map(parent => Legacy(parent)) } else { none }
+
+  pet = family.latest().pet
+  if pet.is_grown() { return }
+  voted = Family(family.with_vote(pet.basket()[..2]))
+  expect voted.lives[..voted.lives.size - 1] == family.adults() and voted.damage() is none
+  expect voted.latest().episodes[..pet.turn] == family.latest().episodes
+  expect voted.latest().pet.turn == pet.turn + 1
+}
+
+test "a family that's updated is the one that a whole replay gives" (
+  sketches: [Sketch; 3],
+  other: Sketch,
+) {
+  family = Family(sketched(sketches))
+  for changed in 0..=3 {
+    for rest in [changed, min(changed + 1, 3), 3] {
+      save = sketched(sketches[..changed].list() + [other] + sketches[rest..].list())
+      expect family.updated(save) == Family(save)
+    }
+  }
+
+  expect family.updated(sketched(sketches[..1])) == Family(sketched(sketches[..1]))
+}
