@@ -9,11 +9,20 @@ import test_tabs { BrowserTab, css, open_tab, wait }
 import ./rules/heads { Head }
 import ./rules/life { History }
 import ./rules/things { Thing }
+import ./saves/families
 
 // Opens the page on that chimera, after these votes.
 pub fn open_kit(offers: List<List<Thing>> = []) -> BrowserTab {
   tab = open_tab("/")
   tab.store(:local, "chimera", json.encode(History { name: "Kit", seed: 1, offers }))
+  tab.reload()
+  tab
+}
+
+// Opens the page on the last of these chimeras.
+pub fn open_family(histories: [History]) -> BrowserTab {
+  tab = open_tab("/")
+  tab.store(:local, "chimera", json.encode(families.save_of(histories)))
   tab.reload()
   tab
 }

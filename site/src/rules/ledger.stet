@@ -8,6 +8,13 @@ import ./things { Thing }
 pub data Favor { debtor: Head, creditor: Head, thing: Thing, ancestor: Text? = none }
   where debtor != creditor
 
+// What it's for, such as "the drum", or "the drum in Gerald's week" if it was inherited.
+pub fn Favor.reason(self) -> Text {
+  if @ancestor is some(name) { "{@thing.noun()} in {name}'s week" } else { @thing.noun() }
+}
+
+pub fn Favor.in_words(self) -> Text { "{@debtor.title} owes {@creditor.title} for {@reason()}." }
+
 // The oldest favor comes first.
 pub type Ledger { pub readonly favors: List<Favor> }
 

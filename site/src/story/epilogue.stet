@@ -49,8 +49,9 @@ pub fn farewell(fate: Fate, head: Head) -> (Expression, Text) {
 pub fn figures(life: Life) -> List<(Text, Int)> {
   effects = life.episodes.flat_map(episode => episode.effects)
   repaid = effects.count(effect => effect is :dealt(Deal { terms: :repays, .. }))
+  inherited = life.legacy?.ledger.favors.size else 0
   [
-    ("Favors earned", repaid + life.pet.council.ledger.favors.size),
+    ("Favors earned", repaid + life.pet.council.ledger.favors.size - inherited),
     ("Called in", repaid),
     ("Fears faced", effects.count(effect => effect is :dealt(Deal { terms: :braves, .. }))),
     ("Sulks", effects.count(effect => effect is :outvoted(_, _, _))),

@@ -86,7 +86,7 @@ pub fn lines(episode: Episode) -> List<Line> {
 
 fn ask(pet: Pet, request: Request) -> Line {
   cue: Cue = if pet.council.ledger.oldest(request.partner, request.asker) is some(favor) {
-    :calls_in(request.partner, favor.thing)
+    :calls_in(request.partner, favor.reason())
   } else {
     :bargains(request.partner, request.thing)
   }

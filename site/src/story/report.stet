@@ -46,7 +46,7 @@ pub fn notes(episode: Episode) -> List<Note> {
     if effect is :dealt(Deal { request, terms: :braves })
         and episode.before.council.ledger.oldest(request.partner, request.asker) is some(favor) {
       (debtor, creditor) = (favor.debtor.title, favor.creditor.title)
-      listed.push(Note { text: "{debtor} still owes {creditor} for {favor.thing.noun()}." })
+      listed.push(Note { text: "{debtor} still owes {creditor} for {favor.reason()}." })
     }
   }
 

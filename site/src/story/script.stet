@@ -35,7 +35,7 @@ fn remark_cue(pet: Pet, head: Head, offers: [Thing]) -> Cue {
 fn idle_cue(pet: Pet, head: Head) -> Cue {
   if pet.mind(head).is_sulking { return :sulks }
   favor = pet.council.ledger.favors.first_where(due => due.creditor == head) else return :chats
-  :reminds(favor.debtor, favor.thing)
+  :reminds(favor.debtor, favor.reason())
 }
 
 pub fn last_word(episode: Episode, head: Head) -> Text {

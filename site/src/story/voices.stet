@@ -9,13 +9,13 @@ pub type Cue =
   | chats
   | snores
   | sulks
-  | reminds(debtor: Head, owed_for: Thing)
+  | reminds(debtor: Head, owed_for: Text)
   | adores(Thing)
   | dreads(Thing)
   | wants(Thing)
   | settles_for(Thing)
   | bargains(partner: Head, wish: Thing)
-  | calls_in(partner: Head, owed_for: Thing)
+  | calls_in(partner: Head, owed_for: Text)
   | accepts(Terms)
   | charges_despite_debt  // It will face a fear, but for two new favors and not for the old one.
   | agrees_to_price
@@ -48,19 +48,20 @@ fn lion(cue: Cue) -> List<Text> {
     ]
     :snores => ["Zzz… all hail… zzz…"]
     :sulks => ["The king is not speaking to anyone.", "I am not pouting. This is my royal face."]
-    :reminds(debtor, thing) => [
-      "{debtor.title} still owes me for {thing.noun()}.",
-      "I was so noble about {thing.noun()}, {debtor.title}.",
+    :reminds(debtor, reason) => [
+      "{debtor.title} still owes me for {reason}.",
+      "I was so noble about {reason}, {debtor.title}.",
     ]
     :adores(thing) => [love_song(thing)]
-    :dreads(thing) => [horror(thing)]
+    :dreads(thing) if thing.feared_by == :lion => [horror(thing)]
+    :dreads(thing) => ["Not {thing.noun()}! The bane of my dynasty!"]
     :wants(thing) => ["I shall permit {thing.noun()}.", "The crown favors {thing.noun()}."]
     :settles_for(thing) => ["If it must be something, {thing.noun()}."]
     :bargains(partner, thing) => [
       "{partner.title}! Back {thing.noun()}, and a king owes you.",
       "Dear, wise {partner.title}. A favor for {thing.noun()}?",
     ]
-    :calls_in(partner, thing) => ["{partner.title}, remember {thing.noun()}? Pay up!"]
+    :calls_in(partner, reason) => ["{partner.title}, remember {reason}? Pay up!"]
     :accepts(:gives_way) => ["Very well. Note how gracious I am.", "Granted. But you owe me."]
     :accepts(:repays) => ["A lion keeps his word. Sadly.", "So be it. That is one repaid."]
     :accepts(:braves) => ["T-two favors. And hold my paw."]
@@ -92,19 +93,20 @@ fn goat(cue: Cue) -> List<Text> {
     ]
     :snores => ["Zzz… meh… zzz…"]
     :sulks => ["I'd storm off if I had the votes.", "I'm fine. I SAID I'm fine."]
-    :reminds(debtor, thing) => [
-      "Oi, {debtor.title}. You owe me for {thing.noun()}.",
-      "Haven't forgotten {thing.noun()}, {debtor.title}.",
+    :reminds(debtor, reason) => [
+      "Oi, {debtor.title}. You owe me for {reason}.",
+      "Haven't forgotten {reason}, {debtor.title}.",
     ]
     :adores(thing) => [love_song(thing)]
-    :dreads(thing) => [horror(thing)]
+    :dreads(thing) if thing.feared_by == :goat => [horror(thing)]
+    :dreads(thing) => ["Not {thing.noun()}. It runs in the family."]
     :wants(thing) => ["I could go for {thing.noun()}.", "Put me down for {thing.noun()}."]
     :settles_for(thing) => ["Meh. I suppose {thing.noun()}."]
     :bargains(partner, thing) => [
       "Oi, {partner.title}. Pick {thing.noun()} and I'll owe you.",
       "{partner.title}, mate. A favor for {thing.noun()}?",
     ]
-    :calls_in(partner, thing) => ["You got {thing.noun()}, {partner.title}. My turn."]
+    :calls_in(partner, reason) => ["You got {reason}, {partner.title}. My turn."]
     :accepts(:gives_way) => [
       "Fine. But that's one you owe me.",
       "Deal. I'd shake, but it's your leg too.",
@@ -143,19 +145,20 @@ fn snake(cue: Cue) -> List<Text> {
     ]
     :snores => ["Sss… zzz… sss…"]
     :sulks => ["I am adding this to my lissst.", "This is not a hissy fit."]
-    :reminds(debtor, thing) => [
-      "Your bill for {thing.noun()}, {debtor.title}.",
-      "About {thing.noun()}, {debtor.title}. No rush. Yet.",
+    :reminds(debtor, reason) => [
+      "Your bill for {reason}, {debtor.title}.",
+      "About {reason}, {debtor.title}. No rush. Yet.",
     ]
     :adores(thing) => [love_song(thing)]
-    :dreads(thing) => [horror(thing)]
+    :dreads(thing) if thing.feared_by == :snake => [horror(thing)]
+    :dreads(thing) => ["Not {thing.noun()}! My ancessstors warned me!"]
     :wants(thing) => ["I lean toward {thing.noun()}.", "For now, let'sss say {thing.noun()}."]
     :settles_for(thing) => ["Under protessst, {thing.noun()}."]
     :bargains(partner, thing) => [
       "Pssst, {partner.title}. A favor for {thing.noun()}?",
       "Sssay {thing.noun()}, {partner.title}, and I'm in your debt.",
     ]
-    :calls_in(partner, thing) => ["{partner.title}, your debt for {thing.noun()} is due."]
+    :calls_in(partner, reason) => ["{partner.title}, your debt for {reason} is due."]
     :accepts(:gives_way) => ["Sssold. Sign here.", "A favor? How ussseful. Agreed."]
     :accepts(:repays) => ["Curses. No loophole.", "A contract is a contract."]
     :accepts(:braves) => ["Danger pay. Two favorsss."]
@@ -208,7 +211,7 @@ table love_song(thing: Thing) -> Str {
   :urn       => "The urn! Ssso dark. Ssso round."
 }
 
-// And each of these is in the voice of the head that fears it.
+// And each of these is in the voice of the head that usually fears it.
 table horror(thing: Thing) -> Str {
   :steak     => "That steak could be someone I KNOW."
   :boot      => "A boot! They ssstep on people like me!"

@@ -1,5 +1,5 @@
 // The ledger as a picture. An arrow runs from each debtor to its creditor, with a coin for each
-// favor.
+// favor. An inherited one is silver.
 import ../art/portraits { Portrait, left_to_right }
 import ../art/props { Prop }
 import ../rules/heads { Head }
@@ -32,14 +32,16 @@ pub view Favors(ledger: Ledger) {
       }
       if ledger.favors.is_empty() { <text class="square" x="150" y="136">"All square"</text> }
     </svg>
+    for ancestor in Set.of(ledger.favors.filter_map(favor => favor.ancestor)) {
+      things = ledger.favors.filter(favor => favor.ancestor == ancestor).map(favor => favor.thing.noun())
+      <p class="legend"><b>"From {ancestor}'s week: "</b>{things.join(", ")}</p>
+    }
   </section>
 }
 
 fn in_words(ledger: Ledger) -> Text {
   if ledger.favors.is_empty() { return "Nobody owes a favor." }
-  ledger.favors
-    .map(favor => "{favor.debtor.title} owes {favor.creditor.title} for {favor.thing.noun()}.")
-    .join(" ")
+  ledger.favors.map(favor => favor.in_words()).join(" ")
 }
 
 // This is drawn pointing right and then turned. It keeps to one side, to leave room for a debt that
@@ -57,7 +59,11 @@ view Debt(ledger: Ledger, debtor: Head, creditor: Head) {
     <path d="M-48 0H50m-9-7l9 7l-9 7"/>
     for i, coin in coins key i {
       <g transform="translate({i * 24 - (coins.size - 1) * 12 - 3} 0) rotate({-degrees})">
-        <g class="pop"><circle r="13"/><g transform="scale(0.2)"><Prop thing={coin.thing}/></g></g>
+        <g class="pop" class.inherited={coin.ancestor is not none}>
+          if coin.ancestor is not none { <title>{coin.in_words()}</title> }
+          <circle r="13"/>
+          <g transform="scale(0.2)"><Prop thing={coin.thing}/></g>
+        </g>
       </g>
     }
   </g>
