@@ -2,6 +2,7 @@
 import format { Flat }
 import storage
 import ./rules/family { Damage, Family, Save }
+import ./rules/legacy { Legacy }
 import ./rules/life { Episode, History }
 import ./rules/pet { most_offers }
 import ./rules/things { Thing }
@@ -73,7 +74,10 @@ pub live pet_at_vote = @episode?.before else @life.pet
 // The figures mustn't give a result away while its talks are still playing.
 pub live pet_as_told = if @spoken.is_empty() { @life.pet } else { @pet_at_vote }
 
-// A pet isn't lost by a visit to the nest, until another egg is hatched there.
+// What an heir would inherit, once there's an adult to leave it.
+pub live next_legacy = @family.next_legacy()
+
+// A young pet isn't lost by a visit to the nest, until another egg is hatched there.
 var is_visiting_nest = false
 pub live is_at_nest = @is_visiting_nest or not @has_hatched
 
@@ -84,10 +88,10 @@ pub fn visit_nest() {
 
 pub fn leave_nest() { @is_visiting_nest = false }
 
-pub fn hatch(chosen_name: Str) {
+pub fn hatch(chosen_name: Str, is_heir: Bool) {
   leave_nest()
   given = if chosen_name.is_blank() { usual_name } else { chosen_name.trim() }
-  _ = try_save(@family.with_egg(given, Random.below(1_000_000_000), false))
+  _ = try_save(@family.with_egg(given, Random.below(1_000_000_000), is_heir))
 }
 
 pub fn toggle_offer(thing: Thing) {

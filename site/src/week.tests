@@ -39,14 +39,14 @@ test "a week that neglects one pair ends on the ground, and the story names them
   expect tab.texts(css(".bubble.goat")) == ["Goat: Lion, tell that one to move over."]
 }
 
-test "the old pet is kept until another egg is hatched" {
+test "the old pet stays on show until another egg is hatched" {
   tab = open_kit(robot.raise(1, robot.careless).offers)
   tab.click("Raise another")
-  tab.click("Keep Kit")
+  tab.click("Back to Kit")
   expect tab.is_visible("Kit the Walking Argument")
 
   tab.click("Raise another")
-  tab.click("Hatch the egg")
+  tab.click("Hatch a wild egg")
   expect tab.texts(css(".today p")) == ["Day 1 of 7 Gerald the hatchling"]
   expect tab.texts(css(".pair b")) == ["4", "4", "4"]
 }

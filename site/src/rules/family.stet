@@ -57,6 +57,8 @@ pub fn Family.adults(self) -> [Life] {
   @lives[..if @latest().pet.is_grown() { @lives.size } else { @lives.size - 1 }]
 }
 
+pub fn Family.next_legacy(self) -> Legacy? { Legacy(try @adults().last()) }
+
 // `later` counts the chimeras after the one at which the replay stopped.
 pub type Damage = unreadable | cut_short(replayed: Int, total: Int, later: Int)
 

@@ -76,7 +76,7 @@ test "the notice over a grown chimera doesn't speak of calling a vote" {
   tab = open_on(json.encode(history))
   expect notice(tab) == "Your saved game is damaged: 28 of 29 votes could be replayed."
   tab.click("Raise another")
-  tab.click("Hatch the egg")
+  tab.click("Hatch a wild egg")
   expect notice(tab) == ""
 }
 
@@ -198,7 +198,7 @@ test "a hatching keeps an adult that has a vote too many, and drops the later on
   expect notice(tab)
     == "Your saved game is damaged: 28 of 62 votes could be replayed. The next hatching will drop the rest, and 2 later chimeras."
   tab.click("Raise another")
-  tab.click("Hatch the egg")
+  tab.click("Hatch a wild egg")
   expect notice(tab) == ""
   expect json.decode<Save>(tab.stored(:local, "chimera") else "").earlier
     == [history_of(:go_between)]

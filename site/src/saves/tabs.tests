@@ -1,9 +1,10 @@
 // A tab that's frozen, or in the back/forward cache, doesn't hear what other tabs save.
 import json
 import test_tabs { BrowserTab, css, open_tab }
-import ../keeper { hold_vote, open_kit }
+import ../keeper { hold_vote, open_family, open_kit }
 import ../rules/calendar { Turn }
 import ../rules/life { History }
+import ./families { heir, history_of }
 import ./weeks { Week }
 
 with test_tabs
@@ -22,6 +23,33 @@ test "an egg doesn't take the place of a chimera that its nest never warned of" 
   tab.click("Hatch the egg")
   expect tab.stored(:local, "chimera") == Week.harmony.save()
   expect tab.texts(css(".epilogue h2")) == ["Mabel the Three-Part Harmony"]
+}
+
+test "a tab that has missed an adult doesn't write over it, though the young one is the same" {
+  young = History { name: "Kit", seed: 1 }
+  newest = json.encode(families.save_of([history_of(:harmony), history_of(:quarrel), young]))
+  for step in ["Call the vote", "Hatch the heir", "Hatch a wild egg"] {
+    tab = open_family([history_of(:harmony), young])
+    if step == "Call the vote" {
+      keeper.set_out(tab, [:fish, :cabbage])
+    } else {
+      tab.click("New egg")
+    }
+
+    tab.store(:local, "chimera", newest, is_heard: false)
+    tab.click(step)
+    expect tab.stored(:local, "chimera") == newest
+    tab.click("New egg")
+    expect tab.is_visible("Rumpus's heir")
+    tab.close()
+  }
+}
+
+test "an heir follows when another tab's save changes its parent" {
+  tab = open_family([history_of(:harmony), heir("Kit")])
+  hold_vote(tab, [:fish, :cabbage])
+  tab.store(:local, "chimera", json.encode(families.save_of([history_of(:quarrel), heir("Kit")])))
+  expect tab.texts(css(".pair b")) == ["9", "10", "7"]
 }
 
 // A game that could be in the browser: one of the saved weeks, after some of its votes.
@@ -43,7 +71,7 @@ fn save_something(tab: BrowserTab, wants_vote: Bool) {
   }
 
   if tab.is_visible("New egg") { tab.click("New egg") }
-  tab.click("Hatch the egg")
+  tab.click(if tab.is_visible("Hatch the egg") { "Hatch the egg" } else { "Hatch the heir" })
 }
 
 test "a tab writes only over the game that it shows, and otherwise catches up" (

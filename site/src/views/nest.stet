@@ -3,23 +3,35 @@ import ../art/face { Look }
 import ../art/meadow { Meadow }
 import ../art/portraits { Portrait }
 import ../game
+import ../rules/legacy { Legacy }
+import ./inheritance { Inheritance }
 
 pub view Nest() {
   var name = ""
+  live has_heir = game.next_legacy is not none
 
-  <main class="nest">
+  <main class="nest" class.two-eggs={@has_heir}>
     <div class="scene">
       <svg
         viewBox="0 0 1000 560"
         preserveAspectRatio="xMidYMax slice"
         role="img"
-        aria-label="Three heads peering out of one egg"
+        aria-label={if @has_heir {
+          "Two eggs, with three heads peering out of each"
+        } else {
+          "Three heads peering out of one egg"
+        }}
       >
         <Meadow occasion={:breakfast}/>
-        <g transform="translate(500 515) scale(1.3)"><Egg/></g>
+        if @has_heir {
+          <g transform="translate(350 540) scale(0.84)"><Egg shell="#ffe9a3"/></g>
+          <g transform="translate(650 540) scale(0.84)"><Egg/></g>
+        } else {
+          <g transform="translate(500 515) scale(1.3)"><Egg/></g>
+        }
       </svg>
     </div>
-    <form class="sheet" on.submit={game.hatch(@name)}>
+    <form class="sheet" on.submit={game.hatch(@name, @has_heir)}>
       <div>
         <h2>"It has three opinions and one set of legs."</h2>
         <p>
@@ -30,20 +42,42 @@ pub view Nest() {
       <label>
         "Name your chimera" <input maxlength="20" placeholder={game.usual_name} value={edit @name}/>
       </label>
-      <button class="primary">"Hatch the egg"</button>
-      if game.has_hatched {
-        <p class="second-thoughts">
-          "A new egg takes the place of {game.name}. "
-          <button type="button" class="link" on.click={game.leave_nest()}>
-            "Keep {game.name}"
-          </button>
-        </p>
+      if not @has_heir { <button class="primary">"Hatch the egg"</button> }
+      if game.has_hatched { <WayBack/> }
+      if game.next_legacy is some(legacy) {
+        <Choice legacy={legacy} on.wild={game.hatch(@name, false)}/>
       }
     </form>
   </main>
 }
 
-view Egg() {
+view WayBack() {
+  live is_young = not game.life.pet.is_grown()
+
+  <p class="second-thoughts">
+    if @is_young { "A new egg takes the place of {game.name}. " }
+    <button type="button" class="link" on.click={game.leave_nest()}>
+      if @is_young { "Keep {game.name}" } else { "Back to {game.name}" }
+    </button>
+  </p>
+}
+
+// The heir's button is the one that sends the form.
+view Choice(legacy: Legacy, on.wild) {
+  <section class="choice heir">
+    <header><h3>"{legacy.parent}'s heir"</h3><button class="primary">"Hatch the heir"</button></header>
+    <Inheritance legacy={legacy}/>
+  </section>
+  <section class="choice wild">
+    <header>
+      <h3>"A wild egg"</h3>
+      <button type="button" on.click={on.wild()}>"Hatch a wild egg"</button>
+    </header>
+    <p>"It inherits nothing. It has the usual fears, no favors, and a little trust in every pair."</p>
+  </section>
+}
+
+view Egg(shell: Literal = "#fff8ea") {
   <g class="ink">
     <g class="egg">
       <g transform="translate(-92 -196) rotate(-22)">
@@ -56,12 +90,12 @@ view Egg() {
         <Portrait head={:lion} look={Look { expression: :happy }} growth={0.0}/>
         <path
           d="M-52-42C-44-112 50-116 58-50l-20 10l-14-14l-18 14l-16-13l-18 17l-10-14z"
-          fill="#fff8ea"
+          fill={shell}
         />
       </g>
       <path
         d="M-128-148l30 20l28-30l34 22l34-24l34 24l36-24l28 26l32-16C140-50 80 0 0 0S-140-50-128-148z"
-        fill="#fff8ea"
+        fill={shell}
       />
       <g stroke="none">
         <circle cx="-70" cy="-84" r="19" fill="#cdbdea"/>

@@ -1,0 +1,98 @@
+// The two eggs.
+import json
+import test_tabs { BrowserTab, css }
+import ./keeper { open_family, open_kit }
+import ./rules/family { Save }
+import ./rules/life { History }
+import ./saves/families { history_of, three_generations }
+
+with test_tabs
+
+fn nest_of(histories: [History]) -> BrowserTab {
+  tab = open_family(histories)
+  tab.click("New egg")
+  tab
+}
+
+// Each head's fears, in the order of hatching.
+fn fears(tab: BrowserTab) -> List<Text> {
+  ["lion", "goat", "snake"].map(head => tab.texts(css(".dreads.{head} li")).join(", "))
+}
+
+fn trust(tab: BrowserTab) -> Text { tab.texts(css(".levels b")).join(" ") }
+fn favors(tab: BrowserTab) -> List<Text> { tab.texts(css(".debts li")) }
+fn saved(tab: BrowserTab) -> Save { json.decode<Save>(tab.stored(:local, "chimera") else "") }
+
+test "there's one egg until a chimera has grown up" {
+  tab = open_kit()
+  tab.click("New egg")
+  expect tab.is_visible("Hatch the egg") and not tab.is_visible("Hatch the heir")
+  expect tab.texts(css(".second-thoughts")) == ["A new egg takes the place of Kit. Keep Kit"]
+}
+
+test "the nest shows an adult's heir without a warning, and hatches it with a fresh seed" {
+  tab = nest_of([history_of(:harmony)])
+  expect tab.texts(css(".second-thoughts")) == ["Back to Mabel"] and tab.is_visible("Mabel's heir")
+  expect trust(tab) == "0 0 0" and tab.count(css(".dreads .new")) == 0
+  expect favors(tab) == [
+    "Lion owes Snake for the yarn in Mabel's week.",
+    "Lion owes Goat for the box in Mabel's week.",
+  ]
+
+  tab.type("Name your chimera", "Kit")
+  tab.click("Hatch the heir")
+  expect tab.texts(css(".today p")) == ["Day 1 of 7 Kit the hatchling"]
+  expect tab.texts(css(".pair b")) == ["0", "0", "0"] and tab.count(css(".inherited")) == 2
+  expect saved(tab).earlier == [history_of(:harmony)]
+  expect saved(tab).latest.value.seed != history_of(:harmony).seed
+}
+
+test "an heir may have few fears and many favors" {
+  tab = nest_of([history_of(:committee)])
+  expect fears(tab) == ["Sugar mouse, Pond", "Nothing", "Old boot, Drum"] and trust(tab) == "0 3 3"
+  expect favors(tab).size == 7
+  expect favors(tab).count(favor => favor.starts_with("Lion owes Goat")) == 3
+  expect favors(tab).count(favor => favor.starts_with("Lion owes Snake")) == 2
+}
+
+test "new fears are marked, and so are friends" {
+  tab = nest_of([history_of(:quarrel)])
+  expect fears(tab) == [
+    "Sugar mouse, Pond, Flute new, Roof",
+    "Steak, Butterfly, Box new, Urn",
+    "Old boot, Drum, Cave",
+  ]
+  expect tab.texts(css(".levels li"))
+    == ["Lion and Goat 9", "Lion and Snake 10 friends", "Goat and Snake 7"]
+  expect favors(tab) == ["Snake owes Goat for the flute in Rumpus's week."]
+}
+
+fn expect_kits_heir(tab: BrowserTab) {
+  expect tab.is_visible("Kit's heir") and trust(tab) == "10 1 10"
+  expect fears(tab)[1] == "Steak, Fish new"
+  expect favors(tab) == [
+    "Goat owes Snake for the drum in Gerald's week.",
+    "Lion owes Snake for the box in Kit's week.",
+    "Goat owes Snake for the crag in Kit's week.",
+    "Lion owes Snake for the box in Kit's week.",
+  ]
+}
+
+test "a wild egg replaces the young one, after a warning, and the same heir is still on offer" {
+  expect_kits_heir(nest_of(three_generations()[..2]))
+  tab = nest_of(three_generations())
+  expect tab.texts(css(".second-thoughts")) == ["A new egg takes the place of Pip. Keep Pip"]
+  tab.click("Hatch a wild egg")
+  expect tab.texts(css(".pair b")) == ["4", "4", "4"] and tab.is_visible("All square")
+  expect saved(tab).earlier == three_generations()[..2] and not saved(tab).latest.value.is_heir
+
+  tab.click("New egg")
+  expect_kits_heir(tab)
+}
+
+test "Enter hatches the heir, in place of a young one" {
+  tab = nest_of(three_generations())
+  tab.press_in("Name your chimera", "enter")
+  expect tab.texts(css(".pair b")) == ["10", "1", "10"]
+  expect saved(tab).earlier == three_generations()[..2]
+}
