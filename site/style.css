@@ -37,6 +37,7 @@ h2, h3 { font-family: var(--font-heading); }
 .tools svg { width: 22px; height: 22px; }
 
 dialog.booklet { width: min(42rem, 100vw - 16px); max-width: none; background: var(--paper); font-size: 0.95rem; }
+.booklet > dialog.booklet { margin: auto; }
 .booklet > p { margin-bottom: 1rem; }
 .booklet > header { display: flex; flex-wrap: nowrap; align-items: center; justify-content: space-between; }
 .booklet > header h2 { overflow-wrap: anywhere; }
@@ -78,5 +79,8 @@ button.primary { min-height: 44px; padding-inline: 20px; border: 2px solid var(-
 @media (prefers-reduced-motion: no-preference) {
   .pop { animation: pop 0.35s cubic-bezier(0.3, 1.5, 0.6, 1); }
 }
+
+/* The album's pictures keep still. */
+.keepsake svg * { animation: none !important; }
 
 @keyframes pop { from { scale: 0.3; opacity: 0; } }

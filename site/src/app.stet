@@ -23,7 +23,7 @@ view Page() {
       if not game.is_at_nest and not game.pet_at_vote.is_grown() {
         <Today name={game.name} pet={game.pet_at_vote}/>
       }
-      if not game.is_at_nest { <Toolbar/> }
+      <Toolbar key={game.is_at_nest}/>
     </header>
     if game.damage is some(damage) { <Notice damage={damage}/> }
     if game.is_at_nest { <Nest/> } else { <Game/> }

@@ -74,6 +74,9 @@ pub live pet_at_vote = @episode?.before else @life.pet
 // The figures mustn't give a result away while its talks are still playing.
 pub live pet_as_told = if @spoken.is_empty() { @life.pet } else { @pet_at_vote }
 
+// Nor must the album. While there are talks, the latest chimera isn't yet known to be grown.
+pub live adults_as_told = if @spoken.is_empty() { @family.adults() } else { @family.elders() }
+
 // What an heir would inherit, once there's an adult to leave it.
 pub live next_legacy = @family.next_legacy()
 

@@ -52,10 +52,10 @@ fn inheritance(history: History, previous: read Life?) -> Legacy? {
 
 pub fn Family.latest(self) -> read Life { @lives[@lives.size - 1] }
 
-// The oldest comes first.
-pub fn Family.adults(self) -> [Life] {
-  @lives[..if @latest().pet.is_grown() { @lives.size } else { @lives.size - 1 }]
-}
+// All but the latest. They're grown, and the oldest comes first.
+pub fn Family.elders(self) -> [Life] { @lives[..@lives.size - 1] }
+
+pub fn Family.adults(self) -> [Life] { if @latest().pet.is_grown() { @lives } else { @elders() } }
 
 pub fn Family.next_legacy(self) -> Legacy? { Legacy(try @adults().last()) }
 

@@ -17,6 +17,13 @@ pub fn title(fate: Fate) -> Str {
   }
 }
 
+// Each kind of adult has a title of its own, whichever head is in the middle or left out.
+pub const kinds = 5
+
+pub fn kinds_met(adults: [Life]) -> Int {
+  Set.of(adults.map(adult => title(fate.of(adult.pet.council.trust)))).size
+}
+
 pub fn story(fate: Fate) -> Text {
   match fate {
     :harmony => "Flying takes three heads that agree which way is up, and yours do. They still keep count of favors, but only for fun."

@@ -12,11 +12,15 @@ pub view Adult(name: Str, life: Life) {
     <p>{epilogue.story(@outcome)}</p>
   </div>
   <footer class="controls">
-    <dl>
-      for (label, figure) in epilogue.figures(life) key label {
-        <div><dt>{label}</dt><dd>"{figure}"</dd></div>
-      }
-    </dl>
+    <Figures life={life}/>
     <button class="primary" on.click={game.visit_nest()}>"Raise another"</button>
   </footer>
+}
+
+pub view Figures(life: Life) {
+  <dl>
+    for (label, figure) in epilogue.figures(life) key label {
+      <div><dt>{label}</dt><dd>"{figure}"</dd></div>
+    }
+  </dl>
 }

@@ -1,11 +1,16 @@
-// Every vote so far, with the latest first.
+// What an heir inherited, and then every vote so far, with the latest first.
 import ../art/props { PropIcon }
 import ../rules/calendar
+import ../rules/legacy { Legacy }
 import ../rules/life { Episode }
 import ../story/report
+import ./inheritance { Inheritance }
 import ./result { Notes }
 
-pub view Diary(episodes: [Episode]) {
+pub view Diary(legacy: Legacy?, episodes: [Episode]) {
+  if legacy is some(left) {
+    <section class="preface"><h3>"Inherited from {left.parent}"</h3><Inheritance legacy={left}/></section>
+  }
   if episodes.is_empty() {
     <p>"Nothing has happened yet. Call a vote, and it will be written down here."</p>
   }

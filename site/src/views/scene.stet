@@ -72,7 +72,7 @@ view Offer(thing: Thing, tableau: Tableau) {
 }
 
 // The stomach fills from the bottom, in two rows of three.
-view Belly(contents: [Thing]) {
+pub view Belly(contents: [Thing]) {
   <g class="belly">
     for slot in 0..stomach.capacity {
       <g transform="translate({slot % 3 * 33 - 33} {17 - slot / 3 * 33})">

@@ -1,0 +1,112 @@
+import json
+import test_tabs { BrowserTab, css, open_tab, role, wait }
+import ./keeper { hold_vote, open_family, set_out }
+import ./rules/life { History }
+import ./rules/robot
+import ./saves/families { heir, history_of, three_generations }
+import ./saves/weeks { Week }
+
+with test_tabs
+
+fn titles(tab: BrowserTab) -> List<Text> { tab.texts(css(".keepsake h3")) }
+fn kinds(tab: BrowserTab) -> Text { tab.texts(css(".kinds")).join("") }
+
+test "the album is empty until a chimera has grown up" {
+  tab = open_tab("/")
+  tab.click("Album")
+  expect kinds(tab) == "0 of 5 kinds of adult met." and titles(tab).is_empty()
+  expect tab.has_text(css("dialog"), "Nobody has grown up yet.")
+  expect tab.stored_keys(:local).is_empty()
+}
+
+test "an old save's adult is in the album, with the figures of its last screen" {
+  tab = open_tab("/")
+  tab.store(:local, "chimera", Week.harmony.save())
+  figures = tab.texts(css("dd"))
+  tab.click("Album")
+  expect titles(tab) == ["Mabel the Three-Part Harmony"]
+  expect kinds(tab) == "1 of 5 kinds of adult met." and tab.is_visible("From a wild egg")
+  expect tab.texts(css(".keepsake .levels b")) == ["19", "19", "19"]
+  expect figures.size == 5 and tab.texts(css(".keepsake dd")) == figures
+  expect tab.is_visible(role(:img, "A picture of Mabel")) and tab.count(css(".keepsake .head")) == 3
+}
+
+fn expect_kit_and_gerald(tab: BrowserTab) {
+  tab.click("Album")
+  expect titles(tab) == ["Kit the Couple with a Lodger", "Gerald the Awkward Sandwich"]
+  expect tab.texts(css(".keepsake small")) == ["Child of Gerald", "From a wild egg"]
+  expect kinds(tab) == "2 of 5 kinds of adult met."
+  expect tab.texts(css(".keepsake .levels b")).join(" ") == "0 18 0 6 17 20"
+  expect tab.texts(css(".keepsake dd"))[..2] == ["3", "6"]
+
+  tab.click("Kit's diary")
+  expect tab.count(css(".entry")) == 28
+    and tab.texts(css(".preface h3")) == ["Inherited from Gerald"]
+  expect tab.texts(css(".preface .levels b")) == ["7", "1", "0"]
+    and tab.count(css(".preface .debts li")) == 7
+  tab.press("escape")
+  tab.click("Gerald's diary")
+  expect tab.count(css(".entry")) == 28 and tab.count(css(".preface")) == 0
+  tab.press("escape")
+  expect tab.is_focused("Gerald's diary")
+  tab.press("escape")
+}
+
+test "the album has each adult and its diary, in the game, in the nest and after a hatching" {
+  tab = open_family(three_generations())
+  expect_kit_and_gerald(tab)
+  tab.click("New egg")
+  expect_kit_and_gerald(tab)
+  tab.click("Hatch a wild egg")
+  expect_kit_and_gerald(tab)
+}
+
+test "two adults of a kind count once, whichever head is in the middle" {
+  tab = open_family([history_of(:go_between), robot.raise(1, 3)])
+  tab.click("Album")
+  expect titles(tab) == ["Kit the Awkward Sandwich", "Gerald the Awkward Sandwich"]
+  expect kinds(tab) == "1 of 5 kinds of adult met."
+  tab.store(:local, "chimera", json.encode(families.save_of(Week.all.map(history_of))))
+  expect kinds(tab) == "5 of 5 kinds of adult met."
+}
+
+test "an adult isn't in the album until its last talks are over" {
+  mabel = history_of(:harmony)
+  tab = open_family([history_of(:quarrel), History { ..mabel, offers: mabel.offers[..27].list() }])
+  set_out(tab, mabel.offers[27])
+  tab.click("Call the vote")
+  expect tab.is_visible("Skip")
+  tab.click("Album")
+  expect titles(tab) == ["Rumpus the Walking Argument"] and kinds(tab).starts_with("1 of 5")
+  wait(20s)
+  expect titles(tab) == ["Mabel the Three-Part Harmony", "Rumpus the Walking Argument"]
+  expect kinds(tab).starts_with("2 of 5")
+}
+
+test "the album has only the adults before a bad vote" {
+  var histories = three_generations()
+  histories[1].offers[2] = [:yarn, :drum]
+  tab = open_family(histories)
+  tab.click("Album")
+  expect titles(tab) == ["Gerald the Awkward Sandwich"]
+}
+
+test "a diary that's open in the album closes if another tab's save has no such adult" {
+  tab = open_family(three_generations())
+  tab.click("Album")
+  tab.click("Kit's diary")
+  tab.store(:local, "chimera", Week.harmony.save())
+  expect tab.count(css(".entry")) == 0 and titles(tab) == ["Mabel the Three-Part Harmony"]
+}
+
+test "an heir's diary begins with what it inherited, even once that has been repaid" {
+  tab = open_family([history_of(:harmony), heir("Kit")])
+  hold_vote(tab, [:cabbage, :pepper])
+  tab.click("Diary")
+  expect tab.texts(css("dialog h3"))[0] == "Inherited from Mabel" and tab.count(css(".entry")) == 1
+  expect tab.texts(css(".debts li")) == [
+    "Lion owes Snake for the yarn in Mabel's week.",
+    "Lion owes Goat for the box in Mabel's week.",
+  ]
+  expect tab.texts(css(".preface .levels b")) == ["0", "0", "0"]
+}
