@@ -87,3 +87,9 @@ test "a favor that's still owed after two generations names the ancestor that ea
   tab.click("Diary")
   expect tab.texts(css(".entry:first-of-type li")).has(reminder)
 }
+
+test "the rules explain families" {
+  tab = keeper.open_kit()
+  tab.click("How to play")
+  expect tab.has_text(css("dialog"), "half of the trust that the parent's pair lacked of 20")
+}

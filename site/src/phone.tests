@@ -1,9 +1,10 @@
 import json
 import test_tabs { BrowserTab, css, wait }
-import ./keeper { open_kit, set_out }
+import ./keeper { open_family, open_kit, set_out }
 import ./rules/heads { Head }
 import ./rules/life { History }
 import ./rules/robot
+import ./saves/families { history_of, three_generations }
 import ./saves/weeks { Week }
 import ./story/haggling
 
@@ -69,6 +70,16 @@ test "each notice of a damaged save fits in each layout" {
   expect_to_fit(tab, "html")
 }
 
+fn expect_bubbles_to_fit(tab: BrowserTab) {
+  scene = tab.bounding_box(css(".scene"))
+  bubbles = tab.bounding_boxes(css(".bubble"))
+  for bubble in bubbles {
+    expect bubbles.count(other => other.overlaps(bubble)) == 1
+    expect bubble.y >= scene.y and bubble.x >= scene.x
+    expect bubble.x + bubble.width <= scene.x + scene.width
+  }
+}
+
 // An egg, and a vote on its last day at which the head faces a fear for a head that it owes.
 table late_fear(head: Head) -> (Int, Int) {
   :lion  => (2, 24)
@@ -97,15 +108,47 @@ test "the price of a fear and the agreement to it fit a small phone, and so does
     expect tab.has_text(css(".bubble.{head.name}"), "cover a fear")
     expect tab.count(css(".bubble")) == 2
 
-    scene = tab.bounding_box(css(".scene"))
-    for speaker in Head.all.filter(other => tab.count(css(".bubble.{other.name}")) == 1) {
-      bubble = tab.bounding_box(css(".bubble.{speaker.name}"))
-      expect bubble.y >= scene.y and bubble.x >= scene.x
-      expect bubble.x + bubble.width <= scene.x + scene.width
-    }
+    expect_bubbles_to_fit(tab)
 
     wait(2s)
     expect tab.has_text(css(".notes"), "{head.title} still owes")
     expect not tab.overflows_horizontally(css("html"))
+  }
+}
+
+fn widely_named(histories: [History]) -> List<History> {
+  histories.map(history => History { ..history, name: "W".repeat(20) })
+}
+
+test "the two eggs, the album and an heir's week fit in each layout, under the widest names" {
+  set_time_limit(120s)
+  tab = open_family(widely_named(three_generations(votes: 4)))
+  set_out(tab, [:steak, :cream])
+  for step in ["Call the vote", "Skip", "New egg"] {
+    tab.click(step)
+    expect_to_fit(tab, "html")
+  }
+
+  tab.click("Album")
+  expect_to_fit(tab, "dialog")
+  tab.click(css(".keepsake:first-of-type button"))
+  expect tab.count(css(".preface")) == 1
+  expect_to_fit(tab, "dialog dialog")
+}
+
+test "bubbles that name an ancestor stay in the scene, on the first day and the last" {
+  set_time_limit(120s)
+  kit = three_generations()[1]
+  for votes in [0, 24] {
+    young = History { ..kit, offers: kit.offers[..votes].list() }
+    tab = open_family(widely_named([history_of(:go_between), young]))
+    expect tab.texts(css(".bubble")).any(words => words.contains("W's week"))
+    for width in [320, 641] {
+      tab.resize(width, 640)
+      wait(1s)
+      expect_bubbles_to_fit(tab)
+    }
+
+    tab.close()
   }
 }

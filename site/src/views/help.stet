@@ -38,6 +38,13 @@ pub view Help() {
     "It holds {stomach.capacity} portions. Meals fill it, and games and nights burn it down. "
     "Eating more than fits, or burning more than there is, costs every pair 1 trust."
   </Topic>
+  <Topic title="Families">
+    "Every adult is kept in the album. The nest then offers a wild egg, or the heir of the latest adult. "
+    "An heir keeps its parent's fears, and likes any of the usual ones that it's born without. "
+    "Each head also comes to fear the disliked thing that it was most often outvoted into, if that happened at least twice. "
+    "Unpaid favors pass down as silver coins, and work like any others. "
+    "But children rebel: each pair starts at half of the trust that the parent's pair lacked of {full_trust}."
+  </Topic>
 }
 
 view Topic(title: Str, children: view()) {
