@@ -1,6 +1,7 @@
 import json
 import test_tabs { BrowserTab, css, open_tab, role, wait }
 import ./keeper { hold_vote, open_family, set_out }
+import ./rules/family { Save }
 import ./rules/life { History }
 import ./rules/robot
 import ./saves/families { heir, history_of, three_generations }
@@ -109,4 +110,24 @@ test "an heir's diary begins with what it inherited, even once that has been rep
     "Lion owes Goat for the box in Mabel's week.",
   ]
   expect tab.texts(css(".preface .levels b")) == ["0", "0", "0"]
+}
+
+test "a family of 100 adults plays on, and its album reaches back to the first" {
+  set_time_limit(120s)
+  weeks = Week.all.map(history_of)
+  adults = List.filled_by(100, i => History { ..weeks[i % 5], name: "No. {i + 1}", is_heir: i > 0 })
+  tab = open_family(adults)
+  tab.click("Raise another")
+  tab.click("Hatch the heir")
+  for title in tab.texts(css(".temptation b"))[..2] { tab.click(title) }
+  tab.click("Call the vote")
+  expect json.decode<Save>(tab.stored(:local, "chimera") else "").earlier == adults
+
+  tab.click("Album")
+  expect titles(tab)[0].starts_with("No. 100 ") and tab.is_visible("Child of No. 99")
+  tab.scroll_by(css("dialog"), 0.0, 100_000.0)
+  wait(1s)
+  expect titles(tab).last() == "No. 1 the Three-Part Harmony"
+  tab.click("No. 1's diary")
+  expect tab.count(css(".entry")) == 28
 }

@@ -14,9 +14,10 @@ const time_per_line = 2s
 const save_key = "chimera"
 const no_game = Save { latest: Flat(History { name: usual_name, seed: 0 }) }
 
-live saved = storage.slot(save_key, no_game, on.outside_change: move_on())
+live saved = storage.slot(save_key, no_game, on.outside_change: catch_up())
 
-// This only spares the adults from being replayed again, and does no harm if it's out of date.
+// This spares the adults from being replayed at every vote. It's renewed whenever there may be more
+// of them, and costs only time if it's out of date.
 var replayed = Family(@saved.value)
 
 live family = @replayed.updated(@saved.value)
@@ -35,13 +36,17 @@ pub live damage: Damage? = if @stored.is_unreadable {
   @family.updated(@stored.value).damage()
 }
 
+fn catch_up() {
+  move_on()
+  @replayed = @family
+}
+
 type FellBehind {}
 
 // A tab that was frozen has missed what the others saved. So if the save isn't the one that this
 // tab shows, it's left alone, the tab catches up, and this returns false.
 fn try_save(next: Save) -> Bool {
   shown = @saved.value
-  @replayed = @family
   @stored.read_again()
   @saved.change(newest => {
     if newest != shown { fail FellBehind {} }
@@ -93,6 +98,7 @@ pub fn leave_nest() { @is_visiting_nest = false }
 
 pub fn hatch(chosen_name: Str, is_heir: Bool) {
   leave_nest()
+  @replayed = @family
   given = if chosen_name.is_blank() { usual_name } else { chosen_name.trim() }
   _ = try_save(@family.with_egg(given, Random.below(1_000_000_000), is_heir))
 }

@@ -55,7 +55,9 @@ pub fn Family.latest(self) -> read Life { @lives[@lives.size - 1] }
 // All but the latest. They're grown, and the oldest comes first.
 pub fn Family.elders(self) -> [Life] { @lives[..@lives.size - 1] }
 
-pub fn Family.adults(self) -> [Life] { if @latest().pet.is_grown() { @lives } else { @elders() } }
+pub fn Family.adults(self) -> [Life] {
+  if @latest().pet.is_grown() { @lives } else { @elders() }
+}
 
 pub fn Family.next_legacy(self) -> Legacy? { Legacy(try @adults().last()) }
 

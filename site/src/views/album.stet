@@ -16,7 +16,9 @@ pub view Album(adults: [Life]) {
   live newest_first = List.filled_by(adults.size, i => adults.size - 1 - i)
 
   <p class="kinds">"{epilogue.kinds_met(adults)} of {epilogue.kinds} kinds of adult met."</p>
-  if adults.is_empty() { <p>"Nobody has grown up yet. Finish a week, and the adult will be kept here."</p> }
+  if adults.is_empty() {
+    <p>"Nobody has grown up yet. Finish a week, and the adult will be kept here."</p>
+  }
   <div>
     for place in @newest_first key place row_height 190 {
       <Keepsake adult={adults[place]} on.open={@opened = place}/>
@@ -53,7 +55,12 @@ view Keepsake(adult: Life, on.open) {
 view Picture(adult: Life) {
   live pose = tableau.grown(adult.pet)
 
-  <svg class="picture" viewBox="-345 -450 690 570" role="img" aria-label="A picture of {adult.name}">
+  <svg
+    class="picture"
+    viewBox="-345 -450 690 570"
+    role="img"
+    aria-label="A picture of {adult.name}"
+  >
     if @pose.is_flying {
       <ellipse cy="130" rx="320" ry="70" fill="#fff"/>
     } else {

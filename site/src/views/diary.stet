@@ -9,7 +9,9 @@ import ./result { Notes }
 
 pub view Diary(legacy: Legacy?, episodes: [Episode]) {
   if legacy is some(left) {
-    <section class="preface"><h3>"Inherited from {left.parent}"</h3><Inheritance legacy={left}/></section>
+    <section class="preface">
+      <h3>"Inherited from {left.parent}"</h3><Inheritance legacy={left}/>
+    </section>
   }
   if episodes.is_empty() {
     <p>"Nothing has happened yet. Call a vote, and it will be written down here."</p>

@@ -33,7 +33,8 @@ pub view Favors(ledger: Ledger) {
       if ledger.favors.is_empty() { <text class="square" x="150" y="136">"All square"</text> }
     </svg>
     for ancestor in Set.of(ledger.favors.filter_map(favor => favor.ancestor)) {
-      things = ledger.favors.filter(favor => favor.ancestor == ancestor).map(favor => favor.thing.noun())
+      things =
+        ledger.favors.filter(favor => favor.ancestor == ancestor).map(favor => favor.thing.noun())
       <p class="legend"><b>"From {ancestor}'s week: "</b>{things.join(", ")}</p>
     }
   </section>

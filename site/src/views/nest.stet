@@ -16,11 +16,13 @@ pub view Nest() {
         viewBox="0 0 1000 560"
         preserveAspectRatio="xMidYMax slice"
         role="img"
-        aria-label={if @has_heir {
-          "Two eggs, with three heads peering out of each"
-        } else {
-          "Three heads peering out of one egg"
-        }}
+        aria-label={
+          if @has_heir {
+            "Two eggs, with three heads peering out of each"
+          } else {
+            "Three heads peering out of one egg"
+          }
+        }
       >
         <Meadow occasion={:breakfast}/>
         if @has_heir {
@@ -65,7 +67,9 @@ view WayBack() {
 // The heir's button is the one that sends the form.
 view Choice(legacy: Legacy, on.wild) {
   <section class="choice heir">
-    <header><h3>"{legacy.parent}'s heir"</h3><button class="primary">"Hatch the heir"</button></header>
+    <header>
+      <h3>"{legacy.parent}'s heir"</h3><button class="primary">"Hatch the heir"</button>
+    </header>
     <Inheritance legacy={legacy}/>
   </section>
   <section class="choice wild">
@@ -73,7 +77,9 @@ view Choice(legacy: Legacy, on.wild) {
       <h3>"A wild egg"</h3>
       <button type="button" on.click={on.wild()}>"Hatch a wild egg"</button>
     </header>
-    <p>"It inherits nothing. It has the usual fears, no favors, and a little trust in every pair."</p>
+    <p>
+      "It inherits nothing. It has the usual fears, no favors, and a little trust in every pair."
+    </p>
   </section>
 }
 

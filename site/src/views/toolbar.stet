@@ -31,7 +31,9 @@ pub view Toolbar() {
         episodes={game.life.episodes.filter(episode => episode.before.turn < game.pet_as_told.turn)}
       />
     </Booklet>
-    some(:album) => <Booklet title="Album" on.close={@open = none}><Album adults={game.adults_as_told}/></Booklet>
+    some(:album) => <Booklet title="Album" on.close={@open = none}>
+      <Album adults={game.adults_as_told}/>
+    </Booklet>
     none => {}
   }
 }
