@@ -2,7 +2,7 @@
 import format { Flat }
 import json { Json }
 import ./legacy { Legacy }
-import ./life { Episode, History, Life }
+import ./life { Episode, History, Life, replays_again }
 import ./things { Thing }
 
 // With no earlier chimeras, this is written just as a History is, which is all that a save once
@@ -15,12 +15,40 @@ pub fn Save.histories(self) -> List<History> { @earlier + [@latest.value] }
 
 // `lives` has as many of the histories as could be replayed, and the game opens at the last.
 pub type Family { pub readonly histories: List<History>, pub readonly lives: List<Life> }
+  claim 1 <= @lives.size <= @histories.size
+  claim are_replays(@lives, @histories)
+  claim @lives.size == @histories.size
+    or not is_whole_week(@lives[@lives.size - 1], @histories[@lives.size - 1])
 
-pub fn Family.new(save: Save) -> Family { replay_rest(save.histories(), []) }
+// Each life is its history's replay, from just what the one before left it, and that one was whole.
+spec fn are_replays(lives: [Life], histories: [History]) -> Bool {
+  lives.size <= histories.size and every i, life in lives {
+    histories[i].replay(legacy: life.legacy) returns _
+      and life == histories[i].replay(legacy: life.legacy)
+      and (if i > 0 and histories[i].is_heir {
+        life.legacy == Legacy(lives[i - 1])
+      } else {
+        life.legacy is none
+      })
+      and (i == 0 or is_whole_week(lives[i - 1], histories[i - 1]))
+  }
+}
+
+spec fn is_whole_week(life: Life, history: History) -> Bool {
+  life.pet.turn == 28 and history.offers.size == 28
+}
+
+pub fn Family.new(save: Save) -> Family {
+  claim result.histories == save.earlier + [save.latest.value]
+
+  replay_rest(save.histories(), [])
+}
 
 // Returns the family in that save. Only what differs from this one is replayed, so that a vote
 // doesn't cost a week for each adult.
 pub fn Family.updated(self, save: Save) -> Family {
+  claim result.histories == save.earlier + [save.latest.value]
+
   histories = save.histories()
   var same = 0
   while same < min(@lives.size, histories.size) and histories[same] == @histories[same] {
@@ -31,7 +59,12 @@ pub fn Family.updated(self, save: Save) -> Family {
 }
 
 fn replay_rest(take histories: List<History>, take lives: List<Life>) -> Family {
+  proved require histories.size > 0 and are_replays(lives, histories)
+  claim result.histories == histories
+
   while lives.size < histories.size {
+    invariant are_replays(lives, histories)
+
     if lives.last() is some(life) and not is_whole(life, histories[lives.size - 1]) { break }
     history = histories[lives.size]
     lives.push(history.replay(legacy: inheritance(history, lives.last())))
@@ -56,6 +89,9 @@ pub fn Family.latest(self) -> read Life { @lives[@lives.size - 1] }
 pub fn Family.elders(self) -> [Life] { @lives[..@lives.size - 1] }
 
 pub fn Family.adults(self) -> [Life] {
+  claim result == @lives[..result.size]
+  claim every i, life in @lives { (i < result.size) == (life.pet.turn == 28) }
+
   if @latest().pet.is_grown() { @lives } else { @elders() }
 }
 
@@ -75,32 +111,80 @@ pub fn Family.damage(self) -> Damage? {
       @histories.size - @lives.size,
     )
 
-  replayed = @lives.sum(life => life.episodes.size)
-  total = @histories.sum(history => history.offers.size)
   later = @histories.size - @lives.size
-  if replayed == total and later == 0 { none } else { :cut_short(replayed, total, later) }
+  if later == 0 and @latest().episodes.size == @histories[@lives.size - 1].offers.size {
+    return none
+  }
+
+  :cut_short(
+    @lives.sum(life => life.episodes.size),
+    @histories.sum(history => history.offers.size),
+    later,
+  )
 }
 
 // Returns the save with one more vote. It leaves out all that couldn't be replayed.
 pub fn Family.with_vote(self, offers: [Thing]) -> Save {
   claim if Family(result) returns next and @latest().pet.can_be_offered(offers) {
-    next.latest().episodes == @latest().episodes + [Episode(@latest().pet, offers)]
+    next.elders() == @adults()
+      and next.latest().name == @latest().name
+      and next.latest().legacy == @latest().legacy
+      and next.latest().episodes == @latest().episodes + [Episode(@latest().pet, offers)]
   }
 
   var latest = @latest_as_replayed()
   latest.offers.push(offers)
-  Save { latest: Flat(latest), earlier: @histories[..@lives.size - 1] }
+  save = Save { latest: Flat(latest), earlier: @histories[..@lives.size - 1] }
+  proof {
+    if Family(save) returns next {
+      same_histories_same_lives(self, next, @lives.size - 1)
+      prove next.lives.size == @lives.size
+      prove next.histories[@lives.size - 1] == save.latest.value
+      replays_again(@latest(), save.latest.value, next.latest())
+    }
+  }
+
+  save
 }
 
 // Returns the save with a new egg. It leaves out a young chimera, and all that couldn't be
 // replayed.
 pub fn Family.with_egg(self, name: Str, seed: Int, is_heir: Bool) -> Save {
+  claim if Family(result) returns next {
+    next.elders() == @adults()
+      and next.latest().name == name
+      and next.latest().pet.seed == seed
+      and next.latest().episodes.is_empty()
+      and next.latest().legacy == if is_heir { @next_legacy() } else { none }
+  }
+
   var earlier = @histories[..@lives.size - 1].list()
   if @latest().pet.is_grown() { earlier.push(@latest_as_replayed()) }
-  Save { latest: Flat(History { name, seed, is_heir }), earlier }
+  save = Save { latest: Flat(History { name, seed, is_heir }), earlier }
+  proof {
+    if Family(save) returns next {
+      same_histories_same_lives(self, next, @lives.size - 1)
+      if @latest().pet.is_grown() {
+        prove next.lives.size >= @lives.size
+        prove next.histories[@lives.size - 1] == save.earlier[@lives.size - 1]
+        replays_again(@latest(), save.earlier[@lives.size - 1], next.lives[@lives.size - 1])
+      }
+    }
+  }
+
+  save
 }
 
 fn Family.latest_as_replayed(self) -> History {
   history = @histories[@lives.size - 1]
   History { ..history, offers: history.offers[..@latest().episodes.size].list() }
+}
+
+// A family follows from its histories alone, however much of it was replayed before.
+pub proof fn same_histories_same_lives(a: Family, b: Family, count: Int) {
+  require 0 <= count <= a.lives.size and count <= b.histories.size
+  require every i in 0..count { a.histories[i] == b.histories[i] }
+  claim count <= b.lives.size and every i in 0..count { a.lives[i] == b.lives[i] }
+
+  if count > 0 { same_histories_same_lives(a, b, count - 1) }
 }

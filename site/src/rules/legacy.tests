@@ -30,9 +30,9 @@ test "a new fear overrides the egg's likes, and one ordeal isn't enough for one"
 }
 
 test "the commonest ordeal becomes a fear, and between equals, the one that happened last" {
-  expect new_fear([]) is none and new_fear([:fish, :cave, :yarn]) is none
-  expect new_fear([:fish, :fish, :fish, :cave, :cave]) == Thing.fish
-  expect new_fear([:fish, :cave, :cave, :fish, :yarn]) == Thing.fish
+  expect worst([]) is none and worst([:fish, :cave, :yarn]) is none
+  expect worst([:fish, :fish, :fish, :cave, :cave]) == Thing.fish
+  expect worst([:fish, :cave, :cave, :fish, :yarn]) == Thing.fish
   expect legacy_of(:left_out).new_fears.goat == Thing.cave
 }
 
@@ -56,8 +56,8 @@ fn slow_new_fear(parent: Life, head: Head) -> Thing? {
     }
   }
 
-  worst = try tallies.keys().max_by(thing => tallies[thing])
-  if tallies[worst].0 >= 2 { worst } else { none }
+  commonest = try tallies.keys().max_by(thing => tallies[thing])
+  if tallies[commonest].0 >= 2 { commonest } else { none }
 }
 
 test "for generations, an heir is the wild egg with its seed, but for what it inherits" (
@@ -85,4 +85,11 @@ test "for generations, an heir is the wild egg with its seed, but for what it in
     parent = robot.raise(seed, robot.careless).replay(legacy: legacy)
     expect parent.pet.is_grown()
   }
+}
+
+test "a usual fear that was got over stays gone, and liked, in later generations" {
+  kit = robot.set_out_first_two("Kit", 1).replay(legacy: legacy_of(:go_between))
+  goat = Pet(1, legacy: Legacy(kit)).mind(:goat)
+  expect goat.fears == [:steak, :fish]
+  expect goat.feeling(:butterfly) == :likes and goat.feeling(:urn) == :likes
 }

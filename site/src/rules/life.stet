@@ -115,13 +115,29 @@ pub fn History.replay(self, legacy: Legacy? = none) -> Life {
   life
 }
 
-pub spec fn begin_alike(a: Life, b: Life, votes: Int) -> Bool {
+// If `b` replays a history that begins with all of `a`'s votes, then it holds them as `a` did.
+pub proof fn replays_again(a: Life, history: History, b: Life) {
+  require history.replay(legacy: b.legacy) returns _
+  require b == history.replay(legacy: b.legacy) and b.legacy == a.legacy
+  require history.name == a.name and history.seed == a.pet.seed
+  require a.episodes.size <= history.offers.size
+  require every i, episode in a.episodes { episode.offers == history.offers[i] }
+  claim if history.offers.size == a.episodes.size { b == a }
+  claim if history.offers.size == a.episodes.size + 1
+      and a.pet.can_be_offered(history.offers[a.episodes.size]) {
+    b.episodes == a.episodes + [Episode(a.pet, history.offers[a.episodes.size])]
+  }
+
+  same_offers_same_votes(a, b, a.episodes.size)
+}
+
+spec fn begin_alike(a: Life, b: Life, votes: Int) -> Bool {
   0 <= votes <= min(a.episodes.size, b.episodes.size)
     and a.episodes[..votes] == b.episodes[..votes]
     and pet_before(votes, a.episodes, a.pet) == pet_before(votes, b.episodes, b.pet)
 }
 
-pub proof fn same_offers_same_votes(a: Life, b: Life, votes: Int) {
+proof fn same_offers_same_votes(a: Life, b: Life, votes: Int) {
   require a.pet.seed == b.pet.seed and a.legacy == b.legacy and 0 <= votes <= a.episodes.size
   require every i in 0..min(votes, b.episodes.size) { a.episodes[i].offers == b.episodes[i].offers }
   require b.episodes.size >= votes

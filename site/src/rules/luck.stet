@@ -14,6 +14,12 @@ fn dice(seed: Int, purpose: Purpose, index: Int) -> random.Rng {
 
 // A head likes about half of the things that it neither loves nor fears.
 pub fn inborn_mind(seed: Int, head: Head) -> Mind {
+  claim result.is_awake and not result.is_sulking
+  claim every thing: Thing {
+    result.loves.has(thing) == (thing.loved_by == head)
+      and result.fears.has(thing) == (thing.feared_by == head)
+  }
+
   var rng = dice(seed, :tastes, Int(head))
   var mind = Mind {
     loves: Thing.all.filter(thing => thing.loved_by == head),

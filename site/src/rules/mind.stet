@@ -69,5 +69,11 @@ pub fn Mind.get_over(edit self, thing: Thing) {
 
 // The same mind, born with these fears in place of its own. It likes what it's spared.
 pub fn Mind.with_fears(self, fears: [Thing]) -> Mind {
+  claim result.fears == fears and result.loves == @loves
+  claim result.is_awake == @is_awake and result.is_sulking == @is_sulking
+  claim every thing: Thing {
+    result.likes.has(thing) == ((@likes.has(thing) or @fears.has(thing)) and not fears.has(thing))
+  }
+
   Mind { ..self, fears, likes: (@likes + @fears).filter(thing => not fears.has(thing)) }
 }

@@ -41,6 +41,16 @@ pub spec fn is_inborn_fear(legacy: Legacy?, head: Head, thing: Thing) -> Bool {
 pub fn Pet.new(seed: Int, legacy: Legacy? = none) -> Pet {
   claim result.is_newborn(legacy) and result.seed == seed
 
+  // Whatever a head doesn't fear, it feels about as a wild one would, or likes if that one fears
+  // it.
+  claim every head: Head {
+    every thing: Thing {
+      wild = luck.inborn_mind(seed, head).feeling(thing)
+      result.mind(head).fears.has(thing)
+        or result.mind(head).feeling(thing) == if wild == :fears { :likes } else { wild }
+    }
+  }
+
   minds = per_head(head => luck.inborn_mind(seed, head))
   council = match legacy {
     some(left) => Council {

@@ -36,6 +36,8 @@ pub fn Trust.weakest(self) -> Level { min(@levels[0], min(@levels[1], @levels[2]
 
 // Children rebel, so an heir's pairs start at half of what these lack.
 pub fn Trust.rebelled(self) -> Trust {
+  claim every pair: Pair { result.level(pair) == (20 - @level(pair)) / 2 }
+
   var heirs = self
   for edit level in heirs.levels { level = (full_trust - level) / 2 }
   heirs
