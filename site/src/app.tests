@@ -1,5 +1,8 @@
+import json
 import test_tabs { css, open_tab, role }
 import ./keeper
+import ./rules/family { Save }
+import ./saves/families
 
 with test_tabs
 
@@ -32,6 +35,15 @@ test "a save that can't be read leads back to the nest" {
 test "no run of clicks and reloads breaks the page" {
   set_time_limit(120s)
   keeper.open_kit().run_random_steps(120)
+}
+
+test "no run of clicks and reloads breaks a family's page, or loses an adult" {
+  set_time_limit(120s)
+  histories = families.three_generations()
+  tab = keeper.open_family(histories)
+  tab.run_random_steps(80)
+  save = json.decode<Save>(tab.stored(:local, "chimera") else "")
+  expect save.earlier[..2] == histories[..2]
 }
 
 test "the game goes on when the browser won't save it" {

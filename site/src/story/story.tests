@@ -1,6 +1,7 @@
 import json
 import ../rules/deals { Deal }
 import ../rules/heads { Head }
+import ../rules/legacy { Legacy }
 import ../rules/life { Episode, History }
 import ../rules/pet { Pet }
 import ../rules/robot
@@ -142,6 +143,29 @@ test "whatever is set out, the heads ask just as the hunch foretold, and are ans
       episode = Episode(pet, offers)
       dealmaker = episode.vote.talks.deal?.request.asker
       expect heard_asking(episode) == foretold(hunch.about(pet, offers), dealmaker)
+    }
+  }
+}
+
+test "an heir's heads ask as foretold, and name an ancestor just for an inherited favor" (
+  parents_seed: Int,
+  seed: Int,
+) {
+  parent = History { ..robot.raise(parents_seed, 2), name: "Ada" }.replay()
+  for past in robot.raise(seed, 1).replay(legacy: Legacy(parent)).episodes {
+    pet = past.before
+    for offers in pet.arrangements() {
+      episode = Episode(pet, offers)
+      dealmaker = episode.vote.talks.deal?.request.asker
+      expect heard_asking(episode) == foretold(hunch.about(pet, offers), dealmaker)
+      for line in haggling.lines(episode) {
+        is_inherited = line.is_request() and pet.council.ledger.favors.any(favor => {
+          (favor.debtor, favor.creditor) == (line.listener, line.speaker)
+            and favor.ancestor == "Ada"
+        })
+
+        expect line.words.contains("Ada") == is_inherited
+      }
     }
   }
 }
