@@ -6,8 +6,8 @@ trade favors and sulk over what it does.
 Name an egg and hatch it. At each breakfast, playtime, supper and bedtime, set out two or three
 things from the basket and call the vote. Deals build trust between two heads, and sulks and upset
 stomachs wear it down. After seven days you meet one of five adults, and with 15 trust in every
-pair it flies. "How to play" has the details, and the diary has every vote. The game is saved in
-your browser.
+pair it flies. Each adult is kept in the album, and its heir inherits its fears and its debts. "How
+to play" has the details, and the diary has every vote. The game is saved in your browser.
 
     stet run --watch    # serves the page
     stet test           # needs Node 22.15 or later, and Chromium
@@ -18,8 +18,9 @@ It's written in Stet, whose pages are experimental. This one has been tried only
 
 ## The rules that it keeps
 
-These are **proved** of every vote, whether it has just been called or is replayed from a save, even
-one that was edited by hand. Most of them are stated in site/src/rules/charter.stet.
+These are **proved** of every vote, a wild chimera's or an heir's, whether it has just been called
+or is replayed from a save, even one that was edited by hand. Most of them are stated in
+site/src/rules/charter.stet.
 
 - **The body does only what the awake heads voted for.** A sleeping head has no vote, and the thing
   with the most votes wins. The stomach changes by that thing alone, and not at all if nobody voted.
@@ -28,7 +29,8 @@ one that was edited by hand. Most of them are stated in site/src/rules/charter.s
   hatched first. A head's wait ends when it gets its own wish, and otherwise grows with each vote.
 - **Favors owed and favors due balance exactly.**
 - **A head never votes for something that it fears without receiving a favor.** It receives two, and
-  being let off a debt doesn't count. It loses that fear then, and no fear comes or goes otherwise.
+  being let off a debt doesn't count. It loses that fear then, and no vote adds or removes a fear
+  otherwise.
 - A head votes for what it feels best about, unless it gives way in a deal. Then the head that asked
   gets its wish.
 - A head that gives way earns one favor from the head that asked, or two for a fear, or else pays
@@ -50,12 +52,20 @@ means, and its words are only tested.
 - A badge is what its deed is worth to each pair whose trust it changes. A pair is listed as stopped
   just when those don't add up to its change. It's then at 0 or 20, and listed with the real change.
 
-These are **proved** of a save, in site/src/rules/life.stet.
+These are **proved** of any save that can be read, even one that was edited by hand, in life.stet,
+family.stet, legacy.stet and pet.stet.
 
-- A replay starts from a newborn with its usual fears and no debts. It holds the saved votes in
-  order, with nothing changing between them, and stops early only at an offer that isn't allowed.
+- A wild chimera starts with its usual fears and no debts. An heir starts with just the fears, the
+  favors and the trust that the adult before it left, by the three rules under "Families". No favor
+  is lost, doubled or made up, and each keeps its place and its ancestor. Of what a head doesn't
+  fear, it likes its usual fears, and feels about the rest as it would from a wild egg.
+- A replay holds the saved votes in order, with nothing changing between them. It stops early only
+  at an offer that isn't allowed, or at an earlier chimera that isn't grown.
 - Adding an allowed vote to a save keeps the earlier votes, and replays as the vote that was held.
-- A save that can be read counts as damaged just when some of its votes aren't replayed, and the two
+- The save that a vote or a hatching makes replays to all the adults that there were, unchanged and
+  in order. A hatching adds the egg that was asked for, and an heir has the legacy that was offered.
+- The page reuses the weeks that it has already replayed, and gets the same as a whole replay would.
+- A save counts as damaged just when some of its votes or chimeras aren't replayed, and the three
   counts are right.
 
 The compiler checks that only hatching an egg or calling a vote writes to the browser's storage, and
@@ -71,6 +81,7 @@ that the page is handed. So these are **only tested**:
 - That a saved game still plays out as it did. Five whole saves, one for each adult, are compared
   vote by vote with a record of them in site/src/saves, and 300 more weeks with a fingerprint. The
   page opens the five, and plays one again to the same save.
+- That an heir's stomach is a wild egg's, and that it gets a fresh seed.
 - Writing and reading the save, also in two tabs, and that the vote on show is the last one saved.
 - When a notice of a damaged save comes and goes, also in two tabs and in a browser that's full, and
   that opening the page writes nothing.
@@ -82,12 +93,16 @@ that the page is handed. So these are **only tested**:
   hungry night.
 - That a tie goes to the head that "Who wins a tie" shows first, at each vote of the five saves.
 - That the right old favor is named as still owed, and the order of a result's lines.
-- All that the page says and draws. Tests read back the cards, bubbles, results, figures, diary and
-  endings, and see that each screen fits a window from 320 pixels wide. The artwork and the
-  animation have only been looked at, in still pictures.
-- The difficulty. Of ten eggs, a simulated keeper that looks one vote ahead gets at least eight to
+- That an inherited favor's ancestor is named, and that the album waits for the last talks.
+- All that the page says and draws. Tests read back the cards, bubbles, results, figures, diary,
+  endings, nest and album, and see that each screen fits a window from 320 pixels wide. The artwork
+  and the animation have only been looked at, in still pictures.
+- That a family of 100 adults plays on. Its speed was measured by hand: a vote takes about 30 ms,
+  against 12 ms with none, and the page opens in about 0.2 s.
+- The difficulty. Of ten wild eggs, a simulated keeper that looks one vote ahead gets at least eight to
   fly, and one that plays at random gets none. A search, which isn't among the tests, found a way to
-  fly for each of 5,000 eggs, but not every egg is known to have one.
+  fly for each of 5,000 eggs, but not every egg is known to have one. Nothing checks that an heir
+  can fly.
 
 ## What the player is told
 
@@ -151,9 +166,14 @@ all of the save's votes, and the later chimeras that the next vote or hatching w
   shows the newer game instead.
 - If the save becomes unreadable while a game is open, that tab keeps its game. Its next vote sets
   the text aside, as a hatching would, and the notice says so.
-- A save holds only the name, the egg's seed and what was set out, and is replayed when the page
-  opens. So a change to the rules also changes the games that people have saved, and the tests in
-  site/src/saves are there to say when it does.
+- A save holds only each chimera's name, its egg's seed, whether it's an heir and what was set out,
+  and is replayed when the page opens. So a change to the rules also changes the games that people
+  have saved, and the tests in site/src/saves are there to say when it does.
+- If an edit leaves an heir first in a save, it has no parent, and is replayed as wild.
+- A vote after an adult's 28th can't be replayed, so the game opens on that adult, which is kept.
+- The diary has the latest vote first, and what an heir inherited stays above that.
+- With two eggs in the nest, Enter in the name's field hatches the heir.
+- An ancestor is known by its name alone, so two that share a name read alike.
 
 ## The code
 
@@ -167,6 +187,7 @@ all of the save's votes, and the later chimeras that the next vote or hatching w
 | game.stet | The page's state |
 
 The page uses Stet's look, icons, dialog and tooltips. It leaves out extra/data_table, since the
-diary is prose with nothing to sort, and extra/sortable, since picking two cards of four takes two
-taps and no drag. It leaves out toasts, since a result has to stay until it's been read, and a
+diary is prose and the album is pictures, each in a fixed order. It leaves out extra/sortable, since
+picking two cards of four takes two taps and no drag, and extra/tree_view, since no adult has two
+heirs that grow up. It leaves out toasts, since a result has to stay until it's been read, and a
 notice until the save is mended. It leaves out shortcuts, since Tab reaches the few controls.
