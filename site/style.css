@@ -71,7 +71,7 @@ button.primary { min-height: 44px; padding-inline: 20px; border: 2px solid var(-
 @media (max-width: 640px) {
   .page { padding-inline: 8px; }
   .masthead { column-gap: 4px; justify-content: space-between; }
-  .masthead h1 { font-size: 0.95rem; }
+  .masthead h1 { font-size: clamp(0.87rem, 3.9vw, 0.95rem); }
   .scene { aspect-ratio: 660 / 630; }
   .scene > svg { bottom: 0; height: 89%; overflow: visible; }
 }
