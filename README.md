@@ -6,8 +6,9 @@ trade favors and sulk over what it does.
 Name an egg and hatch it. At each breakfast, playtime, supper and bedtime, set out two or three
 things from the basket and call the vote. Deals build trust between two heads, and sulks and upset
 stomachs wear it down. After seven days you meet one of five adults, and with 15 trust in every
-pair it flies. Each adult is kept in the album, and its heir inherits its fears and its debts. "How
-to play" has the details, and the diary has every vote. The game is saved in your browser.
+pair it flies. Each adult is kept in the album until you release it, and its heir inherits its fears
+and its debts. "How to play" has the details, and the diary has every vote. The game is saved in
+your browser.
 
     stet run --watch    # serves the page
     stet test           # needs Node 22.15 or later, and Chromium
@@ -126,7 +127,7 @@ that the page is handed. So these are **only tested**:
 
 ## Families
 
-Once any chimera has grown up, the nest offers a wild egg and the heir of the latest adult, and
+While the album has an adult, the nest offers a wild egg and the heir of the newest adult there, and
 shows what the heir would start with. Either egg replaces only a chimera that isn't grown, and only
 then does the nest warn. An heir has a fresh seed, and is born as that wild egg would be, but for:
 
@@ -148,6 +149,29 @@ save from before there were families is one wild chimera. Replay stops at the fi
 be replayed, or at an earlier chimera that isn't grown, and the game opens there. The notice counts
 all of the save's votes, and the later chimeras that the next vote or hatching will drop.
 
+An unnamed egg takes the first of "Gerald", "Gerald 2", "Gerald 3" and so on that no adult in the
+album has, and the name's field suggests it. A typed name is kept, apart from any spaces around it,
+and saved names don't change.
+
+## Releasing
+
+Each adult in the album has a "Release" button. It asks first, with the adult's name and title, and
+says that this can't be undone. On a yes, that adult leaves the album with its diary, the game is
+saved at once, and the album stays open. The count of kinds, the heir on offer and the suggested
+name go by the adults that are left.
+
+- **No other chimera changes.** A released adult's descendants keep what they inherited, and still
+  name it as their parent or ancestor.
+- **So the save keeps a released adult's week, out of sight, while a descendant is replayed from
+  it.** It's marked "is_released", and goes when the last of those is released or replaced. Any other
+  released week is dropped at once.
+- If the released adult was on show, the game shows the newest that's left, or with none, the nest
+  as on a first visit. Otherwise the game stays as it was, with whatever was set out or being said.
+- While there's a notice of a damaged save, the buttons are disabled, and the album says why.
+- The question is withdrawn if another tab releases an adult meanwhile, or the save goes bad.
+- If the browser refuses to save a release, the album says so. Like a vote, it holds in that tab,
+  and is saved with the next step that can be.
+
 ## Where the brief was silent
 
 - Heads that have waited equally long go in the order of hatching: Lion, Goat, Snake.
@@ -162,15 +186,17 @@ all of the save's votes, and the later chimeras that the next vote or hatching w
 - Every head that asks is heard, and so is an answer. The talks leave out a refusal only if the same
   asker has had that excuse already.
 - Trust runs from 0 to 20, and a change that would go past either end stops there.
-- A tab that has fallen behind the save drops the vote or the hatching that it's asked for, and
-  shows the newer game instead.
+- A tab that has fallen behind the save drops the vote, hatching or release that it's asked for,
+  and shows the newer game instead.
 - If the save becomes unreadable while a game is open, that tab keeps its game. Its next vote sets
   the text aside, as a hatching would, and the notice says so.
-- A save holds only each chimera's name, its egg's seed, whether it's an heir and what was set out,
-  and is replayed when the page opens. So a change to the rules also changes the games that people
-  have saved, and the tests in site/src/saves are there to say when it does.
+- A save holds only each chimera's name, its egg's seed, whether it's an heir, what was set out and
+  whether it was released, and is replayed when the page opens. So a change to the rules also changes
+  the games that people have saved, and the tests in site/src/saves are there to say when it does.
 - If an edit leaves an heir first in a save, it has no parent, and is replayed as wild.
 - A vote after an adult's 28th can't be replayed, so the game opens on that adult, which is kept.
+- A released chimera is never shown again. If a replay stops at one, the game opens on the newest
+  adult before it that's left. The notice's counts include the released weeks that the save holds.
 - The diary has the latest vote first, and what an heir inherited stays above that.
 - With two eggs in the nest, Enter in the name's field hatches the heir.
 - An ancestor is known by its name alone, so two that share a name read alike.
