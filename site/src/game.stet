@@ -4,15 +4,15 @@ import storage
 import ./rules/family { Damage, Family, Save }
 import ./rules/legacy { Legacy }
 import ./rules/life { Episode, History }
+import ./rules/names
 import ./rules/pet { most_offers }
 import ./rules/things { Thing }
 import ./story/haggling { Line }
 
-pub const usual_name = "Gerald"
 const time_per_line = 2s
 
 const save_key = "chimera"
-const no_game = Save { latest: Flat(History { name: usual_name, seed: 0 }) }
+const no_game = Save { latest: Flat(History { name: "Gerald", seed: 0 }) }
 
 live saved = storage.slot(save_key, no_game, on.outside_change: catch_up())
 
@@ -85,6 +85,8 @@ pub live adults_as_told = if @spoken.is_empty() { @family.adults() } else { @fam
 // What an heir would inherit, once there's an adult to leave it.
 pub live next_legacy = @family.next_legacy()
 
+pub live suggested_name = names.first_unused(@family.adults())
+
 // A young pet isn't lost by a visit to the nest, until another egg is hatched there.
 var is_visiting_nest = false
 pub live is_at_nest = @is_visiting_nest or not @has_hatched
@@ -99,7 +101,7 @@ pub fn leave_nest() { @is_visiting_nest = false }
 pub fn hatch(chosen_name: Str, is_heir: Bool) {
   leave_nest()
   @replayed = @family
-  given = if chosen_name.is_blank() { usual_name } else { chosen_name.trim() }
+  given = if chosen_name.is_blank() { @suggested_name } else { chosen_name.trim() }
   _ = try_save(@family.with_egg(given, Random.below(1_000_000_000), is_heir))
 }
 

@@ -96,3 +96,37 @@ test "Enter hatches the heir, in place of a young one" {
   expect tab.texts(css(".pair b")) == ["10", "1", "10"]
   expect saved(tab).earlier == three_generations()[..2]
 }
+
+fn suggestion(tab: BrowserTab) -> Text? { tab.attribute(css("input"), "placeholder") }
+
+test "an unnamed egg is Gerald if no adult is, even in place of a young Gerald" {
+  tab = nest_of([history_of(:harmony), History { name: "Gerald", seed: 1 }])
+  expect suggestion(tab) == "Gerald"
+  tab.click("Hatch the heir")
+  expect saved(tab).latest.value.name == "Gerald" and saved(tab).latest.value.is_heir
+}
+
+test "with Gerald in the album, either egg is Gerald 2, unless a name is typed" {
+  for button in ["Hatch the heir", "Hatch a wild egg"] {
+    for (typed, name) in [("", "Gerald 2"), ("   ", "Gerald 2"), ("Gerald", "Gerald")] {
+      tab = nest_of([history_of(:go_between)])
+      expect suggestion(tab) == "Gerald 2"
+      tab.type("Name your chimera", typed)
+      tab.click(button)
+      expect saved(tab).latest.value.name == name
+      expect saved(tab).earlier == [history_of(:go_between)]
+      tab.close()
+    }
+  }
+}
+
+test "once Gerald 2 has grown up, the field suggests Gerald 3" {
+  week = history_of(:harmony)
+  young = History { ..week, name: "Gerald 2", offers: week.offers[..27].list() }
+  tab = nest_of([history_of(:go_between), young])
+  expect suggestion(tab) == "Gerald 2"
+  tab.click("Keep Gerald 2")
+  keeper.hold_vote(tab, week.offers[27])
+  tab.click("New egg")
+  expect suggestion(tab) == "Gerald 3"
+}
