@@ -1,9 +1,8 @@
 // The page's state, and the steps that a keeper can take.
-import format { Flat }
 import storage
-import ./rules/family { Damage, Family, Save }
+import ./rules/family { Damage, Family, Save, no_game }
 import ./rules/legacy { Legacy }
-import ./rules/life { Episode, History }
+import ./rules/life { Episode }
 import ./rules/names
 import ./rules/pet { most_offers }
 import ./rules/things { Thing }
@@ -12,7 +11,6 @@ import ./story/haggling { Line }
 const time_per_line = 2s
 
 const save_key = "chimera"
-const no_game = Save { latest: Flat(History { name: "Gerald", seed: 0 }) }
 
 live saved = storage.slot(save_key, no_game, on.outside_change: catch_up())
 
@@ -22,8 +20,9 @@ var replayed = Family(@saved.value)
 
 live family = @replayed.updated(@saved.value)
 
-pub live has_hatched = @saved.found is not none
-pub live life = @family.latest()
+// With no chimera to show, the page is at the nest, and `life` is only a stand-in.
+pub live has_chimera = @family.on_show() is not none
+pub live life = @family.on_show() else @family.latest()
 pub live name = @life.name
 
 // `saved` goes on with the game even if the browser refuses to store it. This slot is never written
@@ -89,7 +88,7 @@ pub live suggested_name = names.first_unused(@family.adults())
 
 // A young pet isn't lost by a visit to the nest, until another egg is hatched there.
 var is_visiting_nest = false
-pub live is_at_nest = @is_visiting_nest or not @has_hatched
+pub live is_at_nest = @is_visiting_nest or not @has_chimera
 
 pub fn visit_nest() {
   move_on()

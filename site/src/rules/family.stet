@@ -10,10 +10,13 @@ import ./things { Thing }
 pub data Save { latest: Flat<History>, earlier: List<History> = [] }
 pub Save is Json { omits_defaults = true }
 
+// A save always has a chimera, so this stands for a game with none.
+pub const no_game = Save { latest: Flat(History { name: "", seed: 0, is_released: true }) }
+
 // The oldest comes first.
 pub fn Save.histories(self) -> List<History> { @earlier + [@latest.value] }
 
-// `lives` has as many of the histories as could be replayed, and the game opens at the last.
+// `lives` has as many of the histories as could be replayed, including any that were released.
 pub type Family { pub readonly histories: List<History>, pub readonly lives: List<Life> }
   claim 1 <= @lives.size <= @histories.size
   claim are_replays(@lives, @histories)
@@ -85,15 +88,19 @@ fn inheritance(history: History, previous: read Life?) -> Legacy? {
 
 pub fn Family.latest(self) -> read Life { @lives[@lives.size - 1] }
 
-// All but the latest. They're grown, and the oldest comes first.
-pub fn Family.elders(self) -> [Life] { @lives[..@lives.size - 1] }
+// The chimera that the game shows.
+pub fn Family.on_show(self) -> read Life? { @lives.last_where(life => not life.is_released) }
 
-pub fn Family.adults(self) -> [Life] {
-  claim result == @lives[..result.size]
-  claim every i, life in @lives { (i < result.size) == (life.pet.turn == 28) }
+// The adults in the album, apart from the latest chimera. The oldest comes first.
+pub fn Family.elders(self) -> List<Life> { in_album(@lives[..@lives.size - 1]) }
 
-  if @latest().pet.is_grown() { @lives } else { @elders() }
+pub fn Family.adults(self) -> List<Life> {
+  claim result == @lives.filter(life => life.pet.turn == 28 and not life.is_released)
+
+  in_album(@lives)
 }
+
+fn in_album(lives: [Life]) -> List<Life> { lives.filter(life => life.is_in_album()) }
 
 pub fn Family.next_legacy(self) -> Legacy? { Legacy(try @adults().last()) }
 
@@ -147,8 +154,8 @@ pub fn Family.with_vote(self, offers: [Thing]) -> Save {
   save
 }
 
-// Returns the save with a new egg. It leaves out a young chimera, and all that couldn't be
-// replayed.
+// Returns the save with a new egg. It leaves out all that came after the newest adult in the album,
+// which is then just before the egg, where an heir's parent has to be.
 pub fn Family.with_egg(self, name: Str, seed: Int, is_heir: Bool) -> Save {
   claim if Family(result) returns next {
     next.elders() == @adults()
@@ -158,8 +165,11 @@ pub fn Family.with_egg(self, name: Str, seed: Int, is_heir: Bool) -> Save {
       and next.latest().legacy == if is_heir { @next_legacy() } else { none }
   }
 
-  var earlier = @histories[..@lives.size - 1].list()
-  if @latest().pet.is_grown() { earlier.push(@latest_as_replayed()) }
+  var earlier = @histories[..end_of_album(@lives[..@lives.size - 1])].list()
+  if @latest().is_in_album() {
+    earlier = @histories[..@lives.size - 1] + [@latest_as_replayed()]
+  }
+
   save = Save { latest: Flat(History { name, seed, is_heir }), earlier }
   proof {
     if Family(save) returns next {
@@ -173,6 +183,41 @@ pub fn Family.with_egg(self, name: Str, seed: Int, is_heir: Bool) -> Save {
   }
 
   save
+}
+
+// Returns the save without the adult at that place in `adults()`.
+pub fn Family.with_release(self, place: Int) -> Save {
+  require @damage() is none and 0 <= place < @adults().size
+
+  at = position(place, @lives)
+  var histories = @histories
+  if at + 1 < histories.size and histories[at + 1].is_heir {
+    // Its heir is replayed from its week, so that has to stay.
+    histories[at].is_released = true
+  } else {
+    // Nothing needs its week, or those of the released ancestors that were kept for it.
+    histories.remove_range(end_of_album(@lives[..at]), at + 1)
+  }
+
+  latest = histories.pop() else return no_game
+  Save { latest: Flat(latest), earlier: histories }
+}
+
+// Where the adult at that place in the album is among all the lives.
+fn position(place: Int, lives: [Life]) -> Int {
+  var passed = 0
+  for at, life in lives {
+    if not life.is_in_album() { continue }
+    if passed == place { return at }
+    passed += 1
+  }
+
+  panic("the album has no such adult")
+}
+
+// How many lives there are, up to and including the last that's in the album.
+fn end_of_album(lives: [Life]) -> Int {
+  if lives.find_last_where(life => life.is_in_album()) is some(at) { at + 1 } else { 0 }
 }
 
 fn Family.latest_as_replayed(self) -> History {

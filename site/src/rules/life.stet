@@ -8,8 +8,16 @@ import ./legacy { Legacy }
 import ./pet { Outcome, Pet, is_inborn_fear }
 import ./things { Thing }
 
-// `offers` has what was set out for each vote.
-pub data History { name: Text, seed: Int, offers: List<List<Thing>> = [], is_heir: Bool = false }
+// `offers` has what was set out for each vote. A released chimera is never shown, and is saved only
+// so that its descendants can be replayed.
+pub data History {
+  name: Text,
+  seed: Int,
+  offers: List<List<Thing>> = [],
+  is_heir: Bool = false,
+  is_released: Bool = false,
+}
+
 pub History is Json { omits_defaults = true }
 
 // One vote. The page can't show one that broke the charter, since none can be made.
@@ -38,6 +46,7 @@ pub type Life {
   pub readonly legacy: Legacy?,
   pub readonly pet: Pet,
   pub readonly episodes: List<Episode>,
+  pub readonly is_released: Bool,
 }
   // The votes lead from a newborn to the pet as it is, and nothing changes between them.
   claim pet_before(0, @episodes, @pet).is_newborn(@legacy)
@@ -65,19 +74,21 @@ spec fn Episode.paid_for(self, head: Head, thing: Thing) -> Bool {
     and @after.council.ledger.due_to(head) > @before.council.ledger.due_to(head)
 }
 
-fn Life.new(name: Str, seed: Int, legacy: Legacy?) -> Life {
+fn Life.new(name: Str, seed: Int, legacy: Legacy?, is_released: Bool) -> Life {
   claim result.pet.seed == seed and result.episodes.is_empty()
-  claim result.name == name and result.legacy == legacy
+  claim result.name == name and result.legacy == legacy and result.is_released == is_released
 
   pet = Pet(seed, legacy: legacy)
   prove pet == Pet(pet.seed, legacy: legacy)
-  Life { name, legacy, pet, episodes: [] }
+  Life { name, legacy, pet, episodes: [], is_released }
 }
+
+pub fn Life.is_in_album(self) -> Bool { @pet.is_grown() and not @is_released }
 
 fn Life.add(edit self, offers: [Thing]) {
   proved require @pet.can_be_offered(offers)
   claim @episodes == old @episodes + [Episode(old @pet, offers)] and @pet.seed == old @pet.seed
-  claim @name == old @name and @legacy == old @legacy
+  claim @name == old @name and @legacy == old @legacy and @is_released == old @is_released
 
   episode = Episode(@pet, offers)
   prove every head: Head {
@@ -96,16 +107,17 @@ fn Life.add(edit self, offers: [Thing]) {
 pub fn History.replay(self, legacy: Legacy? = none) -> Life {
   spec held = result.episodes.size
   claim result.name == @name and result.pet.seed == @seed and result.legacy == legacy
+  claim result.is_released == @is_released
   claim held <= @offers.size
     and every i, episode in result.episodes { episode.offers == @offers[i] }
   claim held == @offers.size
     or (result.pet.can_be_offered(@offers[held]) returns _
       and not result.pet.can_be_offered(@offers[held]))
 
-  var life = Life(@name, @seed, legacy)
+  var life = Life(@name, @seed, legacy, @is_released)
   for turn, offers in @offers {
     invariant life.episodes.size == turn and life.pet.seed == @seed
-    invariant life.name == @name and life.legacy == legacy
+    invariant life.name == @name and life.legacy == legacy and life.is_released == @is_released
     invariant every i, episode in life.episodes { episode.offers == @offers[i] }
 
     if not life.pet.can_be_offered(offers) { break }

@@ -45,7 +45,7 @@ pub view Nest() {
         "Name your chimera" <input maxlength="20" placeholder={game.suggested_name} value={edit @name}/>
       </label>
       if not @has_heir { <button class="primary">"Hatch the egg"</button> }
-      if game.has_hatched { <WayBack/> }
+      if game.has_chimera { <WayBack/> }
       if game.next_legacy is some(legacy) {
         <Choice legacy={legacy} on.wild={game.hatch(@name, false)}/>
       }

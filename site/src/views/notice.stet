@@ -3,7 +3,7 @@ import ../game
 import ../rules/family { Damage }
 
 pub view Notice(damage: Damage) {
-  live can_vote = game.has_hatched and not game.life.pet.is_grown()
+  live can_vote = game.has_chimera and not game.life.pet.is_grown()
 
   <p class="alert danger notice" role="alert">
     match damage {
