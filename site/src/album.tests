@@ -16,7 +16,7 @@ test "the album is empty until a chimera has grown up" {
   tab = open_tab("/")
   tab.click("Album")
   expect kinds(tab) == "0 of 5 kinds of adult met." and titles(tab).is_empty()
-  expect tab.has_text(css("dialog"), "Nobody has grown up yet.")
+  expect tab.has_text(css("dialog"), "Nobody is in the album.")
   expect tab.stored_keys(:local).is_empty()
 }
 

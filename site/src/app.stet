@@ -1,3 +1,4 @@
+import widgets/dialog
 import ./game
 import ./story/tableau
 import ./views/adult { Adult }
@@ -11,10 +12,13 @@ import ./views/talks { Talks }
 import ./views/today { Today }
 import ./views/toolbar { Toolbar }
 
-// Nothing but hatching an egg or calling a vote writes to the save, and neither goes round the test
-// that keeps one tab from writing over another's game.
-claim never uses Storage.set except [game.hatch, game.call_vote]
+// Nothing but a hatching, a vote or a release writes to the save, and none goes round the test that
+// keeps one tab from writing over another's game.
+claim never uses Storage.set except [game.hatch, game.call_vote, game.release]
 claim never uses Storage.set except [game.try_save]
+
+// No adult is released unless the keeper has said yes.
+claim before game.release(_) { dialog.confirm returned true }
 
 view Page() {
   <div class="page light">
@@ -23,10 +27,11 @@ view Page() {
       if not game.is_at_nest and not game.pet_at_vote.is_grown() {
         <Today name={game.name} pet={game.pet_at_vote}/>
       }
-      <Toolbar key={game.is_at_nest}/>
+      <Toolbar/>
     </header>
     if game.damage is some(damage) { <Notice damage={damage}/> }
     if game.is_at_nest { <Nest/> } else { <Game/> }
+    <dialog.ConfirmDialog/>
   </div>
 }
 

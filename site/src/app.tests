@@ -1,7 +1,8 @@
 import json
-import test_tabs { css, open_tab, role }
+import test_tabs { BrowserTab, css, open_tab, role }
 import ./keeper
-import ./rules/family { Save }
+import ./rules/family { Family, Save }
+import ./rules/life { Life }
 import ./saves/families
 
 with test_tabs
@@ -37,13 +38,25 @@ test "no run of clicks and reloads breaks the page" {
   keeper.open_kit().run_random_steps(120)
 }
 
-test "no run of clicks and reloads breaks a family's page, or loses an adult" {
+fn saved_adults(tab: BrowserTab) -> List<Life> {
+  Family(json.decode<Save>(tab.stored(:local, "chimera") else "")).adults()
+}
+
+test "no run of clicks and reloads breaks a family's page, or loses an adult unasked" {
   set_time_limit(120s)
-  histories = families.three_generations()
-  tab = keeper.open_family(histories)
-  tab.run_random_steps(80)
-  save = json.decode<Save>(tab.stored(:local, "chimera") else "")
-  expect save.earlier[..2] == histories[..2]
+  tab = keeper.open_family(families.three_generations())
+  var album = saved_adults(tab)
+  for _ in 0..80 {
+    question = tab.texts(css("[role=alertdialog]")).join("")
+    tab.run_random_steps(1)
+    now = saved_adults(tab)
+    if not now.starts_with(album) {
+      album.retain(adult => not question.starts_with("Release {adult.name} the "))
+      expect now == album
+    }
+
+    album = now
+  }
 }
 
 test "the game goes on when the browser won't save it" {

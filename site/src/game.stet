@@ -1,11 +1,13 @@
 // The page's state, and the steps that a keeper can take.
 import storage
+import widgets/dialog
 import ./rules/family { Damage, Family, Save, no_game }
 import ./rules/legacy { Legacy }
 import ./rules/life { Episode }
 import ./rules/names
 import ./rules/pet { most_offers }
 import ./rules/things { Thing }
+import ./story/epilogue
 import ./story/haggling { Line }
 
 const time_per_line = 2s
@@ -14,8 +16,8 @@ const save_key = "chimera"
 
 live saved = storage.slot(save_key, no_game, on.outside_change: catch_up())
 
-// This spares the adults from being replayed at every vote. It's renewed whenever there may be more
-// of them, and costs only time if it's out of date.
+// This spares the adults from being replayed at every vote. It's renewed whenever they may have
+// changed, and costs only time if it's out of date.
 var replayed = Family(@saved.value)
 
 live family = @replayed.updated(@saved.value)
@@ -102,6 +104,27 @@ pub fn hatch(chosen_name: Str, is_heir: Bool) {
   @replayed = @family
   given = if chosen_name.is_blank() { @suggested_name } else { chosen_name.trim() }
   _ = try_save(@family.with_egg(given, Random.below(1_000_000_000), is_heir))
+}
+
+// `place` is in the album, where the oldest comes first.
+pub action ask_to_release(place: Int) {
+  skip if running
+
+  is_sure = await dialog.confirm(
+    "Release {epilogue.full_name(@adults_as_told[place])}?",
+    detail: "It will leave the album, and take its diary with it. This can't be undone.",
+    accept: "Release",
+    is_destructive: true,
+  )
+
+  if is_sure { release(place) }
+}
+
+pub fn release(place: Int) {
+  is_on_show = @life.is_in_album() and place == @family.adults().size - 1
+  if not try_save(@family.with_release(place)) { return }
+  if is_on_show { move_on() }
+  @replayed = @family
 }
 
 pub fn toggle_offer(thing: Thing) {

@@ -131,7 +131,7 @@ test "the two eggs, the album and an heir's week fit in each layout, under the w
 
   tab.click("Album")
   expect_to_fit(tab, "dialog")
-  tab.click(css(".keepsake:first-of-type button"))
+  tab.click(css(".keepsake:first-of-type button", text: "Diary"))
   expect tab.count(css(".preface")) == 1
   expect_to_fit(tab, "dialog dialog")
 }

@@ -17,6 +17,9 @@ pub fn title(fate: Fate) -> Str {
   }
 }
 
+// Such as "Gerald the Awkward Sandwich".
+pub fn full_name(adult: Life) -> Text { "{adult.name} {title(fate.of(adult.pet.council.trust))}" }
+
 // Each kind of adult has a title of its own, whichever head is in the middle or left out.
 pub const kinds = 5
 

@@ -5,7 +5,7 @@
 .facts { --figure: 1.1rem; --figure-gap: 14px; display: grid; grid-area: facts; align-content: start; gap: 8px; }
 
 header { display: flex; grid-area: header; flex-wrap: nowrap; align-items: start; justify-content: space-between; gap: 6px 10px; overflow-wrap: anywhere; }
-header button { flex: none; }
+.actions { display: flex; flex: none; gap: 6px; }
 h3 { font-size: 1.1rem; line-height: 1.2; }
 h4 { margin: 0 0 2px 8px; color: #6b5860; font-family: inherit; font-size: 0.8rem; font-weight: 400; }
 

@@ -1,6 +1,6 @@
 // Every adult, with the newest first.
 import ../art/chimera { Chimera }
-import ../rules/fate
+import ../game
 import ../rules/life { Life }
 import ../story/epilogue
 import ../story/tableau
@@ -17,11 +17,15 @@ pub view Album(adults: [Life]) {
 
   <p class="kinds">"{epilogue.kinds_met(adults)} of {epilogue.kinds} kinds of adult met."</p>
   if adults.is_empty() {
-    <p>"Nobody has grown up yet. Finish a week, and the adult will be kept here."</p>
+    <p>"Nobody is in the album. Finish a week, and the adult will be kept here."</p>
   }
   <div>
     for place in @newest_first key place row_height 190 {
-      <Keepsake adult={adults[place]} on.open={@opened = place}/>
+      <Keepsake
+        adult={adults[place]}
+        on.open={@opened = place}
+        on.release={game.ask_to_release(place)}
+      />
     }
   </div>
   if @opened is some(place) and adults.get(place) is some(adult) {
@@ -31,19 +35,26 @@ pub view Album(adults: [Life]) {
   }
 }
 
-view Keepsake(adult: Life, on.open) {
+view Keepsake(adult: Life, on.open, on.release) {
   live trust = adult.pet.council.trust
 
   <article class="keepsake">
     <Picture adult={adult}/>
     <header>
       <div>
-        <h3>"{adult.name} {epilogue.title(fate.of(@trust))}"</h3>
+        <h3>{epilogue.full_name(adult)}</h3>
         <small>
           if adult.legacy is some(legacy) { "Child of {legacy.parent}" } else { "From a wild egg" }
         </small>
       </div>
-      <button class="small" aria-label="{adult.name}'s diary" on.click={on.open()}>"Diary"</button>
+      <div class="actions">
+        <button class="small" aria-label="{adult.name}'s diary" on.click={on.open()}>
+          "Diary"
+        </button>
+        <button class="small" aria-label="Release {adult.name}" on.click={on.release()}>
+          "Release"
+        </button>
+      </div>
     </header>
     <div class="facts">
       <div><h4>"Final trust"</h4><Levels trust={@trust}/></div>

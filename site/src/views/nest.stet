@@ -42,7 +42,8 @@ pub view Nest() {
         </p>
       </div>
       <label>
-        "Name your chimera" <input maxlength="20" placeholder={game.suggested_name} value={edit @name}/>
+        "Name your chimera"
+        <input maxlength="20" placeholder={game.suggested_name} value={edit @name}/>
       </label>
       if not @has_heir { <button class="primary">"Hatch the egg"</button> }
       if game.has_chimera { <WayBack/> }

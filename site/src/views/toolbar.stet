@@ -7,18 +7,30 @@ import ./booklet { Booklet }
 import ./diary { Diary }
 import ./help { Help }
 
-type Book = diary | help | album
-
+// The album stays open when a release leads to the nest.
 pub view Toolbar() {
+  var is_album_open = false
+
+  <Tools key={game.is_at_nest} on.album={@is_album_open = true}/>
+  if @is_album_open {
+    <Booklet title="Album" on.close={@is_album_open = false}>
+      <Album adults={game.adults_as_told}/>
+    </Booklet>
+  }
+}
+
+type Book = diary | help
+
+view Tools(on.album) {
   var open: Book? = none
 
   <div class="tools">
     if game.is_at_nest {
-      <button class="ghost" on.click={@open = :album}><Icon name={icons.images}/>"Album"</button>
+      <button class="ghost" on.click={on.album()}><Icon name={icons.images}/>"Album"</button>
     } else {
       <Tool label="How to play" icon={icons.circle_question_mark} on.click={@open = :help}/>
       <Tool label="Diary" icon={icons.book_open} on.click={@open = :diary}/>
-      <Tool label="Album" icon={icons.images} on.click={@open = :album}/>
+      <Tool label="Album" icon={icons.images} on.click={on.album()}/>
       <Tool label="New egg" icon={icons.egg} on.click={game.visit_nest()}/>
     }
   </div>
@@ -30,9 +42,6 @@ pub view Toolbar() {
         legacy={game.life.legacy}
         episodes={game.life.episodes.filter(episode => episode.before.turn < game.pet_as_told.turn)}
       />
-    </Booklet>
-    some(:album) => <Booklet title="Album" on.close={@open = none}>
-      <Album adults={game.adults_as_told}/>
     </Booklet>
     none => {}
   }

@@ -1,0 +1,193 @@
+// Releasing adults from the album. Kit has seed 1, whose likes are listed in keeper.tests.
+import test_tabs { BrowserTab, css, wait }
+import ./keeper { hold_vote, open_family, set_out }
+import ./rules/life { History }
+import ./saves/families { history_of, three_generations }
+import ./saves/weeks { Week }
+
+with test_tabs
+
+// Mabel, Quorum, Gerald, Zoë and Rumpus, and then a young wild one.
+fn five_and_kit() -> List<History> {
+  Week.all.map(history_of) + [History { name: "Kit", seed: 1, offers: [[:fish, :pepper]] }]
+}
+
+// The album draws only the rows that are near the window.
+fn open_album(histories: [History]) -> BrowserTab {
+  tab = open_family(histories)
+  tab.resize(1280, 1400)
+  tab.click("Album")
+  tab
+}
+
+fn release(tab: BrowserTab, name: Str) {
+  tab.click("Release {name}")
+  say_yes(tab)
+}
+
+fn say_yes(tab: BrowserTab) { tab.click(css("[role=alertdialog] button", text: "Release")) }
+fn is_asking(tab: BrowserTab) -> Bool { tab.count(css("[role=alertdialog]")) == 1 }
+
+fn names(tab: BrowserTab) -> Text {
+  tab.texts(css(".keepsake h3")).map(title => "{title.cut_text(" the ").0}").join(", ")
+}
+
+fn has_kinds(tab: BrowserTab, count: Int) -> Bool {
+  tab.texts(css(".kinds")) == ["{count} of 5 kinds of adult met."]
+}
+
+fn trust(tab: BrowserTab) -> Text { tab.texts(css(".pair b")).join(" ") }
+fn ending(tab: BrowserTab) -> Text { tab.texts(css(".epilogue h2")).join("") }
+fn saved(tab: BrowserTab) -> Text? { tab.stored(:local, "chimera") }
+
+test "the question names the adult, and neither Cancel nor Escape changes anything" {
+  tab = open_album(five_and_kit())
+  before = saved(tab)
+  tab.click("Release Gerald")
+  expect tab.has_text(css("[role=alertdialog]"), "Release Gerald the Awkward Sandwich?")
+  expect tab.has_text(css("[role=alertdialog]"), "This can't be undone.")
+  tab.click("Cancel")
+  expect not is_asking(tab)
+  tab.click("Release Gerald")
+  expect is_asking(tab)
+  tab.press("escape")
+  expect not is_asking(tab) and has_kinds(tab, 5) and saved(tab) == before
+  expect names(tab) == "Rumpus, Zoë, Gerald, Quorum, Mabel"
+}
+
+fn expect_all_but_gerald(tab: BrowserTab) {
+  expect names(tab) == "Rumpus, Zoë, Quorum, Mabel" and has_kinds(tab, 4)
+  for name in ["Rumpus", "Zoë", "Quorum", "Mabel"] {
+    tab.click("{name}'s diary")
+    expect tab.count(css(".entry")) == 28
+    tab.press("escape")
+  }
+
+  tab.press("escape")
+}
+
+test "a released adult stays gone, and the game and the other adults are as they were" {
+  set_time_limit(120s)
+  tab = open_album(five_and_kit())
+  release(tab, "Gerald")
+  expect not (saved(tab) else "").contains("Gerald")
+  expect_all_but_gerald(tab)
+  expect trust(tab) == "6 3 3"
+  hold_vote(tab, [:butterfly, :yarn])
+  expect trust(tab) == "9 3 3"
+
+  tab.reload()
+  expect trust(tab) == "9 3 3"
+  tab.click("Album")
+  expect_all_but_gerald(tab)
+}
+
+fn expect_zoes_legacy(tab: BrowserTab) {
+  expect tab.texts(css(".levels b")) == ["10", "0", "10"] and tab.count(css(".debts li")) == 4
+  expect tab.texts(css(".dreads.goat .new")) == ["Cave new"]
+}
+
+test "the nest offers the heir of the newest adult that's left" {
+  set_time_limit(120s)
+  tab = open_album(five_and_kit())
+  release(tab, "Gerald")
+  tab.press("escape")
+  hold_vote(tab, [:butterfly, :yarn])
+  tab.click("New egg")
+  expect tab.is_visible("Rumpus's heir") and tab.texts(css(".levels b")) == ["9", "10", "7"]
+  tab.click("Album")
+  release(tab, "Rumpus")
+  tab.press("escape")
+  expect tab.is_visible("Zoë's heir")
+  expect_zoes_legacy(tab)
+  offered = tab.texts(css(".inheritance li"))
+
+  tab.click("Hatch the heir")
+  for _ in 0..2 {
+    expect trust(tab) == "10 0 10" and tab.is_visible("4 owed · 4 due")
+    tab.click("Diary")
+    expect_zoes_legacy(tab)
+    expect tab.texts(css(".inheritance li")) == offered
+    tab.reload()
+  }
+}
+
+test "releasing the adult on show leads to the one before, and at last to a first visit's nest" {
+  first_visit = test_tabs.open_tab("/").screen()
+  tab = open_album([history_of(:harmony), history_of(:quarrel)])
+  expect ending(tab) == "Rumpus the Walking Argument"
+  release(tab, "Rumpus")
+  expect ending(tab) == "Mabel the Three-Part Harmony" and trust(tab) == "19 19 19"
+  release(tab, "Mabel")
+  expect has_kinds(tab, 0) and names(tab) == ""
+  tab.press("escape")
+  expect tab.is_visible("Hatch the egg") and tab.screen() == first_visit
+  tab.reload()
+  expect tab.screen() == first_visit
+
+  tab.click("Hatch the egg")
+  expect (saved(tab) else "").starts_with(`{"name":"Gerald",`) and trust(tab) == "4 4 4"
+}
+
+test "of two adults that are alike, it's the one whose button was pressed that goes" {
+  tab = open_album([history_of(:harmony), history_of(:quarrel), history_of(:harmony)])
+  tab.click(css(".keepsake:last-of-type button", text: "Release"))
+  say_yes(tab)
+  expect names(tab) == "Mabel, Rumpus" and has_kinds(tab, 2)
+  expect ending(tab) == "Mabel the Three-Part Harmony"
+}
+
+// All that the game and its diary show.
+fn game_and_diary(tab: BrowserTab) -> (Text, Text) {
+  game = tab.screen()
+  tab.click("Diary")
+  diary = tab.texts(css("dialog")).join("")
+  tab.press("escape")
+  (game, diary)
+}
+
+test "descendants keep all that they inherited from a released adult, and still name it" {
+  set_time_limit(120s)
+  tab = open_family(three_generations())
+  pip = game_and_diary(tab)
+  tab.click("Album")
+  kit = tab.texts(css(".keepsake"))[0]
+  release(tab, "Gerald")
+  tab.reload()
+  tab.click("Album")
+  expect tab.texts(css(".keepsake")) == [kit] and tab.is_visible("Child of Gerald")
+
+  release(tab, "Kit")
+  tab.reload()
+  expect game_and_diary(tab) == pip and trust(tab) == "14 0 15"
+  tab.click("New egg")
+  expect tab.is_visible("Hatch the egg") and tab.is_visible("Keep Pip")
+  expect tab.attribute(css("input"), "placeholder") == "Gerald"
+}
+
+test "a release leaves what was set out, and the last talks play on through one" {
+  mabel = history_of(:harmony)
+  young = History { ..mabel, offers: mabel.offers[..27].list() }
+  tab = open_family([history_of(:left_out), history_of(:quarrel), young])
+  set_out(tab, mabel.offers[27])
+  tab.click("Album")
+  release(tab, "Zoë")
+  tab.press("escape")
+  tab.click("Call the vote")
+  tab.click("Album")
+  tab.click("Release Rumpus")
+  wait(20s)
+  say_yes(tab)
+  expect names(tab) == "Mabel" and tab.count(css(".notes")) == 1
+  expect saved(tab) == Week.harmony.save()
+}
+
+test "an adult can be released while its last result is on show" {
+  mabel = history_of(:harmony)
+  tab = open_family([history_of(:quarrel), History { ..mabel, offers: mabel.offers[..27].list() }])
+  hold_vote(tab, mabel.offers[27])
+  expect tab.count(css(".notes")) == 1
+  tab.click("Album")
+  release(tab, "Mabel")
+  expect ending(tab) == "Rumpus the Walking Argument" and tab.count(css(".notes")) == 0
+}
