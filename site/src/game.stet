@@ -3,7 +3,7 @@ import storage
 import widgets/dialog
 import ./rules/family { Damage, Family, Save, no_game }
 import ./rules/legacy { Legacy }
-import ./rules/life { Episode }
+import ./rules/life { Episode, Life }
 import ./rules/names
 import ./rules/pet { most_offers }
 import ./rules/things { Thing }
@@ -36,6 +36,8 @@ pub live damage: Damage? = if @stored.is_unreadable {
 } else {
   @family.updated(@stored.value).damage()
 }
+
+pub live is_unsaved = @saved.has_failed
 
 fn catch_up() {
   move_on()
@@ -106,10 +108,13 @@ pub fn hatch(chosen_name: Str, is_heir: Bool) {
   _ = try_save(@family.with_egg(given, Random.below(1_000_000_000), is_heir))
 }
 
+var album_when_asked: List<Life> = []
+
 // `place` is in the album, where the oldest comes first.
 pub action ask_to_release(place: Int) {
   skip if running
 
+  @album_when_asked = @adults_as_told
   is_sure = await dialog.confirm(
     "Release {epilogue.full_name(@adults_as_told[place])}?",
     detail: "It will leave the album, and take its diary with it. This can't be undone.",
@@ -120,7 +125,22 @@ pub action ask_to_release(place: Int) {
   if is_sure { release(place) }
 }
 
+// The question is about a place, and a release in another tab can move a different adult into it.
+task withdraw_question {
+  run while ask_to_release.running
+    and (@damage is not none or not @adults_as_told.starts_with(@album_when_asked))
+
+  ask_to_release.stop()
+}
+
 pub fn release(place: Int) {
+  // A release never writes over a damaged save, even if this tab hadn't heard of the damage.
+  @stored.read_again()
+  if @damage is not none {
+    @saved.read_again()
+    return
+  }
+
   is_on_show = @life.is_in_album() and place == @family.adults().size - 1
   if not try_save(@family.with_release(place)) { return }
   if is_on_show { move_on() }

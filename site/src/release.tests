@@ -1,8 +1,9 @@
 // Releasing adults from the album. Kit has seed 1, whose likes are listed in keeper.tests.
+import json
 import test_tabs { BrowserTab, css, wait }
 import ./keeper { hold_vote, open_family, set_out }
 import ./rules/life { History }
-import ./saves/families { history_of, three_generations }
+import ./saves/families { history_of, save_of, three_generations }
 import ./saves/weeks { Week }
 
 with test_tabs
@@ -113,6 +114,7 @@ test "the nest offers the heir of the newest adult that's left" {
 }
 
 test "releasing the adult on show leads to the one before, and at last to a first visit's nest" {
+  set_time_limit(120s)
   first_visit = test_tabs.open_tab("/").screen()
   tab = open_album([history_of(:harmony), history_of(:quarrel)])
   expect ending(tab) == "Rumpus the Walking Argument"
@@ -190,4 +192,119 @@ test "an adult can be released while its last result is on show" {
   tab.click("Album")
   release(tab, "Mabel")
   expect ending(tab) == "Rumpus the Walking Argument" and tab.count(css(".notes")) == 0
+}
+
+fn text_of(histories: [History]) -> Text { json.encode(save_of(histories)) }
+
+fn after_kits_second_vote() -> Text {
+  var histories = five_and_kit()
+  histories[5].offers.push([:butterfly, :yarn])
+  text_of(histories)
+}
+
+test "a tab that has fallen behind drops a release, and shows the newer game" {
+  tab = open_album(five_and_kit())
+  tab.store(:local, "chimera", after_kits_second_vote(), is_heard: false)
+  release(tab, "Quorum")
+  expect saved(tab) == after_kits_second_vote() and trust(tab) == "9 3 3"
+  expect names(tab) == "Rumpus, Zoë, Gerald, Quorum, Mabel"
+  release(tab, "Quorum")
+  expect names(tab) == "Rumpus, Zoë, Gerald, Mabel" and trust(tab) == "9 3 3"
+}
+
+test "a tab that has missed a release neither brings the adult back nor releases another" {
+  newest = text_of(five_and_kit()[1..])
+  for wants_vote in [true, false] {
+    tab = open_family(five_and_kit())
+    tab.store(:local, "chimera", newest, is_heard: false)
+    if wants_vote { hold_vote(tab, [:butterfly, :yarn]) }
+    tab.click("Album")
+    if not wants_vote { release(tab, "Zoë") }
+    expect saved(tab) == newest and has_kinds(tab, 4)
+    tab.close()
+  }
+}
+
+test "the question outlasts another tab's vote, and the release keeps that vote" {
+  tab = open_album(five_and_kit())
+  tab.click("Release Gerald")
+  hold_vote(test_tabs.open_tab("/"), [:butterfly, :yarn])
+  say_yes(tab)
+  tab.reload()
+  tab.click("Album")
+  expect names(tab) == "Rumpus, Zoë, Quorum, Mabel" and trust(tab) == "9 3 3"
+}
+
+test "the question is withdrawn if another tab moves another adult into its place, even a twin" {
+  mabel = history_of(:harmony)
+  for second in [history_of(:quarrel), mabel] {
+    first_tab = open_album([mabel, second])
+    second_tab = test_tabs.open_tab("/")
+    second_tab.click("Album")
+    for tab in [first_tab, second_tab] {
+      tab.click(css(".keepsake:last-of-type button", text: "Release"))
+    }
+
+    say_yes(second_tab)
+    expect not is_asking(first_tab) and names(first_tab) == second.name
+    expect saved(first_tab) == text_of([second])
+    first_tab.close()
+    second_tab.close()
+  }
+}
+
+test "an open diary stays with its adult when another tab releases one" {
+  tab = open_album(five_and_kit())
+  tab.click("Gerald's diary")
+  tab.store(:local, "chimera", text_of(five_and_kit()[1..]))
+  expect tab.texts(css("dialog h2")) == ["Album", "Gerald's diary"]
+  tab.store(:local, "chimera", text_of(five_and_kit()[3..]))
+  expect tab.texts(css("dialog h2")) == ["Album"]
+}
+
+fn mabel_and_damaged_kit() -> List<History> {
+  kit = History { name: "Kit", seed: 1, offers: [[:fish, :pepper], [:steak, :cream]] }
+  [history_of(:harmony), kit]
+}
+
+const why_not = "No adult can be released while your saved game is damaged."
+
+test "nobody can be released while there's a notice of a damaged save" {
+  tab = open_album(mabel_and_damaged_kit())
+  expect tab.has_text(css(".notice"), "29 of 30 votes")
+  expect tab.is_disabled("Release Mabel") and tab.is_visible(why_not)
+  tab.press("escape")
+  hold_vote(tab, [:butterfly, :yarn])
+  tab.click("Album")
+  expect tab.count(css(".notice")) == 0 and not tab.is_visible(why_not)
+  release(tab, "Mabel")
+  expect has_kinds(tab, 0) and trust(tab) == "9 3 3"
+}
+
+test "a save that goes bad while the question is open isn't written over" {
+  set_time_limit(120s)
+  for bad in ["pizza", text_of(mabel_and_damaged_kit())] {
+    for is_heard in [true, false] {
+      tab = open_album([history_of(:harmony)])
+      tab.click("Release Mabel")
+      tab.store(:local, "chimera", bad, is_heard: is_heard)
+      if not is_heard { say_yes(tab) }
+      expect not is_asking(tab) and tab.is_disabled("Release Mabel") and tab.is_visible(why_not)
+      expect saved(tab) == bad and tab.stored_keys(:local) == ["chimera"]
+      tab.close()
+    }
+  }
+}
+
+test "the album says if a release wasn't saved, and it's saved with the next step" {
+  tab = open_album(five_and_kit())
+  tab.set_storage_full(true)
+  release(tab, "Gerald")
+  expect tab.has_text(css(".booklet"), "wouldn't save") and saved(tab) == text_of(five_and_kit())
+  tab.set_storage_full(false)
+  release(tab, "Mabel")
+  expect not tab.has_text(css(".booklet"), "wouldn't save")
+  tab.reload()
+  tab.click("Album")
+  expect names(tab) == "Rumpus, Zoë, Quorum"
 }

@@ -12,23 +12,31 @@ import ./scene { Belly }
 
 // `adults` has the oldest first.
 pub view Album(adults: [Life]) {
-  var opened: Int? = none
+  // This is the adult and not its place, which a release in another tab can give to another.
+  var opened: Life? = none
   live newest_first = List.filled_by(adults.size, i => adults.size - 1 - i)
 
   <p class="kinds">"{epilogue.kinds_met(adults)} of {epilogue.kinds} kinds of adult met."</p>
   if adults.is_empty() {
     <p>"Nobody is in the album. Finish a week, and the adult will be kept here."</p>
   }
+  if game.damage is not none {
+    <p class="alert">"No adult can be released while your saved game is damaged."</p>
+  }
+  // The page's own notice of this is behind the album.
+  if game.is_unsaved {
+    <p class="alert danger" role="alert">"This browser wouldn't save your last step. Until it saves another, a reload will undo that, even if it was a release."</p>
+  }
   <div>
     for place in @newest_first key place row_height 190 {
       <Keepsake
         adult={adults[place]}
-        on.open={@opened = place}
+        on.open={@opened = adults[place]}
         on.release={game.ask_to_release(place)}
       />
     }
   </div>
-  if @opened is some(place) and adults.get(place) is some(adult) {
+  if @opened is some(adult) and adults.has(adult) {
     <Booklet title="{adult.name}'s diary" on.close={@opened = none}>
       <Diary legacy={adult.legacy} episodes={adult.episodes}/>
     </Booklet>
@@ -51,7 +59,7 @@ view Keepsake(adult: Life, on.open, on.release) {
         <button class="small" aria-label="{adult.name}'s diary" on.click={on.open()}>
           "Diary"
         </button>
-        <button class="small" aria-label="Release {adult.name}" on.click={on.release()}>
+        <button class="small" aria-label="Release {adult.name}" disabled={game.damage is not none} on.click={on.release()}>
           "Release"
         </button>
       </div>
