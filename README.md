@@ -169,7 +169,7 @@ name go by the adults that are left.
   as on a first visit. Otherwise the game stays as it was, with whatever was set out or being said.
 - While there's a notice of a damaged save, the buttons are disabled, and the album says why.
 - The question is withdrawn if another tab releases an adult meanwhile, or the save goes bad.
-- If the browser refuses to save a release, the album says so. Like a vote, it holds in that tab,
+- If the browser refuses to save a release, the page says so. Like a vote, it holds in that tab,
   and is saved with the next step that can be.
 
 ## Where the brief was silent

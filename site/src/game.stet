@@ -37,8 +37,6 @@ pub live damage: Damage? = if @stored.is_unreadable {
   @family.updated(@stored.value).damage()
 }
 
-pub live is_unsaved = @saved.has_failed
-
 fn catch_up() {
   move_on()
   @replayed = @family

@@ -23,10 +23,6 @@ pub view Album(adults: [Life]) {
   if game.damage is not none {
     <p class="alert">"No adult can be released while your saved game is damaged."</p>
   }
-  // The page's own notice of this is behind the album.
-  if game.is_unsaved {
-    <p class="alert danger" role="alert">"This browser wouldn't save your last step. Until it saves another, a reload will undo that, even if it was a release."</p>
-  }
   <div>
     for place in @newest_first key place row_height 190 {
       <Keepsake
