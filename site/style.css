@@ -42,7 +42,11 @@ dialog.booklet { width: min(42rem, 100vw - 16px); max-width: none; background: v
 .booklet > header { display: flex; flex-wrap: nowrap; align-items: center; justify-content: space-between; }
 .booklet > header h2 { overflow-wrap: anywhere; }
 
-.sheet, .scene, .booklet { border: 2px solid var(--ink); border-radius: 18px; }
+/* The question before a release. */
+dialog[role="alertdialog"] { background: var(--paper); overflow-wrap: anywhere; }
+dialog[role="alertdialog"] h2 { margin-bottom: 6px; }
+
+.sheet, .scene, .booklet, dialog[role="alertdialog"] { border: 2px solid var(--ink); border-radius: 18px; }
 .sheet { padding: 12px 14px; background: var(--paper); }
 .scene { position: relative; overflow: hidden; aspect-ratio: 1000 / 560; container-type: inline-size; }
 .scene > svg { position: absolute; width: calc(100% + 1px); max-width: none; height: 100%; }

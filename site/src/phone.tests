@@ -152,3 +152,16 @@ test "bubbles that name an ancestor stay in the scene, on the first day and the 
     tab.close()
   }
 }
+
+test "the Release button and its question fit in each layout, under the widest name" {
+  set_time_limit(120s)
+  tab = open_family(widely_named([history_of(:harmony)]))
+  tab.click("Album")
+  expect_to_fit(tab, ".keepsake header")
+  tab.click(css("button", text: "Release"))
+  expect_to_fit(tab, "[role=alertdialog]")
+  tab.resize(320, 640)
+  wait(1s)
+  question = tab.bounding_box(css("[role=alertdialog]"))
+  expect question.x >= 0.0 and question.x + question.width <= 320.0
+}

@@ -307,3 +307,36 @@ test "the page says if a release wasn't saved, and it's saved with the next step
   tab.click("Album")
   expect names(tab) == "Rumpus, Zoë, Quorum"
 }
+
+fn press_all(tab: BrowserTab, keys: [Str]) {
+  for key in keys {
+    tab.press(key)
+    wait(1s)
+  }
+}
+
+test "the keyboard alone can empty the album, and never loses its place" {
+  tab = open_family([history_of(:harmony), history_of(:left_out), history_of(:quarrel)])
+  tab.focus("Album")
+  press_all(tab, ["enter", "tab", "tab", "enter"])
+  expect tab.is_focused("Cancel")
+  press_all(tab, ["enter"])
+  expect tab.is_focused("Release Rumpus") and has_kinds(tab, 3)
+
+  press_all(tab, ["tab", "tab", "space", "tab", "enter"])
+  expect names(tab) == "Rumpus, Mabel" and tab.is_focused("Release Rumpus")
+  press_all(tab, ["enter", "tab", "enter"])
+  expect names(tab) == "Mabel" and tab.count(css(".booklet:focus-within")) == 1
+  press_all(tab, ["tab", "tab"])
+  expect tab.is_focused("Release Mabel")
+  press_all(tab, ["enter", "tab", "enter"])
+  expect has_kinds(tab, 0) and tab.count(css(".booklet:focus-within")) == 1
+  press_all(tab, ["escape"])
+  expect tab.is_visible("Hatch the egg") and tab.is_focused("Album")
+}
+
+test "the rules explain releasing" {
+  tab = keeper.open_kit()
+  tab.click("How to play")
+  expect tab.has_text(css("dialog"), "It leaves with its diary, and that can't be undone.")
+}

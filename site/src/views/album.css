@@ -1,4 +1,5 @@
 .kinds { font-weight: 700; }
+.adults { outline: none; }
 
 .keepsake { display: grid; grid-template: "picture header" auto "picture facts" 1fr / 12.5rem minmax(0, 1fr); gap: 8px 14px; padding: 12px 0; border-top: 2px dotted #e2d2b8; }
 .picture { grid-area: picture; width: 100%; border: 2px solid var(--ink); border-radius: 12px; background: linear-gradient(#86c8ee, #e2f4f4); }

@@ -23,7 +23,8 @@ pub view Album(adults: [Life]) {
   if game.damage is not none {
     <p class="alert">"No adult can be released while your saved game is damaged."</p>
   }
-  <div>
+  // This takes the focus when a release removes the button that had it.
+  <div class="adults" tabindex="-1">
     for place in @newest_first key place row_height 190 {
       <Keepsake
         adult={adults[place]}

@@ -39,11 +39,15 @@ pub view Help() {
     "Eating more than fits, or burning more than there is, costs every pair 1 trust."
   </Topic>
   <Topic title="Families">
-    "Every adult is kept in the album. The nest then offers a wild egg, or the heir of the latest adult. "
+    "Each adult joins the album. The nest then offers a wild egg, or the heir of the newest adult there. "
     "An heir keeps its parent's fears, and likes any of the usual ones that it's born without. "
     "Each head also comes to fear the disliked thing that it was most often outvoted into, if that happened at least twice. "
     "Unpaid favors pass down as silver coins, and work like any others. "
     "But children rebel: each pair starts at half of the trust that the parent's pair lacked of {full_trust}."
+  </Topic>
+  <Topic title="Releasing">
+    "To thin out the album, press an adult's Release button. It leaves with its diary, and that can't be undone. "
+    "Its descendants keep all that they inherited, and the nest offers the heir of the newest adult that's left."
   </Topic>
 }
 

@@ -11,9 +11,15 @@ import ./help { Help }
 pub view Toolbar() {
   var is_album_open = false
 
+  // The button that opened the album may have been replaced by the nest's.
+  fn close_album() {
+    @is_album_open = false
+    Window.focus("open-album")
+  }
+
   <Tools key={game.is_at_nest} on.album={@is_album_open = true}/>
   if @is_album_open {
-    <Booklet title="Album" on.close={@is_album_open = false}>
+    <Booklet title="Album" on.close={close_album()}>
       <Album adults={game.adults_as_told}/>
     </Booklet>
   }
@@ -26,11 +32,11 @@ view Tools(on.album) {
 
   <div class="tools">
     if game.is_at_nest {
-      <button class="ghost" on.click={on.album()}><Icon name={icons.images}/>"Album"</button>
+      <button id="open-album" class="ghost" on.click={on.album()}><Icon name={icons.images}/>"Album"</button>
     } else {
       <Tool label="How to play" icon={icons.circle_question_mark} on.click={@open = :help}/>
       <Tool label="Diary" icon={icons.book_open} on.click={@open = :diary}/>
-      <Tool label="Album" icon={icons.images} on.click={on.album()}/>
+      <Tool id="open-album" label="Album" icon={icons.images} on.click={on.album()}/>
       <Tool label="New egg" icon={icons.egg} on.click={game.visit_nest()}/>
     }
   </div>
