@@ -1,7 +1,7 @@
 // All the chimeras in a save. Each is replayed in its turn, and so is what it leaves to its heir.
 import format { Flat }
 import json { Json }
-import ./legacy { Legacy }
+import ./legacy { Legacy, same_week_same_legacy }
 import ./life { Episode, History, Life, replays_again }
 import ./things { Thing }
 
@@ -89,7 +89,16 @@ fn inheritance(history: History, previous: read Life?) -> Legacy? {
 pub fn Family.latest(self) -> read Life { @lives[@lives.size - 1] }
 
 // The chimera that the game shows.
-pub fn Family.on_show(self) -> read Life? { @lives.last_where(life => not life.is_released) }
+pub fn Family.on_show(self) -> read Life? {
+  claim result == if @young() is none { @adults().last() } else { @young() }
+
+  @lives.last_where(life => not life.is_released)
+}
+
+// The chimera that's being raised, if there is one.
+spec fn Family.young(self) -> Life? {
+  if @latest().pet.turn < 28 and not @latest().is_released { @latest() } else { none }
+}
 
 // The adults in the album, apart from the latest chimera. The oldest comes first.
 pub fn Family.elders(self) -> List<Life> { in_album(@lives[..@lives.size - 1]) }
@@ -135,6 +144,7 @@ pub fn Family.with_vote(self, offers: [Thing]) -> Save {
   claim if Family(result) returns next and @latest().pet.can_be_offered(offers) {
     next.elders() == @adults()
       and next.latest().name == @latest().name
+      and next.latest().is_released == @latest().is_released
       and next.latest().legacy == @latest().legacy
       and next.latest().episodes == @latest().episodes + [Episode(@latest().pet, offers)]
   }
@@ -160,6 +170,7 @@ pub fn Family.with_egg(self, name: Str, seed: Int, is_heir: Bool) -> Save {
   claim if Family(result) returns next {
     next.elders() == @adults()
       and next.latest().name == name
+      and not next.latest().is_released
       and next.latest().pet.seed == seed
       and next.latest().episodes.is_empty()
       and next.latest().legacy == if is_heir { @next_legacy() } else { none }
@@ -173,12 +184,17 @@ pub fn Family.with_egg(self, name: Str, seed: Int, is_heir: Bool) -> Save {
   save = Save { latest: Flat(History { name, seed, is_heir }), earlier }
   proof {
     if Family(save) returns next {
-      same_histories_same_lives(self, next, @lives.size - 1)
-      if @latest().pet.is_grown() {
+      if @latest().is_in_album() {
+        same_histories_same_lives(self, next, @lives.size - 1)
         prove next.lives.size >= @lives.size
         prove next.histories[@lives.size - 1] == save.earlier[@lives.size - 1]
         replays_again(@latest(), save.earlier[@lives.size - 1], next.lives[@lives.size - 1])
+      } else {
+        same_histories_same_lives(self, next, save.earlier.size)
       }
+
+      prove next.lives.size == save.earlier.size + 1
+      prove next.lives[..save.earlier.size] == @lives[..save.earlier.size]
     }
   }
 
@@ -188,6 +204,11 @@ pub fn Family.with_egg(self, name: Str, seed: Int, is_heir: Bool) -> Save {
 // Returns the save without the adult at that place in `adults()`.
 pub fn Family.with_release(self, place: Int) -> Save {
   require @damage() is none and 0 <= place < @adults().size
+  claim if Family(result) returns next {
+    next.adults() == @adults()[..place] + @adults()[place + 1..]
+      and next.young() == @young()
+      and next.damage() is none
+  }
 
   at = position(place, @lives)
   var histories = @histories
@@ -199,14 +220,42 @@ pub fn Family.with_release(self, place: Int) -> Save {
     histories.remove_range(end_of_album(@lives[..at]), at + 1)
   }
 
+  spec kept = histories
+  save = Save.of(histories)
+  proof {
+    album_around(@lives[..at], @lives[at], @lives[at + 1..], @lives)
+    if Family(save) returns next and kept.size > 0 {
+      prove next.histories == kept
+      if at + 1 < @histories.size and @histories[at + 1].is_heir {
+        marking_changes_no_week(self, next, at, @lives.size)
+        album_around(@lives[..at], next.lives[at], @lives[at + 1..], next.lives)
+      } else {
+        from = end_of_album(@lives[..at])
+        cutting_changes_no_other(self, next, from, at + 1, @lives.size - at - 1)
+        prove next.lives == @lives[..from] + @lives[at + 1..]
+      }
+
+      prove in_album(next.lives) == in_album(@lives[..at]) + in_album(@lives[at + 1..])
+    }
+  }
+
+  save
+}
+
+fn Save.of(take histories: List<History>) -> Save {
   latest = histories.pop() else return no_game
   Save { latest: Flat(latest), earlier: histories }
 }
 
 // Where the adult at that place in the album is among all the lives.
 fn position(place: Int, lives: [Life]) -> Int {
+  claim 0 <= result < lives.size and lives[result].is_in_album()
+  claim in_album(lives[..result]).size == place
+
   var passed = 0
   for at, life in lives {
+    invariant passed == in_album(lives[..at]).size
+
     if not life.is_in_album() { continue }
     if passed == place { return at }
     passed += 1
@@ -217,6 +266,9 @@ fn position(place: Int, lives: [Life]) -> Int {
 
 // How many lives there are, up to and including the last that's in the album.
 fn end_of_album(lives: [Life]) -> Int {
+  claim 0 <= result <= lives.size and in_album(lives[..result]) == in_album(lives)
+  claim result == 0 or lives[result - 1].is_in_album()
+
   if lives.find_last_where(life => life.is_in_album()) is some(at) { at + 1 } else { 0 }
 }
 
@@ -232,4 +284,54 @@ pub proof fn same_histories_same_lives(a: Family, b: Family, count: Int) {
   claim count <= b.lives.size and every i in 0..count { a.lives[i] == b.lives[i] }
 
   if count > 0 { same_histories_same_lives(a, b, count - 1) }
+}
+
+proof fn album_around(older: [Life], life: Life, newer: [Life], all: [Life]) {
+  require all == older + [life] + newer
+  claim if life.is_in_album() {
+    in_album(all) == in_album(older) + [life] + in_album(newer)
+  } else {
+    in_album(all) == in_album(older) + in_album(newer)
+  }
+}
+
+// Marking one history as released changes no chimera's week.
+proof fn marking_changes_no_week(a: Family, b: Family, at: Int, count: Int) {
+  require a.lives.size == a.histories.size == b.histories.size and 0 <= count <= a.lives.size
+  require every i, history in a.histories {
+    b.histories[i] == if i == at { History { ..history, is_released: true } } else { history }
+  }
+
+  require every i, life in a.lives { life.episodes.size == a.histories[i].offers.size }
+  claim count <= b.lives.size and every i in 0..count { b.lives[i].is_same_week(a.lives[i]) }
+
+  if count == 0 { return }
+  last = count - 1
+  marking_changes_no_week(a, b, at, last)
+  prove last < b.lives.size
+  if last > 0 and a.histories[last].is_heir {
+    same_week_same_legacy(a.lives[last - 1], b.lives[last - 1])
+  }
+
+  replays_again(a.lives[last], b.histories[last], b.lives[last])
+}
+
+// Histories that no heir comes straight after can be cut out, and the others replay as they did.
+proof fn cutting_changes_no_other(a: Family, b: Family, from: Int, to: Int, count: Int) {
+  require 0 <= from < to and 0 <= count and to + count <= a.lives.size == a.histories.size
+  require b.histories == a.histories[..from] + a.histories[to..]
+  require to == a.histories.size or not a.histories[to].is_heir
+  claim from + count <= b.lives.size and every i in 0..from { b.lives[i] == a.lives[i] }
+  claim every i in from..from + count { b.lives[i] == a.lives[i - from + to] }
+
+  if count == 0 {
+    same_histories_same_lives(a, b, from)
+    return
+  }
+
+  cutting_changes_no_other(a, b, from, to, count - 1)
+  prove b.histories[from + count - 1] == a.histories[to + count - 1]
+  prove from + count <= b.lives.size
+  prove b.lives[from + count - 1].legacy == a.lives[to + count - 1].legacy
+  prove b.lives[from + count - 1] == a.lives[to + count - 1]
 }

@@ -57,6 +57,12 @@ pub fn Legacy.new(parent: Life) -> Legacy {
   }
 }
 
+// A release doesn't change what an adult leaves to its heir.
+pub proof fn same_week_same_legacy(a: Life, b: Life) {
+  require a.is_same_week(b) and Legacy(a) returns _ and Legacy(b) returns _
+  claim Legacy(a) == Legacy(b)
+}
+
 // The head was awake, and voted against this thing, which it disliked but didn't fear, and lost.
 spec fn suffers(head: Head, thing: Thing, episode: Episode) -> Bool {
   episode.vote.winner == thing

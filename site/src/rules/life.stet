@@ -127,6 +127,14 @@ pub fn History.replay(self, legacy: Legacy? = none) -> Life {
   life
 }
 
+// They differ only in whether they've been released, if at all.
+pub spec fn Life.is_same_week(self, other: Life) -> Bool {
+  @name == other.name
+    and @legacy == other.legacy
+    and @pet == other.pet
+    and @episodes == other.episodes
+}
+
 // If `b` replays a history that begins with all of `a`'s votes, then it holds them as `a` did.
 pub proof fn replays_again(a: Life, history: History, b: Life) {
   require history.replay(legacy: b.legacy) returns _
@@ -134,7 +142,7 @@ pub proof fn replays_again(a: Life, history: History, b: Life) {
   require history.name == a.name and history.seed == a.pet.seed
   require a.episodes.size <= history.offers.size
   require every i, episode in a.episodes { episode.offers == history.offers[i] }
-  claim if history.offers.size == a.episodes.size { b == a }
+  claim if history.offers.size == a.episodes.size { b.is_same_week(a) }
   claim if history.offers.size == a.episodes.size + 1
       and a.pet.can_be_offered(history.offers[a.episodes.size]) {
     b.episodes == a.episodes + [Episode(a.pet, history.offers[a.episodes.size])]

@@ -23,6 +23,7 @@ pub view Album(adults: [Life]) {
   if game.damage is not none {
     <p class="alert">"No adult can be released while your saved game is damaged."</p>
   }
+
   // This takes the focus when a release removes the button that had it.
   <div class="adults" tabindex="-1">
     for place in @newest_first key place row_height 190 {
@@ -56,7 +57,12 @@ view Keepsake(adult: Life, on.open, on.release) {
         <button class="small" aria-label="{adult.name}'s diary" on.click={on.open()}>
           "Diary"
         </button>
-        <button class="small" aria-label="Release {adult.name}" disabled={game.damage is not none} on.click={on.release()}>
+        <button
+          class="small"
+          aria-label="Release {adult.name}"
+          disabled={game.damage is not none}
+          on.click={on.release()}
+        >
           "Release"
         </button>
       </div>

@@ -32,7 +32,9 @@ view Tools(on.album) {
 
   <div class="tools">
     if game.is_at_nest {
-      <button id="open-album" class="ghost" on.click={on.album()}><Icon name={icons.images}/>"Album"</button>
+      <button id="open-album" class="ghost" on.click={on.album()}>
+        <Icon name={icons.images}/>"Album"
+      </button>
     } else {
       <Tool label="How to play" icon={icons.circle_question_mark} on.click={@open = :help}/>
       <Tool label="Diary" icon={icons.book_open} on.click={@open = :diary}/>
