@@ -308,7 +308,6 @@ proof fn marking_changes_no_week(a: Family, b: Family, at: Int, count: Int) {
   if count == 0 { return }
   last = count - 1
   marking_changes_no_week(a, b, at, last)
-  prove last < b.lives.size
   if last > 0 and a.histories[last].is_heir {
     same_week_same_legacy(a.lives[last - 1], b.lives[last - 1])
   }
@@ -330,8 +329,6 @@ proof fn cutting_changes_no_other(a: Family, b: Family, from: Int, to: Int, coun
   }
 
   cutting_changes_no_other(a, b, from, to, count - 1)
-  prove b.histories[from + count - 1] == a.histories[to + count - 1]
-  prove from + count <= b.lives.size
   prove b.lives[from + count - 1].legacy == a.lives[to + count - 1].legacy
   prove b.lives[from + count - 1] == a.lives[to + count - 1]
 }
