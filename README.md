@@ -54,23 +54,31 @@ means, and its words are only tested.
   just when those don't add up to its change. It's then at 0 or 20, and listed with the real change.
 
 These are **proved** of any save that can be read, even one that was edited by hand, in life.stet,
-family.stet, legacy.stet and pet.stet.
+family.stet, legacy.stet, names.stet and pet.stet.
 
 - A wild chimera starts with its usual fears and no debts. An heir starts with just the fears, the
-  favors and the trust that the adult before it left, by the three rules under "Families". No favor
-  is lost, doubled or made up, and each keeps its place and its ancestor. Of what a head doesn't
-  fear, it likes its usual fears, and feels about the rest as it would from a wild egg.
+  favors and the trust that the adult before it in the save left, released or not, by the three
+  rules under "Families". No favor is lost, doubled or made up, and each keeps its place and its
+  ancestor. Of what a head doesn't fear, it likes its usual fears, and feels about the rest as it
+  would from a wild egg.
 - A replay holds the saved votes in order, with nothing changing between them. It stops early only
   at an offer that isn't allowed, or at an earlier chimera that isn't grown.
 - Adding an allowed vote to a save keeps the earlier votes, and replays as the vote that was held.
-- The save that a vote or a hatching makes replays to all the adults that there were, unchanged and
-  in order. A hatching adds the egg that was asked for, and an heir has the legacy that was offered.
+- The save that a vote or a hatching makes replays to just the adults that were in the album,
+  unchanged and in order, so none that was released comes back. A hatching adds the egg that was
+  asked for, and an heir has the legacy that was offered.
+- The save that a release makes is sound, and replays to the album without the adult at the chosen
+  place. The other adults and any young chimera are unchanged, down to what they inherited.
+- The chimera to show is the young one, or else the newest adult in the album, or else none.
+- The name for an unnamed egg is the first of "Gerald", "Gerald 2" and so on that none of the given
+  adults has.
 - The page reuses the weeks that it has already replayed, and gets the same as a whole replay would.
 - A save counts as damaged just when some of its votes or chimeras aren't replayed, and the three
   counts are right.
 
-The compiler checks that only hatching an egg or calling a vote writes to the browser's storage, and
-only by way of `game.try_save`.
+The compiler checks that only a hatching, a vote or a release writes to the browser's storage, and
+only by way of `game.try_save`. It's also proved that the page releases an adult only after a yes to
+a question.
 
 The proofs are about calls that return, so they don't rule out a panic. They take it as given who is
 awake, who is sulking, what each head loves or likes, and who is a friend. They stop at the values
@@ -84,6 +92,10 @@ that the page is handed. So these are **only tested**:
   page opens the five, and plays one again to the same save.
 - That an heir's stomach is a wild egg's, and that it gets a fresh seed.
 - Writing and reading the save, also in two tabs, and that the vote on show is the last one saved.
+- That the place that's released is that of the adult whom the question named, also when another tab
+  saves meanwhile, and that nobody is released from a damaged save.
+- That the save drops a released week once no descendant needs it.
+- That the count of kinds, the heir on offer and an unnamed egg's name go by the album's adults.
 - When a notice of a damaged save comes and goes, also in two tabs and in a browser that's full, and
   that opening the page writes nothing.
 - That a tab which has missed another's saves never writes over them. Browsers have no lock, so two
@@ -98,8 +110,9 @@ that the page is handed. So these are **only tested**:
 - All that the page says and draws. Tests read back the cards, bubbles, results, figures, diary,
   endings, nest and album, and see that each screen fits a window from 320 pixels wide. The artwork
   and the animation have only been looked at, in still pictures.
+- That releasing works by keyboard.
 - That a family of 100 adults plays on. Its speed was measured by hand: a vote takes about 30 ms,
-  against 12 ms with none, and the page opens in about 0.2 s.
+  against 12 ms with none, a release takes up to 0.2 s, and the page opens in about 0.3 s.
 - The difficulty. Of ten wild eggs, a simulated keeper that looks one vote ahead gets at least eight to
   fly, and one that plays at random gets none. A search, which isn't among the tests, found a way to
   fly for each of 5,000 eggs, but not every egg is known to have one. Nothing checks that an heir
@@ -165,6 +178,7 @@ name go by the adults that are left.
 - **So the save keeps a released adult's week, out of sight, while a descendant is replayed from
   it.** It's marked "is_released", and goes when the last of those is released or replaced. Any other
   released week is dropped at once.
+- With nobody left, the save holds one nameless, released egg, which stands for no game.
 - If the released adult was on show, the game shows the newest that's left, or with none, the nest
   as on a first visit. Otherwise the game stays as it was, with whatever was set out or being said.
 - While there's a notice of a damaged save, the buttons are disabled, and the album says why.
@@ -199,6 +213,7 @@ name go by the adults that are left.
   adult before it that's left. The notice's counts include the released weeks that the save holds.
 - The diary has the latest vote first, and what an heir inherited stays above that.
 - With two eggs in the nest, Enter in the name's field hatches the heir.
+- A name counts as taken only if it's the very same text, so "gerald" leaves "Gerald" free.
 - An ancestor is known by its name alone, so two that share a name read alike.
 
 ## The code

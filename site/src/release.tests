@@ -340,3 +340,18 @@ test "the rules explain releasing" {
   tab.click("How to play")
   expect tab.has_text(css("dialog"), "It leaves with its diary, and that can't be undone.")
 }
+
+test "the founder of a line of 100 can be released, and the newest is as it was" {
+  set_time_limit(120s)
+  weeks = Week.all.map(history_of)
+  line = List.filled_by(100, i => History { ..weeks[i % 5], name: "No. {i + 1}", is_heir: i > 0 })
+  tab = open_family(line)
+  newest = tab.screen()
+  tab.click("Album")
+  tab.scroll_by(css("dialog"), 0.0, 100_000.0)
+  wait(1s)
+  release(tab, "No. 1")
+  expect names(tab).ends_with("No. 3, No. 2") and tab.is_visible("Child of No. 1")
+  tab.reload()
+  expect tab.screen() == newest
+}
