@@ -113,9 +113,9 @@ that the page is handed. So these are **only tested**:
 - That releasing works by keyboard.
 - That a family of 100 adults plays on. Its speed was measured by hand: a vote takes about 30 ms,
   against 12 ms with none, a release takes up to 0.2 s, and the page opens in about 0.3 s.
-- The difficulty. Of ten wild eggs, a simulated keeper that looks one vote ahead gets at least eight to
-  fly, and one that plays at random gets none. A search, which isn't among the tests, found a way to
-  fly for each of 5,000 eggs, but not every egg is known to have one. Nothing checks that an heir
+- The difficulty. Of ten wild eggs, a simulated keeper that looks one vote ahead gets at least eight
+  to fly, and one that plays at random gets none. A search, which isn't among the tests, found a way
+  to fly for each of 5,000 eggs, but not every egg is known to have one. Nothing checks that an heir
   can fly.
 
 ## What the player is told
@@ -176,8 +176,8 @@ name go by the adults that are left.
 - **No other chimera changes.** A released adult's descendants keep what they inherited, and still
   name it as their parent or ancestor.
 - **So the save keeps a released adult's week, out of sight, while a descendant is replayed from
-  it.** It's marked "is_released", and goes when the last of those is released or replaced. Any other
-  released week is dropped at once.
+  it.** It's marked "is_released", and goes when the last of those is released or replaced. Any
+  other released week is dropped at once.
 - With nobody left, the save holds one nameless, released egg, which stands for no game.
 - If the released adult was on show, the game shows the newest that's left, or with none, the nest
   as on a first visit. Otherwise the game stays as it was, with whatever was set out or being said.
@@ -205,8 +205,9 @@ name go by the adults that are left.
 - If the save becomes unreadable while a game is open, that tab keeps its game. Its next vote sets
   the text aside, as a hatching would, and the notice says so.
 - A save holds only each chimera's name, its egg's seed, whether it's an heir, what was set out and
-  whether it was released, and is replayed when the page opens. So a change to the rules also changes
-  the games that people have saved, and the tests in site/src/saves are there to say when it does.
+  whether it was released, and is replayed when the page opens. So a change to the rules also
+  changes the games that people have saved, and the tests in site/src/saves are there to say when it
+  does.
 - If an edit leaves an heir first in a save, it has no parent, and is replayed as wild.
 - A vote after an adult's 28th can't be replayed, so the game opens on that adult, which is kept.
 - A released chimera is never shown again. If a replay stops at one, the game opens on the newest

@@ -50,11 +50,8 @@ test "no run of clicks and reloads breaks a family's page, or loses an adult una
     question = tab.texts(css("[role=alertdialog]")).join("")
     tab.run_random_steps(1)
     now = saved_adults(tab)
-    if not now.starts_with(album) {
-      album.retain(adult => not question.starts_with("Release {adult.name} the "))
-      expect now == album
-    }
-
+    unasked = album.filter(adult => not question.starts_with("Release {adult.name} the "))
+    expect now.starts_with(album) or now == unasked
     album = now
   }
 }
