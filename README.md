@@ -42,7 +42,8 @@ site/src/rules/charter.stet.
   fears, and another head is willing, then there is a deal. A head is willing to earn a favor just
   when it's awake, isn't sulking, and is owed fewer than two by the asker. To face a fear or give up
   a love, it also has to be a friend.
-- Each pair's trust moves by the sum of what the vote's deeds are worth to it, and stops at 0 or 20.
+- Each pair's trust moves by the sum of what the vote's deeds, such as a deal or a sulk, are worth
+  to it, and stops at 0 or 20.
 
 These are **proved** of what's told of every vote, in site/src/story. They're about what a line
 means, and its words are only tested.
@@ -50,52 +51,59 @@ means, and its words are only tested.
 - If a head's debt grows, it has a line to its creditor that offers or agrees to just that many
   favors. Only the last line of a deal is marked as moving a vote, and for a fear that's the asker's
   agreement.
-- A badge is what its deed is worth to each pair whose trust it changes. A pair is listed as stopped
-  just when those don't add up to its change. It's then at 0 or 20, and listed with the real change.
+- A badge, such as "+2 trust", is what its deed is worth to each pair whose trust it changes.
+- A pair counts as stopped just when its badges don't add up to its change. It's then at 0 or 20,
+  and the change that's given for it is the real one.
 
 These are **proved** of any save that can be read, even one that was edited by hand, in life.stet,
-family.stet, legacy.stet, names.stet and pet.stet.
+family.stet, legacy.stet, names.stet and pet.stet. They're about the save that the game makes, and
+not about whether the browser stores it.
 
 - A wild chimera starts with its usual fears and no debts. An heir starts with just the fears, the
   favors and the trust that the adult before it in the save left, released or not, by the three
   rules under "Families". No favor is lost, doubled or made up, and each keeps its place and its
-  ancestor. Of what a head doesn't fear, it likes its usual fears, and feels about the rest as it
-  would from a wild egg.
+  ancestor.
+- An heir's head likes any of its usual fears that it's born without. About anything else that it
+  doesn't fear, it feels as it would from a wild egg.
 - A replay holds the saved votes in order, with nothing changing between them. It stops early only
-  at an offer that isn't allowed, or at an earlier chimera that isn't grown.
-- Adding an allowed vote to a save keeps the earlier votes, and replays as the vote that was held.
-- The save that a vote or a hatching makes replays to just the adults that were in the album,
-  unchanged and in order, so none that was released comes back. A hatching adds the egg that was
-  asked for, and an heir has the legacy that was offered.
-- The save that a release makes is sound, and replays to the album without the adult at the chosen
-  place. The other adults and any young chimera are unchanged, down to what they inherited.
+  at an offer that isn't allowed, or at an earlier chimera that isn't grown. Reusing the weeks that
+  the page has already replayed gives the same as replaying them all.
+- A save counts as damaged just when some of its votes or chimeras can't be replayed. The counts of
+  votes replayed, of all votes and of later chimeras are right.
+- A vote or a hatching keeps the album's adults, unchanged and in order, and brings back none that
+  was released. **In a damaged save, that covers only the adults before the damage.** The later ones
+  aren't in the album, and that vote or hatching drops them for good.
+- An allowed vote is added to the votes that could be replayed, and replays as it was held. A
+  hatching adds the egg that was asked for, and an heir starts with what the nest offered.
+- A release from an undamaged save takes just the adult at the chosen place in the album, and
+  leaves the save undamaged. The other adults and any young chimera are unchanged, down to what they
+  inherited.
 - The chimera to show is the young one, or else the newest adult in the album, or else none.
-- The name for an unnamed egg is the first of "Gerald", "Gerald 2" and so on that none of the given
-  adults has.
-- The page reuses the weeks that it has already replayed, and gets the same as a whole replay would.
-- A save counts as damaged just when some of its votes or chimeras aren't replayed, and the three
-  counts are right.
+- The suggested name is the first of "Gerald", "Gerald 2" and so on that's free.
 
-The compiler checks that only a hatching, a vote or a release writes to the browser's storage, and
-only by way of `game.try_save`. It's also proved that the page releases an adult only after a yes to
-a question.
+The compiler checks that only a hatching, a vote or a release writes to the save, and only by way of
+`game.try_save`. It's also proved that the page's step for releasing runs only after a yes to some
+question.
 
 The proofs are about calls that return, so they don't rule out a panic. They take it as given who is
 awake, who is sulking, what each head loves or likes, and who is a friend. They stop at the values
 that the page is handed. So these are **only tested**:
 
 - Who naps or oversleeps, each egg's likes, what's in the basket, and which offers are allowed.
-- What each deed is worth in trust, sulks, upset stomachs, and how much each thing fills or burns.
+- When a head sulks, a stomach is upset or all three agree, what each deed is worth in trust, and
+  how much each thing fills or burns.
 - Which deal is made when several could be, and the excuses that are given.
 - That a saved game still plays out as it did. Five whole saves, one for each adult, are compared
   vote by vote with a record of them in site/src/saves, and 300 more weeks with a fingerprint. The
   page opens the five, and plays one again to the same save.
 - That an heir's stomach is a wild egg's, and that it gets a fresh seed.
 - Writing and reading the save, also in two tabs, and that the vote on show is the last one saved.
-- That the place that's released is that of the adult whom the question named, also when another tab
-  saves meanwhile, and that nobody is released from a damaged save.
+  REVIEWS.md has two ways to lose play without a warning, once the browser has refused a save.
+- That one yes releases one adult, and that it's the adult whom the question named, also when
+  another tab saves meanwhile. That nobody is released from a damaged save.
 - That the save drops a released week once no descendant needs it.
-- That the count of kinds, the heir on offer and an unnamed egg's name go by the album's adults.
+- That the count of kinds, the heir on offer and the names that are free go by the album's adults,
+  and that an unnamed egg gets the suggested name.
 - When a notice of a damaged save comes and goes, also in two tabs and in a browser that's full, and
   that opening the page writes nothing.
 - That a tab which has missed another's saves never writes over them. Browsers have no lock, so two
@@ -105,7 +113,8 @@ that the page is handed. So these are **only tested**:
   the same way, the tip tells of a favor just when one can be called in, unless it has to warn of a
   hungry night.
 - That a tie goes to the head that "Who wins a tie" shows first, at each vote of the five saves.
-- That the right old favor is named as still owed, and the order of a result's lines.
+- That a result lists every badge and every stopped pair, in order, and names the right old favor as
+  still owed.
 - That an inherited favor's ancestor is named, and that the album waits for the last talks.
 - All that the page says and draws. Tests read back the cards, bubbles, results, figures, diary,
   endings, nest and album, and see that each screen fits a window from 320 pixels wide. The artwork
