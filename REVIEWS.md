@@ -74,3 +74,56 @@ All but the last of these ran on the site that `stet release` builds, in Chromiu
   have odd seeds. A line of 1,000 adults opens in about a second, and a release takes as long.
 - Whether an heir can fly. A search found a way for 100 eggs of each of the five recorded adults,
   even Mabel's, whose heirs start with no trust.
+
+## 2027-01-08, a second look, of 8dffe13
+
+One small bug, which loses nothing. The code hasn't changed since the review above, so its two bugs
+are still open. They weren't tried again.
+
+### Bug 3: "Who wins a tie" marks a head that's too scared to vote
+
+**Input.** The save has Rumpus and then his heir Pip, with seed 3 and the vote steak boot egg. Set
+out the flute and the pond, both of which Lion fears, and call the vote.
+
+**Right answer.** The panel marks Goat, who wins this tie with Snake, or shows that Lion has no vote,
+as it does for a sleeping head. README.md expects "that a tie goes to the head that 'Who wins a tie'
+shows first", though it tests that only on wild chimeras, whose heads never fear all that's set out.
+
+**What it did.** With both things set out, the panel marked Lion: "Lion waited 1, Goat waited 1,
+Snake waited 0". The result then said, "A tie! Goat has waited longest, so it's the pond." Only the
+diary says that Lion was too scared to vote. The winner and the hint were right. In families played
+at random, this happened in 123 of 36,516 possible ties.
+
+### For the owner to decide
+
+- **On a phone, the only warning before a young chimera is replaced can be out of sight.** Save
+  Mabel's first 27 votes and no adult, and press "New egg" in a window of 390 by 664. The screen ends
+  just under "Hatch the egg", and looks like a first visit. "A new egg takes the place of Mabel" and
+  "Keep Mabel" are below that, and one tap erased her week. They're also below the edge at 393 by 659
+  and at 1280 by 585. With two eggs, the warning comes before the buttons.
+- **On a phone, a hatching can leave the chimera off the screen.** At 360 by 640, with Rumpus in the
+  album, scroll to "Hatch a wild egg" and tap it. The game opens still scrolled, on the lower cards
+  and the Trust panel.
+- **A release comes undone if the browser is killed just after it.** Rumpus was back after a kill at
+  1 second, and stayed gone after one at 10. `stet doc storage` allows this for up to a minute.
+- **In dark high-contrast mode,** the trust bars are empty, the day's plan doesn't mark the current
+  step, and each head's "owes" and "due" are nearly black on black.
+
+### What was tried
+
+This review looked at what the page says and draws, and at older saves, long families and devices.
+The first two ran by `stet eval`, and the rest on the built site in Chromium.
+
+- All 181,440 votes that could have been called in six families of 30 generations. None panicked.
+  One of each shape was read for its tip, hint, talks and result, including talks of nine lines, a
+  lone voter and no voter.
+- Whether fears and debts pile up until an heir can't fly. After 5, 15 and 40 careless generations,
+  no head had over six fears, and a search got each of 90 heirs to 20 trust in every pair.
+- 40 family saves, ten of them damaged, in this build and in e6f0106, from before releasing. The
+  game, the diary and the nest read the same in both, and neither wrote to the save.
+- A tab of that older build, left open while a new one released a parent. Its next vote was refused
+  with a notice, and the parent stayed gone.
+- Two whole weeks by touch, at 320 by 568 and 740 by 340, under Hebrew and Chinese ancestors' names.
+- An album of 200 by mouse wheel, with a diary and a release far down it, at 320 and 1280 pixels.
+- Enter or Space repeated and held on "New egg", Enter held on "Call the vote", dark mode, and a
+  browser that blocks storage altogether.
