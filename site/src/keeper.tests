@@ -56,3 +56,21 @@ pub fn backers(tab: BrowserTab, thing: Thing) -> List<Head> {
 pub fn face(tab: BrowserTab, head: Head) -> Text? {
   tab.attribute(css(".head.{head.name}"), "data-expression")
 }
+
+pub fn say_yes(tab: BrowserTab) { tab.click(css("[role=alertdialog] button", text: "Release")) }
+
+// The album has to be open.
+pub fn release(tab: BrowserTab, name: Str) {
+  tab.click("Release {name}")
+  say_yes(tab)
+}
+
+// Looks in the album, and returns its names with the oldest first.
+pub fn album(tab: BrowserTab) -> List<Text> {
+  tab.click("Album")
+  titles = tab.texts(css(".keepsake h3"))
+  tab.press("escape")
+  titles.reversed().map(title => "{title.cut_text(" the ").0}")
+}
+
+pub fn says_unsaved(tab: BrowserTab) -> Bool { tab.has_text(css("body"), "couldn't be saved") }

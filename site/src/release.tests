@@ -1,7 +1,7 @@
 // Releasing adults from the album. Kit has seed 1, whose likes are listed in keeper.tests.
 import json
 import test_tabs { BrowserTab, css, wait }
-import ./keeper { hold_vote, open_family, set_out }
+import ./keeper { hold_vote, open_family, release, say_yes, set_out }
 import ./rules/life { History }
 import ./saves/families { history_of, save_of, three_generations }
 import ./saves/weeks { Week }
@@ -21,12 +21,6 @@ fn open_album(histories: [History]) -> BrowserTab {
   tab
 }
 
-fn release(tab: BrowserTab, name: Str) {
-  tab.click("Release {name}")
-  say_yes(tab)
-}
-
-fn say_yes(tab: BrowserTab) { tab.click(css("[role=alertdialog] button", text: "Release")) }
 fn is_asking(tab: BrowserTab) -> Bool { tab.count(css("[role=alertdialog]")) == 1 }
 
 fn names(tab: BrowserTab) -> Text {

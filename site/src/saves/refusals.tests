@@ -1,0 +1,65 @@
+// A browser that refuses to save. Kit has seed 1, whose likes are listed in keeper.tests.
+import test_tabs { BrowserTab, css, open_tab }
+import ../keeper { hold_vote, open_family, says_unsaved }
+import ../rules/life { History }
+import ./families { history_of }
+
+with test_tabs
+
+fn open_on_kit() -> BrowserTab {
+  kit = History { name: "Kit", seed: 1, offers: [[:fish, :pepper]] }
+  open_family([history_of(:harmony), history_of(:quarrel), kit])
+}
+
+// Leaves the browser with room again.
+fn have_a_vote_refused(tab: BrowserTab) {
+  tab.set_storage_full(true)
+  hold_vote(tab, [:butterfly, :yarn])
+  expect says_unsaved(tab)
+  tab.click("On to supper")
+  tab.set_storage_full(false)
+}
+
+fn occasion(tab: BrowserTab) -> Text { tab.texts(css("[aria-current=step]")).join("") }
+fn trust(tab: BrowserTab) -> Text { tab.texts(css(".pair b")).join(" ") }
+
+test "after a refused vote, a tab follows another's release, and saves from there" {
+  set_time_limit(120s)
+  first = open_on_kit()
+  second = open_tab("/")
+  have_a_vote_refused(first)
+  first.click("Dismiss")
+  second.click("Album")
+  keeper.release(second, "Rumpus")
+  expect occasion(first) == "Playtime" and trust(first) == "6 3 3" and not says_unsaved(first)
+  expect keeper.album(first) == ["Mabel"]
+
+  hold_vote(first, [:butterfly, :yarn])
+  first.reload()
+  expect occasion(first) == "Supper" and trust(first) == "9 3 3"
+  expect keeper.album(first) == ["Mabel"]
+}
+
+test "a tab saves again once another has saved the very vote that it couldn't" {
+  set_time_limit(120s)
+  first = open_on_kit()
+  second = open_tab("/")
+  have_a_vote_refused(first)
+  first.click("Dismiss")
+  hold_vote(second, [:butterfly, :yarn])
+  hold_vote(first, [:fish, :thistle])
+  first.reload()
+  expect occasion(first) == "Bedtime" and keeper.album(first) == ["Mabel", "Rumpus"]
+}
+
+test "with no other tab, the next vote saves the refused one too, and the notice goes" {
+  tab = open_on_kit()
+  have_a_vote_refused(tab)
+  expect says_unsaved(tab)
+  hold_vote(tab, [:fish, :thistle])
+  expect not says_unsaved(tab)
+  tab.reload()
+  expect occasion(tab) == "Bedtime"
+  tab.click("Diary")
+  expect tab.count(css(".entry")) == 3
+}
