@@ -98,7 +98,6 @@ that the page is handed. So these are **only tested**:
   page opens the five, and plays one again to the same save.
 - That an heir's stomach is a wild egg's, and that it gets a fresh seed.
 - Writing and reading the save, also in two tabs, and that the vote on show is the last one saved.
-  REVIEWS.md has two ways to lose play without a warning, once the browser has refused a save.
 - That one yes releases one adult, and that it's the adult whom the question named, also when
   another tab saves meanwhile. That nobody is released from a damaged save.
 - That the save drops a released week once no descendant needs it.
@@ -106,8 +105,9 @@ that the page is handed. So these are **only tested**:
   and that an unnamed egg gets the suggested name.
 - When a notice of a damaged save comes and goes, also in two tabs and in a browser that's full, and
   that opening the page writes nothing.
-- That a tab which has missed another's saves never writes over them. Browsers have no lock, so two
-  saves within a few milliseconds could still cross.
+- That a tab which has missed another's saves never writes over them, and catches up, also after a
+  refused save. A test compares it with a plain model, in sessions that are drawn at random.
+  Browsers have no lock, so two saves within a few milliseconds could still cross.
 - That the hint comes true: the heads are heard asking as it said they would, in its order, and no
   other head asks. A test tries all that could be set out at each vote of a week, on random eggs. In
   the same way, the tip tells of a favor just when one can be called in, unless it has to warn of a
@@ -192,8 +192,14 @@ name go by the adults that are left.
   as on a first visit. Otherwise the game stays as it was, with whatever was set out or being said.
 - While there's a notice of a damaged save, the buttons are disabled, and the album says why.
 - The question is withdrawn if another tab releases an adult meanwhile, or the save goes bad.
-- If the browser refuses to save a release, the page says so. Like a vote, it holds in that tab,
-  and is saved with the next step that can be.
+
+## Saving
+
+- Each vote, hatching or release is saved at once. If the browser refuses, the page says so. The
+  step holds in that tab, and is saved with the next one that can be.
+- **A tab that has fallen behind the save shows the newer game,** as soon as it hears of it, and at
+  the latest when it's next asked for a vote, hatching or release. It drops that step and any that
+  it couldn't save, and saves as usual from there.
 
 ## Where the brief was silent
 
@@ -209,8 +215,6 @@ name go by the adults that are left.
 - Every head that asks is heard, and so is an answer. The talks leave out a refusal only if the same
   asker has had that excuse already.
 - Trust runs from 0 to 20, and a change that would go past either end stops there.
-- A tab that has fallen behind the save drops the vote, hatching or release that it's asked for,
-  and shows the newer game instead.
 - If the save becomes unreadable while a game is open, that tab keeps its game. Its next vote sets
   the text aside, as a hatching would, and the notice says so.
 - A save holds only each chimera's name, its egg's seed, whether it's an heir, what was set out and

@@ -14,22 +14,27 @@ const time_per_line = 2s
 
 const save_key = "chimera"
 
-live saved = storage.slot(save_key, no_game, on.outside_change: catch_up())
+// A slot whose save was refused stops following the other tabs. So `stored` is never written to,
+// and has what the browser really holds, while `writer` is only written to.
+live stored = storage.slot(save_key, no_game, on.outside_change: catch_up())
+live writer = storage.slot(save_key, no_game)
+
+// The save as this tab last read or wrote it.
+var known: Save = @stored.value
+
+// The game in this tab, which is that save and any steps that the browser has since refused.
+var played = @known
 
 // This spares the adults from being replayed at every vote. It's renewed whenever they may have
 // changed, and costs only time if it's out of date.
-var replayed = Family(@saved.value)
+var replayed = Family(@played)
 
-live family = @replayed.updated(@saved.value)
+live family = @replayed.updated(@played)
 
 // With no chimera to show, the page is at the nest, and `life` is only a stand-in.
 pub live has_chimera = @family.on_show() is not none
 pub live life = @family.on_show() else @family.latest()
 pub live name = @life.name
-
-// `saved` goes on with the game even if the browser refuses to store it. This slot is never written
-// to, so it has what the browser really holds.
-live stored = storage.slot(save_key, no_game)
 
 pub live damage: Damage? = if @stored.is_unreadable {
   :unreadable
@@ -38,24 +43,28 @@ pub live damage: Damage? = if @stored.is_unreadable {
 }
 
 fn catch_up() {
+  // `stored` hears this tab's own saves too.
+  if @stored.value == @known { return }
   move_on()
+  @known = @stored.value
+  @played = @known
   @replayed = @family
 }
 
-type FellBehind {}
-
-// A tab that was frozen has missed what the others saved. So if the save isn't the one that this
-// tab shows, it's left alone, the tab catches up, and this returns false.
-fn try_save(next: Save) -> Bool {
-  shown = @saved.value
+// A tab that was frozen has missed what the others saved. Returns true if it has just caught up.
+fn look_for_missed_saves() -> Bool {
+  before = @known
   @stored.read_again()
-  @saved.change(newest => {
-    if newest != shown { fail FellBehind {} }
-    newest = next
-  }) catch FellBehind(_) {
-    return false
-  }
+  @known != before
+}
 
+// Returns false if the step is dropped, because the tab had fallen behind. One that the browser
+// refuses still holds in this tab.
+fn try_save(next: Save) -> Bool {
+  if look_for_missed_saves() { return false }
+  @played = next
+  @writer.set(next)
+  if not @writer.has_failed { @known = next }
   true
 }
 
@@ -133,12 +142,7 @@ task withdraw_question {
 
 pub fn release(place: Int) {
   // A release never writes over a damaged save, even if this tab hadn't heard of the damage.
-  @stored.read_again()
-  if @damage is not none {
-    @saved.read_again()
-    return
-  }
-
+  if look_for_missed_saves() or @damage is not none { return }
   is_on_show = @life.is_in_album() and place == @family.adults().size - 1
   if not try_save(@family.with_release(place)) { return }
   if is_on_show { move_on() }
