@@ -2,7 +2,7 @@
 import test_tabs { BrowserTab, css, open_tab }
 import ../keeper { hold_vote, open_family, says_unsaved }
 import ../rules/life { History }
-import ./families { history_of }
+import ./families { heir, history_of }
 
 with test_tabs
 
@@ -28,7 +28,7 @@ test "after a refused vote, a tab follows another's release, and saves from ther
   first = open_on_kit()
   second = open_tab("/")
   have_a_vote_refused(first)
-  first.click("Dismiss")
+  dismiss(first)
   second.click("Album")
   keeper.release(second, "Rumpus")
   expect occasion(first) == "Playtime" and trust(first) == "6 3 3" and not says_unsaved(first)
@@ -45,7 +45,7 @@ test "a tab saves again once another has saved the very vote that it couldn't" {
   first = open_on_kit()
   second = open_tab("/")
   have_a_vote_refused(first)
-  first.click("Dismiss")
+  dismiss(first)
   hold_vote(second, [:butterfly, :yarn])
   hold_vote(first, [:fish, :thistle])
   first.reload()
@@ -62,4 +62,34 @@ test "with no other tab, the next vote saves the refused one too, and the notice
   expect occasion(tab) == "Bedtime"
   tab.click("Diary")
   expect tab.count(css(".entry")) == 3
+}
+
+test "each refused step is reported, though the last notice was dismissed" {
+  set_time_limit(120s)
+  tab = open_family([history_of(:harmony), heir("Pip")])
+  before = tab.stored(:local, "chimera")
+  tab.set_storage_full(true)
+  hold_vote(tab, [:fish, :pepper])
+  dismiss(tab)
+  tab.click("On to playtime")
+  hold_vote(tab, [:butterfly, :yarn])
+  dismiss(tab)
+
+  tab.click("Album")
+  keeper.release(tab, "Mabel")
+  dismiss(tab)
+  expect tab.is_visible("0 of 5 kinds of adult met.")
+  tab.press("escape")
+
+  tab.click("New egg")
+  tab.click("Hatch the egg")
+  dismiss(tab)
+  expect tab.stored(:local, "chimera") == before
+}
+
+// In Chromium, the click fails if anything covers the notice.
+fn dismiss(tab: BrowserTab) {
+  expect says_unsaved(tab)
+  tab.click("Dismiss")
+  expect not says_unsaved(tab)
 }
