@@ -12,8 +12,9 @@ with test_tabs
 // A release takes the oldest adult.
 type Step = vote | hatch | release
 
-// Another tab may save a step, which this one hears or misses. Then this one is asked for a step.
-data Round { elsewhere: Step?, is_heard: Bool, is_full: Bool, step: Step }
+// Another tab may save a step, which this one hears or misses. Then this one is asked for a step,
+// and the keeper may dismiss a notice of it.
+data Round { elsewhere: Step?, is_heard: Bool, is_full: Bool, step: Step, dismisses: Bool }
 
 // A round takes most of a second, so the test draws a few sessions by seed, and not the usual 200.
 // Six rounds are too few for a chimera to grow up.
@@ -25,6 +26,7 @@ fn draw_rounds(seed: Int) -> List<Round> {
       is_heard: rng.below(2) == 0,
       is_full: rng.below(2) == 0,
       step: Step.all[rng.below(3)],
+      dismisses: rng.below(2) == 0,
     })
   }
 
@@ -97,11 +99,12 @@ fn go_on(tab: BrowserTab) {
   if tab.count(css(".result")) > 0 { tab.press_in(css(".tray .primary"), "enter") }
 }
 
-test "a tab saves what it shows as soon as it can, unless another has saved a newer game" {
+test "a tab saves what it shows or says that it couldn't, unless another has saved a newer game" {
   set_time_limit(120s)
   rounds = draw_rounds(each(0..24))
   tab = keeper.open_family([history_of(:harmony), history_of(:quarrel), heir("Kit")])
   tab.resize(1280, 1000)
+  tab.set_frame_rate(4)
   var saved = Game { album: ["Mabel", "Rumpus"], name: "Kit", votes: 0 }
   var shown = saved, is_behind = false
   for i, round in rounds {
@@ -109,7 +112,10 @@ test "a tab saves what it shows as soon as it can, unless another has saved a ne
       save_elsewhere(tab, step, "B{i}", round.is_heard)
       saved = saved.after(step, "B{i}")
       is_behind = not round.is_heard
-      if round.is_heard { shown = saved }
+      if round.is_heard {
+        shown = saved
+        expect not keeper.says_unsaved(tab)
+      }
     }
 
     if not shown.allows(round.step) { continue }
@@ -120,6 +126,8 @@ test "a tab saves what it shows as soon as it can, unless another has saved a ne
     is_behind = false
     if not round.is_full { saved = shown }
 
+    expect keeper.says_unsaved(tab) == (shown != saved)
+    if shown != saved and round.dismisses { tab.click("Dismiss") }
     go_on(tab)
     expect stored_game(tab) == saved
     expect shown_game(tab) == shown
