@@ -105,9 +105,10 @@ that the page is handed. So these are **only tested**:
   and that an unnamed egg gets the suggested name.
 - When a notice of a damaged save comes and goes, also in two tabs and in a browser that's full, and
   that opening the page writes nothing.
-- That a tab which has missed another's saves never writes over them, and catches up, also after a
-  refused save. A test compares it with a plain model, in sessions that are drawn at random.
-  Browsers have no lock, so two saves within a few milliseconds could still cross.
+- That every refused step is reported, and that a tab which has missed another's saves catches up
+  and never writes over them, also after a refusal. A test compares the page with a plain model, in
+  sessions that are drawn at random. Browsers have no lock, so two saves within a few milliseconds
+  could still cross.
 - That the hint comes true: the heads are heard asking as it said they would, in its order, and no
   other head asks. A test tries all that could be set out at each vote of a week, on random eggs. In
   the same way, the tip tells of a favor just when one can be called in, unless it has to warn of a
@@ -195,8 +196,10 @@ name go by the adults that are left.
 
 ## Saving
 
-- Each vote, hatching or release is saved at once. If the browser refuses, the page says so. The
-  step holds in that tab, and is saved with the next one that can be.
+- Each vote, hatching or release is saved at once. If the browser refuses, the step holds in that
+  tab, and is saved with the next one that can be.
+- **Every refused step is reported,** whatever was dismissed before, by a notice that shows above
+  any dialog. It stays until it's dismissed, or the tab shows a game that's saved.
 - **A tab that has fallen behind the save shows the newer game,** as soon as it hears of it, and at
   the latest when it's next asked for a vote, hatching or release. It drops that step and any that
   it couldn't save, and saves as usual from there.
@@ -241,8 +244,9 @@ name go by the adults that are left.
 | views/, app.stet | The screens |
 | game.stet | The page's state |
 
-The page uses Stet's look, icons, dialog and tooltips. It leaves out extra/data_table, since the
-diary is prose and the album is pictures, each in a fixed order. It leaves out extra/sortable, since
-picking two cards of four takes two taps and no drag, and extra/tree_view, since no adult has two
-heirs that grow up. It leaves out toasts, since a result has to stay until it's been read, and a
-notice until the save is mended. It leaves out shortcuts, since Tab reaches the few controls.
+The page uses Stet's look, icons, dialog and tooltips, and a toast for a refused save. A result and
+a notice of damage aren't toasts, since one has to stay until it's been read, and the other until
+the save is mended. It leaves out extra/data_table, since the diary is prose and the album is
+pictures, each in a fixed order. It leaves out extra/sortable, since picking two cards of four takes
+two taps and no drag, and extra/tree_view, since no adult has two heirs that grow up. It leaves out
+shortcuts, since Tab reaches the few controls.

@@ -46,6 +46,10 @@ dialog.booklet { width: min(42rem, 100vw - 16px); max-width: none; background: v
 dialog[role="alertdialog"] { background: var(--paper); overflow-wrap: anywhere; }
 dialog[role="alertdialog"] h2 { margin-bottom: 6px; }
 
+/* The notice of a refused save, whose own button makes the × needless. */
+.toast { border: 2px solid var(--bad); font-weight: 600; }
+.toast-dismiss { display: none; }
+
 .sheet, .scene, .booklet, dialog[role="alertdialog"] { border: 2px solid var(--ink); border-radius: 18px; }
 .sheet { padding: 12px 14px; background: var(--paper); }
 .scene { position: relative; overflow: hidden; aspect-ratio: 1000 / 560; container-type: inline-size; }

@@ -1,4 +1,5 @@
 import widgets/dialog
+import widgets/toasts
 import ./game
 import ./story/tableau
 import ./views/adult { Adult }
@@ -32,6 +33,7 @@ view Page() {
     if game.damage is some(damage) { <Notice damage={damage}/> }
     if game.is_at_nest { <Nest/> } else { <Game/> }
     <dialog.ConfirmDialog/>
+    <toasts.ToastList/>
   </div>
 }
 

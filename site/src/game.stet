@@ -1,6 +1,7 @@
 // The page's state, and the steps that a keeper can take.
 import storage
 import widgets/dialog
+import widgets/toasts
 import ./rules/family { Damage, Family, Save, no_game }
 import ./rules/legacy { Legacy }
 import ./rules/life { Episode, Life }
@@ -17,7 +18,7 @@ const save_key = "chimera"
 // A slot whose save was refused stops following the other tabs. So `stored` is never written to,
 // and has what the browser really holds, while `writer` is only written to.
 live stored = storage.slot(save_key, no_game, on.outside_change: catch_up())
-live writer = storage.slot(save_key, no_game)
+live writer = storage.slot(save_key, no_game, shows_notice: false)
 
 // The save as this tab last read or wrote it.
 var known: Save = @stored.value
@@ -66,6 +67,20 @@ fn try_save(next: Save) -> Bool {
   @writer.set(next)
   if not @writer.has_failed { @known = next }
   true
+}
+
+// Each refused step gets a new notice, where a slot's own would tell only of the first in a row.
+task report_unsaved_step {
+  run while @played != @known
+  restart on @played
+
+  // Unlike a plain toast, one with a button goes when this task is stopped.
+  _ = await toasts.show_with_button(
+    "Your changes couldn't be saved on this device.",
+    "Dismiss",
+    kind: :error,
+    duration: 0s,
+  )
 }
 
 // What's been set out for the next vote, in order.

@@ -1,5 +1,5 @@
 import json
-import test_tabs { BrowserTab, css, wait }
+import test_tabs { BoundingBox, BrowserTab, css, wait }
 import ./keeper { open_family, open_kit, set_out }
 import ./rules/heads { Head }
 import ./rules/life { History }
@@ -68,6 +68,30 @@ test "each notice of a damaged save fits in each layout" {
   tab.reload()
   expect tab.has_text(css(".notice"), "can't be read")
   expect_to_fit(tab, "html")
+}
+
+test "the notice of a refused release is in the window, however far the album is scrolled" {
+  set_time_limit(120s)
+  tab = open_family(Week.all.map(history_of))
+  tab.resize(320, 640)
+  tab.set_storage_full(true)
+  tab.click("Album")
+  for name in ["Mabel", "Quorum"] {
+    tab.scroll_by(css("dialog"), 0.0, 100_000.0)
+    wait(1s)
+    keeper.release(tab, name)
+    wait(20s)
+    expect is_in_window(tab.bounding_box(css(".toast")), 320, 640)
+    tab.click("Dismiss")
+    expect not keeper.says_unsaved(tab) and tab.count(css(".kinds")) == 1
+  }
+}
+
+fn is_in_window(box: BoundingBox, width: Int, height: Int) -> Bool {
+  box.x >= 0.0
+    and box.y >= 0.0
+    and box.x + box.width <= F64(width)
+    and box.y + box.height <= F64(height)
 }
 
 fn expect_bubbles_to_fit(tab: BrowserTab) {
