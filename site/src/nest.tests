@@ -130,3 +130,36 @@ test "once Gerald 2 has grown up, the field suggests Gerald 3" {
   tab.click("New egg")
   expect suggestion(tab) == "Gerald 3"
 }
+
+fn mabel_nearly_grown() -> History {
+  mabel = history_of(:harmony)
+  History { ..mabel, offers: mabel.offers[..27].list() }
+}
+
+fn is_above(tab: BrowserTab, upper: Str, lower: Str) -> Bool {
+  box = tab.bounding_box(upper)
+  box.y + box.height <= tab.bounding_box(lower).y
+}
+
+test "the warning comes before the name and the eggs, and Keep goes back to the last vote" {
+  set_time_limit(120s)
+  has_adult = each(false, true)
+  elders: List<History> = if has_adult { [history_of(:quarrel)] } else { [] }
+  eggs: List<Str> = if has_adult {
+    ["Hatch the heir", "Hatch a wild egg"]
+  } else {
+    ["Hatch the egg"]
+  }
+
+  tab = open_family(elders + [mabel_nearly_grown()])
+  (game, before) = (tab.screen(), tab.stored(:local, "chimera"))
+  for (width, height) in [(320, 640), (390, 664), (1280, 585)] {
+    tab.resize(width, height)
+    tab.click("New egg")
+    expect tab.texts(css(".second-thoughts")) == ["A new egg takes the place of Mabel. Keep Mabel"]
+    expect is_above(tab, css(".second-thoughts"), css("input"))
+    for egg in eggs { expect is_above(tab, css(".second-thoughts"), egg) }
+    tab.click("Keep Mabel")
+    expect tab.screen() == game and tab.stored(:local, "chimera") == before
+  }
+}
