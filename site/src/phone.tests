@@ -160,6 +160,21 @@ test "the two eggs, the album and an heir's week fit in each layout, under the w
   expect_to_fit(tab, "dialog dialog")
 }
 
+test "in any nest that would replace a chimera, every other control is below the warning" {
+  set_time_limit(120s)
+  young = History { name: each("K", "W".repeat(20)), seed: 1 }
+  tab = open_family(three_generations()[..each(0, 2)] + [young])
+  tab.click("New egg")
+  expect tab.has_text(css(".second-thoughts"), "takes the place of {young.name}. Keep")
+  for width in [320, 360, 480, 640, 641, 800, 1001, 1280, 1920] {
+    tab.resize(width, 640)
+    warning = tab.bounding_box(css(".second-thoughts"))
+    for control in tab.bounding_boxes(css("main :is(input, button):not(.second-thoughts *)")) {
+      expect warning.y + warning.height <= control.y
+    }
+  }
+}
+
 test "bubbles that name an ancestor stay in the scene, on the first day and the last" {
   set_time_limit(120s)
   kit = three_generations()[1]
