@@ -152,7 +152,10 @@ that the page is handed. So these are **only tested**:
 
 While the album has an adult, the nest offers a wild egg and the heir of the newest adult there, and
 shows what the heir would start with. Either egg replaces only a chimera that isn't grown, and only
-then does the nest warn. An heir has a fresh seed, and is born as that wild egg would be, but for:
+then does the nest warn. With one egg or two, the warning and its "Keep" button are above the name's
+field and every button that hatches.
+
+An heir has a fresh seed, and is born as that wild egg would be, but for:
 
 - **Fears.** Each head keeps the fears that it had after the parent's last vote, and likes any of
   its usual three that it's born without. It also gains the disliked thing that it was most often

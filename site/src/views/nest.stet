@@ -34,6 +34,8 @@ pub view Nest() {
       </svg>
     </div>
     <form class="sheet" on.submit={game.hatch(@name, @has_heir)}>
+      // However short the window is, nobody can reach an egg without passing the warning.
+      if game.has_chimera { <WayBack/> }
       <div>
         <h2>"It has three opinions and one set of legs."</h2>
         <p>
@@ -46,7 +48,6 @@ pub view Nest() {
         <input maxlength="20" placeholder={game.suggested_name} value={edit @name}/>
       </label>
       if not @has_heir { <button class="primary">"Hatch the egg"</button> }
-      if game.has_chimera { <WayBack/> }
       if game.next_legacy is some(legacy) {
         <Choice legacy={legacy} on.wild={game.hatch(@name, false)}/>
       }
