@@ -175,6 +175,29 @@ test "in any nest that would replace a chimera, every other control is below the
   }
 }
 
+fn scroll_to_bottom(tab: BrowserTab) {
+  tab.scroll_by(css("form"), 0.0, 100_000.0)
+  wait(1s)
+  expect tab.bounding_box(css("h1")).y < 0.0
+}
+
+// Taps the button, or for the name's field, presses Enter in it.
+fn hatch_by(tab: BrowserTab, control: Str) {
+  if control == "Name your chimera" { tab.press_in(control, "enter") } else { tab.tap(control) }
+  wait(1s)
+}
+
+test "a hatching at the bottom of the nest shows the title and the whole meadow" {
+  set_time_limit(120s)
+  tab = open_family([history_of(:quarrel)])
+  tab.resize(360, 640)
+  tab.click("Raise another")
+  scroll_to_bottom(tab)
+  hatch_by(tab, each("Hatch a wild egg", "Hatch the heir", "Name your chimera"))
+  expect tab.is_visible("Call the vote")
+  for part in ["h1", ".scene"] { expect is_in_window(tab.bounding_box(css(part)), 360, 640) }
+}
+
 test "bubbles that name an ancestor stay in the scene, on the first day and the last" {
   set_time_limit(120s)
   kit = three_generations()[1]
