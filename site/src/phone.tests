@@ -198,6 +198,37 @@ test "a hatching at the bottom of the nest shows the title and the whole meadow"
   for part in ["h1", ".scene"] { expect is_in_window(tab.bounding_box(css(part)), 360, 640) }
 }
 
+type Hatching = saved | refused | dropped
+
+test "however an egg is hatched, the game opens at the top, and the keyboard plays on from there" {
+  set_time_limit(120s)
+  (adults, control) = each(
+    (0, "Hatch the egg"),
+    (0, "Name your chimera"),
+    (2, "Hatch the heir"),
+    (2, "Hatch a wild egg"),
+    (2, "Name your chimera"),
+  )
+  hatching = each(Hatching.all)
+  (width, height) = each((320, 568), (740, 340))
+  tab = open_family(three_generations()[..adults] + [History { name: "Kit", seed: 1 }])
+  tab.resize(width, height)
+  tab.click("New egg")
+  scroll_to_bottom(tab)
+  match hatching {
+    :saved => {}
+    :refused => tab.set_storage_full(true)
+    :dropped => tab.store(:local, "chimera", `{"name":"Pip","seed":2}`, is_heard: false)
+  }
+
+  hatch_by(tab, control)
+  expect tab.bounding_box(css(".page")).y == 0.0
+
+  // That sets out the first two of the four cards, and calls the vote.
+  for key in ["tab", "space", "tab", "space", "tab", "tab", "tab", "enter"] { tab.press(key) }
+  expect tab.count(css(".talks, .result")) == 1
+}
+
 test "bubbles that name an ancestor stay in the scene, on the first day and the last" {
   set_time_limit(120s)
   kit = three_generations()[1]
