@@ -153,7 +153,8 @@ that the page is handed. So these are **only tested**:
 While the album has an adult, the nest offers a wild egg and the heir of the newest adult there, and
 shows what the heir would start with. Either egg replaces only a chimera that isn't grown, and only
 then does the nest warn. With one egg or two, the warning and its "Keep" button are above the name's
-field and every button that hatches.
+field and every button that hatches. After any hatching, the game opens at the top of the page, and
+Tab goes to the basket's first card.
 
 An heir has a fresh seed, and is born as that wild egg would be, but for:
 

@@ -55,7 +55,7 @@ view Game() {
 }
 
 view Tray() {
-  <div class="sheet tray" tabindex="-1">
+  <div id="tray" class="sheet tray" tabindex="-1">
     match game.episode {
       some(_) if not game.spoken.is_empty() => <Talks lines={game.spoken}/>
       some(episode) => <Result episode={episode}/>

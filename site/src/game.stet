@@ -128,6 +128,11 @@ pub fn hatch(chosen_name: Str, is_heir: Bool) {
   @replayed = @family
   given = if chosen_name.is_blank() { @suggested_name } else { chosen_name.trim() }
   _ = try_save(@family.with_egg(given, Random.below(1_000_000_000), is_heir))
+
+  // The game would open as far down as the nest was scrolled. Taking the focus can scroll too, so
+  // that comes first.
+  Window.focus("tray")
+  Window.scroll("html", 0, 0)
 }
 
 var album_when_asked: List<Life> = []
