@@ -1,9 +1,10 @@
 import json
-import test_tabs { css }
+import test_tabs { BrowserTab, css }
 import ./keeper { face, open_kit, set_out }
 import ./rules/heads { Head }
 import ./rules/life { Episode, History }
 import ./rules/robot
+import ./saves/families { history_of }
 import ./saves/weeks { Week }
 
 with test_tabs
@@ -116,6 +117,35 @@ test "whatever is set out, a tie goes to the head that's shown first, in each sa
   }
 
   expect ties > 0
+}
+
+// Rumpus's heir at its first playtime. Its Lion fears both the flute and the pond.
+fn open_pip() -> BrowserTab {
+  pip = History { name: "Pip", seed: 3, offers: [[:steak, :boot, :egg]], is_heir: true }
+  keeper.open_family([history_of(:quarrel), pip])
+}
+
+fn queue(tab: BrowserTab) -> Text { tab.texts(css(".queue li")).join(", ") }
+
+test "a head that fears both things is shown behind the others, until there's a third" {
+  tab = open_pip()
+  set_out(tab, [:flute])
+  expect queue(tab) == "Lion waited 1, Goat waited 1, Snake waited 0"
+  set_out(tab, [:pond])
+  expect queue(tab) == "Goat waited 1, Snake waited 0, Lion waited 1 too scared"
+  set_out(tab, [:butterfly])
+  expect queue(tab) == "Lion waited 1, Goat waited 1, Snake waited 0"
+}
+
+test "the result says that a head was too scared to vote, and the diary says so once" {
+  tab = open_pip()
+  keeper.hold_vote(tab, [:flute, :pond])
+  expect tab.texts(css("#result h2")) == ["A tie! Goat has waited longest, so it's the pond."]
+  expect tab.texts(css("#result p")) == ["Lion was too scared to vote."]
+  expect tab.texts(css(".pair b")) == ["7", "12", "7"]
+  expect queue(tab) == "Lion waited 2, Snake waited 1, Goat waited 0"
+  tab.click("Diary")
+  expect tab.texts(css(".entry"))[0].split_text("Lion was too scared to vote.").list().size == 2
 }
 
 test "an adult that went to bed cross isn't shown as sleeping through a vote" {
