@@ -1,9 +1,12 @@
 import json
 import test_tabs { BrowserTab, css }
 import ./keeper { face, open_kit, set_out }
+import ./rules/family { Family }
 import ./rules/heads { Head }
 import ./rules/life { Episode, History }
+import ./rules/pet { Pet }
 import ./rules/robot
+import ./rules/things { Thing }
 import ./saves/families { history_of }
 import ./saves/weeks { Week }
 
@@ -125,16 +128,22 @@ fn open_pip() -> BrowserTab {
   keeper.open_family([history_of(:quarrel), pip])
 }
 
-fn queue(tab: BrowserTab) -> Text { tab.texts(css(".queue li")).join(", ") }
+// A star is for the head that's marked.
+fn queue(tab: BrowserTab) -> Text {
+  marked = tab.texts(css(".queue .marked"))
+  tab.texts(css(".queue li"))
+    .map(item => if marked.has(item) { "*{item}" } else { item })
+    .join(", ")
+}
 
 test "a head that fears both things is shown behind the others, until there's a third" {
   tab = open_pip()
   set_out(tab, [:flute])
-  expect queue(tab) == "Lion waited 1, Goat waited 1, Snake waited 0"
+  expect queue(tab) == "*Lion waited 1, Goat waited 1, Snake waited 0"
   set_out(tab, [:pond])
-  expect queue(tab) == "Goat waited 1, Snake waited 0, Lion waited 1 too scared"
+  expect queue(tab) == "*Goat waited 1, Snake waited 0, Lion waited 1 too scared"
   set_out(tab, [:butterfly])
-  expect queue(tab) == "Lion waited 1, Goat waited 1, Snake waited 0"
+  expect queue(tab) == "*Lion waited 1, Goat waited 1, Snake waited 0"
 }
 
 test "the result says that a head was too scared to vote, and the diary says so once" {
@@ -143,9 +152,66 @@ test "the result says that a head was too scared to vote, and the diary says so 
   expect tab.texts(css("#result h2")) == ["A tie! Goat has waited longest, so it's the pond."]
   expect tab.texts(css("#result p")) == ["Lion was too scared to vote."]
   expect tab.texts(css(".pair b")) == ["7", "12", "7"]
-  expect queue(tab) == "Lion waited 2, Snake waited 1, Goat waited 0"
+  expect queue(tab) == "*Lion waited 2, Snake waited 1, Goat waited 0"
   tab.click("Diary")
   expect tab.texts(css(".entry"))[0].split_text("Lion was too scared to vote.").list().size == 2
+}
+
+fn is_too_scared(pet: Pet, head: Head, offers: [Thing]) -> Bool {
+  mind = pet.mind(head)
+  offers.size >= 2 and mind.is_awake and offers.all(offer => mind.fears.has(offer))
+}
+
+// What `queue` should read, worked out from the README.
+fn expected_queue(pet: Pet, offers: [Thing]) -> Text {
+  var voters = List<Text>(), others = List<Text>()
+  for head in Head.all.sorted_by(head => -pet.council.waits.of(head)) {
+    item = "{head.title} waited {pet.council.waits.of(head)}"
+    if not pet.mind(head).is_awake and not pet.is_grown() {
+      others.push("{item} sleeps")
+    } else if is_too_scared(pet, head, offers) {
+      others.push("{item} too scared")
+    } else {
+      voters.push(if voters.is_empty() { "*{item}" } else { item })
+    }
+  }
+
+  (voters + others).join(", ")
+}
+
+test "in a fearful heir's week, the panel and the result tell of each head that's too scared" {
+  set_time_limit(120s)
+  var line = List.filled_by(6, i => History { ..robot.set_out_first_two("Kit", i), is_heir: true })
+  week = Family(families.save_of(line)).latest().episodes
+  tab = open_kit()
+  var faced = 0, stayed_out = 0, beside_a_sleeper = 0
+  for turn, past in week {
+    pet = past.before
+    line[5].offers = week[..turn].map(episode => episode.offers)
+    for offers in pet.arrangements() {
+      scared = Head.all.filter(head => is_too_scared(pet, head, offers))
+      if scared.is_empty() or Int(offers[0]) > Int(offers[1]) { continue }
+      tab.store(:local, "chimera", json.encode(families.save_of(line)))
+      set_out(tab, offers)
+      expect queue(tab) == expected_queue(pet, offers)
+      tab.click("Call the vote")
+      if tab.is_visible("Skip") {
+        expect queue(tab) == expected_queue(pet, offers)
+        tab.click("Skip")
+      }
+
+      episode = Episode(pet, offers)
+      absent = scared.filter(head => episode.vote.ballots.of(head) is none)
+      expect queue(tab) == expected_queue(episode.after, [])
+      expect tab.texts(css("#result p"))
+        == absent.map(head => "{head.title} was too scared to vote.")
+      faced += scared.size - absent.size
+      stayed_out += absent.size
+      beside_a_sleeper += Head.all.count(head => not pet.mind(head).is_awake)
+    }
+  }
+
+  expect faced > 0 and stayed_out > 0 and beside_a_sleeper > 0
 }
 
 test "an adult that went to bed cross isn't shown as sleeping through a vote" {

@@ -12,7 +12,7 @@ aside { display: grid; grid-template-columns: repeat(auto-fit, minmax(min(17rem,
 
 .queue { display: grid; grid-template-columns: repeat(3, 1fr); gap: 2px; margin: 0; padding: 0; list-style: none; }
 .queue li { display: flex; align-items: center; gap: 2px; margin: 0; padding: 3px 1px; border: 2px solid transparent; border-radius: 10px; font-size: 0.75rem; line-height: 1.2; white-space: nowrap; }
-.queue li:first-child:not(.asleep) { border-color: var(--accent); background: var(--tint); }
+.queue .marked { border-color: var(--accent); background: var(--tint); }
 .queue b { display: block; font-size: 0.85rem; }
 .queue i { display: block; }
 .queue .asleep { color: #655a5e; }

@@ -3,11 +3,10 @@ import ../art/face { Look }
 import ../art/portraits { Cameo }
 import ../art/props { PropIcon }
 import ../rules/fate { flying_trust }
-import ../rules/heads { Head }
 import ../rules/pet { Pet }
 import ../rules/stomach { Stomach }
-import ../rules/tally
 import ../rules/trust { Pair, Trust, friendship, full_trust }
+import ../story/lineup
 import ./favors { Favors }
 
 pub view Standing(pet: Pet) {
@@ -49,17 +48,13 @@ view TrustBars(trust: Trust) {
   </section>
 }
 
-// A head that sleeps through the next vote can't win its tie, so it's shown behind the others.
 view Queue(pet: Pet) {
-  live sleepers = Head.all.filter(head => not pet.is_grown() and not pet.mind(head).is_awake)
-  live order = tally.queue(pet.council.waits).sorted_by(head => @sleepers.has(head))
-
   <section class="panel">
     <header><h2>"Who wins a tie"</h2><small>"longest wait first"</small></header>
     <ol class="queue">
-      for head in @order {
-        is_asleep = @sleepers.has(head)
-        <li class="{head.name}" class.asleep={is_asleep}>
+      for head in lineup.order(pet) {
+        is_asleep = lineup.absence(pet, head) == :asleep
+        <li class="{head.name}" class.marked={lineup.marked(pet) == head} class.asleep={is_asleep}>
           <Cameo head={head} look={Look { expression: if is_asleep { :asleep } else { :calm } }}/>
           <span>
             <b>"{head.title} "</b>"waited {pet.council.waits.of(head)}"
