@@ -54,6 +54,7 @@ means, and its words are only tested.
 - A badge, such as "+2 trust", is what its deed is worth to each pair whose trust it changes.
 - A pair counts as stopped just when its badges don't add up to its change. It's then at 0 or 20,
   and the change that's given for it is the real one.
+- A tie goes to the head that's worked out for "Who wins a tie" to mark, given what was set out.
 
 These are **proved** of any save that can be read, even one that was edited by hand, in life.stet,
 family.stet, legacy.stet, names.stet and pet.stet. They're about the save that the game makes, and
@@ -113,7 +114,9 @@ that the page is handed. So these are **only tested**:
   other head asks. A test tries all that could be set out at each vote of a week, on random eggs. In
   the same way, the tip tells of a favor just when one can be called in, unless it has to warn of a
   hungry night.
-- That a tie goes to the head that "Who wins a tie" shows first, at each vote of the five saves.
+- That "Who wins a tie" draws that mark, and its order and labels, from what's set out until the
+  talks end. That a result names each head that was too scared to vote. Tests read them in the five
+  saves and in a fearful heir's week.
 - That a result lists every badge and every stopped pair, in order, and names the right old favor as
   still owed.
 - That an inherited favor's ancestor is named, and that the album waits for the last talks.
@@ -141,6 +144,10 @@ that the page is handed. So these are **only tested**:
   pair that moved by less than its badges add up to gets a line, in the order of the Trust panel,
   with the end that it met and the real change: "Lion and Goat stop at 20 (+1)." A pair that lands
   exactly on an end gets none. The diary has the same lines.
+- **"Who wins a tie" marks only a head that has a vote.** One that's asleep is shown behind those
+  that have one. From when two things are set out until the talks end, so is an awake head that
+  fears all of them, labeled "too scared". Heads without a vote keep their order of waiting. Unless
+  a deal gets it to vote, the result says, as the diary does, "Lion was too scared to vote."
 - **The page says when a save is damaged.** If it can't be read, the nest says so, and that hatching
   a new egg will set it aside, which moves its text to "chimera.unread". If it replays only in part,
   the page says how many of its votes could be replayed, out of how many, and, unless the chimera is

@@ -50,7 +50,7 @@ view Game() {
       <Scene tableau={@shown} name={game.name}/>
       <Tray/>
     </div>
-    <Standing pet={game.pet_as_told}/>
+    <Standing pet={game.pet_as_told} offers={game.offers_as_told}/>
   </main>
 }
 

@@ -107,6 +107,13 @@ pub live pet_as_told = if @spoken.is_empty() { @life.pet } else { @pet_at_vote }
 // Nor must the album. While there are talks, the latest chimera isn't yet known to be grown.
 pub live adults_as_told = if @spoken.is_empty() { @family.adults() } else { @family.elders() }
 
+// What's set out for `pet_as_told`. Once the talks are over, that's the pet at the next vote.
+pub live offers_as_told: List<Thing> = if @episode is none or not @spoken.is_empty() {
+  @offers
+} else {
+  []
+}
+
 // What an heir would inherit, once there's an adult to leave it.
 pub live next_legacy = @family.next_legacy()
 

@@ -70,6 +70,14 @@ test "each notice of a damaged save fits in each layout" {
   expect_to_fit(tab, "html")
 }
 
+test "a head that's too scared fits the panel for ties in each layout" {
+  pip = History { name: "Pip", seed: 3, offers: [[:steak, :boot, :egg]], is_heir: true }
+  tab = open_family([history_of(:quarrel), pip])
+  set_out(tab, [:flute, :pond])
+  expect tab.has_text(css(".queue"), "too scared")
+  expect_to_fit(tab, ".queue, .queue li")
+}
+
 test "the notice of a refused release is in the window, however far the album is scrolled" {
   set_time_limit(120s)
   tab = open_family(Week.all.map(history_of))

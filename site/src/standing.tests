@@ -181,7 +181,11 @@ fn expected_queue(pet: Pet, offers: [Thing]) -> Text {
 
 test "in a fearful heir's week, the panel and the result tell of each head that's too scared" {
   set_time_limit(120s)
-  var line = List.filled_by(6, i => History { ..robot.set_out_first_two("Kit", i), is_heir: true })
+  var line = [10, 11, 12, 13, 14, 15].map(seed => History {
+    ..robot.set_out_first_two("Kit", seed),
+    is_heir: true,
+  })
+
   week = Family(families.save_of(line)).latest().episodes
   tab = open_kit()
   var faced = 0, stayed_out = 0, beside_a_sleeper = 0
@@ -205,6 +209,7 @@ test "in a fearful heir's week, the panel and the result tell of each head that'
       expect queue(tab) == expected_queue(episode.after, [])
       expect tab.texts(css("#result p"))
         == absent.map(head => "{head.title} was too scared to vote.")
+      tab.press_in(css(".tray .primary"), "enter")
       faced += scared.size - absent.size
       stayed_out += absent.size
       beside_a_sleeper += Head.all.count(head => not pet.mind(head).is_awake)

@@ -26,13 +26,24 @@ pub fn headline(episode: Episode) -> Text {
 }
 
 pub fn roll_call(episode: Episode) -> Text {
-  Head.all
-    .map(head => match episode.vote.ballots.of(head) {
-      some(thing) => "{head.title} voted for {thing.noun()}."
-      none if episode.before.mind(head).is_awake => "{head.title} was too scared to vote."
-      none => "{head.title} was asleep."
-    })
-    .join(" ")
+  Head.all.map(head => ballot_of(episode, head)).join(" ")
+}
+
+// The lines of the roll call that a result has too.
+pub fn abstentions(episode: Episode) -> List<Text> {
+  Head.all.filter(head => was_too_scared(episode, head)).map(head => ballot_of(episode, head))
+}
+
+fn was_too_scared(episode: Episode, head: Head) -> Bool {
+  episode.vote.ballots.of(head) is none and episode.before.mind(head).is_awake
+}
+
+fn ballot_of(episode: Episode, head: Head) -> Text {
+  match episode.vote.ballots.of(head) {
+    some(thing) => "{head.title} voted for {thing.noun()}."
+    none if was_too_scared(episode, head) => "{head.title} was too scared to vote."
+    none => "{head.title} was asleep."
+  }
 }
 
 // `trust` is the change to each of the pairs that are concerned.

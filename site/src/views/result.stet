@@ -10,6 +10,7 @@ pub view Result(episode: Episode) {
     if episode.vote.winner is some(thing) { <PropIcon thing={thing}/> }
     <div id="result">
       <h2>{report.headline(episode)}</h2>
+      for line in report.abstentions(episode) { <p>{line}</p> }
       <Notes episode={episode}/>
     </div>
   </div>

@@ -15,7 +15,7 @@ aside { display: grid; grid-template-columns: repeat(auto-fit, minmax(min(17rem,
 .queue .marked { border-color: var(--accent); background: var(--tint); }
 .queue b { display: block; font-size: 0.85rem; }
 .queue i { display: block; }
-.queue .asleep { color: #655a5e; }
+.queue .asleep, .queue .scared { color: #655a5e; }
 
 .slots { --icon: 80%; display: grid; grid-template-columns: repeat(6, minmax(0, 3.2rem)); gap: 6px; }
 .slots span { display: grid; place-items: center; aspect-ratio: 1; border-radius: 50%; background: #f6e6c4; }

@@ -1,19 +1,20 @@
 // How things stand between the heads.
-import ../art/face { Look }
+import ../art/face { Expression, Look }
 import ../art/portraits { Cameo }
 import ../art/props { PropIcon }
 import ../rules/fate { flying_trust }
 import ../rules/pet { Pet }
 import ../rules/stomach { Stomach }
+import ../rules/things { Thing }
 import ../rules/trust { Pair, Trust, friendship, full_trust }
-import ../story/lineup
+import ../story/lineup { Absence }
 import ./favors { Favors }
 
-pub view Standing(pet: Pet) {
+pub view Standing(pet: Pet, offers: [Thing]) {
   <aside class="sheet">
     <TrustBars trust={pet.council.trust}/>
     <Favors ledger={pet.council.ledger}/>
-    <Queue pet={pet}/>
+    <Queue pet={pet} offers={offers}/>
     <Fullness belly={pet.stomach}/>
   </aside>
 }
@@ -48,17 +49,32 @@ view TrustBars(trust: Trust) {
   </section>
 }
 
-view Queue(pet: Pet) {
+table face_for(absence: Absence?) -> Expression {
+  some(:asleep)     => :asleep
+  some(:too_scared) => :scared
+  none              => :calm
+}
+
+view Queue(pet: Pet, offers: [Thing]) {
   <section class="panel">
     <header><h2>"Who wins a tie"</h2><small>"longest wait first"</small></header>
     <ol class="queue">
-      for head in lineup.order(pet) {
-        is_asleep = lineup.absence(pet, head) == :asleep
-        <li class="{head.name}" class.marked={lineup.marked(pet) == head} class.asleep={is_asleep}>
-          <Cameo head={head} look={Look { expression: if is_asleep { :asleep } else { :calm } }}/>
+      for head in lineup.order(pet, offers) {
+        absence = lineup.absence(pet, head, offers)
+        <li
+          class="{head.name}"
+          class.marked={lineup.marked(pet, offers) == head}
+          class.asleep={absence == :asleep}
+          class.scared={absence == :too_scared}
+        >
+          <Cameo head={head} look={Look { expression: face_for(absence) }}/>
           <span>
             <b>"{head.title} "</b>"waited {pet.council.waits.of(head)}"
-            if is_asleep { <i>" sleeps"</i> }
+            match absence {
+              some(:asleep) => <i>" sleeps"</i>
+              some(:too_scared) => <i>" too scared"</i>
+              none => {}
+            }
           </span>
         </li>
       }
