@@ -123,7 +123,9 @@ that the page is handed. So these are **only tested**:
 - All that the page says and draws. Tests read back the cards, bubbles, results, figures, diary,
   endings, nest and album, and see that each screen fits a window from 320 pixels wide. The artwork
   and the animation have only been looked at, in still pictures.
-- That releasing works by keyboard.
+- That the nest's warning is above its field and buttons, at nine widths, and that a hatching opens
+  the game at the top.
+- That releasing works by keyboard, and so does the first vote after a hatching.
 - That a family of 100 adults plays on. Its speed was measured by hand: a vote takes about 30 ms,
   against 12 ms with none, a release takes up to 0.2 s, and the page opens in about 0.3 s.
 - The difficulty. Of ten wild eggs, a simulated keeper that looks one vote ahead gets at least eight
@@ -214,6 +216,14 @@ name go by the adults that are left.
 - **A tab that has fallen behind the save shows the newer game,** as soon as it hears of it, and at
   the latest when it's next asked for a vote, hatching or release. It drops that step and any that
   it couldn't save, and saves as usual from there.
+
+## Limits
+
+- A reload undoes a refused release, as it does any step that wasn't saved, and killing the browser
+  can undo the latest saves.
+- Playing on from a damaged save drops the later chimeras, with no copy kept.
+- A released ancestor's name can be suggested again.
+- Dark high-contrast mode hides the trust bars, the day's current step and the debt figures.
 
 ## Where the brief was silent
 
