@@ -136,6 +136,9 @@ pub fn hatch(chosen_name: Str, is_heir: Bool) {
   given = if chosen_name.is_blank() { @suggested_name } else { chosen_name.trim() }
   _ = try_save(@family.with_egg(given, Random.below(1_000_000_000), is_heir))
 
+  // A tab that had fallen behind may have caught up with no chimera.
+  if @is_at_nest { return }
+
   // The game would open as far down as the nest was scrolled. Taking the focus can scroll too, so
   // that comes first.
   Window.focus("tray")
