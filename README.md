@@ -205,7 +205,8 @@ name go by the adults that are left.
 - If the released adult was on show, the game shows the newest that's left, or with none, the nest
   as on a first visit. Otherwise the game stays as it was, with whatever was set out or being said.
 - While there's a notice of a damaged save, the buttons are disabled, and the album says why.
-- The question is withdrawn if another tab releases an adult meanwhile, or the save goes bad.
+- The question is withdrawn if another tab releases an adult meanwhile, if catching up brings back
+  one whose release was refused, or if the save goes bad.
 
 ## Saving
 

@@ -64,6 +64,29 @@ test "with no other tab, the next vote saves the refused one too, and the notice
   expect tab.count(css(".entry")) == 3
 }
 
+test "after a refused vote, the next still sets aside a save that has gone bad" {
+  tab = open_on_kit()
+  have_a_vote_refused(tab)
+  tab.store(:local, "chimera", "pizza", is_heard: each(true, false))
+  hold_vote(tab, [:fish, :thistle])
+  expect not says_unsaved(tab) and tab.stored(:local, "chimera.unread") == "pizza"
+  tab.reload()
+  expect occasion(tab) == "Bedtime"
+}
+
+test "a question is withdrawn when catching up brings back an adult whose release was refused" {
+  set_time_limit(120s)
+  first = open_on_kit()
+  first.set_storage_full(true)
+  first.click("Album")
+  keeper.release(first, "Mabel")
+  first.set_storage_full(false)
+  first.click("Release Rumpus")
+  expect first.count(css("[role=alertdialog]")) == 1
+  hold_vote(open_tab("/"), [:butterfly, :yarn])
+  expect first.count(css("[role=alertdialog]")) == 0 and first.count(css(".keepsake")) == 2
+}
+
 test "each refused step is reported, though the last notice was dismissed" {
   set_time_limit(120s)
   tab = open_family([history_of(:harmony), heir("Pip")])
