@@ -114,9 +114,9 @@ that the page is handed. So these are **only tested**:
   other head asks. A test tries all that could be set out at each vote of a week, on random eggs. In
   the same way, the tip tells of a favor just when one can be called in, unless it has to warn of a
   hungry night.
-- That "Who wins a tie" draws that mark, and its order and labels, from what's set out until the
-  talks end. That a result names each head that was too scared to vote. Tests read them in the five
-  saves and in a fearful heir's week.
+- That "Who wins a tie" goes by what's set out until the talks end, and the order, the labels and
+  the mark that it draws. That a result names each head that was too scared to vote. Tests read them
+  in a fearful heir's week, and see who's first at each vote of the five saves.
 - That a result lists every badge and every stopped pair, in order, and names the right old favor as
   still owed.
 - That an inherited favor's ancestor is named, and that the album waits for the last talks.
