@@ -349,3 +349,19 @@ test "the founder of a line of 100 can be released, and the newest is as it was"
   tab.reload()
   expect tab.screen() == newest
 }
+
+test "a released parent stays in the save for its heir, and is marked" {
+  tab = open_album([history_of(:harmony), families.heir("Pip")])
+  release(tab, "Mabel")
+  expect saved(tab) is some(text)
+    and text.starts_with(
+      `{"name":"Pip","seed":1,"is_heir":true,"earlier":[{"name":"Mabel","seed":880940535,"offers":[[`
+    )
+    and text.ends_with(`]],"is_released":true}]}`)
+}
+
+test "releasing the only chimera leaves a nameless, released egg in the save" {
+  tab = open_album([history_of(:harmony)])
+  release(tab, "Mabel")
+  expect saved(tab) == `{"name":"","seed":0,"is_released":true}`
+}

@@ -225,3 +225,45 @@ test "an adult that went to bed cross isn't shown as sleeping through a vote" {
   tab = open_kit(history.offers)
   expect tab.count(css(".queue li")) == 3 and tab.count(css(".queue .asleep")) == 0
 }
+
+test "if the only head that's awake is too scared, nobody is marked and the body stays put" {
+  offers: List<List<Thing>> = [
+    [:steak, :boot],
+    [:butterfly, :crag],
+    [:thistle, :mouse],
+    [:roof, :haystack],
+  ]
+  pip = History { name: "Pip", seed: 370, offers, is_heir: true }
+  tab = keeper.open_family(families.three_generations()[..2] + [pip])
+  set_out(tab, [:steak, :fish])
+  expect tab.texts(css("#hunch")) == ["Nobody will vote for any of this."]
+  expect queue(tab) == "Goat waited 2 too scared, Snake waited 1 sleeps, Lion waited 0 sleeps"
+  expect tab.texts(css(".pair b")) == ["15", "0", "9"] and tab.is_visible("1 of 6 full")
+
+  tab.click("Call the vote")
+  expect tab.texts(css("#result h2")) == ["Nobody voted, so the body stays put."]
+  expect tab.texts(css("#result p")) == ["Goat was too scared to vote."]
+  expect tab.texts(css(".notes li")) == ["No deals, and no hard feelings."]
+  expect tab.texts(css(".pair b")) == ["15", "0", "9"] and tab.is_visible("1 of 6 full")
+}
+
+test "a lone voter is marked and wins, and the result names the scared head but not the sleeper" {
+  offers: List<List<Thing>> = [
+    [:mouse, :pepper],
+    [:butterfly, :crag],
+    [:thistle, :cream],
+    [:box, :cave],
+    [:mouse, :pepper],
+  ]
+  pip = History { name: "Pip", seed: 5, offers, is_heir: true }
+  tab = keeper.open_family([history_of(:quarrel), pip])
+  set_out(tab, [:pond, :flute])
+  expect queue(tab) == "*Snake waited 2, Goat waited 1 sleeps, Lion waited 0 too scared"
+  expect tab.texts(css(".pair b")) == ["14", "4", "2"]
+
+  _ = keeper.hear_talks(tab)
+  expect tab.texts(css("#result h2")) == ["It's the pond, by 1 vote to 0."]
+  expect tab.texts(css("#result p")) == ["Lion was too scared to vote."]
+  expect not tab.has_text(css("#result"), "Goat")
+  expect tab.texts(css(".pair b")) == ["13", "1", "1"]
+}

@@ -148,3 +148,33 @@ test "things are set out on the left, on the right and in front" {
   )
   expect sides == ["-1", "1", "0"] and tab.texts(css(".place")) == ["2", "3", "1"]
 }
+
+test "a vote that all three are glad of warms every pair, and one with no deeds says so" {
+  tab = open_kit()
+  expect tab.texts(css("#hunch"))[0].starts_with("Pick two or three things to set out.")
+  set_out(tab, [:cabbage])
+  expect tab.texts(css("#hunch"))[0].starts_with("Pick at least one more.")
+  hold_vote(tab, [:thistle])
+  expect tab.texts(css(".notes li"))
+    == ["All three wanted the same thing, which warms every pair. +1 trust"]
+  expect tab.texts(css(".pair b")) == ["5", "5", "5"]
+
+  tab.click("On to playtime")
+  hold_vote(tab, [:yarn, :butterfly])
+  expect tab.texts(css("#result h2")) == ["It's the yarn, by 3 votes to 0."]
+  expect tab.texts(css(".notes li")) == ["No deals, and no hard feelings."]
+  expect tab.texts(css(".pair b")) == ["5", "5", "5"]
+}
+
+test "one vote can end a sulk, start another and run the stomach dry" {
+  tab = open_kit([[:thistle, :cabbage]])
+  expect tab.texts(css("#hunch"))[0]
+    .ends_with("Lion won't give way until it gets something it likes.")
+  hold_vote(tab, [:butterfly, :drum])
+  expect tab.texts(css(".notes li")) == [
+    "Lion enjoys it, and stops sulking.",
+    "Goat is dragged into a fear, and sulks at Lion and Snake. −2 trust",
+    "The stomach runs dry. Hunger sours every pair. −1 trust",
+  ]
+  expect tab.texts(css(".pair b")) == ["0", "2", "1"] and tab.is_visible("0 of 6 full")
+}

@@ -3,6 +3,7 @@ import test_tabs { BrowserTab, css, open_tab }
 import ../keeper { hold_vote, open_family, says_unsaved }
 import ../rules/life { History }
 import ./families { heir, history_of }
+import ./weeks { Week }
 
 with test_tabs
 
@@ -115,4 +116,18 @@ fn dismiss(tab: BrowserTab) {
   expect says_unsaved(tab)
   tab.click("Dismiss")
   expect not says_unsaved(tab)
+}
+
+test "a refused release of the only adult leads to the nest, and a reload undoes it" {
+  tab = open_family([history_of(:harmony)])
+  tab.set_storage_full(true)
+  tab.click("Album")
+  keeper.release(tab, "Mabel")
+  tab.click("Close")
+  expect tab.is_visible("Hatch the egg") and says_unsaved(tab)
+  expect tab.stored(:local, "chimera") == Week.harmony.save()
+
+  tab.reload()
+  expect tab.texts(css(".epilogue h2")) == ["Mabel the Three-Part Harmony"]
+  expect not says_unsaved(tab) and tab.count(css(".notice")) == 0
 }
