@@ -83,7 +83,7 @@ not about whether the browser stores it.
 - The suggested name is the first of "Gerald", "Gerald 2" and so on that's free.
 
 The compiler checks that only a hatching, a vote or a release writes to the save, and only by way of
-`game.try_save`. It's also proved that the page's step for releasing runs only after a yes to some
+`saving.take_step`. It's also proved that the page's step for releasing runs only after a yes to some
 question.
 
 The proofs are about calls that return, so they don't rule out a panic. They take it as given who is
@@ -264,7 +264,8 @@ name go by the adults that are left.
 | saves/ | Whole weeks as they were saved, and the tests that replay them |
 | art/ | The SVG drawings |
 | views/, app.stet | The screens |
-| game.stet | The page's state |
+| game.stet | What is on the screen, and the steps that a keeper can take |
+| saving.stet | Keeping the save in step with the browser and other tabs |
 
 The page uses Stet's look, icons, dialog and tooltips, and a toast for a refused save. A result and
 a notice of damage aren't toasts, since one has to stay until it's been read, and the other until

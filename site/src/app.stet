@@ -1,6 +1,7 @@
 import widgets/dialog
 import widgets/toasts
 import ./game
+import ./saving
 import ./story/tableau
 import ./views/adult { Adult }
 import ./views/basket { Basket }
@@ -16,7 +17,7 @@ import ./views/toolbar { Toolbar }
 // Nothing but a hatching, a vote or a release writes to the save, and none goes round the test that
 // keeps one tab from writing over another's game.
 claim never uses Storage.set except [game.hatch, game.call_vote, game.release]
-claim never uses Storage.set except [game.try_save]
+claim never uses Storage.set except [saving.take_step]
 
 // No adult is released unless the keeper has said yes.
 claim before game.release(_) { dialog.confirm returned true }
@@ -30,7 +31,7 @@ view Page() {
       }
       <Toolbar/>
     </header>
-    if game.damage is some(damage) { <Notice damage={damage}/> }
+    if saving.damage is some(damage) { <Notice damage={damage}/> }
     if game.is_at_nest { <Nest/> } else { <Game/> }
     <dialog.ConfirmDialog/>
     <toasts.ToastList/>

@@ -1,87 +1,20 @@
-// The page's state, and the steps that a keeper can take.
-import storage
+// What's on the screen, and the steps that a keeper can take. saving.stet keeps the save.
 import widgets/dialog
-import widgets/toasts
-import ./rules/family { Damage, Family, Save, no_game }
 import ./rules/legacy { Legacy }
 import ./rules/life { Episode, Life }
 import ./rules/names
 import ./rules/pet { most_offers }
 import ./rules/things { Thing }
+import ./saving
 import ./story/epilogue
 import ./story/haggling { Line }
 
 const time_per_line = 2s
 
-const save_key = "chimera"
-
-// A slot whose save was refused stops following the other tabs. So `stored` is never written to,
-// and has what the browser really holds, while `writer` is only written to.
-live stored = storage.slot(save_key, no_game, on.outside_change: catch_up())
-live writer = storage.slot(save_key, no_game, shows_notice: false)
-
-// The save as this tab last read or wrote it.
-var known: Save = @stored.value
-
-// The game in this tab, which is that save and any steps that the browser has since refused.
-var played = @known
-
-// This spares the adults from being replayed at every vote. It's renewed whenever they may have
-// changed, and costs only time if it's out of date.
-var replayed = Family(@played)
-
-live family = @replayed.updated(@played)
-
 // With no chimera to show, the page is at the nest, and `life` is only a stand-in.
-pub live has_chimera = @family.on_show() is not none
-pub live life = @family.on_show() else @family.latest()
+pub live has_chimera = saving.family.on_show() is not none
+pub live life = saving.family.on_show() else saving.family.latest()
 pub live name = @life.name
-
-pub live damage: Damage? = if @stored.is_unreadable {
-  :unreadable
-} else {
-  @family.updated(@stored.value).damage()
-}
-
-fn catch_up() {
-  // `stored` hears this tab's own saves too.
-  if @stored.value == @known { return }
-  move_on()
-  @known = @stored.value
-  @played = @known
-  @replayed = @family
-}
-
-// A tab that was frozen has missed what the others saved. Returns true if it has just caught up.
-fn look_for_missed_saves() -> Bool {
-  before = @known
-  @stored.read_again()
-  @known != before
-}
-
-// Returns false if the step is dropped, because the tab had fallen behind. One that the browser
-// refuses still holds in this tab.
-fn try_save(next: Save) -> Bool {
-  if look_for_missed_saves() { return false }
-  @played = next
-  @writer.set(next)
-  if not @writer.has_failed { @known = next }
-  true
-}
-
-// Each refused step gets a new notice, where a slot's own would tell only of the first in a row.
-task report_unsaved_step {
-  run while @played != @known
-  restart on @played
-
-  // Unlike a plain toast, one with a button goes when this task is stopped.
-  _ = await toasts.show_with_button(
-    "Your changes couldn't be saved on this device.",
-    "Dismiss",
-    kind: :error,
-    duration: 0s,
-  )
-}
 
 // What's been set out for the next vote, in order.
 pub var offers: List<Thing> = []
@@ -105,7 +38,11 @@ pub live pet_at_vote = @episode?.before else @life.pet
 pub live pet_as_told = if @spoken.is_empty() { @life.pet } else { @pet_at_vote }
 
 // Nor must the album. While there are talks, the latest chimera isn't yet known to be grown.
-pub live adults_as_told = if @spoken.is_empty() { @family.adults() } else { @family.elders() }
+pub live adults_as_told = if @spoken.is_empty() {
+  saving.family.adults()
+} else {
+  saving.family.elders()
+}
 
 // What's set out for `pet_as_told`. Once the talks are over, that's the pet at the next vote.
 pub live offers_as_told: List<Thing> = if @episode is none or not @spoken.is_empty() {
@@ -115,9 +52,9 @@ pub live offers_as_told: List<Thing> = if @episode is none or not @spoken.is_emp
 }
 
 // What an heir would inherit, once there's an adult to leave it.
-pub live next_legacy = @family.next_legacy()
+pub live next_legacy = saving.family.next_legacy()
 
-pub live suggested_name = names.first_unused(@family.adults())
+pub live suggested_name = names.first_unused(saving.family.adults())
 
 // A young pet isn't lost by a visit to the nest, until another egg is hatched there.
 var is_visiting_nest = false
@@ -132,9 +69,8 @@ pub fn leave_nest() { @is_visiting_nest = false }
 
 pub fn hatch(chosen_name: Str, is_heir: Bool) {
   leave_nest()
-  @replayed = @family
   given = if chosen_name.is_blank() { @suggested_name } else { chosen_name.trim() }
-  _ = try_save(@family.with_egg(given, Random.below(1_000_000_000), is_heir))
+  _ = saving.take_step(:hatch(given, Random.below(1_000_000_000), is_heir))
 
   // A tab that had fallen behind may have caught up with no chimera.
   if @is_at_nest { return }
@@ -165,18 +101,15 @@ pub action ask_to_release(place: Int) {
 // The question is about a place, and a release in another tab can move a different adult into it.
 task withdraw_question {
   run while ask_to_release.running
-    and (@damage is not none or not @adults_as_told.starts_with(@album_when_asked))
+    and (saving.damage is not none or not @adults_as_told.starts_with(@album_when_asked))
 
   ask_to_release.stop()
 }
 
 pub fn release(place: Int) {
-  // A release never writes over a damaged save, even if this tab hadn't heard of the damage.
-  if look_for_missed_saves() or @damage is not none { return }
-  is_on_show = @life.is_in_album() and place == @family.adults().size - 1
-  if not try_save(@family.with_release(place)) { return }
+  is_on_show = @life.is_in_album() and place == saving.family.adults().size - 1
+  if saving.take_step(:release(place)) == :dropped { return }
   if is_on_show { move_on() }
-  @replayed = @family
 }
 
 pub fn toggle_offer(thing: Thing) {
@@ -190,7 +123,7 @@ pub fn toggle_offer(thing: Thing) {
 pub fn call_vote() {
   if @episode is not none or not @life.pet.can_be_offered(@offers) { return }
   held = Episode(@life.pet, @offers)
-  if not try_save(@family.with_vote(@offers)) { return }
+  if saving.take_step(:vote(@offers)) == :dropped { return }
   @episode = held
   play_talks(haggling.lines(held))
 }

@@ -2,6 +2,7 @@
 import ../art/chimera { Chimera }
 import ../game
 import ../rules/life { Life }
+import ../saving
 import ../story/epilogue
 import ../story/tableau
 import ./adult { Figures }
@@ -20,7 +21,7 @@ pub view Album(adults: [Life]) {
   if adults.is_empty() {
     <p>"Nobody is in the album. Finish a week, and the adult will be kept here."</p>
   }
-  if game.damage is not none {
+  if saving.damage is not none {
     <p class="alert">"No adult can be released while your saved game is damaged."</p>
   }
 
@@ -60,7 +61,7 @@ view Keepsake(adult: Life, on.open, on.release) {
         <button
           class="small"
           aria-label="Release {adult.name}"
-          disabled={game.damage is not none}
+          disabled={saving.damage is not none}
           on.click={on.release()}
         >
           "Release"
