@@ -26,8 +26,8 @@ view Page() {
   <div class="page light">
     <header class="masthead">
       <h1>"Three Heads, One Stomach"</h1>
-      if not game.is_at_nest and not game.pet_at_vote.is_grown() {
-        <Today name={game.name} pet={game.pet_at_vote}/>
+      if not game.is_at_nest and game.phase.pet_at_vote() is some(pet) {
+        <Today name={game.name} pet={pet}/>
       }
       <Toolbar/>
     </header>
@@ -39,29 +39,24 @@ view Page() {
 }
 
 view Game() {
-  live shown = match game.episode {
-    some(episode) if not game.spoken.is_empty() => tableau.haggled(episode, game.spoken)
-    some(episode) => tableau.decided(episode)
-    none if game.life.pet.is_grown() => tableau.grown(game.life.pet)
-    none => tableau.tempted(game.life.pet, game.offers)
-  }
+  live shown = tableau.of(game.phase)
 
   <main class="game">
     <div class="stage">
       <Scene tableau={@shown} name={game.name}/>
       <Tray/>
     </div>
-    <Standing pet={game.pet_as_told} offers={game.offers_as_told}/>
+    <Standing pet={game.told.pet} offers={game.told.offers}/>
   </main>
 }
 
 view Tray() {
   <div id="tray" class="sheet tray" tabindex="-1">
-    match game.episode {
-      some(_) if not game.spoken.is_empty() => <Talks lines={game.spoken}/>
-      some(episode) => <Result episode={episode}/>
-      none if game.life.pet.is_grown() => <Adult name={game.name} life={game.life}/>
-      none => <Basket pet={game.life.pet}/>
+    match game.phase {
+      :choosing(pet, offers) => <Basket pet={pet} offers={offers}/>
+      :talks(_, spoken) => <Talks lines={spoken}/>
+      :result(episode) => <Result episode={episode}/>
+      :adult(life) => <Adult name={game.name} life={life}/>
     }
   </div>
 }

@@ -1,6 +1,5 @@
 // What's on the screen, and the steps that a keeper can take. saving.stet keeps the save.
 import widgets/dialog
-import ./rules/legacy { Legacy }
 import ./rules/life { Episode, Life }
 import ./rules/names
 import ./rules/pet { most_offers }
@@ -8,20 +7,22 @@ import ./rules/things { Thing }
 import ./saving
 import ./story/epilogue
 import ./story/haggling { Line }
+import ./story/phase { Phase }
 
 const time_per_line = 2s
 
 // With no chimera to show, the page is at the nest, and `life` is only a stand-in.
 pub live has_chimera = saving.family.on_show() is not none
-pub live life = saving.family.on_show() else saving.family.latest()
+live life = saving.family.on_show() else saving.family.latest()
 pub live name = @life.name
+pub live has_young_chimera = @has_chimera and not @life.pet.is_grown()
 
 // What's been set out for the next vote, in order.
-pub var offers: List<Thing> = []
+var offers: List<Thing> = []
 
 // The vote that has just been held. It's saved already, and stays on show until the keeper moves
 // on.
-pub var episode: Episode? = none
+var episode: Episode? = none
 
 // The vote on show is the last one in the save.
 tested claim if @episode is some(shown) {
@@ -29,27 +30,18 @@ tested claim if @episode is some(shown) {
 }
 
 // What has been said of that vote's talks. It's empty again once they're over.
-pub var spoken: List<Line> = []
+var spoken: List<Line> = []
 
-// The pet as it was when the vote on show began, or as it is if there's none.
-pub live pet_at_vote = @episode?.before else @life.pet
-
-// The figures mustn't give a result away while its talks are still playing.
-pub live pet_as_told = if @spoken.is_empty() { @life.pet } else { @pet_at_vote }
-
-// Nor must the album. While there are talks, the latest chimera isn't yet known to be grown.
-pub live adults_as_told = if @spoken.is_empty() {
-  saving.family.adults()
-} else {
-  saving.family.elders()
+pub live phase: Phase = match @episode {
+  some(episode) if not @spoken.is_empty() => :talks(episode, @spoken)
+  some(episode) => :result(episode)
+  none if @life.pet.is_grown() => :adult(@life)
+  none => :choosing(@life.pet, @offers)
 }
 
-// What's set out for `pet_as_told`. Once the talks are over, that's the pet at the next vote.
-pub live offers_as_told: List<Thing> = if @episode is none or not @spoken.is_empty() {
-  @offers
-} else {
-  []
-}
+// A panel that reads these can't give a result away. That's why `life` is private.
+pub live told = @phase.told(@life)
+pub live album = @phase.album(saving.family)
 
 // What an heir would inherit, once there's an adult to leave it.
 pub live next_legacy = saving.family.next_legacy()
@@ -87,9 +79,9 @@ var album_when_asked: List<Life> = []
 pub action ask_to_release(place: Int) {
   skip if running
 
-  @album_when_asked = @adults_as_told
+  @album_when_asked = @album
   is_sure = await dialog.confirm(
-    "Release {epilogue.full_name(@adults_as_told[place])}?",
+    "Release {epilogue.full_name(@album[place])}?",
     detail: "It will leave the album, and take its diary with it. This can't be undone.",
     accept: "Release",
     is_destructive: true,
@@ -101,7 +93,7 @@ pub action ask_to_release(place: Int) {
 // The question is about a place, and a release in another tab can move a different adult into it.
 task withdraw_question {
   run while ask_to_release.running
-    and (saving.damage is not none or not @adults_as_told.starts_with(@album_when_asked))
+    and (saving.damage is not none or not @album.starts_with(@album_when_asked))
 
   ask_to_release.stop()
 }

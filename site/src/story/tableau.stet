@@ -11,6 +11,7 @@ import ../rules/things { Thing }
 import ../rules/trust { full_trust }
 import ./epilogue
 import ./haggling { Line }
+import ./phase { Phase }
 import ./script
 
 pub data Tableau {
@@ -35,8 +36,17 @@ pub fn side_of(thing: Thing?, offers: [Thing]) -> Int {
   }
 }
 
+pub fn of(phase: Phase) -> Tableau {
+  match phase {
+    :choosing(pet, offers) => tempted(pet, offers)
+    :talks(episode, spoken) => haggled(episode, spoken)
+    :result(episode) => decided(episode)
+    :adult(life) => grown(life.pet)
+  }
+}
+
 // Before the vote, each head is eyeing what it wishes for.
-pub fn tempted(pet: Pet, offers: [Thing]) -> Tableau {
+fn tempted(pet: Pet, offers: [Thing]) -> Tableau {
   wishes = per_head(head => pet.mind(head).wish(offers))
   Tableau {
     occasion: pet.occasion(),

@@ -8,17 +8,13 @@ import ../rules/pet { Pet, most_offers }
 import ../rules/things { Thing }
 import ../story/hunch
 
-pub view Basket(pet: Pet) {
+pub view Basket(pet: Pet, offers: [Thing]) {
   <div class="cards" role="group" aria-label="The basket">
-    for thing in pet.basket() { <Card pet={pet} thing={thing}/> }
+    for thing in pet.basket() { <Card pet={pet} offers={offers} thing={thing}/> }
   </div>
   <footer class="controls">
-    <p id="hunch" role="status">{hunch.about(pet, game.offers)}</p>
-    <button
-      class="primary"
-      disabled={not pet.can_be_offered(game.offers)}
-      on.click={game.call_vote()}
-    >
+    <p id="hunch" role="status">{hunch.about(pet, offers)}</p>
+    <button class="primary" disabled={not pet.can_be_offered(offers)} on.click={game.call_vote()}>
       "Call the vote"
     </button>
   </footer>
@@ -31,15 +27,15 @@ table face_for(feeling: Feeling) -> Expression {
   :fears    => :scared
 }
 
-view Card(pet: Pet, thing: Thing) {
-  live place = game.offers.find(thing)
+view Card(pet: Pet, offers: [Thing], thing: Thing) {
+  live place = offers.find(thing)
 
   <button
     class="plain temptation"
     aria-label={thing.title}
     aria-describedby="portions-{thing.name} feelings-{thing.name}"
     aria-pressed={@place is not none}
-    disabled={@place is none and game.offers.size == most_offers}
+    disabled={@place is none and offers.size == most_offers}
     on.click={game.toggle_offer(thing)}
   >
     if @place is some(place) { <span class="place pop">"{place + 1}"</span> }

@@ -56,7 +56,7 @@ pub view Nest() {
 }
 
 view WayBack() {
-  live is_young = not game.life.pet.is_grown()
+  live is_young = game.has_young_chimera
 
   <p class="second-thoughts">
     if @is_young { "A new egg takes the place of {game.name}. " }

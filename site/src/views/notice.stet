@@ -3,7 +3,7 @@ import ../game
 import ../rules/family { Damage }
 
 pub view Notice(damage: Damage) {
-  live can_vote = game.has_chimera and not game.life.pet.is_grown()
+  live can_vote = game.has_young_chimera
 
   <p class="alert danger notice" role="alert">
     match damage {

@@ -20,7 +20,7 @@ pub view Toolbar() {
   <Tools key={game.is_at_nest} on.album={@is_album_open = true}/>
   if @is_album_open {
     <Booklet title="Album" on.close={close_album()}>
-      <Album adults={game.adults_as_told}/>
+      <Album adults={game.album}/>
     </Booklet>
   }
 }
@@ -46,10 +46,7 @@ view Tools(on.album) {
   match @open {
     some(:help) => <Booklet title="How to play" on.close={@open = none}><Help/></Booklet>
     some(:diary) => <Booklet title="{game.name}'s diary" on.close={@open = none}>
-      <Diary
-        legacy={game.life.legacy}
-        episodes={game.life.episodes.filter(episode => episode.before.turn < game.pet_as_told.turn)}
-      />
+      <Diary legacy={game.told.legacy} episodes={game.told.episodes}/>
     </Booklet>
     none => {}
   }
