@@ -1,10 +1,9 @@
-import json
 import test_tabs { BrowserTab, css, open_tab, role, wait }
-import ./keeper { hold_vote, open_family, set_out }
-import ./rules/family { Save }
+import ./helpers/browser { open_family, open_save, store, stored_save }
+import ./helpers/families { heir, history_of, text_of, three_generations }
+import ./helpers/keeper { hold_vote, set_out }
+import ./helpers/robot
 import ./rules/life { History }
-import ./rules/robot
-import ./saves/families { heir, history_of, three_generations }
 import ./saves/weeks { Week }
 
 with test_tabs
@@ -21,8 +20,7 @@ test "the album is empty until a chimera has grown up" {
 }
 
 test "an old save's adult is in the album, with the figures of its last screen" {
-  tab = open_tab("/")
-  tab.store(:local, "chimera", Week.harmony.save())
+  tab = open_save(Week.harmony.save())
   figures = tab.texts(css("dd"))
   tab.click("Album")
   expect titles(tab) == ["Mabel the Three-Part Harmony"]
@@ -67,7 +65,7 @@ test "two adults of a kind count once, whichever head is in the middle" {
   tab.click("Album")
   expect titles(tab) == ["Kit the Awkward Sandwich", "Gerald the Awkward Sandwich"]
   expect kinds(tab) == "1 of 5 kinds of adult met."
-  tab.store(:local, "chimera", json.encode(families.save_of(Week.all.map(history_of))))
+  store(tab, text_of(Week.all.map(history_of)))
   expect kinds(tab) == "5 of 5 kinds of adult met."
 }
 
@@ -96,7 +94,7 @@ test "a diary that's open in the album closes if another tab's save has no such 
   tab = open_family(three_generations())
   tab.click("Album")
   tab.click("Kit's diary")
-  tab.store(:local, "chimera", Week.harmony.save())
+  store(tab, Week.harmony.save())
   expect tab.count(css(".entry")) == 0 and titles(tab) == ["Mabel the Three-Part Harmony"]
 }
 
@@ -121,7 +119,7 @@ test "a family of 100 adults plays on, and its album reaches back to the first" 
   tab.click("Hatch the heir")
   for title in tab.texts(css(".temptation b"))[..2] { tab.click(title) }
   tab.click("Call the vote")
-  expect json.decode<Save>(tab.stored(:local, "chimera") else "").earlier == adults
+  expect stored_save(tab).earlier == adults
 
   tab.click("Album")
   expect titles(tab)[0].starts_with("No. 100 ") and tab.is_visible("Child of No. 99")

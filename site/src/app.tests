@@ -1,9 +1,10 @@
-import json
-import test_tabs { BrowserTab, css, open_tab, role }
-import ./keeper
-import ./rules/family { Family, Save }
-import ./rules/life { Life }
-import ./saves/families
+import test_tabs { css, open_tab, role, wait }
+import ./helpers/browser {
+  open_family, open_kit, open_save, set_aside_text, stored_save, stored_text,
+}
+import ./helpers/families { three_generations }
+import ./helpers/keeper { hold_vote }
+import ./rules/family { Family }
 
 with test_tabs
 
@@ -23,33 +24,27 @@ test "an egg with no name is called Gerald" {
 }
 
 test "a save that can't be read leads back to the nest" {
-  tab = open_tab("/")
-  tab.store(:local, "chimera", `{"name":"Kit","seed":1,"offers":[["pizza"]]}`)
-  tab.reload()
+  tab = open_save(`{"name":"Kit","seed":1,"offers":[["pizza"]]}`)
   expect tab.is_visible("Hatch the egg")
 
   tab.click("Hatch the egg")
   expect tab.is_visible(role(:img, "Gerald in the meadow"))
-  expect tab.stored(:local, "chimera.unread") == `{"name":"Kit","seed":1,"offers":[["pizza"]]}`
+  expect set_aside_text(tab) == `{"name":"Kit","seed":1,"offers":[["pizza"]]}`
 }
 
 test "no run of clicks and reloads breaks the page" {
   set_time_limit(120s)
-  keeper.open_kit().run_random_steps(120)
-}
-
-fn saved_adults(tab: BrowserTab) -> List<Life> {
-  Family(json.decode<Save>(tab.stored(:local, "chimera") else "")).adults()
+  open_kit().run_random_steps(120)
 }
 
 test "no run of clicks and reloads breaks a family's page, or loses an adult unasked" {
   set_time_limit(120s)
-  tab = keeper.open_family(families.three_generations())
-  var album = saved_adults(tab)
+  tab = open_family(three_generations())
+  var album = Family(stored_save(tab)).adults()
   for _ in 0..80 {
     question = tab.texts(css("[role=alertdialog]")).join("")
     tab.run_random_steps(1)
-    now = saved_adults(tab)
+    now = Family(stored_save(tab)).adults()
     unasked = album.filter(adult => not question.starts_with("Release {adult.name} the "))
     expect now.starts_with(album) or now == unasked
     album = now
@@ -57,23 +52,23 @@ test "no run of clicks and reloads breaks a family's page, or loses an adult una
 }
 
 test "the game goes on when the browser won't save it" {
-  tab = keeper.open_kit()
+  tab = open_kit()
   tab.set_storage_full(true)
-  keeper.hold_vote(tab, [:fish, :cabbage])
+  hold_vote(tab, [:fish, :cabbage])
   tab.click("On to playtime")
   expect tab.is_visible("Butterfly")
 }
 
 test "votes that the browser wouldn't save are all saved with the next one that it will" {
-  tab = keeper.open_kit()
+  tab = open_kit()
   tab.set_storage_full(true)
-  keeper.hold_vote(tab, [:fish, :cabbage])
+  hold_vote(tab, [:fish, :cabbage])
   tab.click("On to playtime")
-  keeper.hold_vote(tab, [:drum, :pond])
+  hold_vote(tab, [:drum, :pond])
   tab.click("On to supper")
   tab.set_storage_full(false)
-  keeper.hold_vote(tab, [:thistle, :pepper])
-  expect tab.stored(:local, "chimera")
+  hold_vote(tab, [:thistle, :pepper])
+  expect stored_text(tab)
     == `{"name":"Kit","seed":1,"offers":[["fish","cabbage"],["drum","pond"],["thistle","pepper"]]}`
 }
 
@@ -84,6 +79,6 @@ test "an egg hatches and plays in a browser that won't save anything" {
   for title in tab.texts(css(".temptation b"))[..2] { tab.click(title) }
   tab.click("Call the vote")
   tab.click("Diary")
-  test_tabs.wait(20s)
-  expect tab.count(css(".entry")) == 1 and tab.stored(:local, "chimera") is none
+  wait(20s)
+  expect tab.count(css(".entry")) == 1 and stored_text(tab) is none
 }

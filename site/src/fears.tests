@@ -1,6 +1,7 @@
 // Deals in which a head faces a fear.
 import test_tabs { css, wait }
-import ./keeper { backers, face, hear_talks, open_kit, set_out }
+import ./helpers/browser { open_kit }
+import ./helpers/keeper { backers, face, hear_talks, set_out }
 
 with test_tabs
 

@@ -1,6 +1,7 @@
 // A result accounts for the figures in the Trust panel.
 import test_tabs { BrowserTab, css }
-import ./keeper { hold_vote, open_kit }
+import ./helpers/browser { open_kit }
+import ./helpers/keeper { hold_vote }
 import ./rules/things { Thing }
 
 with test_tabs

@@ -1,6 +1,7 @@
 // The hunch before a vote, read together with the talks that follow it.
 import test_tabs { css }
-import ./keeper { hear_talks, open_kit, set_out }
+import ./helpers/browser { open_kit }
+import ./helpers/keeper { hear_talks, set_out }
 
 with test_tabs
 

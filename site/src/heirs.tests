@@ -1,7 +1,8 @@
-// An heir's week. Every heir here has seed 1, whose likes are listed in keeper.tests.
+// An heir's week. Every heir here has seed 1, whose likes are listed in helpers/families.tests.
 import test_tabs { BrowserTab, css }
-import ./keeper { hear_talks, hold_vote, open_family, set_out }
-import ./saves/families { heir, history_of, pips_votes, three_generations }
+import ./helpers/browser { open_family, open_kit }
+import ./helpers/families { heir, history_of, pips_votes, three_generations }
+import ./helpers/keeper { hear_talks, hold_vote, set_out }
 
 with test_tabs
 
@@ -89,7 +90,7 @@ test "a favor that's still owed after two generations names the ancestor that ea
 }
 
 test "the rules explain families" {
-  tab = keeper.open_kit()
+  tab = open_kit()
   tab.click("How to play")
   expect tab.has_text(css("dialog"), "half of the trust that the parent's pair lacked of 20")
 }

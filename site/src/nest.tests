@@ -1,10 +1,9 @@
 // The two eggs.
-import json
 import test_tabs { BrowserTab, css }
-import ./keeper { open_family, open_kit }
-import ./rules/family { Save }
+import ./helpers/browser { open_family, open_kit, stored_save, stored_text }
+import ./helpers/families { history_of, three_generations }
+import ./helpers/keeper { hold_vote }
 import ./rules/life { History }
-import ./saves/families { history_of, three_generations }
 
 with test_tabs
 
@@ -21,7 +20,6 @@ fn fears(tab: BrowserTab) -> List<Text> {
 
 fn trust(tab: BrowserTab) -> Text { tab.texts(css(".levels b")).join(" ") }
 fn favors(tab: BrowserTab) -> List<Text> { tab.texts(css(".debts li")) }
-fn saved(tab: BrowserTab) -> Save { json.decode<Save>(tab.stored(:local, "chimera") else "") }
 
 test "there's one egg until a chimera has grown up" {
   tab = open_kit()
@@ -43,8 +41,8 @@ test "the nest shows an adult's heir without a warning, and hatches it with a fr
   tab.click("Hatch the heir")
   expect tab.texts(css(".today p")) == ["Day 1 of 7 Kit the hatchling"]
   expect tab.texts(css(".pair b")) == ["0", "0", "0"] and tab.count(css(".inherited")) == 2
-  expect saved(tab).earlier == [history_of(:harmony)]
-  expect saved(tab).latest.value.seed != history_of(:harmony).seed
+  expect stored_save(tab).earlier == [history_of(:harmony)]
+  expect stored_save(tab).latest.value.seed != history_of(:harmony).seed
 }
 
 test "an heir may have few fears and many favors" {
@@ -84,7 +82,8 @@ test "a wild egg replaces the young one, after a warning, and the same heir is s
   expect tab.texts(css(".second-thoughts")) == ["A new egg takes the place of Pip. Keep Pip"]
   tab.click("Hatch a wild egg")
   expect tab.texts(css(".pair b")) == ["4", "4", "4"] and tab.is_visible("All square")
-  expect saved(tab).earlier == three_generations()[..2] and not saved(tab).latest.value.is_heir
+  expect stored_save(tab).earlier == three_generations()[..2]
+    and not stored_save(tab).latest.value.is_heir
 
   tab.click("New egg")
   expect_kits_heir(tab)
@@ -94,7 +93,7 @@ test "Enter hatches the heir, in place of a young one" {
   tab = nest_of(three_generations())
   tab.press_in("Name your chimera", "enter")
   expect tab.texts(css(".pair b")) == ["10", "1", "10"]
-  expect saved(tab).earlier == three_generations()[..2]
+  expect stored_save(tab).earlier == three_generations()[..2]
 }
 
 fn suggestion(tab: BrowserTab) -> Text? { tab.attribute(css("input"), "placeholder") }
@@ -103,7 +102,7 @@ test "an unnamed egg is Gerald if no adult is, even in place of a young Gerald" 
   tab = nest_of([history_of(:harmony), History { name: "Gerald", seed: 1 }])
   expect suggestion(tab) == "Gerald"
   tab.click("Hatch the heir")
-  expect saved(tab).latest.value.name == "Gerald" and saved(tab).latest.value.is_heir
+  expect stored_save(tab).latest.value.name == "Gerald" and stored_save(tab).latest.value.is_heir
 }
 
 test "with Gerald in the album, either egg is Gerald 2, unless a name is typed" {
@@ -113,8 +112,8 @@ test "with Gerald in the album, either egg is Gerald 2, unless a name is typed" 
       expect suggestion(tab) == "Gerald 2"
       tab.type("Name your chimera", typed)
       tab.click(button)
-      expect saved(tab).latest.value.name == name
-      expect saved(tab).earlier == [history_of(:go_between)]
+      expect stored_save(tab).latest.value.name == name
+      expect stored_save(tab).earlier == [history_of(:go_between)]
       tab.close()
     }
   }
@@ -126,7 +125,7 @@ test "once Gerald 2 has grown up, the field suggests Gerald 3" {
   tab = nest_of([history_of(:go_between), young])
   expect suggestion(tab) == "Gerald 2"
   tab.click("Keep Gerald 2")
-  keeper.hold_vote(tab, week.offers[27])
+  hold_vote(tab, week.offers[27])
   tab.click("New egg")
   expect suggestion(tab) == "Gerald 3"
 }
@@ -152,7 +151,7 @@ test "the warning comes before the name and the eggs, and Keep goes back to the 
   }
 
   tab = open_family(elders + [mabel_nearly_grown()])
-  (game, before) = (tab.screen(), tab.stored(:local, "chimera"))
+  (game, before) = (tab.screen(), stored_text(tab))
   for (width, height) in [(320, 640), (390, 664), (1280, 585)] {
     tab.resize(width, height)
     tab.click("New egg")
@@ -160,6 +159,6 @@ test "the warning comes before the name and the eggs, and Keep goes back to the 
     expect is_above(tab, css(".second-thoughts"), css("input"))
     for egg in eggs { expect is_above(tab, css(".second-thoughts"), egg) }
     tab.click("Keep Mabel")
-    expect tab.screen() == game and tab.stored(:local, "chimera") == before
+    expect tab.screen() == game and stored_text(tab) == before
   }
 }

@@ -1,10 +1,11 @@
 import json
 import test_tabs { BoundingBox, BrowserTab, css, wait }
-import ./keeper { open_family, open_kit, set_out }
+import ./helpers/browser { open_family, open_kit, store }
+import ./helpers/families { history_of, three_generations, wild_kit }
+import ./helpers/keeper { release, says_unsaved, set_out }
+import ./helpers/robot
 import ./rules/heads { Head }
 import ./rules/life { History }
-import ./rules/robot
-import ./saves/families { history_of, three_generations }
 import ./saves/weeks { Week }
 import ./story/haggling
 
@@ -19,7 +20,7 @@ test "the day's plan fits a small phone" {
 
 test "a long name fits the top of the diary on a phone" {
   tab = open_kit()
-  tab.store(:local, "chimera", `{"name":"WOLFESCHLEGELSTEINHA","seed":1}`)
+  store(tab, `{"name":"WOLFESCHLEGELSTEINHA","seed":1}`)
   tab.resize(320, 640)
   tab.click("Diary")
   wait(1s)
@@ -39,7 +40,7 @@ test "every screen fits in each layout, under the widest name and on a day with 
   week = json.decode<History>(Week.harmony.save())
   history = History { ..week, name: "W".repeat(20) }
   tab = open_kit()
-  tab.store(:local, "chimera", json.encode(History { ..history, offers: week.offers[..16].list() }))
+  store(tab, json.encode(History { ..history, offers: week.offers[..16].list() }))
   set_out(tab, week.offers[16])
   expect_to_fit(tab, "html")
   for step in ["Call the vote", "Skip"] {
@@ -53,7 +54,7 @@ test "every screen fits in each layout, under the widest name and on a day with 
     tab.press("escape")
   }
 
-  tab.store(:local, "chimera", json.encode(history))
+  store(tab, json.encode(history))
   expect_to_fit(tab, "html")
   tab.click("Raise another")
   expect_to_fit(tab, "html")
@@ -64,7 +65,7 @@ test "each notice of a damaged save fits in each layout" {
   tab = open_kit([[:fish, :cabbage], [:steak, :boot], [:thistle, :pepper]])
   expect tab.has_text(css(".notice"), "1 of 3")
   expect_to_fit(tab, "html")
-  tab.store(:local, "chimera", "pizza")
+  store(tab, "pizza")
   tab.reload()
   expect tab.has_text(css(".notice"), "can't be read")
   expect_to_fit(tab, "html")
@@ -87,11 +88,11 @@ test "the notice of a refused release is in the window, however far the album is
   for name in ["Mabel", "Quorum"] {
     tab.scroll_by(css("dialog"), 0.0, 100_000.0)
     wait(1s)
-    keeper.release(tab, name)
+    release(tab, name)
     wait(20s)
     expect is_in_window(tab.bounding_box(css(".toast")), 320, 640)
     tab.click("Dismiss")
-    expect not keeper.says_unsaved(tab) and tab.count(css(".kinds")) == 1
+    expect not says_unsaved(tab) and tab.count(css(".kinds")) == 1
   }
 }
 
@@ -128,10 +129,7 @@ test "the price of a fear and the agreement to it fit a small phone, and so does
     (seed, turn) = late_fear(head)
     week = robot.raise(seed, 3)
     episode = week.replay().episodes[turn]
-    tab.store(:local, "chimera", json.encode(History {
-      ..week,
-      offers: week.offers[..turn].list(),
-    }))
+    store(tab, json.encode(History { ..week, offers: week.offers[..turn].list() }))
 
     set_out(tab, episode.offers)
     tab.click("Call the vote")
@@ -219,14 +217,14 @@ test "however an egg is hatched, the game opens at the top, and the keyboard pla
   )
   hatching = each(Hatching.all)
   (width, height) = each((320, 568), (740, 340))
-  tab = open_family(three_generations()[..adults] + [History { name: "Kit", seed: 1 }])
+  tab = open_family(three_generations()[..adults] + [wild_kit()])
   tab.resize(width, height)
   tab.click("New egg")
   scroll_to_bottom(tab)
   match hatching {
     :saved => {}
     :refused => tab.set_storage_full(true)
-    :dropped => tab.store(:local, "chimera", `{"name":"Pip","seed":2}`, is_heard: false)
+    :dropped => store(tab, `{"name":"Pip","seed":2}`, is_heard: false)
   }
 
   hatch_by(tab, control)

@@ -1,16 +1,17 @@
-// Releasing adults from the album. Kit has seed 1, whose likes are listed in keeper.tests.
-import json
-import test_tabs { BrowserTab, css, wait }
-import ./keeper { hold_vote, open_family, release, say_yes, set_out }
+// Releasing adults from the album. Kit has seed 1, whose likes are listed in
+// helpers/families.tests.
+import test_tabs { BrowserTab, css, open_tab, wait }
+import ./helpers/browser { open_family, open_kit, save_key, store, stored_text }
+import ./helpers/families { heir, history_of, text_of, three_generations, wild_kit }
+import ./helpers/keeper { hold_vote, release, say_yes, set_out }
 import ./rules/life { History }
-import ./saves/families { history_of, save_of, three_generations }
 import ./saves/weeks { Week }
 
 with test_tabs
 
 // Mabel, Quorum, Gerald, Zoë and Rumpus, and then a young wild one.
 fn five_and_kit() -> List<History> {
-  Week.all.map(history_of) + [History { name: "Kit", seed: 1, offers: [[:fish, :pepper]] }]
+  Week.all.map(history_of) + [wild_kit(offers: [[:fish, :pepper]])]
 }
 
 // The album draws only the rows that are near the window.
@@ -33,11 +34,10 @@ fn has_kinds(tab: BrowserTab, count: Int) -> Bool {
 
 fn trust(tab: BrowserTab) -> Text { tab.texts(css(".pair b")).join(" ") }
 fn ending(tab: BrowserTab) -> Text { tab.texts(css(".epilogue h2")).join("") }
-fn saved(tab: BrowserTab) -> Text? { tab.stored(:local, "chimera") }
 
 test "the question names the adult, and neither Cancel nor Escape changes anything" {
   tab = open_album(five_and_kit())
-  before = saved(tab)
+  before = stored_text(tab)
   tab.click("Release Gerald")
   expect tab.has_text(css("[role=alertdialog]"), "Release Gerald the Awkward Sandwich?")
   expect tab.has_text(css("[role=alertdialog]"), "This can't be undone.")
@@ -46,7 +46,7 @@ test "the question names the adult, and neither Cancel nor Escape changes anythi
   tab.click("Release Gerald")
   expect is_asking(tab)
   tab.press("escape")
-  expect not is_asking(tab) and has_kinds(tab, 5) and saved(tab) == before
+  expect not is_asking(tab) and has_kinds(tab, 5) and stored_text(tab) == before
   expect names(tab) == "Rumpus, Zoë, Gerald, Quorum, Mabel"
 }
 
@@ -65,7 +65,7 @@ test "a released adult stays gone, and the game and the other adults are as they
   set_time_limit(120s)
   tab = open_album(five_and_kit())
   release(tab, "Gerald")
-  expect not (saved(tab) else "").contains("Gerald")
+  expect not (stored_text(tab) else "").contains("Gerald")
   expect_all_but_gerald(tab)
   expect trust(tab) == "6 3 3"
   hold_vote(tab, [:butterfly, :yarn])
@@ -109,7 +109,7 @@ test "the nest offers the heir of the newest adult that's left" {
 
 test "releasing the adult on show leads to the one before, and at last to a first visit's nest" {
   set_time_limit(120s)
-  first_visit = test_tabs.open_tab("/").screen()
+  first_visit = open_tab("/").screen()
   tab = open_album([history_of(:harmony), history_of(:quarrel)])
   expect ending(tab) == "Rumpus the Walking Argument"
   release(tab, "Rumpus")
@@ -122,7 +122,7 @@ test "releasing the adult on show leads to the one before, and at last to a firs
   expect tab.screen() == first_visit
 
   tab.click("Hatch the egg")
-  expect (saved(tab) else "").starts_with(`{"name":"Gerald",`) and trust(tab) == "4 4 4"
+  expect (stored_text(tab) else "").starts_with(`{"name":"Gerald",`) and trust(tab) == "4 4 4"
 }
 
 test "of two adults that are alike, it's the one whose button was pressed that goes" {
@@ -175,7 +175,7 @@ test "a release leaves what was set out, and the last talks play on through one"
   wait(20s)
   say_yes(tab)
   expect names(tab) == "Mabel" and tab.count(css(".notes")) == 1
-  expect saved(tab) == Week.harmony.save()
+  expect stored_text(tab) == Week.harmony.save()
 }
 
 test "an adult can be released while its last result is on show" {
@@ -188,8 +188,6 @@ test "an adult can be released while its last result is on show" {
   expect ending(tab) == "Rumpus the Walking Argument" and tab.count(css(".notes")) == 0
 }
 
-fn text_of(histories: [History]) -> Text { json.encode(save_of(histories)) }
-
 fn after_kits_second_vote() -> Text {
   var histories = five_and_kit()
   histories[5].offers.push([:butterfly, :yarn])
@@ -198,9 +196,9 @@ fn after_kits_second_vote() -> Text {
 
 test "a tab that has fallen behind drops a release, and shows the newer game" {
   tab = open_album(five_and_kit())
-  tab.store(:local, "chimera", after_kits_second_vote(), is_heard: false)
+  store(tab, after_kits_second_vote(), is_heard: false)
   release(tab, "Quorum")
-  expect saved(tab) == after_kits_second_vote() and trust(tab) == "9 3 3"
+  expect stored_text(tab) == after_kits_second_vote() and trust(tab) == "9 3 3"
   expect names(tab) == "Rumpus, Zoë, Gerald, Quorum, Mabel"
   release(tab, "Quorum")
   expect names(tab) == "Rumpus, Zoë, Gerald, Mabel" and trust(tab) == "9 3 3"
@@ -210,11 +208,11 @@ test "a tab that has missed a release neither brings the adult back nor releases
   newest = text_of(five_and_kit()[1..])
   for wants_vote in [true, false] {
     tab = open_family(five_and_kit())
-    tab.store(:local, "chimera", newest, is_heard: false)
+    store(tab, newest, is_heard: false)
     if wants_vote { hold_vote(tab, [:butterfly, :yarn]) }
     tab.click("Album")
     if not wants_vote { release(tab, "Zoë") }
-    expect saved(tab) == newest and has_kinds(tab, 4)
+    expect stored_text(tab) == newest and has_kinds(tab, 4)
     tab.close()
   }
 }
@@ -222,7 +220,7 @@ test "a tab that has missed a release neither brings the adult back nor releases
 test "the question outlasts another tab's vote, and the release keeps that vote" {
   tab = open_album(five_and_kit())
   tab.click("Release Gerald")
-  hold_vote(test_tabs.open_tab("/"), [:butterfly, :yarn])
+  hold_vote(open_tab("/"), [:butterfly, :yarn])
   say_yes(tab)
   tab.reload()
   tab.click("Album")
@@ -233,7 +231,7 @@ test "the question is withdrawn if another tab moves another adult into its plac
   mabel = history_of(:harmony)
   for second in [history_of(:quarrel), mabel] {
     first_tab = open_album([mabel, second])
-    second_tab = test_tabs.open_tab("/")
+    second_tab = open_tab("/")
     second_tab.click("Album")
     for tab in [first_tab, second_tab] {
       tab.click(css(".keepsake:last-of-type button", text: "Release"))
@@ -241,7 +239,7 @@ test "the question is withdrawn if another tab moves another adult into its plac
 
     say_yes(second_tab)
     expect not is_asking(first_tab) and names(first_tab) == second.name
-    expect saved(first_tab) == text_of([second])
+    expect stored_text(first_tab) == text_of([second])
     first_tab.close()
     second_tab.close()
   }
@@ -250,14 +248,14 @@ test "the question is withdrawn if another tab moves another adult into its plac
 test "an open diary stays with its adult when another tab releases one" {
   tab = open_album(five_and_kit())
   tab.click("Gerald's diary")
-  tab.store(:local, "chimera", text_of(five_and_kit()[1..]))
+  store(tab, text_of(five_and_kit()[1..]))
   expect tab.texts(css("dialog h2")) == ["Album", "Gerald's diary"]
-  tab.store(:local, "chimera", text_of(five_and_kit()[3..]))
+  store(tab, text_of(five_and_kit()[3..]))
   expect tab.texts(css("dialog h2")) == ["Album"]
 }
 
 fn mabel_and_damaged_kit() -> List<History> {
-  kit = History { name: "Kit", seed: 1, offers: [[:fish, :pepper], [:steak, :cream]] }
+  kit = wild_kit(offers: [[:fish, :pepper], [:steak, :cream]])
   [history_of(:harmony), kit]
 }
 
@@ -281,10 +279,10 @@ test "a save that goes bad while the question is open isn't written over" {
     for is_heard in [true, false] {
       tab = open_album([history_of(:harmony)])
       tab.click("Release Mabel")
-      tab.store(:local, "chimera", bad, is_heard: is_heard)
+      store(tab, bad, is_heard: is_heard)
       if not is_heard { say_yes(tab) }
       expect not is_asking(tab) and tab.is_disabled("Release Mabel") and tab.is_visible(why_not)
-      expect saved(tab) == bad and tab.stored_keys(:local) == ["chimera"]
+      expect stored_text(tab) == bad and tab.stored_keys(:local) == [save_key]
       tab.close()
     }
   }
@@ -294,7 +292,8 @@ test "the page says if a release wasn't saved, and it's saved with the next step
   tab = open_album(five_and_kit())
   tab.set_storage_full(true)
   release(tab, "Gerald")
-  expect tab.has_text(css("body"), "couldn't be saved") and saved(tab) == text_of(five_and_kit())
+  expect tab.has_text(css("body"), "couldn't be saved")
+    and stored_text(tab) == text_of(five_and_kit())
   tab.set_storage_full(false)
   release(tab, "Mabel")
   tab.reload()
@@ -330,7 +329,7 @@ test "the keyboard alone can empty the album, and never loses its place" {
 }
 
 test "the rules explain releasing" {
-  tab = keeper.open_kit()
+  tab = open_kit()
   tab.click("How to play")
   expect tab.has_text(css("dialog"), "It leaves with its diary, and that can't be undone.")
 }
@@ -351,9 +350,9 @@ test "the founder of a line of 100 can be released, and the newest is as it was"
 }
 
 test "a released parent stays in the save for its heir, and is marked" {
-  tab = open_album([history_of(:harmony), families.heir("Pip")])
+  tab = open_album([history_of(:harmony), heir("Pip")])
   release(tab, "Mabel")
-  expect saved(tab) is some(text)
+  expect stored_text(tab) is some(text)
     and text.starts_with(
       `{"name":"Pip","seed":1,"is_heir":true,"earlier":[{"name":"Mabel","seed":880940535,"offers":[[`
     )
@@ -363,5 +362,5 @@ test "a released parent stays in the save for its heir, and is marked" {
 test "releasing the only chimera leaves a nameless, released egg in the save" {
   tab = open_album([history_of(:harmony)])
   release(tab, "Mabel")
-  expect saved(tab) == `{"name":"","seed":0,"is_released":true}`
+  expect stored_text(tab) == `{"name":"","seed":0,"is_released":true}`
 }

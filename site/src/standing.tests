@@ -1,13 +1,14 @@
 import json
 import test_tabs { BrowserTab, css }
-import ./keeper { face, open_kit, set_out }
+import ./helpers/browser { open_family, open_kit, store }
+import ./helpers/families { history_of, save_of, text_of, three_generations }
+import ./helpers/keeper { backers, face, hear_talks, hold_vote, set_out }
+import ./helpers/robot
 import ./rules/family { Family }
 import ./rules/heads { Head }
 import ./rules/life { Episode, History }
 import ./rules/pet { Pet }
-import ./rules/robot
 import ./rules/things { Thing }
-import ./saves/families { history_of }
 import ./saves/weeks { Week }
 
 with test_tabs
@@ -46,7 +47,7 @@ test "a favor that's been called in is struck out" {
 
 test "the day moves on only when the keeper does" {
   tab = open_kit()
-  keeper.hold_vote(tab, [:fish, :cabbage])
+  hold_vote(tab, [:fish, :cabbage])
   expect tab.texts(css("[aria-current=step]")) == ["Breakfast"]
   expect tab.count(css(".meadow.breakfast")) == 1
   tab.click("On to playtime")
@@ -95,7 +96,7 @@ test "a sleeping head isn't shown as the one that wins a tie, however long it ha
     [:cave, :roof, :box],
   ])
   set_out(tab, [:pepper, :boot, :steak])
-  expect face(tab, :lion) == "asleep" and keeper.backers(tab, :boot) == [:goat]
+  expect face(tab, :lion) == "asleep" and backers(tab, :boot) == [:goat]
   expect tab.has_text(css("#hunch"), "So far the old boot would win the tie.")
   expect tab.texts(css(".queue li")) == ["Goat waited 0", "Snake waited 0", "Lion waited 1 sleeps"]
 }
@@ -107,7 +108,7 @@ test "whatever is set out, a tie goes to the head that's shown first, in each sa
   var ties = 0
   for turn, past in history.replay().episodes {
     so_far = History { ..history, offers: history.offers[..turn].list() }
-    tab.store(:local, "chimera", json.encode(so_far))
+    store(tab, json.encode(so_far))
     shown_first = tab.texts(css(".queue b"))[0]
     for offers in past.before.arrangements() {
       vote = Episode(past.before, offers).vote
@@ -125,7 +126,7 @@ test "whatever is set out, a tie goes to the head that's shown first, in each sa
 // Rumpus's heir at its first playtime. Its Lion fears both the flute and the pond.
 fn open_pip() -> BrowserTab {
   pip = History { name: "Pip", seed: 3, offers: [[:steak, :boot, :egg]], is_heir: true }
-  keeper.open_family([history_of(:quarrel), pip])
+  open_family([history_of(:quarrel), pip])
 }
 
 // A star is for the head that's marked.
@@ -148,7 +149,7 @@ test "a head that fears both things is shown behind the others, until there's a 
 
 test "the result says that a head was too scared to vote, and the diary says so once" {
   tab = open_pip()
-  keeper.hold_vote(tab, [:flute, :pond])
+  hold_vote(tab, [:flute, :pond])
   expect tab.texts(css("#result h2")) == ["A tie! Goat has waited longest, so it's the pond."]
   expect tab.texts(css("#result p")) == ["Lion was too scared to vote."]
   expect tab.texts(css(".pair b")) == ["7", "12", "7"]
@@ -186,7 +187,7 @@ test "in a fearful heir's week, the panel and the result tell of each head that'
     is_heir: true,
   })
 
-  week = Family(families.save_of(line)).latest().episodes
+  week = Family(save_of(line)).latest().episodes
   tab = open_kit()
   var faced = 0, stayed_out = 0, beside_a_sleeper = 0
   for turn, past in week {
@@ -195,7 +196,7 @@ test "in a fearful heir's week, the panel and the result tell of each head that'
     for offers in pet.arrangements() {
       scared = Head.all.filter(head => is_too_scared(pet, head, offers))
       if scared.is_empty() or Int(offers[0]) > Int(offers[1]) { continue }
-      tab.store(:local, "chimera", json.encode(families.save_of(line)))
+      store(tab, text_of(line))
       set_out(tab, offers)
       expect queue(tab) == expected_queue(pet, offers)
       tab.click("Call the vote")
@@ -234,7 +235,7 @@ test "if the only head that's awake is too scared, nobody is marked and the body
     [:roof, :haystack],
   ]
   pip = History { name: "Pip", seed: 370, offers, is_heir: true }
-  tab = keeper.open_family(families.three_generations()[..2] + [pip])
+  tab = open_family(three_generations()[..2] + [pip])
   set_out(tab, [:steak, :fish])
   expect tab.texts(css("#hunch")) == ["Nobody will vote for any of this."]
   expect queue(tab) == "Goat waited 2 too scared, Snake waited 1 sleeps, Lion waited 0 sleeps"
@@ -256,12 +257,12 @@ test "a lone voter is marked and wins, and the result names the scared head but 
     [:mouse, :pepper],
   ]
   pip = History { name: "Pip", seed: 5, offers, is_heir: true }
-  tab = keeper.open_family([history_of(:quarrel), pip])
+  tab = open_family([history_of(:quarrel), pip])
   set_out(tab, [:pond, :flute])
   expect queue(tab) == "*Snake waited 2, Goat waited 1 sleeps, Lion waited 0 too scared"
   expect tab.texts(css(".pair b")) == ["14", "4", "2"]
 
-  _ = keeper.hear_talks(tab)
+  _ = hear_talks(tab)
   expect tab.texts(css("#result h2")) == ["It's the pond, by 1 vote to 0."]
   expect tab.texts(css("#result p")) == ["Lion was too scared to vote."]
   expect not tab.has_text(css("#result"), "Goat")

@@ -1,5 +1,6 @@
-import test_tabs { css }
-import ./keeper { open_kit, set_out }
+import test_tabs { css, wait }
+import ./helpers/browser { open_kit }
+import ./helpers/keeper { set_out }
 
 with test_tabs
 
@@ -29,7 +30,7 @@ test "the diary doesn't give away a vote whose talks are still playing" {
   tab.click("Call the vote")
   tab.click("Diary")
   expect tab.has_text(css("dialog"), "Nothing has happened yet.")
-  test_tabs.wait(8s)
+  wait(8s)
   expect tab.count(css(".entry")) == 1
 }
 
@@ -48,6 +49,6 @@ test "a new egg that's hatched during the talks starts clean" {
   tab.click("Call the vote")
   tab.click("New egg")
   tab.click("Hatch the egg")
-  test_tabs.wait(3s)
+  wait(3s)
   expect tab.is_disabled("Call the vote") and tab.count(css(".offer")) == 0
 }

@@ -1,5 +1,6 @@
 import test_tabs { css, open_tab }
-import ./keeper { backers, face, hold_vote, open_kit, set_out }
+import ./helpers/browser { open_kit }
+import ./helpers/keeper { backers, face, hold_vote, set_out }
 
 with test_tabs
 

@@ -1,7 +1,8 @@
-import test_tabs { css, role }
-import ./keeper { hold_vote, open_kit }
-import ./rules/robot
-import ./saves/families { history_of }
+import test_tabs { css }
+import ./helpers/browser { open_family, open_kit }
+import ./helpers/families { history_of }
+import ./helpers/keeper { hold_vote }
+import ./helpers/robot
 
 with test_tabs
 
@@ -53,21 +54,21 @@ test "the old pet stays on show until another egg is hatched" {
 }
 
 test "an adult that flies has its own story, last words and figures" {
-  tab = keeper.open_family([history_of(:harmony)])
+  tab = open_family([history_of(:harmony)])
   expect tab.texts(css(".epilogue p"))[0].starts_with("Flying takes three heads")
   expect tab.texts(css(".bubble.lion")) == ["Lion: I vote up!"]
   expect tab.texts(css("dd")) == ["14", "12", "1", "3", "2"]
 }
 
 test "an adult whose heads are all friends is told what it needs to fly" {
-  tab = keeper.open_family([history_of(:committee)])
+  tab = open_family([history_of(:committee)])
   expect tab.texts(css(".epilogue p"))[0].ends_with("It needs 15 trust in every pair.")
   expect tab.texts(css(".bubble.lion")) == ["Lion: I declare us grown."]
   expect tab.texts(css("dd")) == ["16", "9", "5", "5", "1"]
 }
 
 test "an adult with no friends among its heads is feared across the land" {
-  tab = keeper.open_family([history_of(:quarrel)])
+  tab = open_family([history_of(:quarrel)])
   expect tab.texts(css(".epilogue p"))[0].starts_with("It's feared across the land")
   expect tab.texts(css(".bubble.lion")) == ["Lion: Forward!"]
   expect tab.texts(css("dd")) == ["5", "4", "0", "13", "3"]

@@ -1,7 +1,7 @@
-import ../saves/families { heir, history_of, save_of, three_generations }
+import ../helpers/families { heir, history_of, save_of, three_generations }
+import ../helpers/robot
 import ../saves/weeks { Week }
 import ./calendar
-import ./robot
 
 fn names(lives: [Life]) -> List<Text> { lives.map(life => life.name) }
 

@@ -1,4 +1,4 @@
-import ./robot
+import ../helpers/robot
 
 fn fate_at(levels: [Int; 3]) -> Fate {
   var trust = Trust()

@@ -1,10 +1,8 @@
 import json
+import ../helpers/robot
 import ../saves/weeks { Week }
-import ./ledger { Favor }
 import ./life { History }
 import ./pet { Pet }
-import ./robot
-import ./trust { Pair }
 
 fn legacy_of(week: Week) -> Legacy { Legacy(json.decode<History>(week.save()).replay()) }
 fn levels(trust: Trust) -> List<Int> { Pair.all.map(pair => Int(trust.level(pair))) }

@@ -1,10 +1,12 @@
 // What the page says of a save that it can't read, or can replay only in part.
 import json
-import test_tabs { BrowserTab, css, open_blank_tab, open_tab }
-import ../keeper { hold_vote }
-import ../rules/family { Save }
+import test_tabs { BrowserTab, css, open_tab }
+import ../helpers/browser {
+  open_family, open_save, save_key, set_aside_text, store, stored_save, stored_text,
+}
+import ../helpers/families { heir, history_of, text_of, three_generations }
+import ../helpers/keeper { hold_vote }
 import ../rules/life { History }
-import ./families { heir, history_of, save_of, three_generations }
 import ./weeks { Week }
 
 with test_tabs
@@ -21,59 +23,52 @@ const cant_be_read = "Your saved game can't be read. Hatching a new egg will set
 const one_of_three =
   "Your saved game is damaged: 1 of 3 votes could be replayed. Calling a vote will drop the rest."
 
-fn open_on(save: Str?) -> BrowserTab {
-  tab = open_blank_tab()
-  tab.store(:local, "chimera", save)
-  tab.visit("/")
-  tab
-}
-
 fn notice(tab: BrowserTab) -> Text { tab.texts(css(".notice")).join("\n") }
 
 test "the nest says that a save can't be read, until a hatching sets it aside" {
-  tab = open_on(unreadable)
+  tab = open_save(unreadable)
   expect notice(tab) == cant_be_read and tab.is_visible("Hatch the egg")
   tab.reload()
   expect notice(tab) == cant_be_read
-  expect tab.stored(:local, "chimera") == unreadable and tab.stored_keys(:local) == ["chimera"]
+  expect stored_text(tab) == unreadable and tab.stored_keys(:local) == [save_key]
 
   tab.click("Hatch the egg")
-  expect notice(tab) == "" and tab.stored(:local, "chimera.unread") == unreadable
+  expect notice(tab) == "" and set_aside_text(tab) == unreadable
   tab.reload()
   expect notice(tab) == ""
 }
 
 test "text that isn't a save at all can't be read either" {
   for text in ["", "null", "[]", `{"name":"Kit"}`, `{"name":"Kit","seed":1,"offers":[["fi`] {
-    tab = open_on(text)
-    expect notice(tab) == cant_be_read and tab.stored(:local, "chimera") == text
+    tab = open_save(text)
+    expect notice(tab) == cant_be_read and stored_text(tab) == text
     tab.close()
   }
 }
 
 test "the page says how much of a save was replayed, until a vote drops the rest" {
-  tab = open_on(cut_short)
+  tab = open_save(cut_short)
   expect notice(tab) == one_of_three and tab.texts(css("[aria-current=step]")) == ["Playtime"]
   tab.click("New egg")
   expect notice(tab) == one_of_three
   tab.click("Keep Kit")
   tab.reload()
   expect notice(tab) == one_of_three
-  expect tab.stored(:local, "chimera") == cut_short and tab.stored_keys(:local) == ["chimera"]
+  expect stored_text(tab) == cut_short and tab.stored_keys(:local) == [save_key]
 
   hold_vote(tab, [:drum, :pond])
-  expect notice(tab) == "" and tab.stored(:local, "chimera") == mended
+  expect notice(tab) == "" and stored_text(tab) == mended
 }
 
 test "a save whose only vote is bad has a notice too" {
-  expect notice(open_on(`{"name":"Kit","seed":1,"offers":[[]]}`))
+  expect notice(open_save(`{"name":"Kit","seed":1,"offers":[[]]}`))
     == "Your saved game is damaged: 0 of 1 vote could be replayed. Calling a vote will drop the rest."
 }
 
 test "the notice over a grown chimera doesn't speak of calling a vote" {
   var history = json.decode<History>(Week.harmony.save())
   history.offers.push([:fish, :cabbage])
-  tab = open_on(json.encode(history))
+  tab = open_save(json.encode(history))
   expect notice(tab) == "Your saved game is damaged: 28 of 29 votes could be replayed."
   tab.click("Raise another")
   tab.click("Hatch a wild egg")
@@ -81,36 +76,36 @@ test "the notice over a grown chimera doesn't speak of calling a vote" {
 }
 
 test "a sound save, or none, has no notice" {
-  tab = open_on(none)
+  tab = open_save(none)
   expect notice(tab) == "" and tab.stored_keys(:local).is_empty()
   for save in [`{"name":"Kit","seed":1}`, mended, Week.harmony.save()] {
-    tab.store(:local, "chimera", save)
+    store(tab, save)
     tab.reload()
     expect notice(tab) == ""
   }
 }
 
 test "a notice stays while the browser won't save the hatching" {
-  tab = open_on(unreadable)
+  tab = open_save(unreadable)
   tab.set_storage_full(true)
   tab.click("Hatch the egg")
   expect notice(tab) == "{cant_be_read} So will calling a vote."
-  expect tab.stored(:local, "chimera") == unreadable
+  expect stored_text(tab) == unreadable
 
   tab.set_storage_full(false)
   for title in tab.texts(css(".temptation b"))[..2] { tab.click(title) }
   tab.click("Call the vote")
-  expect notice(tab) == "" and tab.stored(:local, "chimera.unread") == unreadable
+  expect notice(tab) == "" and set_aside_text(tab) == unreadable
 }
 
 test "a notice stays, with its figures, while the browser won't save the votes" {
-  tab = open_on(cut_short)
+  tab = open_save(cut_short)
   tab.set_storage_full(true)
   hold_vote(tab, [:drum, :pond])
   expect notice(tab) == one_of_three
   tab.click("On to supper")
   hold_vote(tab, [:thistle, :pepper])
-  expect notice(tab) == one_of_three and tab.stored(:local, "chimera") == cut_short
+  expect notice(tab) == one_of_three and stored_text(tab) == cut_short
 
   tab.click("On to bedtime")
   tab.set_storage_full(false)
@@ -119,93 +114,91 @@ test "a notice stays, with its figures, while the browser won't save the votes" 
 }
 
 test "a notice follows what other tabs save" {
-  first = open_on(cut_short)
+  first = open_save(cut_short)
   hold_vote(open_tab("/"), [:drum, :pond])
   expect notice(first) == ""
-  first.store(:local, "chimera", cut_short)
+  store(first, cut_short)
   expect notice(first) == one_of_three
-  first.store(:local, "chimera", none)
+  store(first, none)
   expect notice(first) == ""
 }
 
 test "a save that goes bad under an open game is set aside by the next vote" {
-  tab = open_on(`{"name":"Kit","seed":1,"offers":[["fish","cabbage"]]}`)
-  tab.store(:local, "chimera", unreadable)
+  tab = open_save(`{"name":"Kit","seed":1,"offers":[["fish","cabbage"]]}`)
+  store(tab, unreadable)
   expect notice(tab) == "{cant_be_read} So will calling a vote."
   hold_vote(tab, [:drum, :pond])
-  expect notice(tab) == "" and tab.stored(:local, "chimera") == mended
-  expect tab.stored(:local, "chimera.unread") == unreadable
+  expect notice(tab) == "" and stored_text(tab) == mended
+  expect set_aside_text(tab) == unreadable
 }
 
 test "the nest's notice goes when a sound save takes the place of the unreadable one" {
   for is_heard in [true, false] {
-    tab = open_on(unreadable)
-    tab.store(:local, "chimera", mended, is_heard: is_heard)
+    tab = open_save(unreadable)
+    store(tab, mended, is_heard: is_heard)
     if not is_heard { tab.click("Hatch the egg") }
-    expect notice(tab) == "" and tab.stored(:local, "chimera") == mended
+    expect notice(tab) == "" and stored_text(tab) == mended
     tab.close()
   }
 }
 
 test "a notice goes when another tab saves the very vote that this one couldn't" {
-  tab = open_on(cut_short)
+  tab = open_save(cut_short)
   tab.set_storage_full(true)
   hold_vote(tab, [:drum, :pond])
   expect notice(tab) == one_of_three
   tab.set_storage_full(false)
-  tab.store(:local, "chimera", mended)
+  store(tab, mended)
   expect notice(tab) == ""
 }
 
 test "a tab that has fallen behind shows the notice of the save that it catches up with" {
-  tab = open_on(mended)
-  tab.store(:local, "chimera", cut_short, is_heard: false)
+  tab = open_save(mended)
+  store(tab, cut_short, is_heard: false)
   hold_vote(tab, [:thistle, :pepper])
-  expect notice(tab) == one_of_three and tab.stored(:local, "chimera") == cut_short
+  expect notice(tab) == one_of_three and stored_text(tab) == cut_short
 
-  tab.store(:local, "chimera", mended, is_heard: false)
+  store(tab, mended, is_heard: false)
   hold_vote(tab, [:yarn, :drum])
-  expect notice(tab) == "" and tab.stored(:local, "chimera") == mended
+  expect notice(tab) == "" and stored_text(tab) == mended
 }
 
 fn with_kits_third_vote_forged() -> Text {
   var histories = three_generations()
   histories[1].offers[2] = [:yarn, :drum]
-  json.encode(save_of(histories))
+  text_of(histories)
 }
 
 test "a bad vote in an earlier week opens the game there, until a vote drops the later ones" {
-  tab = open_on(with_kits_third_vote_forged())
+  tab = open_save(with_kits_third_vote_forged())
   expect notice(tab)
     == "Your saved game is damaged: 30 of 61 votes could be replayed. The next vote or hatching will drop the rest, and 1 later chimera."
   expect tab.texts(css(".today p")) == ["Day 1 of 7 Kit the hatchling"]
   expect tab.texts(css("[aria-current=step]")) == ["Supper"]
   tab.reload()
-  expect tab.stored(:local, "chimera") == with_kits_third_vote_forged()
-  expect tab.stored_keys(:local) == ["chimera"]
+  expect stored_text(tab) == with_kits_third_vote_forged()
+  expect tab.stored_keys(:local) == [save_key]
 
   votes = three_generations()[1].offers[..3].list()
   hold_vote(tab, votes[2])
   expect notice(tab) == ""
-  expect tab.stored(:local, "chimera")
-    == json.encode(save_of([history_of(:go_between), heir("Kit", offers: votes)]))
+  expect stored_text(tab) == text_of([history_of(:go_between), heir("Kit", offers: votes)])
 }
 
 test "a hatching keeps an adult that has a vote too many, and drops the later ones" {
   var histories = three_generations()
   histories[0].offers.push([:fish, :cabbage])
-  tab = open_on(json.encode(save_of(histories)))
+  tab = open_family(histories)
   expect notice(tab)
     == "Your saved game is damaged: 28 of 62 votes could be replayed. The next hatching will drop the rest, and 2 later chimeras."
   tab.click("Raise another")
   tab.click("Hatch a wild egg")
   expect notice(tab) == ""
-  expect json.decode<Save>(tab.stored(:local, "chimera") else "").earlier
-    == [history_of(:go_between)]
+  expect stored_save(tab).earlier == [history_of(:go_between)]
 }
 
 test "an earlier chimera that isn't grown has a notice, though every vote was replayed" {
-  tab = open_on(json.encode(save_of([heir("Kit", offers: [[:fish, :cabbage]]), heir("Pip")])))
+  tab = open_family([heir("Kit", offers: [[:fish, :cabbage]]), heir("Pip")])
   expect notice(tab)
     == "Your saved game is damaged: 1 of 1 vote could be replayed. The next vote or hatching will drop 1 later chimera."
 }

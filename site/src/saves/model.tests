@@ -1,11 +1,11 @@
 // A tab against a plain model of saving, while the browser fills up and another tab plays too.
 import json
 import random
-import test_tabs { BrowserTab, css, wait }
-import ../keeper
-import ../rules/family { Family, Save }
-import ../rules/life { History }
-import ./families { heir, history_of }
+import test_tabs { BrowserTab, css }
+import ../helpers/browser { open_family, store, stored_save }
+import ../helpers/families { heir, history_of }
+import ../helpers/keeper { release, says_unsaved }
+import ../rules/family { Family }
 
 with test_tabs
 
@@ -46,12 +46,8 @@ fn Game.after(self, step: Step, egg: Str) -> Game {
   }
 }
 
-fn stored_family(tab: BrowserTab) -> Family {
-  Family(json.decode<Save>(tab.stored(:local, "chimera") else ""))
-}
-
 fn stored_game(tab: BrowserTab) -> Game {
-  family = stored_family(tab)
+  family = Family(stored_save(tab))
   album = family.adults().map(adult => adult.name)
   Game { album, name: family.latest().name, votes: family.latest().episodes.size }
 }
@@ -64,14 +60,14 @@ fn shown_game(tab: BrowserTab) -> Game {
 }
 
 fn save_elsewhere(tab: BrowserTab, step: Step, egg: Str, is_heard: Bool) {
-  family = stored_family(tab)
+  family = Family(stored_save(tab))
   save = match step {
     :vote => family.with_vote(family.latest().pet.basket()[..2])
     :hatch => family.with_egg(egg, 2, false)
     :release => family.with_release(0)
   }
 
-  tab.store(:local, "chimera", json.encode(save), is_heard: is_heard)
+  store(tab, json.encode(save), is_heard: is_heard)
 }
 
 // This leaves the album open after a release, and the result on show after a vote.
@@ -88,7 +84,7 @@ fn ask_for(tab: BrowserTab, step: Step, egg: Str, shown: Game) {
     }
     :release => {
       tab.click("Album")
-      keeper.release(tab, shown.album[0])
+      release(tab, shown.album[0])
     }
   }
 }
@@ -102,7 +98,7 @@ fn go_on(tab: BrowserTab) {
 test "a tab saves what it shows or says that it couldn't, unless another has saved a newer game" {
   set_time_limit(120s)
   rounds = draw_rounds(each(0..24))
-  tab = keeper.open_family([history_of(:harmony), history_of(:quarrel), heir("Kit")])
+  tab = open_family([history_of(:harmony), history_of(:quarrel), heir("Kit")])
   tab.resize(1280, 1000)
   tab.set_frame_rate(4)
   var saved = Game { album: ["Mabel", "Rumpus"], name: "Kit", votes: 0 }
@@ -114,7 +110,7 @@ test "a tab saves what it shows or says that it couldn't, unless another has sav
       is_behind = not round.is_heard
       if round.is_heard {
         shown = saved
-        expect not keeper.says_unsaved(tab)
+        expect not says_unsaved(tab)
       }
     }
 
@@ -126,7 +122,7 @@ test "a tab saves what it shows or says that it couldn't, unless another has sav
     is_behind = false
     if not round.is_full { saved = shown }
 
-    expect keeper.says_unsaved(tab) == (shown != saved)
+    expect says_unsaved(tab) == (shown != saved)
     if shown != saved and round.dismisses { tab.click("Dismiss") }
     go_on(tab)
     expect stored_game(tab) == saved

@@ -1,15 +1,16 @@
-// A browser that refuses to save. Kit has seed 1, whose likes are listed in keeper.tests.
+// A browser that refuses to save. Kit has seed 1, whose likes are listed in helpers/families.tests.
 import test_tabs { BrowserTab, css, open_tab }
-import ../keeper { hold_vote, open_family, says_unsaved }
+import ../helpers/browser { open_family, set_aside_text, store, stored_text }
+import ../helpers/families { heir, history_of, wild_kit }
+import ../helpers/keeper { hold_vote, release, says_unsaved }
 import ../rules/life { History }
-import ./families { heir, history_of }
 import ./weeks { Week }
 
 with test_tabs
 
-fn open_on_kit() -> BrowserTab {
-  kit = History { name: "Kit", seed: 1, offers: [[:fish, :pepper]] }
-  open_family([history_of(:harmony), history_of(:quarrel), kit])
+fn two_and_kit() -> List<History> {
+  kit = wild_kit(offers: [[:fish, :pepper]])
+  [history_of(:harmony), history_of(:quarrel), kit]
 }
 
 // Leaves the browser with room again.
@@ -26,12 +27,12 @@ fn trust(tab: BrowserTab) -> Text { tab.texts(css(".pair b")).join(" ") }
 
 test "after a refused vote, a tab follows another's release, and saves from there" {
   set_time_limit(120s)
-  first = open_on_kit()
+  first = open_family(two_and_kit())
   second = open_tab("/")
   have_a_vote_refused(first)
   dismiss(first)
   second.click("Album")
-  keeper.release(second, "Rumpus")
+  release(second, "Rumpus")
   expect occasion(first) == "Playtime" and trust(first) == "6 3 3" and not says_unsaved(first)
   expect keeper.album(first) == ["Mabel"]
 
@@ -43,7 +44,7 @@ test "after a refused vote, a tab follows another's release, and saves from ther
 
 test "a tab saves again once another has saved the very vote that it couldn't" {
   set_time_limit(120s)
-  first = open_on_kit()
+  first = open_family(two_and_kit())
   second = open_tab("/")
   have_a_vote_refused(first)
   dismiss(first)
@@ -54,7 +55,7 @@ test "a tab saves again once another has saved the very vote that it couldn't" {
 }
 
 test "with no other tab, the next vote saves the refused one too, and the notice goes" {
-  tab = open_on_kit()
+  tab = open_family(two_and_kit())
   have_a_vote_refused(tab)
   expect says_unsaved(tab)
   hold_vote(tab, [:fish, :thistle])
@@ -66,21 +67,21 @@ test "with no other tab, the next vote saves the refused one too, and the notice
 }
 
 test "after a refused vote, the next still sets aside a save that has gone bad" {
-  tab = open_on_kit()
+  tab = open_family(two_and_kit())
   have_a_vote_refused(tab)
-  tab.store(:local, "chimera", "pizza", is_heard: each(true, false))
+  store(tab, "pizza", is_heard: each(true, false))
   hold_vote(tab, [:fish, :thistle])
-  expect not says_unsaved(tab) and tab.stored(:local, "chimera.unread") == "pizza"
+  expect not says_unsaved(tab) and set_aside_text(tab) == "pizza"
   tab.reload()
   expect occasion(tab) == "Bedtime"
 }
 
 test "a question is withdrawn when catching up brings back an adult whose release was refused" {
   set_time_limit(120s)
-  first = open_on_kit()
+  first = open_family(two_and_kit())
   first.set_storage_full(true)
   first.click("Album")
-  keeper.release(first, "Mabel")
+  release(first, "Mabel")
   first.set_storage_full(false)
   first.click("Release Rumpus")
   expect first.count(css("[role=alertdialog]")) == 1
@@ -91,7 +92,7 @@ test "a question is withdrawn when catching up brings back an adult whose releas
 test "each refused step is reported, though the last notice was dismissed" {
   set_time_limit(120s)
   tab = open_family([history_of(:harmony), heir("Pip")])
-  before = tab.stored(:local, "chimera")
+  before = stored_text(tab)
   tab.set_storage_full(true)
   hold_vote(tab, [:fish, :pepper])
   dismiss(tab)
@@ -100,7 +101,7 @@ test "each refused step is reported, though the last notice was dismissed" {
   dismiss(tab)
 
   tab.click("Album")
-  keeper.release(tab, "Mabel")
+  release(tab, "Mabel")
   dismiss(tab)
   expect tab.is_visible("0 of 5 kinds of adult met.")
   tab.press("escape")
@@ -108,7 +109,7 @@ test "each refused step is reported, though the last notice was dismissed" {
   tab.click("New egg")
   tab.click("Hatch the egg")
   dismiss(tab)
-  expect tab.stored(:local, "chimera") == before
+  expect stored_text(tab) == before
 }
 
 // In Chromium, the click fails if anything covers the notice.
@@ -122,10 +123,10 @@ test "a refused release of the only adult leads to the nest, and a reload undoes
   tab = open_family([history_of(:harmony)])
   tab.set_storage_full(true)
   tab.click("Album")
-  keeper.release(tab, "Mabel")
+  release(tab, "Mabel")
   tab.click("Close")
   expect tab.is_visible("Hatch the egg") and says_unsaved(tab)
-  expect tab.stored(:local, "chimera") == Week.harmony.save()
+  expect stored_text(tab) == Week.harmony.save()
 
   tab.reload()
   expect tab.texts(css(".epilogue h2")) == ["Mabel the Three-Part Harmony"]

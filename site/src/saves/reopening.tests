@@ -1,18 +1,12 @@
 // The saved weeks on the page itself, where the rules and the luck run as JavaScript.
 import json
-import test_tabs { BrowserTab, css, open_tab }
-import ../keeper
+import test_tabs { BrowserTab, css }
+import ../helpers/browser { open_save, stored_text }
+import ../helpers/keeper { backers, hold_vote }
 import ../rules/life { History }
 import ./weeks { Week }
 
 with test_tabs
-
-fn open_save(save: Str) -> BrowserTab {
-  tab = open_tab("/")
-  tab.store(:local, "chimera", save)
-  tab.reload()
-  tab
-}
 
 table ending(week: Week) -> (Str, Str) {
   :harmony    => ("Mabel the Three-Part Harmony", "19 19 19")
@@ -29,7 +23,7 @@ test "a saved week opens on the adult that it ended with, and the save is left a
     expect tab.texts(css(".epilogue h2")) == [title]
     expect tab.texts(css(".pair b")).join(" ") == trust
     expect tab.count(css(".flying")) == if week == :harmony { 1 } else { 0 }
-    expect tab.stored(:local, "chimera") == week.save()
+    expect stored_text(tab) == week.save()
     tab.close()
   }
 }
@@ -53,10 +47,10 @@ test "a week that's played again shows each vote as it was, and is saved in the 
   record = week.record()
   tab = open_save(`{"name":"Gerald","seed":897518527,"offers":[]}`)
   for turn, offers in json.decode<History>(week.save()).offers {
-    keeper.hold_vote(tab, offers)
+    hold_vote(tab, offers)
     var votes: List<Text> = ["-", "-", "-"]
     for thing in offers {
-      for head in keeper.backers(tab, thing) {
+      for head in backers(tab, thing) {
         expect votes[Int(head)] == "-"
         votes[Int(head)] = thing.name
       }
@@ -72,7 +66,7 @@ test "a week that's played again shows each vote as it was, and is saved in the 
     if turn % 3 == 0 { tab.reload() } else { tab.click(css(".tray .primary")) }
   }
 
-  expect tab.stored(:local, "chimera") == week.save()
+  expect stored_text(tab) == week.save()
 }
 
 test "the story of a pair and a lodger names each" {

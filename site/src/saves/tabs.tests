@@ -1,44 +1,41 @@
 // A tab that's frozen, or in the back/forward cache, doesn't hear what other tabs save.
 import json
 import test_tabs { BrowserTab, css, open_tab }
-import ../keeper { hold_vote, open_family, open_kit }
+import ../helpers/browser { open_family, open_kit, store, stored_text }
+import ../helpers/families { heir, history_of, text_of, wild_kit }
+import ../helpers/keeper { hold_vote, set_out }
 import ../rules/calendar { Turn }
 import ../rules/life { History }
-import ./families { heir, history_of }
 import ./weeks { Week }
 
 with test_tabs
 
 test "a vote in a tab that has fallen behind doesn't wipe out the week played in another" {
   tab = open_kit()
-  tab.store(:local, "chimera", Week.harmony.save(), is_heard: false)
+  store(tab, Week.harmony.save(), is_heard: false)
   hold_vote(tab, [:fish, :cabbage])
-  expect tab.stored(:local, "chimera") == Week.harmony.save()
+  expect stored_text(tab) == Week.harmony.save()
   expect tab.texts(css(".epilogue h2")) == ["Mabel the Three-Part Harmony"]
 }
 
 test "an egg doesn't take the place of a chimera that its nest never warned of" {
   tab = open_tab("/")
-  tab.store(:local, "chimera", Week.harmony.save(), is_heard: false)
+  store(tab, Week.harmony.save(), is_heard: false)
   tab.click("Hatch the egg")
-  expect tab.stored(:local, "chimera") == Week.harmony.save()
+  expect stored_text(tab) == Week.harmony.save()
   expect tab.texts(css(".epilogue h2")) == ["Mabel the Three-Part Harmony"]
 }
 
 test "a tab that has missed an adult doesn't write over it, though the young one is the same" {
-  young = History { name: "Kit", seed: 1 }
-  newest = json.encode(families.save_of([history_of(:harmony), history_of(:quarrel), young]))
+  young = wild_kit()
+  newest = text_of([history_of(:harmony), history_of(:quarrel), young])
   for step in ["Call the vote", "Hatch the heir", "Hatch a wild egg"] {
     tab = open_family([history_of(:harmony), young])
-    if step == "Call the vote" {
-      keeper.set_out(tab, [:fish, :cabbage])
-    } else {
-      tab.click("New egg")
-    }
+    if step == "Call the vote" { set_out(tab, [:fish, :cabbage]) } else { tab.click("New egg") }
 
-    tab.store(:local, "chimera", newest, is_heard: false)
+    store(tab, newest, is_heard: false)
     tab.click(step)
-    expect tab.stored(:local, "chimera") == newest
+    expect stored_text(tab) == newest
     tab.click("New egg")
     expect tab.is_visible("Rumpus's heir")
     tab.close()
@@ -48,7 +45,7 @@ test "a tab that has missed an adult doesn't write over it, though the young one
 test "an heir follows when another tab's save changes its parent" {
   tab = open_family([history_of(:harmony), heir("Kit")])
   hold_vote(tab, [:fish, :cabbage])
-  tab.store(:local, "chimera", json.encode(families.save_of([history_of(:quarrel), heir("Kit")])))
+  store(tab, text_of([history_of(:quarrel), heir("Kit")]))
   expect tab.texts(css(".pair b")) == ["9", "10", "7"]
 }
 
@@ -60,7 +57,7 @@ fn Game.history(self) -> History {
   History { ..whole, offers: whole.offers[..@votes].list() }
 }
 
-fn save_of(game: Game?) -> Text? { json.encode((try game).history()) }
+fn text_of_game(game: Game?) -> Text? { json.encode((try game).history()) }
 
 // Calls a vote if there's one to call and that's wanted, and otherwise hatches an egg.
 fn save_something(tab: BrowserTab, wants_vote: Bool) {
@@ -83,10 +80,10 @@ test "a tab writes only over the game that it shows, and otherwise catches up" (
   set_time_limit(5m)
   newest = if is_behind { other } else { shown }
   tab = open_tab("/")
-  tab.store(:local, "chimera", save_of(shown))
-  tab.store(:local, "chimera", save_of(newest), is_heard: false)
+  store(tab, text_of_game(shown))
+  store(tab, text_of_game(newest), is_heard: false)
   save_something(tab, wants_vote)
 
-  expect (tab.stored(:local, "chimera") == save_of(newest)) == (newest != shown)
+  expect (stored_text(tab) == text_of_game(newest)) == (newest != shown)
   if newest != shown { expect tab.screen() == open_tab("/").screen() }
 }

@@ -1,10 +1,10 @@
 import json
+import ../helpers/robot
 import ../rules/deals { Deal }
 import ../rules/heads { Head }
 import ../rules/legacy { Legacy }
 import ../rules/life { Episode, History }
 import ../rules/pet { Pet }
-import ../rules/robot
 import ../rules/things { Thing }
 import ../rules/trust { Pair }
 import ../saves/weeks { Week }

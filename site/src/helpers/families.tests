@@ -1,11 +1,16 @@
-// Saves with several chimeras, for other tests.
+// Chimeras and saves for other tests. Most answers are worked out by hand for the egg with seed 1,
+// which has the usual loves and fears, and likes these:
+//
+//   Lion   egg, boot, cabbage       drum, flute       haystack, hammock
+//   Goat   cream, egg, pepper       flute, pond       box, cave
+//   Snake  thistle, cabbage, steak  butterfly, yarn   haystack, roof
 import format { Flat }
 import json
 import ../rules/family { Save }
 import ../rules/life { History }
-import ../rules/robot
 import ../rules/things { Thing }
-import ./weeks { Week }
+import ../saves/weeks { Week }
+import ./robot
 
 // The oldest comes first.
 pub fn save_of(histories: [History]) -> Save {
@@ -13,7 +18,13 @@ pub fn save_of(histories: [History]) -> Save {
   Save { latest: Flat(histories[last]), earlier: histories[..last] }
 }
 
+pub fn text_of(histories: [History]) -> Text { json.encode(save_of(histories)) }
+
 pub fn history_of(week: Week) -> History { json.decode<History>(week.save()) }
+
+pub fn wild_kit(offers: List<List<Thing>> = []) -> History {
+  History { name: "Kit", seed: 1, offers }
+}
 
 pub fn heir(name: Str, offers: List<List<Thing>> = []) -> History {
   History { name, seed: 1, offers, is_heir: true }

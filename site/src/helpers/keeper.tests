@@ -1,31 +1,7 @@
-// Helpers for page tests. Their answers are worked out by hand for the egg with seed 1, which has
-// the usual loves and fears, and likes these:
-//
-//   Lion   egg, boot, cabbage       drum, flute       haystack, hammock
-//   Goat   cream, egg, pepper       flute, pond       box, cave
-//   Snake  thistle, cabbage, steak  butterfly, yarn   haystack, roof
-import json
-import test_tabs { BrowserTab, css, open_tab, wait }
-import ./rules/heads { Head }
-import ./rules/life { History }
-import ./rules/things { Thing }
-import ./saves/families
-
-// Opens the page on that chimera, after these votes.
-pub fn open_kit(offers: List<List<Thing>> = []) -> BrowserTab {
-  tab = open_tab("/")
-  tab.store(:local, "chimera", json.encode(History { name: "Kit", seed: 1, offers }))
-  tab.reload()
-  tab
-}
-
-// Opens the page on the last of these chimeras.
-pub fn open_family(histories: [History]) -> BrowserTab {
-  tab = open_tab("/")
-  tab.store(:local, "chimera", json.encode(families.save_of(histories)))
-  tab.reload()
-  tab
-}
+// What a keeper does on the page.
+import test_tabs { BrowserTab, css, wait }
+import ../rules/heads { Head }
+import ../rules/things { Thing }
 
 pub fn set_out(tab: BrowserTab, things: [Thing]) {
   for thing in things { tab.click(thing.title) }

@@ -1,11 +1,11 @@
 // A simulated keeper, for tests that need a whole week.
 import random
-import ./calendar
-import ./life { History }
-import ./luck
-import ./pet { Pet }
-import ./things { Thing }
-import ./trust { Pair }
+import ../rules/calendar
+import ../rules/life { History }
+import ../rules/luck
+import ../rules/pet { Pet }
+import ../rules/things { Thing }
+import ../rules/trust { Pair }
 
 // These are how many of the 36 arrangements of a basket the keeper considers.
 pub const careless = 1
