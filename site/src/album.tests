@@ -1,20 +1,18 @@
 import test_tabs { BrowserTab, css, open_tab, role, wait }
 import ./helpers/browser { open_family, open_save, store, stored_save }
 import ./helpers/families { heir, history_of, text_of, three_generations }
-import ./helpers/keeper { hold_vote, set_out }
+import ./helpers/keeper { call_vote_on_first_two, hold_vote, set_out }
+import ./helpers/reading { has_kinds, titles }
 import ./helpers/robot
 import ./rules/life { History }
 import ./saves/weeks { Week }
 
 with test_tabs
 
-fn titles(tab: BrowserTab) -> List<Text> { tab.texts(css(".keepsake h3")) }
-fn kinds(tab: BrowserTab) -> Text { tab.texts(css(".kinds")).join("") }
-
 test "the album is empty until a chimera has grown up" {
   tab = open_tab("/")
   tab.click("Album")
-  expect kinds(tab) == "0 of 5 kinds of adult met." and titles(tab).is_empty()
+  expect has_kinds(tab, 0) and titles(tab).is_empty()
   expect tab.has_text(css("dialog"), "Nobody is in the album.")
   expect tab.stored_keys(:local).is_empty()
 }
@@ -24,7 +22,7 @@ test "an old save's adult is in the album, with the figures of its last screen" 
   figures = tab.texts(css("dd"))
   tab.click("Album")
   expect titles(tab) == ["Mabel the Three-Part Harmony"]
-  expect kinds(tab) == "1 of 5 kinds of adult met." and tab.is_visible("From a wild egg")
+  expect has_kinds(tab, 1) and tab.is_visible("From a wild egg")
   expect tab.texts(css(".keepsake .levels b")) == ["19", "19", "19"]
   expect figures.size == 5 and tab.texts(css(".keepsake dd")) == figures
   expect tab.is_visible(role(:img, "A picture of Mabel")) and tab.count(css(".keepsake .head")) == 3
@@ -34,7 +32,7 @@ fn expect_kit_and_gerald(tab: BrowserTab) {
   tab.click("Album")
   expect titles(tab) == ["Kit the Couple with a Lodger", "Gerald the Awkward Sandwich"]
   expect tab.texts(css(".keepsake small")) == ["Child of Gerald", "From a wild egg"]
-  expect kinds(tab) == "2 of 5 kinds of adult met."
+  expect has_kinds(tab, 2)
   expect tab.texts(css(".keepsake .levels b")).join(" ") == "0 18 0 6 17 20"
   expect tab.texts(css(".keepsake dd"))[..2] == ["3", "6"]
 
@@ -64,9 +62,9 @@ test "two adults of a kind count once, whichever head is in the middle" {
   tab = open_family([history_of(:go_between), robot.raise(1, 3)])
   tab.click("Album")
   expect titles(tab) == ["Kit the Awkward Sandwich", "Gerald the Awkward Sandwich"]
-  expect kinds(tab) == "1 of 5 kinds of adult met."
+  expect has_kinds(tab, 1)
   store(tab, text_of(Week.all.map(history_of)))
-  expect kinds(tab) == "5 of 5 kinds of adult met."
+  expect has_kinds(tab, 5)
 }
 
 test "an adult isn't in the album until its last talks are over" {
@@ -76,10 +74,10 @@ test "an adult isn't in the album until its last talks are over" {
   tab.click("Call the vote")
   expect tab.is_visible("Skip")
   tab.click("Album")
-  expect titles(tab) == ["Rumpus the Walking Argument"] and kinds(tab).starts_with("1 of 5")
+  expect titles(tab) == ["Rumpus the Walking Argument"] and has_kinds(tab, 1)
   wait(20s)
   expect titles(tab) == ["Mabel the Three-Part Harmony", "Rumpus the Walking Argument"]
-  expect kinds(tab).starts_with("2 of 5")
+  expect has_kinds(tab, 2)
 }
 
 test "the album has only the adults before a bad vote" {
@@ -117,8 +115,7 @@ test "a family of 100 adults plays on, and its album reaches back to the first" 
   tab = open_family(adults)
   tab.click("Raise another")
   tab.click("Hatch the heir")
-  for title in tab.texts(css(".temptation b"))[..2] { tab.click(title) }
-  tab.click("Call the vote")
+  call_vote_on_first_two(tab)
   expect stored_save(tab).earlier == adults
 
   tab.click("Album")

@@ -3,7 +3,7 @@ import ./helpers/browser {
   open_family, open_kit, open_save, set_aside_text, stored_save, stored_text,
 }
 import ./helpers/families { three_generations }
-import ./helpers/keeper { hold_vote }
+import ./helpers/keeper { call_vote_on_first_two, hold_vote }
 import ./rules/family { Family }
 
 with test_tabs
@@ -76,8 +76,7 @@ test "an egg hatches and plays in a browser that won't save anything" {
   tab = open_tab("/")
   tab.set_storage_full(true)
   tab.click("Hatch the egg")
-  for title in tab.texts(css(".temptation b"))[..2] { tab.click(title) }
-  tab.click("Call the vote")
+  call_vote_on_first_two(tab)
   tab.click("Diary")
   wait(20s)
   expect tab.count(css(".entry")) == 1 and stored_text(tab) is none

@@ -1,7 +1,8 @@
 // Deals in which a head faces a fear.
 import test_tabs { css, wait }
 import ./helpers/browser { open_kit }
-import ./helpers/keeper { backers, face, hear_talks, set_out }
+import ./helpers/keeper { hear_talks, set_out }
+import ./helpers/reading { backers, face, notes, trust }
 
 with test_tabs
 
@@ -19,10 +20,9 @@ test "a head that offered one favor agrees to two, and only then does the vote m
   expect backers(tab, :roof) == [:lion, :goat] and backers(tab, :urn) == [:snake]
   expect face(tab, :lion) == "scared" and tab.count(css(".talks p")) == 3
   wait(2s)
-  expect tab.texts(css(".notes li"))
-    == ["Lion gets over a fear for Goat, and earns two favors. +4 trust"]
+  expect notes(tab) == ["Lion gets over a fear for Goat, and earns two favors. +4 trust"]
   expect tab.count(css(".debt.goat [data-thing]")) == 3
-  expect tab.texts(css(".pair b")) == ["15", "3", "3"]
+  expect trust(tab) == "15 3 3"
 }
 
 test "an old favor doesn't cover a fear, and the result and the diary say that it's still owed" {
@@ -40,18 +40,18 @@ test "an old favor doesn't cover a fear, and the result and the diary say that i
   expect backers(tab, :roof) == [:lion, :goat]
 
   wait(2s)
-  notes: List<Text> = [
+  expected: List<Text> = [
     "Lion gets over a fear for Goat, and earns two favors. +4 trust",
     "Lion still owes Goat for the fish.",
     "Snake enjoys it, and stops sulking.",
   ]
-  expect tab.texts(css(".notes li")) == notes
+  expect notes(tab) == expected
   expect tab.count(css(".debt.goat [data-thing]")) == 2
-  expect tab.texts(css(".pair b")) == ["15", "2", "2"]
+  expect trust(tab) == "15 2 2"
 
   tab.reload()
   tab.click("Diary")
-  expect tab.texts(css(".entry:first-of-type li")) == notes
+  expect tab.texts(css(".entry:first-of-type li")) == expected
 }
 
 test "a head that merely likes the thing is heard agreeing too" {
@@ -67,8 +67,8 @@ test "a head that merely likes the thing is heard agreeing too" {
     "Goat: That one doesn't cover a fear. TWO favors.",
     "Snake: Agreed. Two favors. I'll sssign.",
   ]
-  expect tab.texts(css(".notes li")).has("Goat still owes Snake for the haystack.")
-  expect tab.texts(css(".pair b")) == ["3", "3", "16"]
+  expect notes(tab).has("Goat still owes Snake for the haystack.")
+  expect trust(tab) == "3 3 16"
 }
 
 test "the rules say that an old favor doesn't pay for a fear" {

@@ -2,6 +2,7 @@
 import test_tabs { BrowserTab, css }
 import ./helpers/browser { open_kit }
 import ./helpers/keeper { hold_vote }
+import ./helpers/reading { notes, trust }
 import ./rules/things { Thing }
 
 with test_tabs
@@ -14,23 +15,21 @@ const close_friends: List<List<Thing>> = [
   [:steak, :mouse],
 ]
 
-fn trust(tab: BrowserTab) -> Text { tab.texts(css(".pair b")).join(" ") }
-
 test "a pair that runs into 20 gets a line, and those that land exactly on 0 get none" {
   tab = open_kit(close_friends)
   expect trust(tab) == "19 2 2"
   hold_vote(tab, [:yarn, :drum])
   expect trust(tab) == "20 0 0"
-  notes: List<Text> = [
+  expected: List<Text> = [
     "Goat calls in a favor, and Lion pays up. +3 trust",
     "Snake is dragged into a fear, and sulks at Lion and Goat. −2 trust",
     "Lion and Goat stop at 20 (+1).",
   ]
-  expect tab.texts(css(".notes li")) == notes
+  expect notes(tab) == expected
 
   tab.reload()
   tab.click("Diary")
-  expect tab.texts(css(".entry:first-of-type li")) == notes
+  expect tab.texts(css(".entry:first-of-type li")) == expected
 }
 
 test "a pair at 20 whose gain outweighs its loss doesn't change" {
@@ -43,7 +42,7 @@ test "a pair at 20 whose gain outweighs its loss doesn't change" {
 }
 
 fn stop_lines(tab: BrowserTab) -> List<Text> {
-  tab.texts(css(".notes li")).filter(note => note.contains(" stop at "))
+  notes(tab).filter(note => note.contains(" stop at "))
 }
 
 test "a pair at 0 has nothing left to lose" {

@@ -2,15 +2,15 @@
 import test_tabs { css }
 import ./helpers/browser { open_kit }
 import ./helpers/keeper { hear_talks, set_out }
+import ./helpers/reading { hint, trust }
 
 with test_tabs
 
 test "the second head is heard asking, even for an excuse that the first was given" {
   tab = open_kit()
   set_out(tab, [:fish, :cabbage, :pepper])
-  expect tab.texts(css("#hunch")) == [
-    "So far the fish would win the tie. Goat will ask for a deal, and then Snake if Goat gets none.",
-  ]
+  expect hint(tab)
+    == "So far the fish would win the tie. Goat will ask for a deal, and then Snake if Goat gets none."
   expect hear_talks(tab) == [
     "Goat: Oi, Lion. Pick the cabbage and I'll owe you.",
     "Lion: And give up my favorite? For YOU?",
@@ -18,39 +18,37 @@ test "the second head is heard asking, even for an excuse that the first was giv
     "Lion: And give up my favorite? For YOU?",
   ]
   expect tab.attribute(css(".won"), "id") == "offer-fish"
-  expect tab.texts(css(".pair b")) == ["3", "3", "4"]
+  expect trust(tab) == "3 3 4"
 }
 
 test "the second head isn't promised a turn, and has none if the first gets its deal" {
   tab = open_kit([[:pepper, :thistle], [:yarn, :pond]])
   set_out(tab, [:mouse, :pepper, :thistle])
-  expect tab.texts(css("#hunch")) == [
-    "So far the sugar mouse would win the tie. Goat will ask for a deal, and then Lion if Goat gets none.",
-  ]
+  expect hint(tab)
+    == "So far the sugar mouse would win the tie. Goat will ask for a deal, and then Lion if Goat gets none."
   expect hear_talks(tab) == [
     "Goat: Oi, Lion. Pick the thistle and I'll owe you.",
     "Lion: Very well. Note how gracious I am.",
   ]
   expect tab.attribute(css(".won"), "id") == "offer-thistle"
-  expect tab.texts(css(".pair b")) == ["11", "4", "4"]
+  expect trust(tab) == "11 4 4"
 }
 
 test "a head with a favor to call in is named before one that's ahead of it for ties" {
   tab = open_kit([[:fish, :cabbage], [:butterfly, :drum]])
   set_out(tab, [:fish, :thistle, :pepper])
-  expect tab.texts(css("#hunch")) == [
-    "So far the thistle would win the tie. Snake will ask for a deal, and then Lion if Snake gets none.",
-  ]
+  expect hint(tab)
+    == "So far the thistle would win the tie. Snake will ask for a deal, and then Lion if Snake gets none."
   expect hear_talks(tab)
     == ["Snake: Lion, your debt for the fish is due.", "Lion: A lion keeps his word. Sadly."]
   expect tab.attribute(css(".won"), "id") == "offer-pepper"
-  expect tab.texts(css(".pair b")) == ["1", "9", "1"]
+  expect trust(tab) == "1 9 1"
 }
 
 test "a lone asker is named alone, and tries each of the others" {
   tab = open_kit()
   set_out(tab, [:fish, :cabbage])
-  expect tab.texts(css("#hunch")) == ["So far the cabbage is ahead. Lion will ask for a deal."]
+  expect hint(tab) == "So far the cabbage is ahead. Lion will ask for a deal."
   expect hear_talks(tab) == [
     "Lion: Goat! Back the fish, and a king owes you.",
     "Goat: Give up my favorite? We're not that close.",
@@ -58,23 +56,23 @@ test "a lone asker is named alone, and tries each of the others" {
     "Snake: Sssold. Sign here.",
   ]
   expect tab.attribute(css(".won"), "id") == "offer-fish"
-  expect tab.texts(css(".pair b")) == ["3", "6", "3"]
+  expect trust(tab) == "3 6 3"
 }
 
 test "there are no talks when the hunch says that nobody will ask" {
   tab = open_kit()
   set_out(tab, [:cabbage, :thistle])
-  expect tab.texts(css("#hunch")) == ["So far the cabbage is ahead. Nobody will ask for a deal."]
+  expect hint(tab) == "So far the cabbage is ahead. Nobody will ask for a deal."
   expect hear_talks(tab).is_empty()
   expect tab.attribute(css(".won"), "id") == "offer-cabbage"
-  expect tab.texts(css(".pair b")) == ["5", "5", "5"]
+  expect trust(tab) == "5 5 5"
 }
 
 // Snake can only lose here by wishing for the pond, and Lion fears that.
 test "the tip doesn't offer a favor that nothing in the basket would call in" {
   tab = open_kit([[:fish, :cabbage]])
   expect tab.is_visible("1 owed · 1 due")
-  expect not tab.has_text(css("#hunch"), "a favor from Lion")
+  expect not hint(tab).contains("a favor from Lion")
   set_out(tab, [:yarn, :drum, :pond])
   expect hear_talks(tab)[..2]
     == ["Snake: Lion, your debt for the fish is due.", "Lion: Never! Not that I'm scared."]

@@ -3,10 +3,10 @@ import test_tabs { BrowserTab, css }
 import ./helpers/browser { open_family, open_kit }
 import ./helpers/families { heir, history_of, pips_votes, three_generations }
 import ./helpers/keeper { hear_talks, hold_vote, set_out }
+import ./helpers/reading { notes, trust }
 
 with test_tabs
 
-fn trust(tab: BrowserTab) -> Text { tab.texts(css(".pair b")).join(" ") }
 fn favors(tab: BrowserTab) -> Text? { tab.attribute(css("#favors svg"), "aria-label") }
 
 test "an inherited favor can be called in at the first breakfast, and its ancestor is named" {
@@ -48,7 +48,7 @@ test "a new fear is faced like any other, and the heir's own favor names no ance
   set_out(tab, [:cave, :urn])
   expect tab.texts(css(".bubble.goat")) == ["Goat: Not the cave. It runs in the family."]
   _ = hear_talks(tab)
-  expect tab.texts(css(".notes li"))[..2] == [
+  expect notes(tab)[..2] == [
     "Goat gets over a fear for Lion, and earns two favors. +4 trust",
     "Goat still owes Lion for the thistle.",
   ]
@@ -80,7 +80,7 @@ test "a favor that's still owed after two generations names the ancestor that ea
   }
 
   reminder = "Goat still owes Snake for the drum in Gerald's week."
-  expect tab.texts(css(".notes li")).has(reminder) and trust(tab) == "14 0 15"
+  expect notes(tab).has(reminder) and trust(tab) == "14 0 15"
   tab.click("On to playtime")
   screen = tab.screen()
   tab.reload()

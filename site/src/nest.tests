@@ -3,6 +3,7 @@ import test_tabs { BrowserTab, css }
 import ./helpers/browser { open_family, open_kit, stored_save, stored_text }
 import ./helpers/families { history_of, three_generations }
 import ./helpers/keeper { hold_vote }
+import ./helpers/reading { inherited_trust, trust }
 import ./rules/life { History }
 
 with test_tabs
@@ -18,7 +19,6 @@ fn fears(tab: BrowserTab) -> List<Text> {
   ["lion", "goat", "snake"].map(head => tab.texts(css(".dreads.{head} li")).join(", "))
 }
 
-fn trust(tab: BrowserTab) -> Text { tab.texts(css(".levels b")).join(" ") }
 fn favors(tab: BrowserTab) -> List<Text> { tab.texts(css(".debts li")) }
 
 test "there's one egg until a chimera has grown up" {
@@ -31,7 +31,7 @@ test "there's one egg until a chimera has grown up" {
 test "the nest shows an adult's heir without a warning, and hatches it with a fresh seed" {
   tab = nest_of([history_of(:harmony)])
   expect tab.texts(css(".second-thoughts")) == ["Back to Mabel"] and tab.is_visible("Mabel's heir")
-  expect trust(tab) == "0 0 0" and tab.count(css(".dreads .new")) == 0
+  expect inherited_trust(tab) == "0 0 0" and tab.count(css(".dreads .new")) == 0
   expect favors(tab) == [
     "Lion owes Snake for the yarn in Mabel's week.",
     "Lion owes Goat for the box in Mabel's week.",
@@ -40,14 +40,15 @@ test "the nest shows an adult's heir without a warning, and hatches it with a fr
   tab.type("Name your chimera", "Kit")
   tab.click("Hatch the heir")
   expect tab.texts(css(".today p")) == ["Day 1 of 7 Kit the hatchling"]
-  expect tab.texts(css(".pair b")) == ["0", "0", "0"] and tab.count(css(".inherited")) == 2
+  expect trust(tab) == "0 0 0" and tab.count(css(".inherited")) == 2
   expect stored_save(tab).earlier == [history_of(:harmony)]
   expect stored_save(tab).latest.value.seed != history_of(:harmony).seed
 }
 
 test "an heir may have few fears and many favors" {
   tab = nest_of([history_of(:committee)])
-  expect fears(tab) == ["Sugar mouse, Pond", "Nothing", "Old boot, Drum"] and trust(tab) == "0 3 3"
+  expect fears(tab) == ["Sugar mouse, Pond", "Nothing", "Old boot, Drum"]
+    and inherited_trust(tab) == "0 3 3"
   expect favors(tab).size == 7
   expect favors(tab).count(favor => favor.starts_with("Lion owes Goat")) == 3
   expect favors(tab).count(favor => favor.starts_with("Lion owes Snake")) == 2
@@ -66,7 +67,7 @@ test "new fears are marked, and so are friends" {
 }
 
 fn expect_kits_heir(tab: BrowserTab) {
-  expect tab.is_visible("Kit's heir") and trust(tab) == "10 1 10"
+  expect tab.is_visible("Kit's heir") and inherited_trust(tab) == "10 1 10"
   expect fears(tab)[1] == "Steak, Fish new"
   expect favors(tab) == [
     "Goat owes Snake for the drum in Gerald's week.",
@@ -81,7 +82,7 @@ test "a wild egg replaces the young one, after a warning, and the same heir is s
   tab = nest_of(three_generations())
   expect tab.texts(css(".second-thoughts")) == ["A new egg takes the place of Pip. Keep Pip"]
   tab.click("Hatch a wild egg")
-  expect tab.texts(css(".pair b")) == ["4", "4", "4"] and tab.is_visible("All square")
+  expect trust(tab) == "4 4 4" and tab.is_visible("All square")
   expect stored_save(tab).earlier == three_generations()[..2]
     and not stored_save(tab).latest.value.is_heir
 
@@ -92,7 +93,7 @@ test "a wild egg replaces the young one, after a warning, and the same heir is s
 test "Enter hatches the heir, in place of a young one" {
   tab = nest_of(three_generations())
   tab.press_in("Name your chimera", "enter")
-  expect tab.texts(css(".pair b")) == ["10", "1", "10"]
+  expect trust(tab) == "10 1 10"
   expect stored_save(tab).earlier == three_generations()[..2]
 }
 

@@ -2,7 +2,8 @@ import json
 import test_tabs { BoundingBox, BrowserTab, css, wait }
 import ./helpers/browser { open_family, open_kit, store }
 import ./helpers/families { history_of, three_generations, wild_kit }
-import ./helpers/keeper { release, says_unsaved, set_out }
+import ./helpers/keeper { release, set_out }
+import ./helpers/reading { says_unsaved }
 import ./helpers/robot
 import ./rules/heads { Head }
 import ./rules/life { History }

@@ -4,6 +4,9 @@ import test_tabs { BrowserTab, css, open_tab, wait }
 import ./helpers/browser { open_family, open_kit, save_key, store, stored_text }
 import ./helpers/families { heir, history_of, text_of, three_generations, wild_kit }
 import ./helpers/keeper { hold_vote, release, say_yes, set_out }
+import ./helpers/reading {
+  ending, has_kinds, inherited_trust, is_asking, names, says_unsaved, trust,
+}
 import ./rules/life { History }
 import ./saves/weeks { Week }
 
@@ -22,19 +25,6 @@ fn open_album(histories: [History]) -> BrowserTab {
   tab
 }
 
-fn is_asking(tab: BrowserTab) -> Bool { tab.count(css("[role=alertdialog]")) == 1 }
-
-fn names(tab: BrowserTab) -> Text {
-  tab.texts(css(".keepsake h3")).map(title => "{title.cut_text(" the ").0}").join(", ")
-}
-
-fn has_kinds(tab: BrowserTab, count: Int) -> Bool {
-  tab.texts(css(".kinds")) == ["{count} of 5 kinds of adult met."]
-}
-
-fn trust(tab: BrowserTab) -> Text { tab.texts(css(".pair b")).join(" ") }
-fn ending(tab: BrowserTab) -> Text { tab.texts(css(".epilogue h2")).join("") }
-
 test "the question names the adult, and neither Cancel nor Escape changes anything" {
   tab = open_album(five_and_kit())
   before = stored_text(tab)
@@ -47,11 +37,11 @@ test "the question names the adult, and neither Cancel nor Escape changes anythi
   expect is_asking(tab)
   tab.press("escape")
   expect not is_asking(tab) and has_kinds(tab, 5) and stored_text(tab) == before
-  expect names(tab) == "Rumpus, Zoë, Gerald, Quorum, Mabel"
+  expect names(tab) == ["Rumpus", "Zoë", "Gerald", "Quorum", "Mabel"]
 }
 
 fn expect_all_but_gerald(tab: BrowserTab) {
-  expect names(tab) == "Rumpus, Zoë, Quorum, Mabel" and has_kinds(tab, 4)
+  expect names(tab) == ["Rumpus", "Zoë", "Quorum", "Mabel"] and has_kinds(tab, 4)
   for name in ["Rumpus", "Zoë", "Quorum", "Mabel"] {
     tab.click("{name}'s diary")
     expect tab.count(css(".entry")) == 28
@@ -78,7 +68,7 @@ test "a released adult stays gone, and the game and the other adults are as they
 }
 
 fn expect_zoes_legacy(tab: BrowserTab) {
-  expect tab.texts(css(".levels b")) == ["10", "0", "10"] and tab.count(css(".debts li")) == 4
+  expect inherited_trust(tab) == "10 0 10" and tab.count(css(".debts li")) == 4
   expect tab.texts(css(".dreads.goat .new")) == ["Cave new"]
 }
 
@@ -89,7 +79,7 @@ test "the nest offers the heir of the newest adult that's left" {
   tab.press("escape")
   hold_vote(tab, [:butterfly, :yarn])
   tab.click("New egg")
-  expect tab.is_visible("Rumpus's heir") and tab.texts(css(".levels b")) == ["9", "10", "7"]
+  expect tab.is_visible("Rumpus's heir") and inherited_trust(tab) == "9 10 7"
   tab.click("Album")
   release(tab, "Rumpus")
   tab.press("escape")
@@ -115,7 +105,7 @@ test "releasing the adult on show leads to the one before, and at last to a firs
   release(tab, "Rumpus")
   expect ending(tab) == "Mabel the Three-Part Harmony" and trust(tab) == "19 19 19"
   release(tab, "Mabel")
-  expect has_kinds(tab, 0) and names(tab) == ""
+  expect has_kinds(tab, 0) and names(tab).is_empty()
   tab.press("escape")
   expect tab.is_visible("Hatch the egg") and tab.screen() == first_visit
   tab.reload()
@@ -129,7 +119,7 @@ test "of two adults that are alike, it's the one whose button was pressed that g
   tab = open_album([history_of(:harmony), history_of(:quarrel), history_of(:harmony)])
   tab.click(css(".keepsake:last-of-type button", text: "Release"))
   say_yes(tab)
-  expect names(tab) == "Mabel, Rumpus" and has_kinds(tab, 2)
+  expect names(tab) == ["Mabel", "Rumpus"] and has_kinds(tab, 2)
   expect ending(tab) == "Mabel the Three-Part Harmony"
 }
 
@@ -174,7 +164,7 @@ test "a release leaves what was set out, and the last talks play on through one"
   tab.click("Release Rumpus")
   wait(20s)
   say_yes(tab)
-  expect names(tab) == "Mabel" and tab.count(css(".notes")) == 1
+  expect names(tab) == ["Mabel"] and tab.count(css(".notes")) == 1
   expect stored_text(tab) == Week.harmony.save()
 }
 
@@ -199,9 +189,9 @@ test "a tab that has fallen behind drops a release, and shows the newer game" {
   store(tab, after_kits_second_vote(), is_heard: false)
   release(tab, "Quorum")
   expect stored_text(tab) == after_kits_second_vote() and trust(tab) == "9 3 3"
-  expect names(tab) == "Rumpus, Zoë, Gerald, Quorum, Mabel"
+  expect names(tab) == ["Rumpus", "Zoë", "Gerald", "Quorum", "Mabel"]
   release(tab, "Quorum")
-  expect names(tab) == "Rumpus, Zoë, Gerald, Mabel" and trust(tab) == "9 3 3"
+  expect names(tab) == ["Rumpus", "Zoë", "Gerald", "Mabel"] and trust(tab) == "9 3 3"
 }
 
 test "a tab that has missed a release neither brings the adult back nor releases another" {
@@ -224,7 +214,7 @@ test "the question outlasts another tab's vote, and the release keeps that vote"
   say_yes(tab)
   tab.reload()
   tab.click("Album")
-  expect names(tab) == "Rumpus, Zoë, Quorum, Mabel" and trust(tab) == "9 3 3"
+  expect names(tab) == ["Rumpus", "Zoë", "Quorum", "Mabel"] and trust(tab) == "9 3 3"
 }
 
 test "the question is withdrawn if another tab moves another adult into its place, even a twin" {
@@ -238,7 +228,7 @@ test "the question is withdrawn if another tab moves another adult into its plac
     }
 
     say_yes(second_tab)
-    expect not is_asking(first_tab) and names(first_tab) == second.name
+    expect not is_asking(first_tab) and names(first_tab) == [second.name]
     expect stored_text(first_tab) == text_of([second])
     first_tab.close()
     second_tab.close()
@@ -292,13 +282,12 @@ test "the page says if a release wasn't saved, and it's saved with the next step
   tab = open_album(five_and_kit())
   tab.set_storage_full(true)
   release(tab, "Gerald")
-  expect tab.has_text(css("body"), "couldn't be saved")
-    and stored_text(tab) == text_of(five_and_kit())
+  expect says_unsaved(tab) and stored_text(tab) == text_of(five_and_kit())
   tab.set_storage_full(false)
   release(tab, "Mabel")
   tab.reload()
   tab.click("Album")
-  expect names(tab) == "Rumpus, Zoë, Quorum"
+  expect names(tab) == ["Rumpus", "Zoë", "Quorum"]
 }
 
 fn press_all(tab: BrowserTab, keys: [Str]) {
@@ -317,9 +306,9 @@ test "the keyboard alone can empty the album, and never loses its place" {
   expect tab.is_focused("Release Rumpus") and has_kinds(tab, 3)
 
   press_all(tab, ["tab", "tab", "space", "tab", "enter"])
-  expect names(tab) == "Rumpus, Mabel" and tab.is_focused("Release Rumpus")
+  expect names(tab) == ["Rumpus", "Mabel"] and tab.is_focused("Release Rumpus")
   press_all(tab, ["enter", "tab", "enter"])
-  expect names(tab) == "Mabel" and tab.count(css(".booklet:focus-within")) == 1
+  expect names(tab) == ["Mabel"] and tab.count(css(".booklet:focus-within")) == 1
   press_all(tab, ["tab", "tab"])
   expect tab.is_focused("Release Mabel")
   press_all(tab, ["enter", "tab", "enter"])
@@ -344,7 +333,7 @@ test "the founder of a line of 100 can be released, and the newest is as it was"
   tab.scroll_by(css("dialog"), 0.0, 100_000.0)
   wait(1s)
   release(tab, "No. 1")
-  expect names(tab).ends_with("No. 3, No. 2") and tab.is_visible("Child of No. 1")
+  expect names(tab).ends_with(["No. 3", "No. 2"]) and tab.is_visible("Child of No. 1")
   tab.reload()
   expect tab.screen() == newest
 }

@@ -1,6 +1,7 @@
 import test_tabs { css, open_tab, wait }
 import ./helpers/browser { open_kit }
-import ./helpers/keeper { backers, face, hold_vote, set_out }
+import ./helpers/keeper { hold_vote, set_out }
+import ./helpers/reading { backers, face }
 
 with test_tabs
 

@@ -2,7 +2,8 @@ import json
 import test_tabs { BrowserTab, css }
 import ./helpers/browser { open_family, open_kit, store }
 import ./helpers/families { history_of, save_of, text_of, three_generations }
-import ./helpers/keeper { backers, face, hear_talks, hold_vote, set_out }
+import ./helpers/keeper { hear_talks, hold_vote, set_out }
+import ./helpers/reading { backers, face, headline, hint, notes, occasion, trust }
 import ./helpers/robot
 import ./rules/family { Family }
 import ./rules/heads { Head }
@@ -17,7 +18,7 @@ test "the figures change when the talks end, and not before" {
   tab = open_kit()
   set_out(tab, [:fish, :cabbage])
   tab.click("Call the vote")
-  expect tab.texts(css(".pair b")) == ["4", "4", "4"] and tab.is_visible("All square")
+  expect trust(tab) == "4 4 4" and tab.is_visible("All square")
   expect tab.is_visible("1 of 6 full")
 
   tab.click("Skip")
@@ -48,10 +49,10 @@ test "a favor that's been called in is struck out" {
 test "the day moves on only when the keeper does" {
   tab = open_kit()
   hold_vote(tab, [:fish, :cabbage])
-  expect tab.texts(css("[aria-current=step]")) == ["Breakfast"]
+  expect occasion(tab) == "Breakfast"
   expect tab.count(css(".meadow.breakfast")) == 1
   tab.click("On to playtime")
-  expect tab.texts(css("[aria-current=step]")) == ["Playtime"]
+  expect occasion(tab) == "Playtime"
   expect tab.count(css(".meadow.playtime")) == 1
 }
 
@@ -97,7 +98,7 @@ test "a sleeping head isn't shown as the one that wins a tie, however long it ha
   ])
   set_out(tab, [:pepper, :boot, :steak])
   expect face(tab, :lion) == "asleep" and backers(tab, :boot) == [:goat]
-  expect tab.has_text(css("#hunch"), "So far the old boot would win the tie.")
+  expect hint(tab).contains("So far the old boot would win the tie.")
   expect tab.texts(css(".queue li")) == ["Goat waited 0", "Snake waited 0", "Lion waited 1 sleeps"]
 }
 
@@ -150,9 +151,9 @@ test "a head that fears both things is shown behind the others, until there's a 
 test "the result says that a head was too scared to vote, and the diary says so once" {
   tab = open_pip()
   hold_vote(tab, [:flute, :pond])
-  expect tab.texts(css("#result h2")) == ["A tie! Goat has waited longest, so it's the pond."]
+  expect headline(tab) == "A tie! Goat has waited longest, so it's the pond."
   expect tab.texts(css("#result p")) == ["Lion was too scared to vote."]
-  expect tab.texts(css(".pair b")) == ["7", "12", "7"]
+  expect trust(tab) == "7 12 7"
   expect queue(tab) == "*Lion waited 2, Snake waited 1, Goat waited 0"
   tab.click("Diary")
   expect tab.texts(css(".entry"))[0].split_text("Lion was too scared to vote.").list().size == 2
@@ -237,15 +238,15 @@ test "if the only head that's awake is too scared, nobody is marked and the body
   pip = History { name: "Pip", seed: 370, offers, is_heir: true }
   tab = open_family(three_generations()[..2] + [pip])
   set_out(tab, [:steak, :fish])
-  expect tab.texts(css("#hunch")) == ["Nobody will vote for any of this."]
+  expect hint(tab) == "Nobody will vote for any of this."
   expect queue(tab) == "Goat waited 2 too scared, Snake waited 1 sleeps, Lion waited 0 sleeps"
-  expect tab.texts(css(".pair b")) == ["15", "0", "9"] and tab.is_visible("1 of 6 full")
+  expect trust(tab) == "15 0 9" and tab.is_visible("1 of 6 full")
 
   tab.click("Call the vote")
-  expect tab.texts(css("#result h2")) == ["Nobody voted, so the body stays put."]
+  expect headline(tab) == "Nobody voted, so the body stays put."
   expect tab.texts(css("#result p")) == ["Goat was too scared to vote."]
-  expect tab.texts(css(".notes li")) == ["No deals, and no hard feelings."]
-  expect tab.texts(css(".pair b")) == ["15", "0", "9"] and tab.is_visible("1 of 6 full")
+  expect notes(tab) == ["No deals, and no hard feelings."]
+  expect trust(tab) == "15 0 9" and tab.is_visible("1 of 6 full")
 }
 
 test "a lone voter is marked and wins, and the result names the scared head but not the sleeper" {
@@ -260,11 +261,11 @@ test "a lone voter is marked and wins, and the result names the scared head but 
   tab = open_family([history_of(:quarrel), pip])
   set_out(tab, [:pond, :flute])
   expect queue(tab) == "*Snake waited 2, Goat waited 1 sleeps, Lion waited 0 too scared"
-  expect tab.texts(css(".pair b")) == ["14", "4", "2"]
+  expect trust(tab) == "14 4 2"
 
   _ = hear_talks(tab)
-  expect tab.texts(css("#result h2")) == ["It's the pond, by 1 vote to 0."]
+  expect headline(tab) == "It's the pond, by 1 vote to 0."
   expect tab.texts(css("#result p")) == ["Lion was too scared to vote."]
   expect not tab.has_text(css("#result"), "Goat")
-  expect tab.texts(css(".pair b")) == ["13", "1", "1"]
+  expect trust(tab) == "13 1 1"
 }

@@ -1,6 +1,7 @@
 import test_tabs { css, open_tab }
 import ./helpers/browser { open_kit }
-import ./helpers/keeper { backers, face, hold_vote, set_out }
+import ./helpers/keeper { hold_vote, set_out }
+import ./helpers/reading { backers, face, headline, hint, notes, trust }
 
 with test_tabs
 
@@ -30,7 +31,7 @@ test "the heads back their wishes, and a deal moves a vote and fills the stomach
   tab.click("Skip")
   expect backers(tab, :fish) == [:lion, :snake] and backers(tab, :cabbage) == [:goat]
   expect tab.is_visible("It's the fish, by 2 votes to 1.")
-  expect tab.texts(css(".notes li")) == [
+  expect notes(tab) == [
     "Snake gives way to Lion, and earns a favor. +2 trust",
     "Goat dislikes it, and sulks at Lion and Snake. −1 trust",
   ]
@@ -51,7 +52,7 @@ test "a tie goes to the eldest at first, and then to the head that has waited lo
   expect tab.is_visible(
     "A tie! Goat has waited as long as any and hatched first, so it's the drum."
   )
-  expect tab.texts(css(".notes li")) == [
+  expect notes(tab) == [
     "Goat enjoys it, and stops sulking.",
     "Snake is dragged into a fear, and sulks at Goat. −2 trust",
   ]
@@ -93,22 +94,21 @@ test "a game goes on from the last good vote of a save that was tampered with" {
 test "the hunch says what's ahead and who will ask, which can turn on the order of setting out" {
   tab = open_kit()
   set_out(tab, [:fish, :cabbage])
-  expect tab.texts(css("#hunch")) == ["So far the cabbage is ahead. Lion will ask for a deal."]
+  expect hint(tab) == "So far the cabbage is ahead. Lion will ask for a deal."
   set_out(tab, [:pepper])
-  expect tab.texts(css("#hunch")) == [
-    "So far the fish would win the tie. Goat will ask for a deal, and then Snake if Goat gets none.",
-  ]
+  expect hint(tab)
+    == "So far the fish would win the tie. Goat will ask for a deal, and then Snake if Goat gets none."
   set_out(tab, [:pepper, :fish, :thistle])
-  expect tab.texts(css("#hunch")) == ["So far the cabbage is ahead. Nobody will ask for a deal."]
+  expect hint(tab) == "So far the cabbage is ahead. Nobody will ask for a deal."
   set_out(tab, [:cabbage, :cabbage])
-  expect tab.texts(css("#hunch")) == ["So far the thistle is ahead. Nobody will ask for a deal."]
+  expect hint(tab) == "So far the thistle is ahead. Nobody will ask for a deal."
 }
 
 test "the hunch points out a favor that could be called in" {
   tab = open_kit([[:fish, :cabbage], [:drum, :pond]])
-  expect tab.has_text(css("#hunch"), "leave Snake losing, so that it calls in a favor from Lion")
+  expect hint(tab).contains("leave Snake losing, so that it calls in a favor from Lion")
   hold_vote(tab, [:thistle, :pepper])
-  expect tab.texts(css(".notes li"))[0] == "Snake calls in a favor, and Lion pays up. +3 trust"
+  expect notes(tab)[0] == "Snake calls in a favor, and Lion pays up. +3 trust"
 }
 
 test "a double click holds one vote, and leaves its result to be read" {
@@ -116,7 +116,7 @@ test "a double click holds one vote, and leaves its result to be read" {
   set_out(tab, [:cabbage, :thistle])
   tab.double_click("Call the vote")
   expect tab.is_visible("It's the cabbage, by 3 votes to 0.")
-  expect tab.texts(css(".pair b")) == ["5", "5", "5"]
+  expect trust(tab) == "5 5 5"
 }
 
 test "a card warns of a meal that won't fit, which then costs every pair" {
@@ -131,14 +131,13 @@ test "a card warns of a meal that won't fit, which then costs every pair" {
   expect tab.texts(css("#portions-boot")) == ["fills 3 · too full!"]
   expect tab.texts(css("#portions-thistle")) == ["fills 1"]
   hold_vote(tab, [:boot, :thistle])
-  expect tab.texts(css(".notes li"))
-    == ["It doesn't all fit. The bellyache sours every pair. −1 trust"]
-  expect tab.texts(css(".pair b")) == ["1", "6", "5"] and tab.is_visible("6 of 6 full")
+  expect notes(tab) == ["It doesn't all fit. The bellyache sours every pair. −1 trust"]
+  expect trust(tab) == "1 6 5" and tab.is_visible("6 of 6 full")
 }
 
 test "the hunch warns of a hungry night while there's still a supper to prevent it" {
   tab = open_kit([[:thistle, :pepper], [:drum, :pond]])
-  expect tab.has_text(css("#hunch"), "The stomach is empty, and the night will burn 2 portions.")
+  expect hint(tab).contains("The stomach is empty, and the night will burn 2 portions.")
 }
 
 test "things are set out on the left, on the right and in front" {
@@ -152,30 +151,28 @@ test "things are set out on the left, on the right and in front" {
 
 test "a vote that all three are glad of warms every pair, and one with no deeds says so" {
   tab = open_kit()
-  expect tab.texts(css("#hunch"))[0].starts_with("Pick two or three things to set out.")
+  expect hint(tab).starts_with("Pick two or three things to set out.")
   set_out(tab, [:cabbage])
-  expect tab.texts(css("#hunch"))[0].starts_with("Pick at least one more.")
+  expect hint(tab).starts_with("Pick at least one more.")
   hold_vote(tab, [:thistle])
-  expect tab.texts(css(".notes li"))
-    == ["All three wanted the same thing, which warms every pair. +1 trust"]
-  expect tab.texts(css(".pair b")) == ["5", "5", "5"]
+  expect notes(tab) == ["All three wanted the same thing, which warms every pair. +1 trust"]
+  expect trust(tab) == "5 5 5"
 
   tab.click("On to playtime")
   hold_vote(tab, [:yarn, :butterfly])
-  expect tab.texts(css("#result h2")) == ["It's the yarn, by 3 votes to 0."]
-  expect tab.texts(css(".notes li")) == ["No deals, and no hard feelings."]
-  expect tab.texts(css(".pair b")) == ["5", "5", "5"]
+  expect headline(tab) == "It's the yarn, by 3 votes to 0."
+  expect notes(tab) == ["No deals, and no hard feelings."]
+  expect trust(tab) == "5 5 5"
 }
 
 test "one vote can end a sulk, start another and run the stomach dry" {
   tab = open_kit([[:thistle, :cabbage]])
-  expect tab.texts(css("#hunch"))[0]
-    .ends_with("Lion won't give way until it gets something it likes.")
+  expect hint(tab).ends_with("Lion won't give way until it gets something it likes.")
   hold_vote(tab, [:butterfly, :drum])
-  expect tab.texts(css(".notes li")) == [
+  expect notes(tab) == [
     "Lion enjoys it, and stops sulking.",
     "Goat is dragged into a fear, and sulks at Lion and Snake. −2 trust",
     "The stomach runs dry. Hunger sours every pair. −1 trust",
   ]
-  expect tab.texts(css(".pair b")) == ["0", "2", "1"] and tab.is_visible("0 of 6 full")
+  expect trust(tab) == "0 2 1" and tab.is_visible("0 of 6 full")
 }

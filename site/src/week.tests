@@ -2,6 +2,7 @@ import test_tabs { css }
 import ./helpers/browser { open_family, open_kit }
 import ./helpers/families { history_of }
 import ./helpers/keeper { hold_vote }
+import ./helpers/reading { notes, trust }
 import ./helpers/robot
 
 with test_tabs
@@ -9,25 +10,25 @@ with test_tabs
 test "a week that just reaches 15 trust ends in flight, with figures that match its reports" {
   set_time_limit(120s)
   tab = open_kit()
-  var notes = List<Text>()
+  var reported = List<Text>()
   for turn, offers in robot.raise(1, 6).offers {
     hold_vote(tab, offers)
-    notes.append(tab.texts(css(".notes li")))
+    reported.append(notes(tab))
     next_steps = ["On to playtime", "On to supper", "On to bedtime", "Sleep till morning"]
     tab.click(if turn == 27 { "Meet the adult" } else { next_steps[turn % 4] })
   }
 
-  expect tab.texts(css(".pair b")) == ["20", "18", "15"]
+  expect trust(tab) == "20 18 15"
   expect tab.is_visible("Kit the Three-Part Harmony") and tab.count(css(".flying")) == 1
   expect not tab.is_visible("Call the vote")
 
-  fears = notes.count(note => note.contains("earns two favors"))
+  fears = reported.count(note => note.contains("earns two favors"))
   figures = [
-    notes.count(note => note.contains("earns a favor")) + 2 * fears,
-    notes.count(note => note.contains("calls in a favor")),
+    reported.count(note => note.contains("earns a favor")) + 2 * fears,
+    reported.count(note => note.contains("calls in a favor")),
     fears,
-    notes.count(note => note.contains("sulks at")),
-    notes.count(note => note.contains("sours every pair")),
+    reported.count(note => note.contains("sulks at")),
+    reported.count(note => note.contains("sours every pair")),
   ]
   expect tab.texts(css("dd")) == figures.map(figure => "{figure}")
 }
@@ -50,7 +51,7 @@ test "the old pet stays on show until another egg is hatched" {
   tab.click("Raise another")
   tab.click("Hatch a wild egg")
   expect tab.texts(css(".today p")) == ["Day 1 of 7 Gerald the hatchling"]
-  expect tab.texts(css(".pair b")) == ["4", "4", "4"]
+  expect trust(tab) == "4 4 4"
 }
 
 test "an adult that flies has its own story, last words and figures" {

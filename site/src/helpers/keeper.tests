@@ -1,10 +1,16 @@
 // What a keeper does on the page.
 import test_tabs { BrowserTab, css, wait }
-import ../rules/heads { Head }
 import ../rules/things { Thing }
+import ./reading { names }
 
 pub fn set_out(tab: BrowserTab, things: [Thing]) {
   for thing in things { tab.click(thing.title) }
+}
+
+// For a basket that can't be known beforehand.
+pub fn call_vote_on_first_two(tab: BrowserTab) {
+  for title in tab.texts(css(".temptation b"))[..2] { tab.click(title) }
+  tab.click("Call the vote")
 }
 
 pub fn hold_vote(tab: BrowserTab, things: [Thing]) {
@@ -25,14 +31,6 @@ pub fn hear_talks(tab: BrowserTab) -> List<Text> {
   heard
 }
 
-pub fn backers(tab: BrowserTab, thing: Thing) -> List<Head> {
-  Head.all.filter(head => tab.count(css("#offer-{thing.name} [data-head={head.name}]")) == 1)
-}
-
-pub fn face(tab: BrowserTab, head: Head) -> Text? {
-  tab.attribute(css(".head.{head.name}"), "data-expression")
-}
-
 pub fn say_yes(tab: BrowserTab) { tab.click(css("[role=alertdialog] button", text: "Release")) }
 
 // The album has to be open.
@@ -41,12 +39,10 @@ pub fn release(tab: BrowserTab, name: Str) {
   say_yes(tab)
 }
 
-// Looks in the album, and returns its names with the oldest first.
-pub fn album(tab: BrowserTab) -> List<Text> {
+// Returns its names, with the oldest first.
+pub fn look_in_album(tab: BrowserTab) -> List<Text> {
   tab.click("Album")
-  titles = tab.texts(css(".keepsake h3"))
+  newest_first = names(tab)
   tab.press("escape")
-  titles.reversed().map(title => "{title.cut_text(" the ").0}")
+  newest_first.reversed()
 }
-
-pub fn says_unsaved(tab: BrowserTab) -> Bool { tab.has_text(css("body"), "couldn't be saved") }

@@ -1,11 +1,12 @@
 // What the page says of a save that it can't read, or can replay only in part.
 import json
-import test_tabs { BrowserTab, css, open_tab }
+import test_tabs { css, open_tab }
 import ../helpers/browser {
   open_family, open_save, save_key, set_aside_text, store, stored_save, stored_text,
 }
 import ../helpers/families { heir, history_of, text_of, three_generations }
-import ../helpers/keeper { hold_vote }
+import ../helpers/keeper { call_vote_on_first_two, hold_vote }
+import ../helpers/reading { notice, occasion }
 import ../rules/life { History }
 import ./weeks { Week }
 
@@ -22,8 +23,6 @@ const cant_be_read = "Your saved game can't be read. Hatching a new egg will set
 
 const one_of_three =
   "Your saved game is damaged: 1 of 3 votes could be replayed. Calling a vote will drop the rest."
-
-fn notice(tab: BrowserTab) -> Text { tab.texts(css(".notice")).join("\n") }
 
 test "the nest says that a save can't be read, until a hatching sets it aside" {
   tab = open_save(unreadable)
@@ -48,7 +47,7 @@ test "text that isn't a save at all can't be read either" {
 
 test "the page says how much of a save was replayed, until a vote drops the rest" {
   tab = open_save(cut_short)
-  expect notice(tab) == one_of_three and tab.texts(css("[aria-current=step]")) == ["Playtime"]
+  expect notice(tab) == one_of_three and occasion(tab) == "Playtime"
   tab.click("New egg")
   expect notice(tab) == one_of_three
   tab.click("Keep Kit")
@@ -93,8 +92,7 @@ test "a notice stays while the browser won't save the hatching" {
   expect stored_text(tab) == unreadable
 
   tab.set_storage_full(false)
-  for title in tab.texts(css(".temptation b"))[..2] { tab.click(title) }
-  tab.click("Call the vote")
+  call_vote_on_first_two(tab)
   expect notice(tab) == "" and set_aside_text(tab) == unreadable
 }
 
@@ -174,7 +172,7 @@ test "a bad vote in an earlier week opens the game there, until a vote drops the
   expect notice(tab)
     == "Your saved game is damaged: 30 of 61 votes could be replayed. The next vote or hatching will drop the rest, and 1 later chimera."
   expect tab.texts(css(".today p")) == ["Day 1 of 7 Kit the hatchling"]
-  expect tab.texts(css("[aria-current=step]")) == ["Supper"]
+  expect occasion(tab) == "Supper"
   tab.reload()
   expect stored_text(tab) == with_kits_third_vote_forged()
   expect tab.stored_keys(:local) == [save_key]

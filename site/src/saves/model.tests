@@ -4,7 +4,8 @@ import random
 import test_tabs { BrowserTab, css }
 import ../helpers/browser { open_family, store, stored_save }
 import ../helpers/families { heir, history_of }
-import ../helpers/keeper { release, says_unsaved }
+import ../helpers/keeper { call_vote_on_first_two, look_in_album, release }
+import ../helpers/reading { says_unsaved }
 import ../rules/family { Family }
 
 with test_tabs
@@ -56,7 +57,7 @@ fn shown_game(tab: BrowserTab) -> Game {
   tab.click("Diary")
   (name, votes) = (tab.texts(css("dialog h2"))[0].cut('\'').0.text(), tab.count(css(".entry")))
   tab.press("escape")
-  Game { album: keeper.album(tab), name, votes }
+  Game { album: look_in_album(tab), name, votes }
 }
 
 fn save_elsewhere(tab: BrowserTab, step: Step, egg: Str, is_heard: Bool) {
@@ -73,10 +74,7 @@ fn save_elsewhere(tab: BrowserTab, step: Step, egg: Str, is_heard: Bool) {
 // This leaves the album open after a release, and the result on show after a vote.
 fn ask_for(tab: BrowserTab, step: Step, egg: Str, shown: Game) {
   match step {
-    :vote => {
-      for title in tab.texts(css(".temptation b"))[..2] { tab.click(title) }
-      tab.click("Call the vote")
-    }
+    :vote => call_vote_on_first_two(tab)
     :hatch => {
       tab.click("New egg")
       tab.type("Name your chimera", egg)

@@ -2,7 +2,8 @@
 import test_tabs { BrowserTab, css, open_tab }
 import ../helpers/browser { open_family, set_aside_text, store, stored_text }
 import ../helpers/families { heir, history_of, wild_kit }
-import ../helpers/keeper { hold_vote, release, says_unsaved }
+import ../helpers/keeper { hold_vote, look_in_album, release }
+import ../helpers/reading { ending, is_asking, occasion, says_unsaved, trust }
 import ../rules/life { History }
 import ./weeks { Week }
 
@@ -22,9 +23,6 @@ fn have_a_vote_refused(tab: BrowserTab) {
   tab.set_storage_full(false)
 }
 
-fn occasion(tab: BrowserTab) -> Text { tab.texts(css("[aria-current=step]")).join("") }
-fn trust(tab: BrowserTab) -> Text { tab.texts(css(".pair b")).join(" ") }
-
 test "after a refused vote, a tab follows another's release, and saves from there" {
   set_time_limit(120s)
   first = open_family(two_and_kit())
@@ -34,12 +32,12 @@ test "after a refused vote, a tab follows another's release, and saves from ther
   second.click("Album")
   release(second, "Rumpus")
   expect occasion(first) == "Playtime" and trust(first) == "6 3 3" and not says_unsaved(first)
-  expect keeper.album(first) == ["Mabel"]
+  expect look_in_album(first) == ["Mabel"]
 
   hold_vote(first, [:butterfly, :yarn])
   first.reload()
   expect occasion(first) == "Supper" and trust(first) == "9 3 3"
-  expect keeper.album(first) == ["Mabel"]
+  expect look_in_album(first) == ["Mabel"]
 }
 
 test "a tab saves again once another has saved the very vote that it couldn't" {
@@ -51,7 +49,7 @@ test "a tab saves again once another has saved the very vote that it couldn't" {
   hold_vote(second, [:butterfly, :yarn])
   hold_vote(first, [:fish, :thistle])
   first.reload()
-  expect occasion(first) == "Bedtime" and keeper.album(first) == ["Mabel", "Rumpus"]
+  expect occasion(first) == "Bedtime" and look_in_album(first) == ["Mabel", "Rumpus"]
 }
 
 test "with no other tab, the next vote saves the refused one too, and the notice goes" {
@@ -84,7 +82,7 @@ test "a question is withdrawn when catching up brings back an adult whose releas
   release(first, "Mabel")
   first.set_storage_full(false)
   first.click("Release Rumpus")
-  expect first.count(css("[role=alertdialog]")) == 1
+  expect is_asking(first)
   hold_vote(open_tab("/"), [:butterfly, :yarn])
   expect first.count(css("[role=alertdialog]")) == 0 and first.count(css(".keepsake")) == 2
 }
@@ -129,6 +127,6 @@ test "a refused release of the only adult leads to the nest, and a reload undoes
   expect stored_text(tab) == Week.harmony.save()
 
   tab.reload()
-  expect tab.texts(css(".epilogue h2")) == ["Mabel the Three-Part Harmony"]
+  expect ending(tab) == "Mabel the Three-Part Harmony"
   expect not says_unsaved(tab) and tab.count(css(".notice")) == 0
 }

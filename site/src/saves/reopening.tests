@@ -2,13 +2,14 @@
 import json
 import test_tabs { BrowserTab, css }
 import ../helpers/browser { open_save, stored_text }
-import ../helpers/keeper { backers, hold_vote }
+import ../helpers/keeper { hold_vote }
+import ../helpers/reading { backers, ending, trust }
 import ../rules/life { History }
 import ./weeks { Week }
 
 with test_tabs
 
-table ending(week: Week) -> (Str, Str) {
+table adult_of(week: Week) -> (Str, Str) {
   :harmony    => ("Mabel the Three-Part Harmony", "19 19 19")
   :committee  => ("Quorum the Standing Committee", "19 14 14")
   :go_between => ("Gerald the Awkward Sandwich", "6 17 20")
@@ -18,10 +19,10 @@ table ending(week: Week) -> (Str, Str) {
 
 test "a saved week opens on the adult that it ended with, and the save is left as it was" {
   for week in Week.all {
-    (title, trust) = ending(week)
+    (title, figures) = adult_of(week)
     tab = open_save(week.save())
-    expect tab.texts(css(".epilogue h2")) == [title]
-    expect tab.texts(css(".pair b")).join(" ") == trust
+    expect ending(tab) == title
+    expect trust(tab) == figures
     expect tab.count(css(".flying")) == if week == :harmony { 1 } else { 0 }
     expect stored_text(tab) == week.save()
     tab.close()
@@ -57,8 +58,7 @@ test "a week that's played again shows each vote as it was, and is saved in the 
     }
 
     won = offers.first_where(thing => tab.count(css("#offer-{thing.name}.won")) == 1)?.name else "-"
-    trust = tab.texts(css(".pair b"))
-    expect record[turn].contains("; votes {votes.join(" ")}; won {won}; trust {trust.join(" ")};")
+    expect record[turn].contains("; votes {votes.join(" ")}; won {won}; trust {trust(tab)};")
     expect record[turn].contains("; full {tab.count(css(".belly [data-thing]"))};")
     expect_accounts(tab, record[turn])
 

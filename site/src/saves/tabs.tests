@@ -3,7 +3,8 @@ import json
 import test_tabs { BrowserTab, css, open_tab }
 import ../helpers/browser { open_family, open_kit, store, stored_text }
 import ../helpers/families { heir, history_of, text_of, wild_kit }
-import ../helpers/keeper { hold_vote, set_out }
+import ../helpers/keeper { call_vote_on_first_two, hold_vote, set_out }
+import ../helpers/reading { ending, trust }
 import ../rules/calendar { Turn }
 import ../rules/life { History }
 import ./weeks { Week }
@@ -15,7 +16,7 @@ test "a vote in a tab that has fallen behind doesn't wipe out the week played in
   store(tab, Week.harmony.save(), is_heard: false)
   hold_vote(tab, [:fish, :cabbage])
   expect stored_text(tab) == Week.harmony.save()
-  expect tab.texts(css(".epilogue h2")) == ["Mabel the Three-Part Harmony"]
+  expect ending(tab) == "Mabel the Three-Part Harmony"
 }
 
 test "an egg doesn't take the place of a chimera that its nest never warned of" {
@@ -23,7 +24,7 @@ test "an egg doesn't take the place of a chimera that its nest never warned of" 
   store(tab, Week.harmony.save(), is_heard: false)
   tab.click("Hatch the egg")
   expect stored_text(tab) == Week.harmony.save()
-  expect tab.texts(css(".epilogue h2")) == ["Mabel the Three-Part Harmony"]
+  expect ending(tab) == "Mabel the Three-Part Harmony"
 }
 
 test "a tab that has missed an adult doesn't write over it, though the young one is the same" {
@@ -46,7 +47,7 @@ test "an heir follows when another tab's save changes its parent" {
   tab = open_family([history_of(:harmony), heir("Kit")])
   hold_vote(tab, [:fish, :cabbage])
   store(tab, text_of([history_of(:quarrel), heir("Kit")]))
-  expect tab.texts(css(".pair b")) == ["9", "10", "7"]
+  expect trust(tab) == "9 10 7"
 }
 
 // A game that could be in the browser: one of the saved weeks, after some of its votes.
@@ -62,8 +63,7 @@ fn text_of_game(game: Game?) -> Text? { json.encode((try game).history()) }
 // Calls a vote if there's one to call and that's wanted, and otherwise hatches an egg.
 fn save_something(tab: BrowserTab, wants_vote: Bool) {
   if wants_vote and tab.count(css(".temptation")) > 0 {
-    for title in tab.texts(css(".temptation b"))[..2] { tab.click(title) }
-    tab.click("Call the vote")
+    call_vote_on_first_two(tab)
     return
   }
 
