@@ -1,11 +1,12 @@
 import test_tabs { BrowserTab, css, open_tab, role, wait }
 import ./helpers/browser { open_family, open_save, store, stored_save }
-import ./helpers/families { heir, history_of, text_of, three_generations }
+import ./helpers/families {
+  heir, line_of_100, mabels_last_vote, nearly_grown_mabel, text_of, three_generations,
+}
 import ./helpers/keeper { call_vote_on_first_two, hold_vote, set_out }
 import ./helpers/reading { has_kinds, titles }
 import ./helpers/robot
-import ./rules/life { History }
-import ./saves/weeks { Week }
+import ./saves/weeks { Week, history_of }
 
 with test_tabs
 
@@ -59,7 +60,7 @@ test "the album has each adult and its diary, in the game, in the nest and after
 }
 
 test "two adults of a kind count once, whichever head is in the middle" {
-  tab = open_family([history_of(:go_between), robot.raise(1, 3)])
+  tab = open_family([history_of(:go_between), robot.raise(1, :casual)])
   tab.click("Album")
   expect titles(tab) == ["Kit the Awkward Sandwich", "Gerald the Awkward Sandwich"]
   expect has_kinds(tab, 1)
@@ -68,9 +69,8 @@ test "two adults of a kind count once, whichever head is in the middle" {
 }
 
 test "an adult isn't in the album until its last talks are over" {
-  mabel = history_of(:harmony)
-  tab = open_family([history_of(:quarrel), History { ..mabel, offers: mabel.offers[..27].list() }])
-  set_out(tab, mabel.offers[27])
+  tab = open_family([history_of(:quarrel), nearly_grown_mabel()])
+  set_out(tab, mabels_last_vote())
   tab.click("Call the vote")
   expect tab.is_visible("Skip")
   tab.click("Album")
@@ -110,8 +110,7 @@ test "an heir's diary begins with what it inherited, even once that has been rep
 
 test "a family of 100 adults plays on, and its album reaches back to the first" {
   set_time_limit(120s)
-  weeks = Week.all.map(history_of)
-  adults = List.filled_by(100, i => History { ..weeks[i % 5], name: "No. {i + 1}", is_heir: i > 0 })
+  adults = line_of_100()
   tab = open_family(adults)
   tab.click("Raise another")
   tab.click("Hatch the heir")

@@ -1,9 +1,10 @@
 // An heir's week. Every heir here has seed 1, whose likes are listed in helpers/families.tests.
 import test_tabs { BrowserTab, css }
 import ./helpers/browser { open_family, open_kit }
-import ./helpers/families { heir, history_of, pips_votes, three_generations }
+import ./helpers/families { heir, pips_votes, three_generations }
 import ./helpers/keeper { hear_talks, hold_vote, set_out }
 import ./helpers/reading { notes, trust }
+import ./saves/weeks { history_of }
 
 with test_tabs
 

@@ -1,10 +1,11 @@
 // The two eggs.
 import test_tabs { BrowserTab, css }
 import ./helpers/browser { open_family, open_kit, stored_save, stored_text }
-import ./helpers/families { history_of, three_generations }
+import ./helpers/families { mabels_last_vote, nearly_grown_mabel, three_generations }
 import ./helpers/keeper { hold_vote }
 import ./helpers/reading { inherited_trust, trust }
 import ./rules/life { History }
+import ./saves/weeks { history_of }
 
 with test_tabs
 
@@ -121,19 +122,13 @@ test "with Gerald in the album, either egg is Gerald 2, unless a name is typed" 
 }
 
 test "once Gerald 2 has grown up, the field suggests Gerald 3" {
-  week = history_of(:harmony)
-  young = History { ..week, name: "Gerald 2", offers: week.offers[..27].list() }
+  young = History { ..nearly_grown_mabel(), name: "Gerald 2" }
   tab = nest_of([history_of(:go_between), young])
   expect suggestion(tab) == "Gerald 2"
   tab.click("Keep Gerald 2")
-  hold_vote(tab, week.offers[27])
+  hold_vote(tab, mabels_last_vote())
   tab.click("New egg")
   expect suggestion(tab) == "Gerald 3"
-}
-
-fn mabel_nearly_grown() -> History {
-  mabel = history_of(:harmony)
-  History { ..mabel, offers: mabel.offers[..27].list() }
 }
 
 fn is_above(tab: BrowserTab, upper: Str, lower: Str) -> Bool {
@@ -151,7 +146,7 @@ test "the warning comes before the name and the eggs, and Keep goes back to the 
     ["Hatch the egg"]
   }
 
-  tab = open_family(elders + [mabel_nearly_grown()])
+  tab = open_family(elders + [nearly_grown_mabel()])
   (game, before) = (tab.screen(), stored_text(tab))
   for (width, height) in [(320, 640), (390, 664), (1280, 585)] {
     tab.resize(width, height)

@@ -1,13 +1,14 @@
-import json
 import test_tabs { BoundingBox, BrowserTab, css, wait }
 import ./helpers/browser { open_family, open_kit, store }
-import ./helpers/families { history_of, three_generations, wild_kit }
+import ./helpers/families {
+  after_votes, rumpus_and_scared_pip, text_of, three_generations, wild_kit,
+}
 import ./helpers/keeper { release, set_out }
 import ./helpers/reading { says_unsaved }
 import ./helpers/robot
 import ./rules/heads { Head }
 import ./rules/life { History }
-import ./saves/weeks { Week }
+import ./saves/weeks { Week, history_of }
 import ./story/haggling
 
 with test_tabs
@@ -38,10 +39,10 @@ fn expect_to_fit(tab: BrowserTab, target: Str) {
 // 641 and 1001 pixels are the narrowest windows that get the two wider layouts.
 test "every screen fits in each layout, under the widest name and on a day with a nap" {
   set_time_limit(120s)
-  week = json.decode<History>(Week.harmony.save())
+  week = history_of(:harmony)
   history = History { ..week, name: "W".repeat(20) }
   tab = open_kit()
-  store(tab, json.encode(History { ..history, offers: week.offers[..16].list() }))
+  store(tab, text_of([after_votes(history, 16)]))
   set_out(tab, week.offers[16])
   expect_to_fit(tab, "html")
   for step in ["Call the vote", "Skip"] {
@@ -55,7 +56,7 @@ test "every screen fits in each layout, under the widest name and on a day with 
     tab.press("escape")
   }
 
-  store(tab, json.encode(history))
+  store(tab, text_of([history]))
   expect_to_fit(tab, "html")
   tab.click("Raise another")
   expect_to_fit(tab, "html")
@@ -73,8 +74,7 @@ test "each notice of a damaged save fits in each layout" {
 }
 
 test "a head that's too scared fits the panel for ties in each layout" {
-  pip = History { name: "Pip", seed: 3, offers: [[:steak, :boot, :egg]], is_heir: true }
-  tab = open_family([history_of(:quarrel), pip])
+  tab = open_family(rumpus_and_scared_pip())
   set_out(tab, [:flute, :pond])
   expect tab.has_text(css(".queue"), "too scared")
   expect_to_fit(tab, ".queue, .queue li")
@@ -128,9 +128,9 @@ test "the price of a fear and the agreement to it fit a small phone, and so does
   tab.resize(320, 640)
   for head in Head.all {
     (seed, turn) = late_fear(head)
-    week = robot.raise(seed, 3)
+    week = robot.raise(seed, :casual)
     episode = week.replay().episodes[turn]
-    store(tab, json.encode(History { ..week, offers: week.offers[..turn].list() }))
+    store(tab, text_of([after_votes(week, turn)]))
 
     set_out(tab, episode.offers)
     tab.click("Call the vote")
@@ -240,7 +240,7 @@ test "bubbles that name an ancestor stay in the scene, on the first day and the 
   set_time_limit(120s)
   kit = three_generations()[1]
   for votes in [0, 24] {
-    young = History { ..kit, offers: kit.offers[..votes].list() }
+    young = after_votes(kit, votes)
     tab = open_family(widely_named([history_of(:go_between), young]))
     expect tab.texts(css(".bubble")).any(words => words.contains("W's week"))
     for width in [320, 641] {

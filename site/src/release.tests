@@ -2,13 +2,15 @@
 // helpers/families.tests.
 import test_tabs { BrowserTab, css, open_tab, wait }
 import ./helpers/browser { open_family, open_kit, save_key, store, stored_text }
-import ./helpers/families { heir, history_of, text_of, three_generations, wild_kit }
+import ./helpers/families {
+  heir, line_of_100, mabels_last_vote, nearly_grown_mabel, text_of, three_generations, wild_kit,
+}
 import ./helpers/keeper { hold_vote, release, say_yes, set_out }
 import ./helpers/reading {
   ending, has_kinds, inherited_trust, is_asking, names, says_unsaved, trust,
 }
 import ./rules/life { History }
-import ./saves/weeks { Week }
+import ./saves/weeks { Week, history_of }
 
 with test_tabs
 
@@ -152,10 +154,8 @@ test "descendants keep all that they inherited from a released adult, and still 
 }
 
 test "a release leaves what was set out, and the last talks play on through one" {
-  mabel = history_of(:harmony)
-  young = History { ..mabel, offers: mabel.offers[..27].list() }
-  tab = open_family([history_of(:left_out), history_of(:quarrel), young])
-  set_out(tab, mabel.offers[27])
+  tab = open_family([history_of(:left_out), history_of(:quarrel), nearly_grown_mabel()])
+  set_out(tab, mabels_last_vote())
   tab.click("Album")
   release(tab, "Zoë")
   tab.press("escape")
@@ -169,9 +169,8 @@ test "a release leaves what was set out, and the last talks play on through one"
 }
 
 test "an adult can be released while its last result is on show" {
-  mabel = history_of(:harmony)
-  tab = open_family([history_of(:quarrel), History { ..mabel, offers: mabel.offers[..27].list() }])
-  hold_vote(tab, mabel.offers[27])
+  tab = open_family([history_of(:quarrel), nearly_grown_mabel()])
+  hold_vote(tab, mabels_last_vote())
   expect tab.count(css(".notes")) == 1
   tab.click("Album")
   release(tab, "Mabel")
@@ -325,9 +324,7 @@ test "the rules explain releasing" {
 
 test "the founder of a line of 100 can be released, and the newest is as it was" {
   set_time_limit(120s)
-  weeks = Week.all.map(history_of)
-  line = List.filled_by(100, i => History { ..weeks[i % 5], name: "No. {i + 1}", is_heir: i > 0 })
-  tab = open_family(line)
+  tab = open_family(line_of_100())
   newest = tab.screen()
   tab.click("Album")
   tab.scroll_by(css("dialog"), 0.0, 100_000.0)

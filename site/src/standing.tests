@@ -1,7 +1,8 @@
-import json
 import test_tabs { BrowserTab, css }
 import ./helpers/browser { open_family, open_kit, store }
-import ./helpers/families { history_of, save_of, text_of, three_generations }
+import ./helpers/families {
+  after_votes, rumpus_and_scared_pip, save_of, text_of, three_generations,
+}
 import ./helpers/keeper { hear_talks, hold_vote, set_out }
 import ./helpers/reading { backers, face, headline, hint, notes, occasion, trust }
 import ./helpers/robot
@@ -10,7 +11,7 @@ import ./rules/heads { Head }
 import ./rules/life { Episode, History }
 import ./rules/pet { Pet }
 import ./rules/things { Thing }
-import ./saves/weeks { Week }
+import ./saves/weeks { Week, history_of }
 
 with test_tabs
 
@@ -73,7 +74,7 @@ test "the day's plan tells of a nap, and the napping head has no vote" {
 }
 
 test "a head that owes both of the others has two arrows, which share out its coins" {
-  tab = open_kit(robot.raise(1, 6).offers[..26])
+  tab = open_kit(robot.raise(1, :attentive).offers[..26])
   expect tab.texts(css(".account")) == ["owes 1 · due 1", "owes 0 · due 4", "owes 4 · due 0"]
   expect tab.count(css(".debt.snake")) == 2 and tab.count(css(".debt.snake [data-thing]")) == 4
 }
@@ -104,12 +105,11 @@ test "a sleeping head isn't shown as the one that wins a tie, however long it ha
 
 test "whatever is set out, a tie goes to the head that's shown first, in each saved week" {
   set_time_limit(120s)
-  history = json.decode<History>(each(Week.all).save())
+  history = history_of(each(Week.all))
   tab = open_kit()
   var ties = 0
   for turn, past in history.replay().episodes {
-    so_far = History { ..history, offers: history.offers[..turn].list() }
-    store(tab, json.encode(so_far))
+    store(tab, text_of([after_votes(history, turn)]))
     shown_first = tab.texts(css(".queue b"))[0]
     for offers in past.before.arrangements() {
       vote = Episode(past.before, offers).vote
@@ -124,12 +124,6 @@ test "whatever is set out, a tie goes to the head that's shown first, in each sa
   expect ties > 0
 }
 
-// Rumpus's heir at its first playtime. Its Lion fears both the flute and the pond.
-fn open_pip() -> BrowserTab {
-  pip = History { name: "Pip", seed: 3, offers: [[:steak, :boot, :egg]], is_heir: true }
-  open_family([history_of(:quarrel), pip])
-}
-
 // A star is for the head that's marked.
 fn queue(tab: BrowserTab) -> Text {
   marked = tab.texts(css(".queue .marked"))
@@ -139,7 +133,7 @@ fn queue(tab: BrowserTab) -> Text {
 }
 
 test "a head that fears both things is shown behind the others, until there's a third" {
-  tab = open_pip()
+  tab = open_family(rumpus_and_scared_pip())
   set_out(tab, [:flute])
   expect queue(tab) == "*Lion waited 1, Goat waited 1, Snake waited 0"
   set_out(tab, [:pond])
@@ -149,7 +143,7 @@ test "a head that fears both things is shown behind the others, until there's a 
 }
 
 test "the result says that a head was too scared to vote, and the diary says so once" {
-  tab = open_pip()
+  tab = open_family(rumpus_and_scared_pip())
   hold_vote(tab, [:flute, :pond])
   expect headline(tab) == "A tie! Goat has waited longest, so it's the pond."
   expect tab.texts(css("#result p")) == ["Lion was too scared to vote."]
@@ -222,7 +216,7 @@ test "in a fearful heir's week, the panel and the result tell of each head that'
 }
 
 test "an adult that went to bed cross isn't shown as sleeping through a vote" {
-  history = robot.raise(1, robot.careless)
+  history = robot.raise(1, :careless)
   expect Head.all.any(head => not history.replay().pet.mind(head).is_awake)
   tab = open_kit(history.offers)
   expect tab.count(css(".queue li")) == 3 and tab.count(css(".queue .asleep")) == 0

@@ -1,9 +1,9 @@
 import test_tabs { css }
 import ./helpers/browser { open_family, open_kit }
-import ./helpers/families { history_of }
 import ./helpers/keeper { hold_vote }
 import ./helpers/reading { notes, trust }
 import ./helpers/robot
+import ./saves/weeks { history_of }
 
 with test_tabs
 
@@ -11,7 +11,7 @@ test "a week that just reaches 15 trust ends in flight, with figures that match 
   set_time_limit(120s)
   tab = open_kit()
   var reported = List<Text>()
-  for turn, offers in robot.raise(1, 6).offers {
+  for turn, offers in robot.raise(1, :attentive).offers {
     hold_vote(tab, offers)
     reported.append(notes(tab))
     next_steps = ["On to playtime", "On to supper", "On to bedtime", "Sleep till morning"]
@@ -34,7 +34,7 @@ test "a week that just reaches 15 trust ends in flight, with figures that match 
 }
 
 test "a week that neglects one pair ends on the ground, and the story names them" {
-  tab = open_kit(robot.raise(1, 3).offers)
+  tab = open_kit(robot.raise(1, :casual).offers)
   expect tab.texts(css(".pair p"))
     == ["Lion and Goat friends 20", "Lion and Snake friends 13", "Goat and Snake 0"]
   expect tab.is_visible("Kit the Awkward Sandwich") and tab.count(css(".flying")) == 0
@@ -43,7 +43,7 @@ test "a week that neglects one pair ends on the ground, and the story names them
 }
 
 test "the old pet stays on show until another egg is hatched" {
-  tab = open_kit(robot.raise(1, robot.careless).offers)
+  tab = open_kit(robot.raise(1, :careless).offers)
   tab.click("Raise another")
   tab.click("Back to Kit")
   expect tab.is_visible("Kit the Walking Argument")

@@ -9,7 +9,7 @@ import json
 import ../rules/family { Save }
 import ../rules/life { History }
 import ../rules/things { Thing }
-import ../saves/weeks { Week }
+import ../saves/weeks { Week, history_of }
 import ./robot
 
 // The oldest comes first.
@@ -20,7 +20,14 @@ pub fn save_of(histories: [History]) -> Save {
 
 pub fn text_of(histories: [History]) -> Text { json.encode(save_of(histories)) }
 
-pub fn history_of(week: Week) -> History { json.decode<History>(week.save()) }
+// The chimera as it was saved after that many votes.
+pub fn after_votes(history: History, votes: Int) -> History {
+  History { ..history, offers: history.offers[..votes].list() }
+}
+
+// Mabel, with one vote to go.
+pub fn nearly_grown_mabel() -> History { after_votes(history_of(:harmony), 27) }
+pub fn mabels_last_vote() -> List<Thing> { history_of(:harmony).offers[27] }
 
 pub fn wild_kit(offers: List<List<Thing>> = []) -> History {
   History { name: "Kit", seed: 1, offers }
@@ -42,4 +49,16 @@ pub const pips_votes: List<List<Thing>> = [
 pub fn three_generations(votes: Size = 5) -> List<History> {
   kit = heir("Kit", offers: robot.set_out_first_two("Kit", 1).offers)
   [history_of(:go_between), kit, heir("Pip", offers: pips_votes[..votes].list())]
+}
+
+// Rumpus, and its heir Pip at its first playtime, whose Lion fears both the flute and the pond.
+pub fn rumpus_and_scared_pip() -> List<History> {
+  pip = History { name: "Pip", seed: 3, offers: [[:steak, :boot, :egg]], is_heir: true }
+  [history_of(:quarrel), pip]
+}
+
+// "No. 1" to "No. 100", each of which is the heir of the one before.
+pub fn line_of_100() -> List<History> {
+  weeks = Week.all.map(history_of)
+  List.filled_by(100, i => History { ..weeks[i % 5], name: "No. {i + 1}", is_heir: i > 0 })
 }

@@ -7,9 +7,14 @@ import ../rules/pet { Pet }
 import ../rules/things { Thing }
 import ../rules/trust { Pair }
 
-// These are how many of the 36 arrangements of a basket the keeper considers.
-pub const careless = 1
-pub const careful = 36
+// How many of the 36 arrangements of a basket the keeper considers.
+pub table Care | considered: Size {
+  careless     | 1
+  hasty        | 2
+  casual       | 3
+  attentive    | 6
+  careful      | 36
+}
 
 // The keeper looks one vote ahead, and minds the weakest pair most.
 fn worth(take pet: Pet, offers: [Thing]) -> Int {
@@ -17,10 +22,10 @@ fn worth(take pet: Pet, offers: [Thing]) -> Int {
   -Pair.all.sum(pair => (30 - pet.council.trust.level(pair)).pow(2))
 }
 
-pub fn raise(seed: Int, considered: Size) -> History {
+pub fn raise(seed: Int, care: Care) -> History {
   var history = History { name: "Kit", seed }, pet = Pet(seed), rng = random.new(seed)
   while not pet.is_grown() {
-    ideas = rng.sample(pet.arrangements(), considered)
+    ideas = rng.sample(pet.arrangements(), care.considered)
     best = ideas.max_by(offers => worth(pet, offers)) else panic("no ideas")
     _ = pet.tempt(best)
     history.offers.push(best)

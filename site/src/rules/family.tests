@@ -1,6 +1,6 @@
-import ../helpers/families { heir, history_of, save_of, three_generations }
+import ../helpers/families { heir, save_of, three_generations }
 import ../helpers/robot
-import ../saves/weeks { Week }
+import ../saves/weeks { Week, history_of }
 import ./calendar
 
 fn names(lives: [Life]) -> List<Text> { lives.map(life => life.name) }

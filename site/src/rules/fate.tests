@@ -14,13 +14,13 @@ test "the adult depends on which pairs became friends" {
   expect fate_at([9, 9, 9]) == :quarrel
 }
 
-fn fate_with(considered: Size, seed: Int) -> Fate {
-  of(robot.raise(seed, considered).replay().pet.council.trust)
+fn fate_with(care: robot.Care, seed: Int) -> Fate {
+  of(robot.raise(seed, care).replay().pet.council.trust)
 }
 
 test "a careful keeper usually raises a flier, and a careless one doesn't" {
   set_time_limit(120s)
   seeds = List.filled_by(10, seed => seed)
-  expect seeds.count(seed => fate_with(robot.careful, seed) == :harmony) >= 8
-  expect seeds.count(seed => fate_with(robot.careless, seed) == :harmony) == 0
+  expect seeds.count(seed => fate_with(:careful, seed) == :harmony) >= 8
+  expect seeds.count(seed => fate_with(:careless, seed) == :harmony) == 0
 }

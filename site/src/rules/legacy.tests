@@ -1,10 +1,8 @@
-import json
 import ../helpers/robot
-import ../saves/weeks { Week }
-import ./life { History }
+import ../saves/weeks { Week, history_of }
 import ./pet { Pet }
 
-fn legacy_of(week: Week) -> Legacy { Legacy(json.decode<History>(week.save()).replay()) }
+fn legacy_of(week: Week) -> Legacy { Legacy(history_of(week).replay()) }
 fn levels(trust: Trust) -> List<Int> { Pair.all.map(pair => Int(trust.level(pair))) }
 
 test "children rebel against the trust that their parents had" {
@@ -61,7 +59,7 @@ fn slow_new_fear(parent: Life, head: Head) -> Thing? {
 test "for generations, an heir is the wild egg with its seed, but for what it inherits" (
   seeds: [Int; 5],
 ) {
-  var parent = robot.raise(seeds[0], robot.careless).replay()
+  var parent = robot.raise(seeds[0], :careless).replay()
   for seed in seeds[1..] {
     legacy = Legacy(parent)
     (heir, wild) = (Pet(seed, legacy: legacy), Pet(seed))
@@ -80,7 +78,7 @@ test "for generations, an heir is the wild egg with its seed, but for what it in
     }
 
     expect heir.stomach == wild.stomach and heir.council.waits == wild.council.waits
-    parent = robot.raise(seed, robot.careless).replay(legacy: legacy)
+    parent = robot.raise(seed, :careless).replay(legacy: legacy)
     expect parent.pet.is_grown()
   }
 }

@@ -4,11 +4,10 @@ import test_tabs { css, open_tab }
 import ../helpers/browser {
   open_family, open_save, save_key, set_aside_text, store, stored_save, stored_text,
 }
-import ../helpers/families { heir, history_of, text_of, three_generations }
+import ../helpers/families { heir, text_of, three_generations }
 import ../helpers/keeper { call_vote_on_first_two, hold_vote }
 import ../helpers/reading { notice, occasion }
-import ../rules/life { History }
-import ./weeks { Week }
+import ./weeks { Week, history_of }
 
 with test_tabs
 
@@ -65,7 +64,7 @@ test "a save whose only vote is bad has a notice too" {
 }
 
 test "the notice over a grown chimera doesn't speak of calling a vote" {
-  var history = json.decode<History>(Week.harmony.save())
+  var history = history_of(:harmony)
   history.offers.push([:fish, :cabbage])
   tab = open_save(json.encode(history))
   expect notice(tab) == "Your saved game is damaged: 28 of 29 votes could be replayed."

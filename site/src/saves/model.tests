@@ -3,10 +3,11 @@ import json
 import random
 import test_tabs { BrowserTab, css }
 import ../helpers/browser { open_family, store, stored_save }
-import ../helpers/families { heir, history_of }
+import ../helpers/families { heir }
 import ../helpers/keeper { call_vote_on_first_two, look_in_album, release }
 import ../helpers/reading { says_unsaved }
 import ../rules/family { Family }
+import ./weeks { history_of }
 
 with test_tabs
 

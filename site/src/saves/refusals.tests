@@ -1,11 +1,11 @@
 // A browser that refuses to save. Kit has seed 1, whose likes are listed in helpers/families.tests.
 import test_tabs { BrowserTab, css, open_tab }
 import ../helpers/browser { open_family, set_aside_text, store, stored_text }
-import ../helpers/families { heir, history_of, wild_kit }
+import ../helpers/families { heir, wild_kit }
 import ../helpers/keeper { hold_vote, look_in_album, release }
 import ../helpers/reading { ending, is_asking, occasion, says_unsaved, trust }
 import ../rules/life { History }
-import ./weeks { Week }
+import ./weeks { Week, history_of }
 
 with test_tabs
 

@@ -1,11 +1,9 @@
 // The saved weeks on the page itself, where the rules and the luck run as JavaScript.
-import json
 import test_tabs { BrowserTab, css }
 import ../helpers/browser { open_save, stored_text }
 import ../helpers/keeper { hold_vote }
 import ../helpers/reading { backers, ending, trust }
-import ../rules/life { History }
-import ./weeks { Week }
+import ./weeks { Week, history_of }
 
 with test_tabs
 
@@ -47,7 +45,7 @@ test "a week that's played again shows each vote as it was, and is saved in the 
   week = Week.go_between
   record = week.record()
   tab = open_save(`{"name":"Gerald","seed":897518527,"offers":[]}`)
-  for turn, offers in json.decode<History>(week.save()).offers {
+  for turn, offers in history_of(week).offers {
     hold_vote(tab, offers)
     var votes: List<Text> = ["-", "-", "-"]
     for thing in offers {

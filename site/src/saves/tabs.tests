@@ -2,12 +2,12 @@
 import json
 import test_tabs { BrowserTab, css, open_tab }
 import ../helpers/browser { open_family, open_kit, store, stored_text }
-import ../helpers/families { heir, history_of, text_of, wild_kit }
+import ../helpers/families { after_votes, heir, text_of, wild_kit }
 import ../helpers/keeper { call_vote_on_first_two, hold_vote, set_out }
 import ../helpers/reading { ending, trust }
 import ../rules/calendar { Turn }
 import ../rules/life { History }
-import ./weeks { Week }
+import ./weeks { Week, history_of }
 
 with test_tabs
 
@@ -53,11 +53,7 @@ test "an heir follows when another tab's save changes its parent" {
 // A game that could be in the browser: one of the saved weeks, after some of its votes.
 data Game { week: Week, votes: Turn }
 
-fn Game.history(self) -> History {
-  whole = json.decode<History>(@week.save())
-  History { ..whole, offers: whole.offers[..@votes].list() }
-}
-
+fn Game.history(self) -> History { after_votes(history_of(@week), @votes) }
 fn text_of_game(game: Game?) -> Text? { json.encode((try game).history()) }
 
 // Calls a vote if there's one to call and that's wanted, and otherwise hatches an egg.

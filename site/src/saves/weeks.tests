@@ -34,6 +34,7 @@ fn file(name: Str) -> Text {
 
 pub fn Week.save(self) -> Text { file("{@name}.json").trim() }
 pub fn Week.record(self) -> List<Text> { file("{@name}.txt").lines().map(line => "{line}") }
+pub fn history_of(week: Week) -> History { json.decode<History>(week.save()) }
 
 fn listed(things: [Thing]) -> Text { things.map(thing => thing.name).join(" ") }
 
@@ -61,7 +62,7 @@ fn labeled(label: Str, words: [Text]) -> Text {
 
 test "a saved week is replayed to its end, with every vote as it was" {
   week = each(Week.all)
-  life = json.decode<History>(week.save()).replay()
+  life = history_of(week).replay()
   record = week.record()
   for turn, episode in life.episodes { expect recorded(episode) == record[turn] }
   expect life.episodes.size == 28 and life.pet.is_grown()
@@ -89,7 +90,7 @@ test "300 more weeks are replayed as they were" {
 }
 
 test "a save with a vote past the end of the week stops at the adult" {
-  var history = json.decode<History>(Week.harmony.save())
+  var history = history_of(:harmony)
   adult = history.replay().pet
   history.offers.push(adult.basket()[..2].list())
   expect history.replay().pet == adult
@@ -100,7 +101,7 @@ test "a save that was edited is played up to its first bad offer, and goes on fr
   turn: Turn,
   forged: List<Thing>,
 ) {
-  var history = json.decode<History>(week.save())
+  var history = history_of(week)
   if turn == 28 { return }
   past = history.replay().episodes
   basket = past[turn].before.basket()

@@ -1,4 +1,3 @@
-import json
 import ../helpers/robot
 import ../rules/deals { Deal }
 import ../rules/heads { Head }
@@ -7,7 +6,7 @@ import ../rules/life { Episode, History }
 import ../rules/pet { Pet }
 import ../rules/things { Thing }
 import ../rules/trust { Pair }
-import ../saves/weeks { Week }
+import ../saves/weeks { history_of }
 import ./haggling
 import ./hunch
 import ./report
@@ -15,13 +14,13 @@ import ./tableau
 import ./voices
 
 test "in any week, the talks that are shown end with the ballots that were counted" (seed: Int) {
-  for episode in robot.raise(seed, 2).replay().episodes {
+  for episode in robot.raise(seed, :hasty).replay().episodes {
     expect tableau.haggled(episode, haggling.lines(episode)).ballots == episode.vote.ballots
   }
 }
 
 test "in any week, no vote moves before the last line of the talks" (seed: Int) {
-  for episode in robot.raise(seed, 6).replay().episodes {
+  for episode in robot.raise(seed, :attentive).replay().episodes {
     lines = haggling.lines(episode)
     for heard in 1..lines.size {
       expect tableau.haggled(episode, lines[..heard]).ballots == episode.vote.wishes
@@ -37,7 +36,7 @@ fn favors_promised(words: Str) -> Int {
 }
 
 test "whatever is set out, a head comes to owe just what it was last heard to promise" (seed: Int) {
-  for past in robot.raise(seed, 6).replay().episodes {
+  for past in robot.raise(seed, :attentive).replay().episodes {
     for offers in past.before.arrangements() {
       episode = Episode(past.before, offers)
       (before, after) = (episode.before.council.ledger, episode.after.council.ledger)
@@ -55,7 +54,7 @@ test "whatever is set out, a head comes to owe just what it was last heard to pr
 }
 
 test "an old favor is said not to cover a fear just when one was called in for it" (seed: Int) {
-  for past in robot.raise(seed, 6).replay().episodes {
+  for past in robot.raise(seed, :attentive).replay().episodes {
     for offers in past.before.arrangements() {
       episode = Episode(past.before, offers)
       var reminders = List<Text>(), objectors = List<Head>()
@@ -137,7 +136,7 @@ fn heard_asking(episode: Episode) -> List<Head> {
 }
 
 test "whatever is set out, the heads ask just as the hunch foretold, and are answered" (seed: Int) {
-  for past in robot.raise(seed, 2).replay().episodes {
+  for past in robot.raise(seed, :hasty).replay().episodes {
     pet = past.before
     for offers in pet.arrangements() {
       episode = Episode(pet, offers)
@@ -151,8 +150,8 @@ test "an heir's heads ask as foretold, and name an ancestor just for an inherite
   parents_seed: Int,
   seed: Int,
 ) {
-  parent = History { ..robot.raise(parents_seed, 2), name: "Ada" }.replay()
-  for past in robot.raise(seed, 1).replay(legacy: Legacy(parent)).episodes {
+  parent = History { ..robot.raise(parents_seed, :hasty), name: "Ada" }.replay()
+  for past in robot.raise(seed, :careless).replay(legacy: Legacy(parent)).episodes {
     pet = past.before
     for offers in pet.arrangements() {
       episode = Episode(pet, offers)
@@ -171,7 +170,7 @@ test "an heir's heads ask as foretold, and name an ancestor just for an inherite
 }
 
 test "a tip tells of a favor just when something in the basket would call it in" (seed: Int) {
-  for past in robot.raise(seed, 2).replay().episodes {
+  for past in robot.raise(seed, :hasty).replay().episodes {
     pet = past.before
     var callable = List<List<Head>>()
     for offers in pet.arrangements() {
@@ -191,7 +190,7 @@ test "a tip tells of a favor just when something in the basket would call it in"
 }
 
 test "in any week, no head says that two are even while one owes the other" (seed: Int) {
-  for episode in robot.raise(seed, 2).replay().episodes {
+  for episode in robot.raise(seed, :hasty).replay().episodes {
     ledger = episode.after.council.ledger
     for line in haggling.lines(episode) {
       owed = ledger.debt(line.speaker, line.listener) + ledger.debt(line.listener, line.speaker)
@@ -214,9 +213,10 @@ fn badge_total(notes: [report.Note], pair: Pair) -> Int {
 
 test "in any week, each pair's badges add up to its change, or a last line gives the real one" (
   seed: Int,
-  is_careful: Bool,
+  is_attentive: Bool,
 ) {
-  for episode in robot.raise(seed, if is_careful { 6 } else { 1 }).replay().episodes {
+  for episode in robot.raise(seed, if is_attentive { :attentive } else { :careless })
+      .replay().episodes {
     notes = report.notes(episode)
     var expected = List<Text>()
     for pair in [Pair.lion_goat, Pair.lion_snake, Pair.goat_snake] {
@@ -267,9 +267,7 @@ test "every fear has a line of its own" {
 }
 
 // The answers below are read off saves/weeks/go_between.txt.
-fn vote_in_saved_week(turn: Int) -> Episode {
-  json.decode<History>(Week.go_between.save()).replay().episodes[turn]
-}
+fn vote_in_saved_week(turn: Int) -> Episode { history_of(:go_between).replay().episodes[turn] }
 
 test "a report says which head called in a favor, and which faced a fear" {
   expect report.note(vote_in_saved_week(4).effects[0]).text
@@ -286,7 +284,7 @@ test "a tip leaves out a sleeping debtor, and tells of a head that's up alone" {
 }
 
 test "in any week, a tie is told by the waits of the heads that voted" (seed: Int) {
-  for episode in robot.raise(seed, 1).replay().episodes {
+  for episode in robot.raise(seed, :careless).replay().episodes {
     (ballots, waits) = (episode.vote.ballots, episode.before.council.waits)
     voters = Head.all.filter(head => ballots.of(head) is not none)
     headline = report.headline(episode)
