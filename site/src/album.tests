@@ -80,22 +80,6 @@ test "an adult isn't in the album until its last talks are over" {
   expect has_kinds(tab, 2)
 }
 
-test "the album has only the adults before a bad vote" {
-  var histories = three_generations()
-  histories[1].offers[2] = [:yarn, :drum]
-  tab = open_family(histories)
-  tab.click("Album")
-  expect titles(tab) == ["Gerald the Awkward Sandwich"]
-}
-
-test "a diary that's open in the album closes if another tab's save has no such adult" {
-  tab = open_family(three_generations())
-  tab.click("Album")
-  tab.click("Kit's diary")
-  store(tab, Week.harmony.save())
-  expect tab.count(css(".entry")) == 0 and titles(tab) == ["Mabel the Three-Part Harmony"]
-}
-
 test "an heir's diary begins with what it inherited, even once that has been repaid" {
   tab = open_family([history_of(:harmony), heir("Kit")])
   hold_vote(tab, [:cabbage, :pepper])

@@ -1,9 +1,6 @@
-import test_tabs { css, open_tab, role, wait }
-import ./helpers/browser {
-  open_family, open_kit, open_save, set_aside_text, stored_save, stored_text,
-}
+import test_tabs { css, open_tab, role }
+import ./helpers/browser { open_family, open_kit, stored_save }
 import ./helpers/families { three_generations }
-import ./helpers/keeper { call_vote_on_first_two, hold_vote }
 import ./rules/family { Family }
 
 with test_tabs
@@ -23,15 +20,6 @@ test "an egg with no name is called Gerald" {
   expect tab.is_visible(role(:img, "Gerald in the meadow"))
 }
 
-test "a save that can't be read leads back to the nest" {
-  tab = open_save(`{"name":"Kit","seed":1,"offers":[["pizza"]]}`)
-  expect tab.is_visible("Hatch the egg")
-
-  tab.click("Hatch the egg")
-  expect tab.is_visible(role(:img, "Gerald in the meadow"))
-  expect set_aside_text(tab) == `{"name":"Kit","seed":1,"offers":[["pizza"]]}`
-}
-
 test "no run of clicks and reloads breaks the page" {
   set_time_limit(120s)
   open_kit().run_random_steps(120)
@@ -49,35 +37,4 @@ test "no run of clicks and reloads breaks a family's page, or loses an adult una
     expect now.starts_with(album) or now == unasked
     album = now
   }
-}
-
-test "the game goes on when the browser won't save it" {
-  tab = open_kit()
-  tab.set_storage_full(true)
-  hold_vote(tab, [:fish, :cabbage])
-  tab.click("On to playtime")
-  expect tab.is_visible("Butterfly")
-}
-
-test "votes that the browser wouldn't save are all saved with the next one that it will" {
-  tab = open_kit()
-  tab.set_storage_full(true)
-  hold_vote(tab, [:fish, :cabbage])
-  tab.click("On to playtime")
-  hold_vote(tab, [:drum, :pond])
-  tab.click("On to supper")
-  tab.set_storage_full(false)
-  hold_vote(tab, [:thistle, :pepper])
-  expect stored_text(tab)
-    == `{"name":"Kit","seed":1,"offers":[["fish","cabbage"],["drum","pond"],["thistle","pepper"]]}`
-}
-
-test "an egg hatches and plays in a browser that won't save anything" {
-  tab = open_tab("/")
-  tab.set_storage_full(true)
-  tab.click("Hatch the egg")
-  call_vote_on_first_two(tab)
-  tab.click("Diary")
-  wait(20s)
-  expect tab.count(css(".entry")) == 1 and stored_text(tab) is none
 }

@@ -1,14 +1,12 @@
-import test_tabs { BoundingBox, BrowserTab, css, wait }
+import test_tabs { BrowserTab, css, wait }
 import ./helpers/browser { open_family, open_kit, store }
-import ./helpers/families {
-  after_votes, rumpus_and_scared_pip, text_of, three_generations, wild_kit,
-}
-import ./helpers/keeper { release, set_out }
-import ./helpers/reading { says_unsaved }
+import ./helpers/families { after_votes, rumpus_and_scared_pip, text_of, three_generations, wild_kit }
+import ./helpers/keeper { set_out }
+import ./helpers/reading { is_in_window }
 import ./helpers/robot
 import ./rules/heads { Head }
 import ./rules/life { History }
-import ./saves/weeks { Week, history_of }
+import ./saves/weeks { history_of }
 import ./story/haggling
 
 with test_tabs
@@ -78,30 +76,6 @@ test "a head that's too scared fits the panel for ties in each layout" {
   set_out(tab, [:flute, :pond])
   expect tab.has_text(css(".queue"), "too scared")
   expect_to_fit(tab, ".queue, .queue li")
-}
-
-test "the notice of a refused release is in the window, however far the album is scrolled" {
-  set_time_limit(120s)
-  tab = open_family(Week.all.map(history_of))
-  tab.resize(320, 640)
-  tab.set_storage_full(true)
-  tab.click("Album")
-  for name in ["Mabel", "Quorum"] {
-    tab.scroll_by(css("dialog"), 0.0, 100_000.0)
-    wait(1s)
-    release(tab, name)
-    wait(20s)
-    expect is_in_window(tab.bounding_box(css(".toast")), 320, 640)
-    tab.click("Dismiss")
-    expect not says_unsaved(tab) and tab.count(css(".kinds")) == 1
-  }
-}
-
-fn is_in_window(box: BoundingBox, width: Int, height: Int) -> Bool {
-  box.x >= 0.0
-    and box.y >= 0.0
-    and box.x + box.width <= F64(width)
-    and box.y + box.height <= F64(height)
 }
 
 fn expect_bubbles_to_fit(tab: BrowserTab) {

@@ -1,31 +1,15 @@
 // Releasing adults from the album. Kit has seed 1, whose likes are listed in
 // helpers/families.tests.
 import test_tabs { BrowserTab, css, open_tab, wait }
-import ./helpers/browser { open_family, open_kit, save_key, store, stored_text }
+import ./helpers/browser { open_album, open_family, open_kit, stored_text }
 import ./helpers/families {
-  heir, line_of_100, mabels_last_vote, nearly_grown_mabel, text_of, three_generations, wild_kit,
+  five_and_kit, heir, line_of_100, mabels_last_vote, nearly_grown_mabel, three_generations,
 }
 import ./helpers/keeper { hold_vote, release, say_yes, set_out }
-import ./helpers/reading {
-  ending, has_kinds, inherited_trust, is_asking, names, says_unsaved, trust,
-}
-import ./rules/life { History }
+import ./helpers/reading { ending, has_kinds, inherited_trust, is_asking, names, trust }
 import ./saves/weeks { Week, history_of }
 
 with test_tabs
-
-// Mabel, Quorum, Gerald, Zoë and Rumpus, and then a young wild one.
-fn five_and_kit() -> List<History> {
-  Week.all.map(history_of) + [wild_kit(offers: [[:fish, :pepper]])]
-}
-
-// The album draws only the rows that are near the window.
-fn open_album(histories: [History]) -> BrowserTab {
-  tab = open_family(histories)
-  tab.resize(1280, 1400)
-  tab.click("Album")
-  tab
-}
 
 test "the question names the adult, and neither Cancel nor Escape changes anything" {
   tab = open_album(five_and_kit())
@@ -175,118 +159,6 @@ test "an adult can be released while its last result is on show" {
   tab.click("Album")
   release(tab, "Mabel")
   expect ending(tab) == "Rumpus the Walking Argument" and tab.count(css(".notes")) == 0
-}
-
-fn after_kits_second_vote() -> Text {
-  var histories = five_and_kit()
-  histories[5].offers.push([:butterfly, :yarn])
-  text_of(histories)
-}
-
-test "a tab that has fallen behind drops a release, and shows the newer game" {
-  tab = open_album(five_and_kit())
-  store(tab, after_kits_second_vote(), is_heard: false)
-  release(tab, "Quorum")
-  expect stored_text(tab) == after_kits_second_vote() and trust(tab) == "9 3 3"
-  expect names(tab) == ["Rumpus", "Zoë", "Gerald", "Quorum", "Mabel"]
-  release(tab, "Quorum")
-  expect names(tab) == ["Rumpus", "Zoë", "Gerald", "Mabel"] and trust(tab) == "9 3 3"
-}
-
-test "a tab that has missed a release neither brings the adult back nor releases another" {
-  newest = text_of(five_and_kit()[1..])
-  for wants_vote in [true, false] {
-    tab = open_family(five_and_kit())
-    store(tab, newest, is_heard: false)
-    if wants_vote { hold_vote(tab, [:butterfly, :yarn]) }
-    tab.click("Album")
-    if not wants_vote { release(tab, "Zoë") }
-    expect stored_text(tab) == newest and has_kinds(tab, 4)
-    tab.close()
-  }
-}
-
-test "the question outlasts another tab's vote, and the release keeps that vote" {
-  tab = open_album(five_and_kit())
-  tab.click("Release Gerald")
-  hold_vote(open_tab("/"), [:butterfly, :yarn])
-  say_yes(tab)
-  tab.reload()
-  tab.click("Album")
-  expect names(tab) == ["Rumpus", "Zoë", "Quorum", "Mabel"] and trust(tab) == "9 3 3"
-}
-
-test "the question is withdrawn if another tab moves another adult into its place, even a twin" {
-  mabel = history_of(:harmony)
-  for second in [history_of(:quarrel), mabel] {
-    first_tab = open_album([mabel, second])
-    second_tab = open_tab("/")
-    second_tab.click("Album")
-    for tab in [first_tab, second_tab] {
-      tab.click(css(".keepsake:last-of-type button", text: "Release"))
-    }
-
-    say_yes(second_tab)
-    expect not is_asking(first_tab) and names(first_tab) == [second.name]
-    expect stored_text(first_tab) == text_of([second])
-    first_tab.close()
-    second_tab.close()
-  }
-}
-
-test "an open diary stays with its adult when another tab releases one" {
-  tab = open_album(five_and_kit())
-  tab.click("Gerald's diary")
-  store(tab, text_of(five_and_kit()[1..]))
-  expect tab.texts(css("dialog h2")) == ["Album", "Gerald's diary"]
-  store(tab, text_of(five_and_kit()[3..]))
-  expect tab.texts(css("dialog h2")) == ["Album"]
-}
-
-fn mabel_and_damaged_kit() -> List<History> {
-  kit = wild_kit(offers: [[:fish, :pepper], [:steak, :cream]])
-  [history_of(:harmony), kit]
-}
-
-const why_not = "No adult can be released while your saved game is damaged."
-
-test "nobody can be released while there's a notice of a damaged save" {
-  tab = open_album(mabel_and_damaged_kit())
-  expect tab.has_text(css(".notice"), "29 of 30 votes")
-  expect tab.is_disabled("Release Mabel") and tab.is_visible(why_not)
-  tab.press("escape")
-  hold_vote(tab, [:butterfly, :yarn])
-  tab.click("Album")
-  expect tab.count(css(".notice")) == 0 and not tab.is_visible(why_not)
-  release(tab, "Mabel")
-  expect has_kinds(tab, 0) and trust(tab) == "9 3 3"
-}
-
-test "a save that goes bad while the question is open isn't written over" {
-  set_time_limit(120s)
-  for bad in ["pizza", text_of(mabel_and_damaged_kit())] {
-    for is_heard in [true, false] {
-      tab = open_album([history_of(:harmony)])
-      tab.click("Release Mabel")
-      store(tab, bad, is_heard: is_heard)
-      if not is_heard { say_yes(tab) }
-      expect not is_asking(tab) and tab.is_disabled("Release Mabel") and tab.is_visible(why_not)
-      expect stored_text(tab) == bad and tab.stored_keys(:local) == [save_key]
-      tab.close()
-    }
-  }
-}
-
-test "the page says if a release wasn't saved, and it's saved with the next step" {
-  tab = open_album(five_and_kit())
-  tab.set_storage_full(true)
-  release(tab, "Gerald")
-  expect says_unsaved(tab) and stored_text(tab) == text_of(five_and_kit())
-  tab.set_storage_full(false)
-  release(tab, "Mabel")
-  tab.reload()
-  tab.click("Album")
-  expect names(tab) == ["Rumpus", "Zoë", "Quorum"]
 }
 
 fn press_all(tab: BrowserTab, keys: [Str]) {

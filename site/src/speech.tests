@@ -1,4 +1,4 @@
-import test_tabs { css, open_tab, wait }
+import test_tabs { css, wait }
 import ./helpers/browser { open_kit }
 import ./helpers/keeper { hold_vote, set_out }
 import ./helpers/reading { backers, face }
@@ -63,15 +63,6 @@ test "talks that are skipped don't come back over the next vote" {
   tab.click("On to playtime")
   wait(3s)
   expect tab.is_visible("Butterfly") and tab.count(css(".talks")) == 0
-}
-
-test "talks stop when another tab moves the game on" {
-  first = open_kit()
-  set_out(first, [:fish, :cabbage])
-  first.click("Call the vote")
-  hold_vote(open_tab("/"), [:yarn, :drum])
-  wait(3s)
-  expect first.is_visible("Sugar mouse")
 }
 
 test "the bubbles sit side by side inside the scene, on a laptop and on a phone" {

@@ -1,8 +1,6 @@
 import test_tabs { BrowserTab, css }
 import ./helpers/browser { open_family, open_kit, store }
-import ./helpers/families {
-  after_votes, rumpus_and_scared_pip, save_of, text_of, three_generations,
-}
+import ./helpers/families { after_votes, rumpus_and_scared_pip, save_of, text_of, three_generations }
 import ./helpers/keeper { hear_talks, hold_vote, set_out }
 import ./helpers/reading { backers, face, headline, hint, notes, occasion, trust }
 import ./helpers/robot

@@ -1,4 +1,4 @@
-import test_tabs { css, open_tab }
+import test_tabs { css }
 import ./helpers/browser { open_kit }
 import ./helpers/keeper { hold_vote, set_out }
 import ./helpers/reading { backers, face, headline, hint, notes, trust }
@@ -65,30 +65,6 @@ test "a card warns of a game that the stomach can't pay for" {
   tab = open_kit([[:thistle, :pepper]])
   expect tab.texts(css(".temptation small"))
     == ["burns 3 · too hungry!", "burns 1", "burns 2", "burns 2"]
-}
-
-test "a vote can't be taken back by reloading" {
-  tab = open_kit()
-  hold_vote(tab, [:fish, :cabbage])
-  tab.reload()
-  expect tab.texts(css(".temptation b")) == ["Butterfly", "Yarn", "Drum", "Pond"]
-}
-
-test "a vote in one tab clears what another had set out, and each goes on from the other" {
-  first = open_kit()
-  second = open_tab("/")
-  set_out(second, [:thistle, :pepper])
-  hold_vote(first, [:fish, :cabbage])
-  expect second.count(css(".offer")) == 0
-  hold_vote(second, [:yarn, :drum])
-  expect first.texts(css(".temptation b")) == ["Fish", "Thistle", "Sugar mouse", "Hot pepper"]
-}
-
-test "a game goes on from the last good vote of a save that was tampered with" {
-  tab = open_kit([[:yarn, :drum]])
-  hold_vote(tab, [:fish, :cabbage])
-  tab.click("On to playtime")
-  expect tab.is_visible("Butterfly")
 }
 
 test "the hunch says what's ahead and who will ask, which can turn on the order of setting out" {

@@ -33,3 +33,11 @@ pub fn stored_save(tab: BrowserTab) -> Save { json.decode<Save>(stored_text(tab)
 
 // Where a save that can't be read is moved to.
 pub fn set_aside_text(tab: BrowserTab) -> Text? { tab.stored(:local, "{save_key}.unread") }
+
+// The album draws only the rows that are near the window.
+pub fn open_album(histories: [History]) -> BrowserTab {
+  tab = open_family(histories)
+  tab.resize(1280, 1400)
+  tab.click("Album")
+  tab
+}

@@ -62,3 +62,8 @@ pub fn line_of_100() -> List<History> {
   weeks = Week.all.map(history_of)
   List.filled_by(100, i => History { ..weeks[i % 5], name: "No. {i + 1}", is_heir: i > 0 })
 }
+
+// Mabel, Quorum, Gerald, Zoë and Rumpus, and then a young wild one.
+pub fn five_and_kit() -> List<History> {
+  Week.all.map(history_of) + [wild_kit(offers: [[:fish, :pepper]])]
+}

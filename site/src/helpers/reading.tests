@@ -1,5 +1,5 @@
 // Reads what the page shows.
-import test_tabs { BrowserTab, css }
+import test_tabs { BoundingBox, BrowserTab, css }
 import ../rules/heads { Head }
 import ../rules/things { Thing }
 
@@ -47,3 +47,10 @@ pub fn is_asking(tab: BrowserTab) -> Bool { tab.count(css("[role=alertdialog]"))
 pub fn notice(tab: BrowserTab) -> Text { tab.texts(css(".notice")).join("\n") }
 
 pub fn says_unsaved(tab: BrowserTab) -> Bool { tab.has_text(css("body"), "couldn't be saved") }
+
+pub fn is_in_window(box: BoundingBox, width: Int, height: Int) -> Bool {
+  box.x >= 0.0
+    and box.y >= 0.0
+    and box.x + box.width <= F64(width)
+    and box.y + box.height <= F64(height)
+}

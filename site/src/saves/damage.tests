@@ -1,12 +1,14 @@
-// What the page says of a save that it can't read, or can replay only in part.
+// A save that can't be read, or can be replayed only in part.
 import json
-import test_tabs { css, open_tab }
+import test_tabs { css, open_tab, role }
 import ../helpers/browser {
-  open_family, open_save, save_key, set_aside_text, store, stored_save, stored_text,
+  open_album, open_family, open_kit, open_save, save_key, set_aside_text, store, stored_save,
+  stored_text,
 }
-import ../helpers/families { heir, text_of, three_generations }
-import ../helpers/keeper { call_vote_on_first_two, hold_vote }
-import ../helpers/reading { notice, occasion }
+import ../helpers/families { heir, text_of, three_generations, wild_kit }
+import ../helpers/keeper { call_vote_on_first_two, hold_vote, release, say_yes }
+import ../helpers/reading { has_kinds, is_asking, notice, occasion, titles, trust }
+import ../rules/life { History }
 import ./weeks { Week, history_of }
 
 with test_tabs
@@ -198,4 +200,62 @@ test "an earlier chimera that isn't grown has a notice, though every vote was re
   tab = open_family([heir("Kit", offers: [[:fish, :cabbage]]), heir("Pip")])
   expect notice(tab)
     == "Your saved game is damaged: 1 of 1 vote could be replayed. The next vote or hatching will drop 1 later chimera."
+}
+
+test "a save that can't be read leads back to the nest" {
+  tab = open_save(`{"name":"Kit","seed":1,"offers":[["pizza"]]}`)
+  expect tab.is_visible("Hatch the egg")
+
+  tab.click("Hatch the egg")
+  expect tab.is_visible(role(:img, "Gerald in the meadow"))
+  expect set_aside_text(tab) == `{"name":"Kit","seed":1,"offers":[["pizza"]]}`
+}
+
+test "a game goes on from the last good vote of a save that was tampered with" {
+  tab = open_kit([[:yarn, :drum]])
+  hold_vote(tab, [:fish, :cabbage])
+  tab.click("On to playtime")
+  expect tab.is_visible("Butterfly")
+}
+
+test "the album has only the adults before a bad vote" {
+  var histories = three_generations()
+  histories[1].offers[2] = [:yarn, :drum]
+  tab = open_family(histories)
+  tab.click("Album")
+  expect titles(tab) == ["Gerald the Awkward Sandwich"]
+}
+
+fn mabel_and_damaged_kit() -> List<History> {
+  kit = wild_kit(offers: [[:fish, :pepper], [:steak, :cream]])
+  [history_of(:harmony), kit]
+}
+
+const why_not = "No adult can be released while your saved game is damaged."
+
+test "nobody can be released while there's a notice of a damaged save" {
+  tab = open_album(mabel_and_damaged_kit())
+  expect tab.has_text(css(".notice"), "29 of 30 votes")
+  expect tab.is_disabled("Release Mabel") and tab.is_visible(why_not)
+  tab.press("escape")
+  hold_vote(tab, [:butterfly, :yarn])
+  tab.click("Album")
+  expect tab.count(css(".notice")) == 0 and not tab.is_visible(why_not)
+  release(tab, "Mabel")
+  expect has_kinds(tab, 0) and trust(tab) == "9 3 3"
+}
+
+test "a save that goes bad while the question is open isn't written over" {
+  set_time_limit(120s)
+  for bad in ["pizza", text_of(mabel_and_damaged_kit())] {
+    for is_heard in [true, false] {
+      tab = open_album([history_of(:harmony)])
+      tab.click("Release Mabel")
+      store(tab, bad, is_heard: is_heard)
+      if not is_heard { say_yes(tab) }
+      expect not is_asking(tab) and tab.is_disabled("Release Mabel") and tab.is_visible(why_not)
+      expect stored_text(tab) == bad and tab.stored_keys(:local) == [save_key]
+      tab.close()
+    }
+  }
 }

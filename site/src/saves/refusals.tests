@@ -1,9 +1,9 @@
 // A browser that refuses to save. Kit has seed 1, whose likes are listed in helpers/families.tests.
-import test_tabs { BrowserTab, css, open_tab }
-import ../helpers/browser { open_family, set_aside_text, store, stored_text }
-import ../helpers/families { heir, wild_kit }
-import ../helpers/keeper { hold_vote, look_in_album, release }
-import ../helpers/reading { ending, is_asking, occasion, says_unsaved, trust }
+import test_tabs { BrowserTab, css, open_tab, wait }
+import ../helpers/browser { open_album, open_family, open_kit, set_aside_text, store, stored_text }
+import ../helpers/families { five_and_kit, heir, text_of, wild_kit }
+import ../helpers/keeper { call_vote_on_first_two, hold_vote, look_in_album, release }
+import ../helpers/reading { ending, is_asking, is_in_window, names, occasion, says_unsaved, trust }
 import ../rules/life { History }
 import ./weeks { Week, history_of }
 
@@ -129,4 +129,64 @@ test "a refused release of the only adult leads to the nest, and a reload undoes
   tab.reload()
   expect ending(tab) == "Mabel the Three-Part Harmony"
   expect not says_unsaved(tab) and tab.count(css(".notice")) == 0
+}
+
+test "the game goes on when the browser won't save it" {
+  tab = open_kit()
+  tab.set_storage_full(true)
+  hold_vote(tab, [:fish, :cabbage])
+  tab.click("On to playtime")
+  expect tab.is_visible("Butterfly")
+}
+
+test "votes that the browser wouldn't save are all saved with the next one that it will" {
+  tab = open_kit()
+  tab.set_storage_full(true)
+  hold_vote(tab, [:fish, :cabbage])
+  tab.click("On to playtime")
+  hold_vote(tab, [:drum, :pond])
+  tab.click("On to supper")
+  tab.set_storage_full(false)
+  hold_vote(tab, [:thistle, :pepper])
+  expect stored_text(tab)
+    == `{"name":"Kit","seed":1,"offers":[["fish","cabbage"],["drum","pond"],["thistle","pepper"]]}`
+}
+
+test "an egg hatches and plays in a browser that won't save anything" {
+  tab = open_tab("/")
+  tab.set_storage_full(true)
+  tab.click("Hatch the egg")
+  call_vote_on_first_two(tab)
+  tab.click("Diary")
+  wait(20s)
+  expect tab.count(css(".entry")) == 1 and stored_text(tab) is none
+}
+
+test "the page says if a release wasn't saved, and it's saved with the next step" {
+  tab = open_album(five_and_kit())
+  tab.set_storage_full(true)
+  release(tab, "Gerald")
+  expect says_unsaved(tab) and stored_text(tab) == text_of(five_and_kit())
+  tab.set_storage_full(false)
+  release(tab, "Mabel")
+  tab.reload()
+  tab.click("Album")
+  expect names(tab) == ["Rumpus", "Zoë", "Quorum"]
+}
+
+test "the notice of a refused release is in the window, however far the album is scrolled" {
+  set_time_limit(120s)
+  tab = open_family(Week.all.map(history_of))
+  tab.resize(320, 640)
+  tab.set_storage_full(true)
+  tab.click("Album")
+  for name in ["Mabel", "Quorum"] {
+    tab.scroll_by(css("dialog"), 0.0, 100_000.0)
+    wait(1s)
+    release(tab, name)
+    wait(20s)
+    expect is_in_window(tab.bounding_box(css(".toast")), 320, 640)
+    tab.click("Dismiss")
+    expect not says_unsaved(tab) and tab.count(css(".kinds")) == 1
+  }
 }

@@ -1,6 +1,6 @@
-// The saved weeks on the page itself, where the rules and the luck run as JavaScript.
+// A save opens where it left off. On the page itself, the rules and the luck run as JavaScript.
 import test_tabs { BrowserTab, css }
-import ../helpers/browser { open_save, stored_text }
+import ../helpers/browser { open_kit, open_save, stored_text }
 import ../helpers/keeper { hold_vote }
 import ../helpers/reading { backers, ending, trust }
 import ./weeks { Week, history_of }
@@ -73,4 +73,11 @@ test "the story of a pair and a lodger names each" {
     css(".epilogue"),
     "Lion and Snake are inseparable. So, unfortunately, is Goat,",
   )
+}
+
+test "a vote can't be taken back by reloading" {
+  tab = open_kit()
+  hold_vote(tab, [:fish, :cabbage])
+  tab.reload()
+  expect tab.texts(css(".temptation b")) == ["Butterfly", "Yarn", "Drum", "Pond"]
 }
