@@ -235,7 +235,7 @@ name go by the adults that are left.
 - A head that can call in a favor speaks first, and otherwise heads ask in the order for ties. A
   favor can't be called in from a head that's asleep, or that fears the thing. The first deal ends
   the talks.
-- So where two heads want a deal, the hint (`hunch` in the code) promises only the first, whatever
+- So where two heads want a deal, the hint promises only the first, whatever
   the answers will be: "Goat will ask for a deal, and then Snake if Goat gets none."
 - Every head that asks is heard, and so is an answer. The talks leave out a refusal only if the same
   asker has had that excuse already.

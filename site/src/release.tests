@@ -2,9 +2,7 @@
 // helpers/families.tests.
 import test_tabs { BrowserTab, css, open_tab, wait }
 import ./helpers/browser { open_album, open_family, open_kit, stored_text }
-import ./helpers/families {
-  five_and_kit, heir, line_of_100, mabels_last_vote, nearly_grown_mabel, three_generations,
-}
+import ./helpers/families { five_and_kit, heir, line_of_100, mabels_last_vote, nearly_grown_mabel, three_generations }
 import ./helpers/keeper { hold_vote, release, say_yes, set_out }
 import ./helpers/reading { ending, has_kinds, inherited_trust, is_asking, names, trust }
 import ./saves/weeks { Week, history_of }

@@ -67,26 +67,6 @@ test "a card warns of a game that the stomach can't pay for" {
     == ["burns 3 · too hungry!", "burns 1", "burns 2", "burns 2"]
 }
 
-test "the hunch says what's ahead and who will ask, which can turn on the order of setting out" {
-  tab = open_kit()
-  set_out(tab, [:fish, :cabbage])
-  expect hint(tab) == "So far the cabbage is ahead. Lion will ask for a deal."
-  set_out(tab, [:pepper])
-  expect hint(tab)
-    == "So far the fish would win the tie. Goat will ask for a deal, and then Snake if Goat gets none."
-  set_out(tab, [:pepper, :fish, :thistle])
-  expect hint(tab) == "So far the cabbage is ahead. Nobody will ask for a deal."
-  set_out(tab, [:cabbage, :cabbage])
-  expect hint(tab) == "So far the thistle is ahead. Nobody will ask for a deal."
-}
-
-test "the hunch points out a favor that could be called in" {
-  tab = open_kit([[:fish, :cabbage], [:drum, :pond]])
-  expect hint(tab).contains("leave Snake losing, so that it calls in a favor from Lion")
-  hold_vote(tab, [:thistle, :pepper])
-  expect notes(tab)[0] == "Snake calls in a favor, and Lion pays up. +3 trust"
-}
-
 test "a double click holds one vote, and leaves its result to be read" {
   tab = open_kit()
   set_out(tab, [:cabbage, :thistle])
@@ -109,11 +89,6 @@ test "a card warns of a meal that won't fit, which then costs every pair" {
   hold_vote(tab, [:boot, :thistle])
   expect notes(tab) == ["It doesn't all fit. The bellyache sours every pair. −1 trust"]
   expect trust(tab) == "1 6 5" and tab.is_visible("6 of 6 full")
-}
-
-test "the hunch warns of a hungry night while there's still a supper to prevent it" {
-  tab = open_kit([[:thistle, :pepper], [:drum, :pond]])
-  expect hint(tab).contains("The stomach is empty, and the night will burn 2 portions.")
 }
 
 test "things are set out on the left, on the right and in front" {

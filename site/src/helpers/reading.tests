@@ -9,7 +9,7 @@ fn only(tab: BrowserTab, selector: Str) -> Text {
 }
 
 pub fn occasion(tab: BrowserTab) -> Text { only(tab, "[aria-current=step]") }
-pub fn hint(tab: BrowserTab) -> Text { only(tab, "#hunch") }
+pub fn hint(tab: BrowserTab) -> Text { only(tab, "#hint") }
 pub fn headline(tab: BrowserTab) -> Text { only(tab, "#result h2") }
 pub fn notes(tab: BrowserTab) -> List<Text> { tab.texts(css(".notes li")) }
 

@@ -6,14 +6,14 @@ import ../game
 import ../rules/mind { Feeling }
 import ../rules/pet { Pet, most_offers }
 import ../rules/things { Thing }
-import ../story/hunch
+import ../story/hint
 
 pub view Basket(pet: Pet, offers: [Thing]) {
   <div class="cards" role="group" aria-label="The basket">
     for thing in pet.basket() { <Card pet={pet} offers={offers} thing={thing}/> }
   </div>
   <footer class="controls">
-    <p id="hunch" role="status">{hunch.about(pet, offers)}</p>
+    <p id="hint" role="status">{hint.about(pet, offers)}</p>
     <button class="primary" disabled={not pet.can_be_offered(offers)} on.click={game.call_vote()}>
       "Call the vote"
     </button>

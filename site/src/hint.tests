@@ -1,8 +1,8 @@
-// The hunch before a vote, read together with the talks that follow it.
+// The hint before a vote, read together with the talks that follow it.
 import test_tabs { css }
 import ./helpers/browser { open_kit }
-import ./helpers/keeper { hear_talks, set_out }
-import ./helpers/reading { hint, trust }
+import ./helpers/keeper { hear_talks, hold_vote, set_out }
+import ./helpers/reading { hint, notes, trust }
 
 with test_tabs
 
@@ -59,7 +59,7 @@ test "a lone asker is named alone, and tries each of the others" {
   expect trust(tab) == "3 6 3"
 }
 
-test "there are no talks when the hunch says that nobody will ask" {
+test "there are no talks when the hint says that nobody will ask" {
   tab = open_kit()
   set_out(tab, [:cabbage, :thistle])
   expect hint(tab) == "So far the cabbage is ahead. Nobody will ask for a deal."
@@ -76,4 +76,29 @@ test "the tip doesn't offer a favor that nothing in the basket would call in" {
   set_out(tab, [:yarn, :drum, :pond])
   expect hear_talks(tab)[..2]
     == ["Snake: Lion, your debt for the fish is due.", "Lion: Never! Not that I'm scared."]
+}
+
+test "the hint says what's ahead and who will ask, which can turn on the order of setting out" {
+  tab = open_kit()
+  set_out(tab, [:fish, :cabbage])
+  expect hint(tab) == "So far the cabbage is ahead. Lion will ask for a deal."
+  set_out(tab, [:pepper])
+  expect hint(tab)
+    == "So far the fish would win the tie. Goat will ask for a deal, and then Snake if Goat gets none."
+  set_out(tab, [:pepper, :fish, :thistle])
+  expect hint(tab) == "So far the cabbage is ahead. Nobody will ask for a deal."
+  set_out(tab, [:cabbage, :cabbage])
+  expect hint(tab) == "So far the thistle is ahead. Nobody will ask for a deal."
+}
+
+test "the hint points out a favor that could be called in" {
+  tab = open_kit([[:fish, :cabbage], [:drum, :pond]])
+  expect hint(tab).contains("leave Snake losing, so that it calls in a favor from Lion")
+  hold_vote(tab, [:thistle, :pepper])
+  expect notes(tab)[0] == "Snake calls in a favor, and Lion pays up. +3 trust"
+}
+
+test "the hint warns of a hungry night while there's still a supper to prevent it" {
+  tab = open_kit([[:thistle, :pepper], [:drum, :pond]])
+  expect hint(tab).contains("The stomach is empty, and the night will burn 2 portions.")
 }

@@ -1,4 +1,5 @@
-// A word of advice while the keeper chooses. It tells who will ask for a deal, but not the answer.
+// The hint, which is shown while the keeper chooses. It has a tip until two things are set out, and
+// then tells who will ask for a deal, but not the answer.
 import ../rules/deals { Deal, Request }
 import ../rules/heads { Head, per_head }
 import ../rules/life { Episode }
