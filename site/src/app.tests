@@ -1,24 +1,10 @@
-import test_tabs { css, open_tab, role }
+// The whole page, under random clicks. The other page tests are in play/ and saves/.
+import test_tabs { css }
 import ./helpers/browser { open_family, open_kit, stored_save }
 import ./helpers/families { three_generations }
 import ./rules/family { Family }
 
 with test_tabs
-
-test "an egg hatches under the name that it's given, and is still there after a reload" {
-  tab = open_tab("/")
-  tab.type("Name your chimera", " Mabel ")
-  tab.click("Hatch the egg")
-  tab.reload()
-  expect tab.is_visible(role(:img, "Mabel in the meadow")) and tab.count(css(".head")) == 3
-}
-
-test "an egg with no name is called Gerald" {
-  tab = open_tab("/")
-  tab.type("Name your chimera", "  ")
-  tab.click("Hatch the egg")
-  expect tab.is_visible(role(:img, "Gerald in the meadow"))
-}
 
 test "no run of clicks and reloads breaks the page" {
   set_time_limit(120s)

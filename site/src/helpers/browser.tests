@@ -41,3 +41,9 @@ pub fn open_album(histories: [History]) -> BrowserTab {
   tab.click("Album")
   tab
 }
+
+pub fn open_nest(histories: [History]) -> BrowserTab {
+  tab = open_family(histories)
+  tab.click("New egg")
+  tab
+}

@@ -46,3 +46,15 @@ pub fn look_in_album(tab: BrowserTab) -> List<Text> {
   tab.press("escape")
   newest_first.reversed()
 }
+
+pub fn scroll_to_bottom_of_nest(tab: BrowserTab) {
+  tab.scroll_by(css("form"), 0.0, 100_000.0)
+  wait(1s)
+  expect tab.bounding_box(css("h1")).y < 0.0
+}
+
+// Taps the button, or for the name's field, presses Enter in it.
+pub fn hatch_by(tab: BrowserTab, control: Str) {
+  if control == "Name your chimera" { tab.press_in(control, "enter") } else { tab.tap(control) }
+  wait(1s)
+}

@@ -1,7 +1,10 @@
 // A save that can't be read, or can be replayed only in part.
 import json
 import test_tabs { css, open_tab, role }
-import ../helpers/browser { open_album, open_family, open_kit, open_save, save_key, set_aside_text, store, stored_save, stored_text }
+import ../helpers/browser {
+  open_album, open_family, open_kit, open_save, save_key, set_aside_text, store, stored_save,
+  stored_text,
+}
 import ../helpers/families { heir, text_of, three_generations, wild_kit }
 import ../helpers/keeper { call_vote_on_first_two, hold_vote, release, say_yes }
 import ../helpers/reading { has_kinds, is_asking, notice, occasion, titles, trust }

@@ -67,14 +67,6 @@ test "a week that's played again shows each vote as it was, and is saved in the 
   expect stored_text(tab) == week.save()
 }
 
-test "the story of a pair and a lodger names each" {
-  tab = open_save(Week.left_out.save())
-  expect tab.has_text(
-    css(".epilogue"),
-    "Lion and Snake are inseparable. So, unfortunately, is Goat,",
-  )
-}
-
 test "a vote can't be taken back by reloading" {
   tab = open_kit()
   hold_vote(tab, [:fish, :cabbage])

@@ -9,7 +9,6 @@ import json
 import random
 import sha256
 import ../rules/calendar { Turn }
-import ../rules/council
 import ../rules/family { Family, Save }
 import ../rules/fate { Fate }
 import ../rules/heads { Head }

@@ -1,7 +1,8 @@
+// The speech bubbles and the talks.
 import test_tabs { css, wait }
-import ./helpers/browser { open_kit }
-import ./helpers/keeper { hold_vote, set_out }
-import ./helpers/reading { backers, face }
+import ../helpers/browser { open_kit }
+import ../helpers/keeper { hold_vote, set_out }
+import ../helpers/reading { backers, face }
 
 with test_tabs
 
@@ -63,22 +64,6 @@ test "talks that are skipped don't come back over the next vote" {
   tab.click("On to playtime")
   wait(3s)
   expect tab.is_visible("Butterfly") and tab.count(css(".talks")) == 0
-}
-
-test "the bubbles sit side by side inside the scene, on a laptop and on a phone" {
-  tab = open_kit([[:fish, :cabbage]])
-  set_out(tab, [:yarn, :drum])
-  for width in [1280, 360] {
-    tab.resize(width, 800)
-    wait(1s)
-    scene = tab.bounding_box(css(".scene"))
-    goat = tab.bounding_box(css(".bubble.goat"))
-    lion = tab.bounding_box(css(".bubble.lion"))
-    snake = tab.bounding_box(css(".bubble.snake"))
-    expect goat.x + goat.width <= lion.x and lion.x + lion.width <= snake.x
-    expect [goat, lion, snake].all(bubble => bubble.y >= scene.y)
-    expect not tab.overflows_horizontally(css("html"))
-  }
 }
 
 test "a head that repays one favor of two doesn't say that it's even" {

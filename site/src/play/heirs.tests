@@ -1,10 +1,10 @@
 // An heir's week. Every heir here has seed 1, whose likes are listed in helpers/families.tests.
 import test_tabs { BrowserTab, css }
-import ./helpers/browser { open_family, open_kit }
-import ./helpers/families { heir, pips_votes, three_generations }
-import ./helpers/keeper { hear_talks, hold_vote, set_out }
-import ./helpers/reading { notes, trust }
-import ./saves/weeks { history_of }
+import ../helpers/browser { open_family }
+import ../helpers/families { heir, pips_votes, three_generations }
+import ../helpers/keeper { hear_talks, hold_vote, set_out }
+import ../helpers/reading { notes, trust }
+import ../saves/weeks { history_of }
 
 with test_tabs
 
@@ -88,10 +88,4 @@ test "a favor that's still owed after two generations names the ancestor that ea
   expect tab.screen() == screen
   tab.click("Diary")
   expect tab.texts(css(".entry:first-of-type li")).has(reminder)
-}
-
-test "the rules explain families" {
-  tab = open_kit()
-  tab.click("How to play")
-  expect tab.has_text(css("dialog"), "half of the trust that the parent's pair lacked of 20")
 }

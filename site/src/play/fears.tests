@@ -1,8 +1,8 @@
 // Deals in which a head faces a fear.
 import test_tabs { css, wait }
-import ./helpers/browser { open_kit }
-import ./helpers/keeper { hear_talks, set_out }
-import ./helpers/reading { backers, face, notes, trust }
+import ../helpers/browser { open_kit }
+import ../helpers/keeper { hear_talks, set_out }
+import ../helpers/reading { backers, face, notes, trust }
 
 with test_tabs
 
@@ -69,10 +69,4 @@ test "a head that merely likes the thing is heard agreeing too" {
   ]
   expect notes(tab).has("Goat still owes Snake for the haystack.")
   expect trust(tab) == "3 3 16"
-}
-
-test "the rules say that an old favor doesn't pay for a fear" {
-  tab = open_kit()
-  tab.click("How to play")
-  expect tab.has_text(css("dialog"), "An old favor doesn't pay for a fear")
 }

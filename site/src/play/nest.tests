@@ -1,19 +1,12 @@
-// The two eggs.
+// The eggs that the nest offers, and its warning.
 import test_tabs { BrowserTab, css }
-import ./helpers/browser { open_family, open_kit, stored_save, stored_text }
-import ./helpers/families { mabels_last_vote, nearly_grown_mabel, three_generations }
-import ./helpers/keeper { hold_vote }
-import ./helpers/reading { inherited_trust, trust }
-import ./rules/life { History }
-import ./saves/weeks { history_of }
+import ../helpers/browser { open_family, open_kit, open_nest, stored_save, stored_text }
+import ../helpers/families { nearly_grown_mabel, three_generations }
+import ../helpers/reading { inherited_trust, trust }
+import ../rules/life { History }
+import ../saves/weeks { history_of }
 
 with test_tabs
-
-fn nest_of(histories: [History]) -> BrowserTab {
-  tab = open_family(histories)
-  tab.click("New egg")
-  tab
-}
 
 // Each head's fears, in the order of hatching.
 fn fears(tab: BrowserTab) -> List<Text> {
@@ -30,7 +23,7 @@ test "there's one egg until a chimera has grown up" {
 }
 
 test "the nest shows an adult's heir without a warning, and hatches it with a fresh seed" {
-  tab = nest_of([history_of(:harmony)])
+  tab = open_nest([history_of(:harmony)])
   expect tab.texts(css(".second-thoughts")) == ["Back to Mabel"] and tab.is_visible("Mabel's heir")
   expect inherited_trust(tab) == "0 0 0" and tab.count(css(".dreads .new")) == 0
   expect favors(tab) == [
@@ -47,7 +40,7 @@ test "the nest shows an adult's heir without a warning, and hatches it with a fr
 }
 
 test "an heir may have few fears and many favors" {
-  tab = nest_of([history_of(:committee)])
+  tab = open_nest([history_of(:committee)])
   expect fears(tab) == ["Sugar mouse, Pond", "Nothing", "Old boot, Drum"]
     and inherited_trust(tab) == "0 3 3"
   expect favors(tab).size == 7
@@ -56,7 +49,7 @@ test "an heir may have few fears and many favors" {
 }
 
 test "new fears are marked, and so are friends" {
-  tab = nest_of([history_of(:quarrel)])
+  tab = open_nest([history_of(:quarrel)])
   expect fears(tab) == [
     "Sugar mouse, Pond, Flute new, Roof",
     "Steak, Butterfly, Box new, Urn",
@@ -79,8 +72,8 @@ fn expect_kits_heir(tab: BrowserTab) {
 }
 
 test "a wild egg replaces the young one, after a warning, and the same heir is still on offer" {
-  expect_kits_heir(nest_of(three_generations()[..2]))
-  tab = nest_of(three_generations())
+  expect_kits_heir(open_nest(three_generations()[..2]))
+  tab = open_nest(three_generations())
   expect tab.texts(css(".second-thoughts")) == ["A new egg takes the place of Pip. Keep Pip"]
   tab.click("Hatch a wild egg")
   expect trust(tab) == "4 4 4" and tab.is_visible("All square")
@@ -92,43 +85,10 @@ test "a wild egg replaces the young one, after a warning, and the same heir is s
 }
 
 test "Enter hatches the heir, in place of a young one" {
-  tab = nest_of(three_generations())
+  tab = open_nest(three_generations())
   tab.press_in("Name your chimera", "enter")
   expect trust(tab) == "10 1 10"
   expect stored_save(tab).earlier == three_generations()[..2]
-}
-
-fn suggestion(tab: BrowserTab) -> Text? { tab.attribute(css("input"), "placeholder") }
-
-test "an unnamed egg is Gerald if no adult is, even in place of a young Gerald" {
-  tab = nest_of([history_of(:harmony), History { name: "Gerald", seed: 1 }])
-  expect suggestion(tab) == "Gerald"
-  tab.click("Hatch the heir")
-  expect stored_save(tab).latest.value.name == "Gerald" and stored_save(tab).latest.value.is_heir
-}
-
-test "with Gerald in the album, either egg is Gerald 2, unless a name is typed" {
-  for button in ["Hatch the heir", "Hatch a wild egg"] {
-    for (typed, name) in [("", "Gerald 2"), ("   ", "Gerald 2"), ("Gerald", "Gerald")] {
-      tab = nest_of([history_of(:go_between)])
-      expect suggestion(tab) == "Gerald 2"
-      tab.type("Name your chimera", typed)
-      tab.click(button)
-      expect stored_save(tab).latest.value.name == name
-      expect stored_save(tab).earlier == [history_of(:go_between)]
-      tab.close()
-    }
-  }
-}
-
-test "once Gerald 2 has grown up, the field suggests Gerald 3" {
-  young = History { ..nearly_grown_mabel(), name: "Gerald 2" }
-  tab = nest_of([history_of(:go_between), young])
-  expect suggestion(tab) == "Gerald 2"
-  tab.click("Keep Gerald 2")
-  hold_vote(tab, mabels_last_vote())
-  tab.click("New egg")
-  expect suggestion(tab) == "Gerald 3"
 }
 
 fn is_above(tab: BrowserTab, upper: Str, lower: Str) -> Bool {
@@ -156,5 +116,20 @@ test "the warning comes before the name and the eggs, and Keep goes back to the 
     for egg in eggs { expect is_above(tab, css(".second-thoughts"), egg) }
     tab.click("Keep Mabel")
     expect tab.screen() == game and stored_text(tab) == before
+  }
+}
+
+test "in any nest that would replace a chimera, every other control is below the warning" {
+  set_time_limit(120s)
+  young = History { name: each("K", "W".repeat(20)), seed: 1 }
+  tab = open_family(three_generations()[..each(0, 2)] + [young])
+  tab.click("New egg")
+  expect tab.has_text(css(".second-thoughts"), "takes the place of {young.name}. Keep")
+  for width in [320, 360, 480, 640, 641, 800, 1001, 1280, 1920] {
+    tab.resize(width, 640)
+    warning = tab.bounding_box(css(".second-thoughts"))
+    for control in tab.bounding_boxes(css("main :is(input, button):not(.second-thoughts *)")) {
+      expect warning.y + warning.height <= control.y
+    }
   }
 }

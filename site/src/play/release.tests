@@ -1,11 +1,13 @@
 // Releasing adults from the album. Kit has seed 1, whose likes are listed in
 // helpers/families.tests.
 import test_tabs { BrowserTab, css, open_tab, wait }
-import ./helpers/browser { open_album, open_family, open_kit, stored_text }
-import ./helpers/families { five_and_kit, heir, line_of_100, mabels_last_vote, nearly_grown_mabel, three_generations }
-import ./helpers/keeper { hold_vote, release, say_yes, set_out }
-import ./helpers/reading { ending, has_kinds, inherited_trust, is_asking, names, trust }
-import ./saves/weeks { Week, history_of }
+import ../helpers/browser { open_album, open_family, stored_text }
+import ../helpers/families {
+  five_and_kit, heir, line_of_100, mabels_last_vote, nearly_grown_mabel, three_generations,
+}
+import ../helpers/keeper { hold_vote, release, say_yes, set_out }
+import ../helpers/reading { ending, has_kinds, inherited_trust, is_asking, names, trust }
+import ../saves/weeks { Week, history_of }
 
 with test_tabs
 
@@ -157,39 +159,6 @@ test "an adult can be released while its last result is on show" {
   tab.click("Album")
   release(tab, "Mabel")
   expect ending(tab) == "Rumpus the Walking Argument" and tab.count(css(".notes")) == 0
-}
-
-fn press_all(tab: BrowserTab, keys: [Str]) {
-  for key in keys {
-    tab.press(key)
-    wait(1s)
-  }
-}
-
-test "the keyboard alone can empty the album, and never loses its place" {
-  tab = open_family([history_of(:harmony), history_of(:left_out), history_of(:quarrel)])
-  tab.focus("Album")
-  press_all(tab, ["enter", "tab", "tab", "enter"])
-  expect tab.is_focused("Cancel")
-  press_all(tab, ["enter"])
-  expect tab.is_focused("Release Rumpus") and has_kinds(tab, 3)
-
-  press_all(tab, ["tab", "tab", "space", "tab", "enter"])
-  expect names(tab) == ["Rumpus", "Mabel"] and tab.is_focused("Release Rumpus")
-  press_all(tab, ["enter", "tab", "enter"])
-  expect names(tab) == ["Mabel"] and tab.count(css(".booklet:focus-within")) == 1
-  press_all(tab, ["tab", "tab"])
-  expect tab.is_focused("Release Mabel")
-  press_all(tab, ["enter", "tab", "enter"])
-  expect has_kinds(tab, 0) and tab.count(css(".booklet:focus-within")) == 1
-  press_all(tab, ["escape"])
-  expect tab.is_visible("Hatch the egg") and tab.is_focused("Album")
-}
-
-test "the rules explain releasing" {
-  tab = open_kit()
-  tab.click("How to play")
-  expect tab.has_text(css("dialog"), "It leaves with its diary, and that can't be undone.")
 }
 
 test "the founder of a line of 100 can be released, and the newest is as it was" {

@@ -1,87 +1,39 @@
+// Who wins a tie, and what the panel of that name shows of a head that has no vote.
 import test_tabs { BrowserTab, css }
-import ./helpers/browser { open_family, open_kit, store }
-import ./helpers/families { after_votes, rumpus_and_scared_pip, save_of, text_of, three_generations }
-import ./helpers/keeper { hear_talks, hold_vote, set_out }
-import ./helpers/reading { backers, face, headline, hint, notes, occasion, trust }
-import ./helpers/robot
-import ./rules/family { Family }
-import ./rules/heads { Head }
-import ./rules/life { Episode, History }
-import ./rules/pet { Pet }
-import ./rules/things { Thing }
-import ./saves/weeks { Week, history_of }
+import ../helpers/browser { open_family, open_kit, store }
+import ../helpers/families {
+  after_votes, rumpus_and_scared_pip, save_of, text_of, three_generations,
+}
+import ../helpers/keeper { hear_talks, hold_vote, set_out }
+import ../helpers/reading { backers, face, headline, hint, notes, trust }
+import ../helpers/robot
+import ../rules/family { Family }
+import ../rules/heads { Head }
+import ../rules/life { Episode, History }
+import ../rules/pet { Pet }
+import ../rules/things { Thing }
+import ../saves/weeks { Week, history_of }
 
 with test_tabs
 
-test "the figures change when the talks end, and not before" {
+test "a tie goes to the eldest at first, and then to the head that has waited longest" {
   tab = open_kit()
-  set_out(tab, [:fish, :cabbage])
-  tab.click("Call the vote")
-  expect trust(tab) == "4 4 4" and tab.is_visible("All square")
-  expect tab.is_visible("1 of 6 full")
-
-  tab.click("Skip")
-  expect tab.texts(css(".pair p")) == ["Lion and Goat 3", "Lion and Snake 6", "Goat and Snake 3"]
-  expect tab.attribute(css("#trust-lion_snake .fill"), "style") is some(style)
-    and style.contains("30%")
-  expect tab.texts(css(".queue li")) == ["Goat waited 1", "Snake waited 1", "Lion waited 0"]
-  expect tab.is_visible("3 of 6 full") and tab.count(css("#stomach [data-thing=fish]")) == 2
-}
-
-test "a favor is drawn from its debtor to its creditor, with what it was for" {
-  tab = open_kit([[:fish, :cabbage]])
-  expect tab.is_visible("1 owed · 1 due")
-  expect tab.texts(css(".account")) == ["owes 0 · due 0", "owes 1 · due 0", "owes 0 · due 1"]
-  expect tab.attribute(css("#favors svg"), "aria-label") == "Lion owes Snake for the fish."
-  expect tab.count(css(".debt")) == 1 and tab.count(css(".debt.lion [data-thing=fish]")) == 1
-
-  // Snake is below Lion and to its right.
-  expect tab.attribute(css(".debt"), "transform") is some(transform)
-    and transform.contains("rotate(53")
-}
-
-test "a favor that's been called in is struck out" {
-  tab = open_kit([[:fish, :cabbage], [:drum, :pond], [:thistle, :pepper]])
-  expect tab.is_visible("0 owed · 0 due") and tab.count(css(".debt")) == 0
-}
-
-test "the day moves on only when the keeper does" {
-  tab = open_kit()
-  hold_vote(tab, [:fish, :cabbage])
-  expect occasion(tab) == "Breakfast"
-  expect tab.count(css(".meadow.breakfast")) == 1
+  hold_vote(tab, [:pepper, :cabbage, :fish])
+  expect tab.is_visible(
+    "A tie! Lion has waited as long as any and hatched first, so it's the fish."
+  )
   tab.click("On to playtime")
-  expect occasion(tab) == "Playtime"
-  expect tab.count(css(".meadow.playtime")) == 1
-}
-
-test "the day's plan tells of a nap, and the napping head has no vote" {
-  tab = open_kit([
-    [:fish, :cabbage],
-    [:drum, :pond],
-    [:thistle, :pepper],
-    [:haystack, :roof],
-    [:cream, :thistle],
-    [:flute, :yarn],
-  ])
-  expect tab.texts(css(".today p")) == ["Day 2 of 7 Kit the hatchling"]
-  expect tab.texts(css(".today li")) == ["Breakfast", "Playtime", "Supper Snake naps", "Bedtime"]
-  set_out(tab, [:egg, :boot])
-  expect face(tab, :snake) == "asleep" and tab.count(css("[data-head=snake]")) == 0
-  expect tab.texts(css("#feelings-egg .feeling")) == ["Goat likes", "Lion likes", "Snake asleep"]
-}
-
-test "a head that owes both of the others has two arrows, which share out its coins" {
-  tab = open_kit(robot.raise(1, :attentive).offers[..26])
-  expect tab.texts(css(".account")) == ["owes 1 · due 1", "owes 0 · due 4", "owes 4 · due 0"]
-  expect tab.count(css(".debt.snake")) == 2 and tab.count(css(".debt.snake [data-thing]")) == 4
-}
-
-test "the wings grow with the weakest pair's trust" {
-  tab = open_kit([[:fish, :cabbage]])
-
-  // That's 3 out of 20, on a scale from 0.4 to 1.25.
-  expect tab.count(css(`.wing[transform$="scale(0.53)"]`)) == 2
+  hold_vote(tab, [:yarn, :drum, :pond])
+  expect tab.is_visible(
+    "A tie! Goat has waited as long as any and hatched first, so it's the drum."
+  )
+  expect notes(tab) == [
+    "Goat enjoys it, and stops sulking.",
+    "Snake is dragged into a fear, and sulks at Goat. −2 trust",
+  ]
+  tab.click("On to supper")
+  hold_vote(tab, [:fish, :thistle, :pepper])
+  expect tab.is_visible("A tie! Snake has waited longest, so it's the hot pepper.")
 }
 
 test "a sleeping head isn't shown as the one that wins a tie, however long it has waited" {

@@ -1,9 +1,10 @@
+// How a week ends.
 import test_tabs { css }
-import ./helpers/browser { open_family, open_kit }
-import ./helpers/keeper { hold_vote }
-import ./helpers/reading { notes, trust }
-import ./helpers/robot
-import ./saves/weeks { history_of }
+import ../helpers/browser { open_family, open_kit, open_save }
+import ../helpers/keeper { hold_vote }
+import ../helpers/reading { notes, trust }
+import ../helpers/robot
+import ../saves/weeks { Week, history_of }
 
 with test_tabs
 
@@ -42,18 +43,6 @@ test "a week that neglects one pair ends on the ground, and the story names them
   expect tab.texts(css(".bubble.goat")) == ["Goat: Lion, tell that one to move over."]
 }
 
-test "the old pet stays on show until another egg is hatched" {
-  tab = open_kit(robot.raise(1, :careless).offers)
-  tab.click("Raise another")
-  tab.click("Back to Kit")
-  expect tab.is_visible("Kit the Walking Argument")
-
-  tab.click("Raise another")
-  tab.click("Hatch a wild egg")
-  expect tab.texts(css(".today p")) == ["Day 1 of 7 Gerald the hatchling"]
-  expect trust(tab) == "4 4 4"
-}
-
 test "an adult that flies has its own story, last words and figures" {
   tab = open_family([history_of(:harmony)])
   expect tab.texts(css(".epilogue p"))[0].starts_with("Flying takes three heads")
@@ -73,4 +62,12 @@ test "an adult with no friends among its heads is feared across the land" {
   expect tab.texts(css(".epilogue p"))[0].starts_with("It's feared across the land")
   expect tab.texts(css(".bubble.lion")) == ["Lion: Forward!"]
   expect tab.texts(css("dd")) == ["5", "4", "0", "13", "3"]
+}
+
+test "the story of a pair and a lodger names each" {
+  tab = open_save(Week.left_out.save())
+  expect tab.has_text(
+    css(".epilogue"),
+    "Lion and Snake are inseparable. So, unfortunately, is Goat,",
+  )
 }

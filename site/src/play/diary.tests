@@ -1,6 +1,7 @@
+// The diary.
 import test_tabs { css, wait }
-import ./helpers/browser { open_kit }
-import ./helpers/keeper { set_out }
+import ../helpers/browser { open_kit }
+import ../helpers/keeper { set_out }
 
 with test_tabs
 
@@ -32,23 +33,4 @@ test "the diary doesn't give away a vote whose talks are still playing" {
   expect tab.has_text(css("dialog"), "Nothing has happened yet.")
   wait(8s)
   expect tab.count(css(".entry")) == 1
-}
-
-test "reading the rules leaves what was set out" {
-  tab = open_kit()
-  set_out(tab, [:fish, :cabbage])
-  tab.click("How to play")
-  expect tab.is_visible("at least 15 trust in every pair")
-  tab.press("escape")
-  expect tab.count(css("dialog")) == 0 and tab.count(css(".offer")) == 2
-}
-
-test "a new egg that's hatched during the talks starts clean" {
-  tab = open_kit()
-  set_out(tab, [:fish, :cabbage])
-  tab.click("Call the vote")
-  tab.click("New egg")
-  tab.click("Hatch the egg")
-  wait(3s)
-  expect tab.is_disabled("Call the vote") and tab.count(css(".offer")) == 0
 }

@@ -1,8 +1,8 @@
 // The hint before a vote, read together with the talks that follow it.
 import test_tabs { css }
-import ./helpers/browser { open_kit }
-import ./helpers/keeper { hear_talks, hold_vote, set_out }
-import ./helpers/reading { hint, notes, trust }
+import ../helpers/browser { open_kit }
+import ../helpers/keeper { hear_talks, hold_vote, set_out }
+import ../helpers/reading { hint, notes, trust }
 
 with test_tabs
 

@@ -1,10 +1,13 @@
+// The album of adults.
 import test_tabs { BrowserTab, css, open_tab, role, wait }
-import ./helpers/browser { open_family, open_save, store, stored_save }
-import ./helpers/families { heir, line_of_100, mabels_last_vote, nearly_grown_mabel, text_of, three_generations }
-import ./helpers/keeper { call_vote_on_first_two, hold_vote, set_out }
-import ./helpers/reading { has_kinds, titles }
-import ./helpers/robot
-import ./saves/weeks { Week, history_of }
+import ../helpers/browser { open_family, open_save, store, stored_save }
+import ../helpers/families {
+  heir, line_of_100, mabels_last_vote, nearly_grown_mabel, text_of, three_generations,
+}
+import ../helpers/keeper { call_vote_on_first_two, hold_vote, set_out }
+import ../helpers/reading { has_kinds, titles }
+import ../helpers/robot
+import ../saves/weeks { Week, history_of }
 
 with test_tabs
 

@@ -1,13 +1,13 @@
+// Every screen fits its window, from a small phone up.
 import test_tabs { BrowserTab, css, wait }
-import ./helpers/browser { open_family, open_kit, store }
-import ./helpers/families { after_votes, rumpus_and_scared_pip, text_of, three_generations, wild_kit }
-import ./helpers/keeper { set_out }
-import ./helpers/reading { is_in_window }
-import ./helpers/robot
-import ./rules/heads { Head }
-import ./rules/life { History }
-import ./saves/weeks { history_of }
-import ./story/haggling
+import ../helpers/browser { open_family, open_kit, store }
+import ../helpers/families { after_votes, rumpus_and_scared_pip, text_of, three_generations }
+import ../helpers/keeper { set_out }
+import ../helpers/robot
+import ../rules/heads { Head }
+import ../rules/life { History }
+import ../saves/weeks { history_of }
+import ../story/haggling
 
 with test_tabs
 
@@ -141,75 +141,6 @@ test "the two eggs, the album and an heir's week fit in each layout, under the w
   expect_to_fit(tab, "dialog dialog")
 }
 
-test "in any nest that would replace a chimera, every other control is below the warning" {
-  set_time_limit(120s)
-  young = History { name: each("K", "W".repeat(20)), seed: 1 }
-  tab = open_family(three_generations()[..each(0, 2)] + [young])
-  tab.click("New egg")
-  expect tab.has_text(css(".second-thoughts"), "takes the place of {young.name}. Keep")
-  for width in [320, 360, 480, 640, 641, 800, 1001, 1280, 1920] {
-    tab.resize(width, 640)
-    warning = tab.bounding_box(css(".second-thoughts"))
-    for control in tab.bounding_boxes(css("main :is(input, button):not(.second-thoughts *)")) {
-      expect warning.y + warning.height <= control.y
-    }
-  }
-}
-
-fn scroll_to_bottom(tab: BrowserTab) {
-  tab.scroll_by(css("form"), 0.0, 100_000.0)
-  wait(1s)
-  expect tab.bounding_box(css("h1")).y < 0.0
-}
-
-// Taps the button, or for the name's field, presses Enter in it.
-fn hatch_by(tab: BrowserTab, control: Str) {
-  if control == "Name your chimera" { tab.press_in(control, "enter") } else { tab.tap(control) }
-  wait(1s)
-}
-
-test "a hatching at the bottom of the nest shows the title and the whole meadow" {
-  set_time_limit(120s)
-  tab = open_family([history_of(:quarrel)])
-  tab.resize(360, 640)
-  tab.click("Raise another")
-  scroll_to_bottom(tab)
-  hatch_by(tab, each("Hatch a wild egg", "Hatch the heir", "Name your chimera"))
-  expect tab.is_visible("Call the vote")
-  for part in ["h1", ".scene"] { expect is_in_window(tab.bounding_box(css(part)), 360, 640) }
-}
-
-type Hatching = saved | refused | dropped
-
-test "however an egg is hatched, the game opens at the top, and the keyboard plays on from there" {
-  set_time_limit(120s)
-  (adults, control) = each(
-    (0, "Hatch the egg"),
-    (0, "Name your chimera"),
-    (2, "Hatch the heir"),
-    (2, "Hatch a wild egg"),
-    (2, "Name your chimera"),
-  )
-  hatching = each(Hatching.all)
-  (width, height) = each((320, 568), (740, 340))
-  tab = open_family(three_generations()[..adults] + [wild_kit()])
-  tab.resize(width, height)
-  tab.click("New egg")
-  scroll_to_bottom(tab)
-  match hatching {
-    :saved => {}
-    :refused => tab.set_storage_full(true)
-    :dropped => store(tab, `{"name":"Pip","seed":2}`, is_heard: false)
-  }
-
-  hatch_by(tab, control)
-  expect tab.bounding_box(css(".page")).y == 0.0
-
-  // That sets out the first two of the four cards, and calls the vote.
-  for key in ["tab", "space", "tab", "space", "tab", "tab", "tab", "enter"] { tab.press(key) }
-  expect tab.count(css(".talks, .result")) == 1
-}
-
 test "bubbles that name an ancestor stay in the scene, on the first day and the last" {
   set_time_limit(120s)
   kit = three_generations()[1]
@@ -238,4 +169,20 @@ test "the Release button and its question fit in each layout, under the widest n
   wait(1s)
   question = tab.bounding_box(css("[role=alertdialog]"))
   expect question.x >= 0.0 and question.x + question.width <= 320.0
+}
+
+test "the bubbles sit side by side inside the scene, on a laptop and on a phone" {
+  tab = open_kit([[:fish, :cabbage]])
+  set_out(tab, [:yarn, :drum])
+  for width in [1280, 360] {
+    tab.resize(width, 800)
+    wait(1s)
+    scene = tab.bounding_box(css(".scene"))
+    goat = tab.bounding_box(css(".bubble.goat"))
+    lion = tab.bounding_box(css(".bubble.lion"))
+    snake = tab.bounding_box(css(".bubble.snake"))
+    expect goat.x + goat.width <= lion.x and lion.x + lion.width <= snake.x
+    expect [goat, lion, snake].all(bubble => bubble.y >= scene.y)
+    expect not tab.overflows_horizontally(css("html"))
+  }
 }

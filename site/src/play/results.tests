@@ -1,9 +1,9 @@
-// A result accounts for the figures in the Trust panel.
+// What a result lists, and that it accounts for the figures in the Trust panel.
 import test_tabs { BrowserTab, css }
-import ./helpers/browser { open_kit }
-import ./helpers/keeper { hold_vote }
-import ./helpers/reading { notes, trust }
-import ./rules/things { Thing }
+import ../helpers/browser { open_kit }
+import ../helpers/keeper { hold_vote, set_out }
+import ../helpers/reading { headline, hint, notes, trust }
+import ../rules/things { Thing }
 
 with test_tabs
 
@@ -53,8 +53,30 @@ test "a pair at 0 has nothing left to lose" {
   expect stop_lines(tab) == ["Lion and Goat stop at 0 (no change)."]
 }
 
-test "the rules say where trust ends" {
+test "a vote that all three are glad of warms every pair, and one with no deeds says so" {
   tab = open_kit()
-  tab.click("How to play")
-  expect tab.has_text(css("dialog"), "Trust runs from 0 to 20")
+  expect hint(tab).starts_with("Pick two or three things to set out.")
+  set_out(tab, [:cabbage])
+  expect hint(tab).starts_with("Pick at least one more.")
+  hold_vote(tab, [:thistle])
+  expect notes(tab) == ["All three wanted the same thing, which warms every pair. +1 trust"]
+  expect trust(tab) == "5 5 5"
+
+  tab.click("On to playtime")
+  hold_vote(tab, [:yarn, :butterfly])
+  expect headline(tab) == "It's the yarn, by 3 votes to 0."
+  expect notes(tab) == ["No deals, and no hard feelings."]
+  expect trust(tab) == "5 5 5"
+}
+
+test "one vote can end a sulk, start another and run the stomach dry" {
+  tab = open_kit([[:thistle, :cabbage]])
+  expect hint(tab).ends_with("Lion won't give way until it gets something it likes.")
+  hold_vote(tab, [:butterfly, :drum])
+  expect notes(tab) == [
+    "Lion enjoys it, and stops sulking.",
+    "Goat is dragged into a fear, and sulks at Lion and Snake. −2 trust",
+    "The stomach runs dry. Hunger sours every pair. −1 trust",
+  ]
+  expect trust(tab) == "0 2 1" and tab.is_visible("0 of 6 full")
 }
