@@ -86,7 +86,10 @@ fn inheritance(history: History, previous: read Life?) -> Legacy? {
   if history.is_heir { Legacy(try previous) } else { none }
 }
 
-pub fn Family.latest(self) -> read Life { @lives[@lives.size - 1] }
+// Where the replay stopped, both in `lives` and in `histories`.
+pub fn Family.latest_index(self) -> Int { @lives.size - 1 }
+
+pub fn Family.latest(self) -> read Life { @lives[@latest_index()] }
 
 // The chimera that the game shows.
 pub fn Family.on_show(self) -> read Life? {
@@ -100,9 +103,10 @@ spec fn Family.young(self) -> Life? {
   if @latest().pet.turn < 28 and not @latest().is_released { @latest() } else { none }
 }
 
-// The adults in the album, apart from the latest chimera. The oldest comes first.
-pub fn Family.elders(self) -> List<Life> { in_album(@lives[..@lives.size - 1]) }
+// The album as it was before the latest chimera could join it.
+pub fn Family.adults_before_latest(self) -> List<Life> { in_album(@lives[..@latest_index()]) }
 
+// The adults in the album. The oldest comes first.
 pub fn Family.adults(self) -> List<Life> {
   claim result == @lives.filter(life => life.pet.turn == 28 and not life.is_released)
 
@@ -128,7 +132,7 @@ pub fn Family.damage(self) -> Damage? {
     )
 
   later = @histories.size - @lives.size
-  if later == 0 and @latest().episodes.size == @histories[@lives.size - 1].offers.size {
+  if later == 0 and @latest().episodes.size == @histories[@latest_index()].offers.size {
     return none
   }
 
@@ -142,7 +146,7 @@ pub fn Family.damage(self) -> Damage? {
 // Returns the save with one more vote. It leaves out all that couldn't be replayed.
 pub fn Family.with_vote(self, offers: [Thing]) -> Save {
   claim if Family(result) returns next and @latest().pet.can_be_offered(offers) {
-    next.elders() == @adults()
+    next.adults_before_latest() == @adults()
       and next.latest().name == @latest().name
       and next.latest().is_released == @latest().is_released
       and next.latest().legacy == @latest().legacy
@@ -151,12 +155,12 @@ pub fn Family.with_vote(self, offers: [Thing]) -> Save {
 
   var latest = @latest_as_replayed()
   latest.offers.push(offers)
-  save = Save { latest: Flat(latest), earlier: @histories[..@lives.size - 1] }
+  save = Save { latest: Flat(latest), earlier: @histories[..@latest_index()] }
   proof {
     if Family(save) returns next {
-      same_histories_same_lives(self, next, @lives.size - 1)
+      same_histories_same_lives(self, next, @latest_index())
       prove next.lives.size == @lives.size
-      prove next.histories[@lives.size - 1] == save.latest.value
+      prove next.histories[@latest_index()] == save.latest.value
       replays_again(@latest(), save.latest.value, next.latest())
     }
   }
@@ -168,7 +172,7 @@ pub fn Family.with_vote(self, offers: [Thing]) -> Save {
 // which is then just before the egg, where an heir's parent has to be.
 pub fn Family.with_egg(self, name: Str, seed: Int, is_heir: Bool) -> Save {
   claim if Family(result) returns next {
-    next.elders() == @adults()
+    next.adults_before_latest() == @adults()
       and next.latest().name == name
       and not next.latest().is_released
       and next.latest().pet.seed == seed
@@ -176,19 +180,20 @@ pub fn Family.with_egg(self, name: Str, seed: Int, is_heir: Bool) -> Save {
       and next.latest().legacy == if is_heir { @next_legacy() } else { none }
   }
 
-  var earlier = @histories[..end_of_album(@lives[..@lives.size - 1])].list()
-  if @latest().is_in_album() {
-    earlier = @histories[..@lives.size - 1] + [@latest_as_replayed()]
+  earlier: List<History> = if @latest().is_in_album() {
+    @histories[..@latest_index()] + [@latest_as_replayed()]
+  } else {
+    @histories[..end_of_album(@lives)]
   }
 
   save = Save { latest: Flat(History { name, seed, is_heir }), earlier }
   proof {
     if Family(save) returns next {
       if @latest().is_in_album() {
-        same_histories_same_lives(self, next, @lives.size - 1)
+        same_histories_same_lives(self, next, @latest_index())
         prove next.lives.size >= @lives.size
-        prove next.histories[@lives.size - 1] == save.earlier[@lives.size - 1]
-        replays_again(@latest(), save.earlier[@lives.size - 1], next.lives[@lives.size - 1])
+        prove next.histories[@latest_index()] == save.earlier[@latest_index()]
+        replays_again(@latest(), save.earlier[@latest_index()], next.lives[@latest_index()])
       } else {
         same_histories_same_lives(self, next, save.earlier.size)
       }
@@ -273,7 +278,7 @@ fn end_of_album(lives: [Life]) -> Int {
 }
 
 fn Family.latest_as_replayed(self) -> History {
-  history = @histories[@lives.size - 1]
+  history = @histories[@latest_index()]
   History { ..history, offers: history.offers[..@latest().episodes.size].list() }
 }
 

@@ -72,7 +72,7 @@ test "in any save, a vote or a hatching keeps the adults, and leaves the save so
   if pet.is_grown() { return }
   voted = Family(family.with_vote(pet.basket()[..2]))
   expect voted.lives[..voted.lives.size - 1] == family.lives[..family.lives.size - 1]
-  expect voted.elders() == family.adults() and voted.damage() is none
+  expect voted.adults_before_latest() == family.adults() and voted.damage() is none
   expect voted.latest().episodes[..pet.turn] == family.latest().episodes
   expect voted.latest().pet.turn == pet.turn + 1
 }

@@ -47,5 +47,5 @@ pub fn Phase.told(self, life: Life) -> Told {
 // An adult joins the album when its last talks are over. This isn't part of Told, where a long
 // album would slow every click.
 pub fn Phase.album(self, family: Family) -> List<Life> {
-  if self is :talks(_, _) { family.elders() } else { family.adults() }
+  if self is :talks(_, _) { family.adults_before_latest() } else { family.adults() }
 }
