@@ -3,7 +3,9 @@
 import storage
 import widgets/toasts
 import ./game
-import ./rules/family { Damage, Family, Save, no_game }
+import ./rules/damage { Damage }
+import ./rules/edits
+import ./rules/family { Family, Save, no_game }
 import ./rules/things { Thing }
 
 const save_key = "chimera"
@@ -34,7 +36,7 @@ pub var family = Family(@last_seen)
 pub live damage: Damage? = if @reader.is_unreadable {
   :unreadable
 } else {
-  @family.updated(@reader.value).damage()
+  damage.of(@family.updated(@reader.value))
 }
 
 pub fn take_step(step: Step) -> Outcome {
@@ -45,9 +47,9 @@ pub fn take_step(step: Step) -> Outcome {
   if step is :release(_) and @damage is not none { return :dropped }
 
   next = match step {
-    :hatch(name, seed, is_heir) => @family.with_egg(name, seed, is_heir)
-    :vote(offers) => @family.with_vote(offers)
-    :release(place) => @family.with_release(place)
+    :hatch(name, seed, is_heir) => edits.with_egg(@family, name, seed, is_heir)
+    :vote(offers) => edits.with_vote(@family, offers)
+    :release(place) => edits.with_release(@family, place)
   }
 
   @family = @family.updated(next)

@@ -6,6 +6,7 @@
 //   Snake  thistle, cabbage, steak  butterfly, yarn   haystack, roof
 import format { Flat }
 import json
+import ../rules/calendar { Turn }
 import ../rules/family { Save }
 import ../rules/life { History }
 import ../rules/things { Thing }
@@ -67,3 +68,28 @@ pub fn line_of_100() -> List<History> {
 pub fn five_and_kit() -> List<History> {
   Week.all.map(history_of) + [wild_kit(offers: [[:fish, :pepper]])]
 }
+
+// One chimera in a save that may have been edited by hand.
+pub data Sketch { seed: u8, is_heir: Bool, flaw: Flaw?, is_released: Bool = false }
+
+pub type Flaw = young(Turn) | bad_vote(Turn)
+
+pub fn Sketch.history(self) -> History {
+  var history = History {
+    ..robot.set_out_first_two("No. {@seed}", @seed),
+    is_heir: @is_heir,
+    is_released: @is_released,
+  }
+
+  match @flaw {
+    some(:young(turn)) => history.offers.truncate(turn)
+    some(:bad_vote(turn)) => history.offers.insert(turn, [:fish, :yarn])
+    none => {}
+  }
+
+  history
+}
+
+pub fn sketched(sketches: [Sketch]) -> Save { save_of(sketches.map(sketch => sketch.history())) }
+
+pub fn released(history: History) -> History { History { ..history, is_released: true } }

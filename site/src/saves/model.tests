@@ -6,6 +6,7 @@ import ../helpers/browser { open_family, store, stored_save }
 import ../helpers/families { heir }
 import ../helpers/keeper { call_vote_on_first_two, look_in_album, release }
 import ../helpers/reading { says_unsaved }
+import ../rules/edits
 import ../rules/family { Family }
 import ./weeks { history_of }
 
@@ -64,9 +65,9 @@ fn shown_game(tab: BrowserTab) -> Game {
 fn save_elsewhere(tab: BrowserTab, step: Step, egg: Str, is_heard: Bool) {
   family = Family(stored_save(tab))
   save = match step {
-    :vote => family.with_vote(family.latest().pet.basket()[..2])
-    :hatch => family.with_egg(egg, 2, false)
-    :release => family.with_release(0)
+    :vote => edits.with_vote(family, family.latest().pet.basket()[..2])
+    :hatch => edits.with_egg(family, egg, 2, false)
+    :release => edits.with_release(family, 0)
   }
 
   store(tab, json.encode(save), is_heard: is_heard)

@@ -9,6 +9,7 @@ import json
 import random
 import sha256
 import ../rules/calendar { Turn }
+import ../rules/edits
 import ../rules/family { Family, Save }
 import ../rules/fate { Fate }
 import ../rules/heads { Head }
@@ -112,7 +113,7 @@ test "a save that was edited is played up to its first bad offer, and goes on fr
   history.offers[turn] = forged
   expect history.replay().pet.turn == if is_fair { 28 } else { turn }
   if not is_fair {
-    mended = Family(Save { latest: format.Flat(history) }).with_vote(past[turn].offers)
+    mended = edits.with_vote(Family(Save { latest: format.Flat(history) }), past[turn].offers)
     expect Family(mended).latest().episodes == past[..turn + 1]
   }
 }

@@ -1,6 +1,6 @@
 // What's wrong with the save, and what the next save will do about it.
 import ../game
-import ../rules/family { Damage }
+import ../rules/damage { Damage }
 
 pub view Notice(damage: Damage) {
   live can_vote = game.has_young_chimera
