@@ -56,7 +56,7 @@ view Tray() {
       :choosing(pet, offers) => <Basket pet={pet} offers={offers}/>
       :talks(_, spoken) => <Talks lines={spoken}/>
       :result(episode) => <Result episode={episode}/>
-      :adult(life) => <Adult name={game.name} life={life}/>
+      :adult(life) => <Adult life={life}/>
     }
   </div>
 }

@@ -3,6 +3,7 @@ import ./aftermath { Effect }
 import ./calendar { Occasion, Turn }
 import ./charter
 import ./council { Council, Vote }
+import ./fate { Fate }
 import ./heads { Head, per_head }
 import ./legacy { Legacy }
 import ./luck
@@ -68,6 +69,9 @@ pub fn Pet.is_grown(self) -> Bool { @turn == calendar.turns }
 pub fn Pet.occasion(self) -> Occasion { calendar.occasion(@turn) }
 pub fn Pet.basket(self) -> List<Thing> { luck.basket(@seed, @turn) }
 pub fn Pet.mind(self, head: Head) -> read Mind { @council.minds.of(head) }
+
+// The kind of adult that it is, once it's grown.
+pub fn Pet.fate(self) -> Fate { fate.of(@council.trust) }
 
 pub const fewest_offers = 2
 pub const most_offers = 3

@@ -67,7 +67,7 @@ test "a saved week is replayed to its end, with every vote as it was" {
   record = week.record()
   for turn, episode in life.episodes { expect recorded(episode) == record[turn] }
   expect life.episodes.size == 28 and life.pet.is_grown()
-  expect fate.of(life.pet.council.trust) == week.fate
+  expect life.pet.fate() == week.fate
 }
 
 // Five weeks miss a rule that seldom applies, so this pins many more. The offers go by the dice

@@ -7,7 +7,7 @@ import ../rules/heads { Head }
 import ../rules/life { Life }
 import ./report
 
-pub fn title(fate: Fate) -> Str {
+fn title(fate: Fate) -> Str {
   match fate {
     :harmony => "the Three-Part Harmony"
     :committee => "the Standing Committee"
@@ -18,13 +18,13 @@ pub fn title(fate: Fate) -> Str {
 }
 
 // Such as "Gerald the Awkward Sandwich".
-pub fn full_name(adult: Life) -> Text { "{adult.name} {title(fate.of(adult.pet.council.trust))}" }
+pub fn full_name(adult: Life) -> Text { "{adult.name} {title(adult.pet.fate())}" }
 
 // Each kind of adult has a title of its own, whichever head is in the middle or left out.
 pub const kinds = 5
 
 pub fn kinds_met(adults: [Life]) -> Int {
-  Set.of(adults.map(adult => title(fate.of(adult.pet.council.trust)))).size
+  Set.of(adults.map(adult => title(adult.pet.fate()))).size
 }
 
 pub fn story(fate: Fate) -> Text {

@@ -66,18 +66,21 @@ pub fn lines(episode: Episode) -> List<Line> {
     prove terms != :gives_way or pet.council.ledger.debt(request.partner, request.asker) == 0
     question = ask(pet, request)
     spoken.push(question)
-    if terms == :braves {
-      // The asker offered one favor at most, so there's no deal until it has agreed to two.
-      price: Cue = if question.cue is :calls_in(_, _) {
-        :charges_despite_debt
-      } else {
-        :accepts(terms)
-      }
+    match terms {
+      :gives_way =>
+        spoken.push(Line { ..by_partner(pet, request, :gives_way, :calm), seals: request })
+      :repays => spoken.push(Line { ..by_partner(pet, request, :repays, :calm), seals: request })
+      :braves => {
+        // The asker offered one favor at most, so there's no deal until it has agreed to two.
+        price: Cue = if question.cue is :calls_in(_, _) {
+          :names_price_despite_debt
+        } else {
+          :names_price
+        }
 
-      spoken.push(by_partner(pet, request, price, :scared))
-      spoken.push(Line { ..by_asker(pet, request, :agrees_to_price, :calm), seals: request })
-    } else {
-      spoken.push(Line { ..by_partner(pet, request, :accepts(terms), :calm), seals: request })
+        spoken.push(by_partner(pet, request, price, :scared))
+        spoken.push(Line { ..by_asker(pet, request, :agrees_to_price, :calm), seals: request })
+      }
     }
   }
 

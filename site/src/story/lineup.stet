@@ -8,6 +8,8 @@ import ../rules/things { Thing }
 // Why a head has no vote.
 pub type Absence = asleep | too_scared
 
+// This is shown before the talks end, so it goes by the wishes, and mustn't give away that a deal
+// will get a scared head to vote. That's why it differs from report.abstained.
 pub fn absence(pet: Pet, head: Head, offers: [Thing]) -> Absence? {
   if pet.is_grown() { return none }
   mind = pet.mind(head)

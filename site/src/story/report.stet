@@ -31,17 +31,19 @@ pub fn roll_call(episode: Episode) -> Text {
 
 // The lines of the roll call that a result has too.
 pub fn abstentions(episode: Episode) -> List<Text> {
-  Head.all.filter(head => was_too_scared(episode, head)).map(head => ballot_of(episode, head))
+  Head.all.filter(head => abstained(episode, head)).map(head => ballot_of(episode, head))
 }
 
-fn was_too_scared(episode: Episode, head: Head) -> Bool {
+// This is told after the talks, so it goes by the ballots. A head that lineup.absence showed as too
+// scared didn't abstain if a deal then got it to vote.
+fn abstained(episode: Episode, head: Head) -> Bool {
   episode.vote.ballots.of(head) is none and episode.before.mind(head).is_awake
 }
 
 fn ballot_of(episode: Episode, head: Head) -> Text {
   match episode.vote.ballots.of(head) {
     some(thing) => "{head.title} voted for {thing.noun()}."
-    none if was_too_scared(episode, head) => "{head.title} was too scared to vote."
+    none if abstained(episode, head) => "{head.title} was too scared to vote."
     none => "{head.title} was asleep."
   }
 }
@@ -51,6 +53,8 @@ pub data Note { text: Text, trust: Int = 0 }
 
 // All that a result, or an entry in the diary, lists under its headline.
 pub fn notes(episode: Episode) -> List<Note> {
+  if episode.effects.is_empty() { return [Note { text: "No deals, and no hard feelings." }] }
+
   var listed = List<Note>()
   for effect in episode.effects {
     listed.push(note(effect))

@@ -1,7 +1,6 @@
 // What the scene shows at one moment.
 import ../art/face { Expression, Look }
 import ../rules/calendar { Occasion }
-import ../rules/fate
 import ../rules/heads { Head, PerHead, per_head }
 import ../rules/life { Episode }
 import ../rules/mind { Mind }
@@ -120,7 +119,7 @@ fn final_face(before: Mind, winner: Thing?, after: Mind) -> Expression {
 }
 
 pub fn grown(pet: Pet) -> Tableau {
-  outcome = fate.of(pet.council.trust)
+  outcome = pet.fate()
   Tableau {
     ..tempted(pet, []),
     looks: per_head(head => Look { expression: epilogue.farewell(outcome, head).0 }),

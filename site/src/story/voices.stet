@@ -1,5 +1,5 @@
 // All that the heads can say. Lion is grand, Goat is blunt, and Snake reads the small print.
-import ../rules/deals { Excuse, Terms }
+import ../rules/deals { Excuse }
 import ../rules/heads { Head }
 import ../rules/stomach { Upset }
 import ../rules/things { Kind, Thing }
@@ -16,8 +16,10 @@ pub type Cue =
   | settles_for(Thing)
   | bargains(partner: Head, wish: Thing)
   | calls_in(partner: Head, owed_for: Text)
-  | accepts(Terms)
-  | charges_despite_debt  // It will face a fear, but for two new favors and not for the old one.
+  | gives_way
+  | repays
+  | names_price               // It will face a fear, for two favors.
+  | names_price_despite_debt  // It wants those even though it owes one.
   | agrees_to_price
   | refuses(Excuse)
   | enjoys(Kind)
@@ -62,10 +64,10 @@ fn lion(cue: Cue) -> List<Text> {
       "Dear, wise {partner.title}. A favor for {thing.noun()}?",
     ]
     :calls_in(partner, reason) => ["{partner.title}, remember {reason}? Pay up!"]
-    :accepts(:gives_way) => ["Very well. Note how gracious I am.", "Granted. But you owe me."]
-    :accepts(:repays) => ["A lion keeps his word. Sadly.", "So be it. That is one repaid."]
-    :accepts(:braves) => ["T-two favors. And hold my paw."]
-    :charges_despite_debt => ["Old favors don't cover a fear. Two favors."]
+    :gives_way => ["Very well. Note how gracious I am.", "Granted. But you owe me."]
+    :repays => ["A lion keeps his word. Sadly.", "So be it. That is one repaid."]
+    :names_price => ["T-two favors. And hold my paw."]
+    :names_price_despite_debt => ["Old favors don't cover a fear. Two favors."]
     :agrees_to_price => ["Two favors it is. A king pays."]
     :refuses(:afraid) => ["Never! Not that I'm scared."]
     :refuses(:sulking) => ["I don't deal with traitors."]
@@ -107,13 +109,10 @@ fn goat(cue: Cue) -> List<Text> {
       "{partner.title}, mate. A favor for {thing.noun()}?",
     ]
     :calls_in(partner, reason) => ["You got {reason}, {partner.title}. My turn."]
-    :accepts(:gives_way) => [
-      "Fine. But that's one you owe me.",
-      "Deal. I'd shake, but it's your leg too.",
-    ]
-    :accepts(:repays) => ["Ugh. Fair's fair.", "I knew I should've eaten the receipt."]
-    :accepts(:braves) => ["For you. For TWO favors. Eyes shut."]
-    :charges_despite_debt => ["That one doesn't cover a fear. TWO favors."]
+    :gives_way => ["Fine. But that's one you owe me.", "Deal. I'd shake, but it's your leg too."]
+    :repays => ["Ugh. Fair's fair.", "I knew I should've eaten the receipt."]
+    :names_price => ["For you. For TWO favors. Eyes shut."]
+    :names_price_despite_debt => ["That one doesn't cover a fear. TWO favors."]
     :agrees_to_price => ["Steep. But fine, two favors."]
     :refuses(:afraid) => ["Not THAT. Ask me anything else."]
     :refuses(:sulking) => ["Oh, NOW you want my opinion."]
@@ -159,10 +158,10 @@ fn snake(cue: Cue) -> List<Text> {
       "Sssay {thing.noun()}, {partner.title}, and I'm in your debt.",
     ]
     :calls_in(partner, reason) => ["{partner.title}, your debt for {reason} is due."]
-    :accepts(:gives_way) => ["Sssold. Sign here.", "A favor? How ussseful. Agreed."]
-    :accepts(:repays) => ["Curses. No loophole.", "A contract is a contract."]
-    :accepts(:braves) => ["Danger pay. Two favorsss."]
-    :charges_despite_debt => ["Old debts don't cover a fear. Two favorsss."]
+    :gives_way => ["Sssold. Sign here.", "A favor? How ussseful. Agreed."]
+    :repays => ["Curses. No loophole.", "A contract is a contract."]
+    :names_price => ["Danger pay. Two favorsss."]
+    :names_price_despite_debt => ["Old debts don't cover a fear. Two favorsss."]
     :agrees_to_price => ["Agreed. Two favors. I'll sssign."]
     :refuses(:afraid) => ["Not at any price!"]
     :refuses(:sulking) => ["The office is clossssed."]

@@ -1,15 +1,12 @@
 // The last screen.
 import ../game
-import ../rules/fate
 import ../rules/life { Life }
 import ../story/epilogue
 
-pub view Adult(name: Str, life: Life) {
-  live outcome = fate.of(life.pet.council.trust)
-
+pub view Adult(life: Life) {
   <div class="epilogue">
-    <h2>"{name} {epilogue.title(@outcome)}"</h2>
-    <p>{epilogue.story(@outcome)}</p>
+    <h2>{epilogue.full_name(life)}</h2>
+    <p>{epilogue.story(life.pet.fate())}</p>
   </div>
   <footer class="controls">
     <Figures life={life}/>

@@ -35,6 +35,5 @@ pub view Notes(episode: Episode) {
         if note.trust < 0 { " " <b class="loss">"−{-note.trust} trust"</b> }
       </li>
     }
-    if episode.effects.is_empty() { <li>"No deals, and no hard feelings."</li> }
   </ul>
 }
