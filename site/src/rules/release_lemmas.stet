@@ -80,6 +80,4 @@ proof fn cutting_changes_no_other(a: Family, b: Family, from: Int, to: Int, coun
   }
 
   cutting_changes_no_other(a, b, from, to, count - 1)
-  prove b.lives[from + count - 1].legacy == a.lives[to + count - 1].legacy
-  prove b.lives[from + count - 1] == a.lives[to + count - 1]
 }
